@@ -1,0 +1,47 @@
+// A funding round: what's asked for, what there is to pay with, and what each region is promised.
+//
+// Purposes and regions are compared exactly here, so whoever builds a Round gives each one a single
+// spelling.
+
+pub type Cents = Int where it >= 0
+pub type Year = Int where 1000 <= it <= 9999
+
+// A score counts hundredths of a point. It's positive, so one more award is always an improvement.
+pub type Score = Int where it > 0
+
+pub data Installment { purpose: Text, year: Year, cents: Cents }
+pub data Version { name: Text, score: Score, installments: List<Installment> }
+pub data Proposal { name: Text, region: Text, purpose: Text, versions: List<Version> }
+pub data Minimum { region: Text, cents: Cents }
+
+// A restriction that's none doesn't apply.
+pub data Fund {
+  name: Text,
+  cents: Cents,
+  purposes: List<Text>? = none,
+  first_year: Year? = none,
+  last_year: Year? = none,
+}
+
+pub data Round { proposals: List<Proposal>, funds: List<Fund>, minimums: List<Minimum> = [] }
+
+pub fn Version.cost(self) -> Int { @installments.sum(installment => installment.cents) }
+
+pub fn Fund.permits(self, installment: Installment) -> Bool {
+  if @first_year is some(first) and installment.year < first { return false }
+  if @last_year is some(last) and installment.year > last { return false }
+  purposes = @purposes else return true
+  purposes.has(installment.purpose)
+}
+
+test "a fund pays from its first year through its last, for its own purposes" {
+  fund = Fund { name: "Wells", cents: 1, purposes: ["water"], first_year: 2027, last_year: 2028 }
+  year = each(2026..=2029)
+  expect fund.permits(Installment { purpose: "water", year, cents: 1 }) == (year is 2027 | 2028)
+  expect not fund.permits(Installment { purpose: "clinic", year, cents: 1 })
+  expect Fund { name: "General", cents: 1 }.permits(Installment {
+    purpose: "clinic",
+    year,
+    cents: 1,
+  })
+}
