@@ -23,6 +23,17 @@ pub fn arrange(funds: [Fund], installments: [Installment]) -> Outcome {
   :short(Shortage { is_drained: flow.drained_funds(), cents: missing })
 }
 
+// Merges the installments that have the same purpose and year. That makes `arrange` quicker, and
+// doesn't change whether there's a shortage, or how large it is.
+pub fn pooled(installments: [Installment]) -> List<Installment> {
+  var totals = Map<(Text, Int), Int>()
+  for each in installments {
+    totals.get_or_insert((each.purpose, each.year), 0) += each.cents
+  }
+
+  totals.map(((purpose, year), cents) => Installment { purpose, year, cents })
+}
+
 // Money that expires soonest goes first, and then the money with the fewest purposes, so that
 // what's left over is the easiest to use later.
 fn spending_order(funds: [Fund]) -> List<Int> {

@@ -34,6 +34,27 @@ pub fn Fund.permits(self, installment: Installment) -> Bool {
   purposes.has(installment.purpose)
 }
 
+// For each proposal, the index of the version that's awarded, or none if it's rejected. So no
+// proposal can be awarded twice.
+pub type Portfolio = List<Size?>
+
+pub fn Round.awarded_versions(self, portfolio: Portfolio) -> List<read Version> {
+  var versions = List<read Version>()
+  for index, proposal in @proposals {
+    if portfolio[index] is some(version) { versions.push(proposal.versions[version]) }
+  }
+
+  versions
+}
+
+pub fn Round.score(self, portfolio: Portfolio) -> Int {
+  @awarded_versions(portfolio).sum(version => version.score)
+}
+
+pub fn Round.cost(self, portfolio: Portfolio) -> Int {
+  @awarded_versions(portfolio).sum(version => version.cost())
+}
+
 test "a fund pays from its first year through its last, for its own purposes" {
   fund = Fund { name: "Wells", cents: 1, purposes: ["water"], first_year: 2027, last_year: 2028 }
   year = each(2026..=2029)

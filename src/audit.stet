@@ -1,0 +1,127 @@
+// The rules about a whole portfolio. Whatever the search proposes comes through here before it's
+// shown, and a panic means that the search or the flow has a bug.
+import ./payments { Payments }
+import ./round { Installment, Portfolio, Proposal, Round }
+import ./rules
+
+// Each award names a version that exists.
+pub spec fn is_portfolio(round: Round, portfolio: [Size?]) -> Bool {
+  portfolio.size == round.proposals.size and every p in 0..portfolio.size {
+    if portfolio[p] is some(version) { version < round.proposals[p].versions.size }
+  }
+}
+
+spec fn owed_to(proposal: Proposal, award: Size?) -> [Installment] {
+  if award is some(version) and version < proposal.versions.size {
+    proposal.versions[version].installments
+  } else {
+    []
+  }
+}
+
+// Every installment of the versions that are awarded to the first `count` proposals, in order.
+pub spec fn owed(round: Round, portfolio: [Size?], count: Int) -> [Installment] {
+  if count <= 0 or count > round.proposals.size or count > portfolio.size { return [] }
+  owed(round, portfolio, count - 1) + owed_to(round.proposals[count - 1], portfolio[count - 1])
+}
+
+// What a region's proposals among the first `count` are awarded.
+pub spec fn received(round: Round, portfolio: [Size?], region: Str, count: Int) -> Int {
+  if count <= 0 or count > round.proposals.size or count > portfolio.size { return 0 }
+  proposal = round.proposals[count - 1]
+  cents = owed_to(proposal, portfolio[count - 1]).sum(installment => installment.cents)
+  received(round, portfolio, region, count - 1) + if proposal.region == region { cents } else { 0 }
+}
+
+// These payments fund the awards in full, within every restriction, and no region is left short.
+pub spec fn is_funded(round: Round, portfolio: [Size?], paid: Payments) -> Bool {
+  is_portfolio(round, portfolio)
+    and rules.pays_all(round.funds, owed(round, portfolio, portfolio.size), paid)
+    and every minimum in round.minimums {
+      received(round, portfolio, minimum.region, portfolio.size) >= minimum.cents
+    }
+}
+
+// No arrangement of payments at all covers the awards together with these installments.
+pub spec fn has_no_room_for(round: Round, portfolio: [Size?], extra: [Installment]) -> Bool {
+  every paid: Payments {
+    not rules.pays_all(round.funds, owed(round, portfolio, portfolio.size) + extra, paid)
+  }
+}
+
+// No version of a rejected proposal could be added, however the payments were rearranged.
+pub spec fn is_full(round: Round, portfolio: [Size?]) -> Bool {
+  every p in 0..round.proposals.size {
+    (portfolio.get(p) is some(some(_))) or every version in round.proposals[p].versions {
+      has_no_room_for(round, portfolio, version.installments)
+    }
+  }
+}
+
+pub fn installments_of(round: Round, portfolio: Portfolio) -> List<Installment> {
+  require portfolio.size == round.proposals.size
+  claim is_portfolio(round, portfolio)
+  claim result == owed(round, portfolio, portfolio.size)
+
+  var installments = List<Installment>()
+  for p, proposal in round.proposals {
+    invariant installments == owed(round, portfolio, p)
+
+    if portfolio[p] is some(version) {
+      installments.extend(proposal.versions[version].installments)
+    }
+  }
+
+  installments
+}
+
+pub fn region_total(round: Round, portfolio: Portfolio, region: Str) -> Int {
+  require portfolio.size == round.proposals.size
+  claim result == received(round, portfolio, region, portfolio.size)
+
+  var total = 0
+  for p, proposal in round.proposals {
+    invariant total == received(round, portfolio, region, p)
+
+    if proposal.region == region and portfolio[p] is some(version) {
+      total += proposal.versions[version].cost()
+    }
+  }
+
+  total
+}
+
+// Returns the payments for a portfolio that the search says can be funded.
+pub fn settle(round: Round, portfolio: Portfolio) -> Payments {
+  claim is_funded(round, portfolio, result)
+
+  installments = installments_of(round, portfolio)
+  :paid(paid) = payments.arrange(round.funds, installments)
+    else panic("the search only proposes what can be paid for")
+  if not rules.check_payments(round.funds, installments, paid) { panic("the payments are wrong") }
+  for minimum in round.minimums {
+    if region_total(round, portfolio, minimum.region) < minimum.cents {
+      panic("the search only proposes what meets the minimums")
+    }
+  }
+
+  paid
+}
+
+pub fn confirm_full(round: Round, portfolio: Portfolio) {
+  claim is_full(round, portfolio)
+
+  awarded = installments_of(round, portfolio)
+  pool = payments.pooled(awarded)
+  for p, proposal in round.proposals {
+    if portfolio[p] is not none { continue }
+    for version in proposal.versions {
+      :short(shortage) = payments.arrange(round.funds, copy pool + version.installments)
+        else panic("a proposal that can be paid for was rejected")
+      enlarged = copy awarded + version.installments
+      if not rules.check_shortage(round.funds, enlarged, shortage.is_drained) {
+        panic("the shortage is wrong")
+      }
+    }
+  }
+}
