@@ -1,8 +1,9 @@
 // Small random rounds, and a slow model of the spec that calls none of the program's logic.
 import random
-import ./round { Fund, Installment }
+import ./round { Fund, Installment, Minimum, Portfolio, Proposal, Round, Version }
 
 const purposes: List<Text> = ["water", "clinic", "school"]
+const regions: List<Text> = ["North", "South", "East"]
 
 pub fn random_installment(edit rng: random.Rng, max_cents: Int) -> Installment {
   Installment {
@@ -20,6 +21,29 @@ pub fn random_funds(edit rng: random.Rng, max_cents: Int) -> List<Fund> {
     if rng.chance(0.4) { fund.last_year = rng.between(2028, 2029) }
     fund
   })
+}
+
+// A small `max_cents` or `max_score` makes ties and exact fits common.
+pub fn random_round(seed: Int, max_proposals: Int, max_cents: Int, max_score: Int) -> Round {
+  var rng = random.new(seed)
+  proposals = List.filled_by(rng.between(0, max_proposals), p => {
+    purpose = purposes[rng.below(3)]
+    versions = List.filled_by(rng.between(1, 3), v => {
+      installments = rng.sample([2027, 2028, 2029], rng.between(1, 3)).sorted().map(year => {
+        Installment { purpose, year, cents: rng.between(1, max_cents) }
+      })
+
+      Version { name: "v{v}", score: rng.between(1, max_score), installments }
+    })
+
+    Proposal { name: "P{p}", region: regions[rng.below(3)], purpose, versions }
+  })
+
+  minimums = regions
+    .filter(_ => rng.chance(0.25))
+    .map(region => { Minimum { region, cents: rng.between(0, max_cents) } })
+
+  Round { proposals, funds: random_funds(edit rng, 3 * max_cents), minimums }
 }
 
 pub fn may_pay(fund: Fund, installment: Installment) -> Bool {
@@ -54,4 +78,43 @@ pub fn missing_cents(funds: [Fund], installments: [Installment]) -> Int {
   }
 
   worst
+}
+
+pub fn all_portfolios(round: Round) -> List<Portfolio> {
+  var all: List<Portfolio> = [[]]
+  for proposal in round.proposals {
+    var longer = List<Portfolio>()
+    for start in all {
+      for pick in 0..=proposal.versions.size {
+        var portfolio = copy start
+        portfolio.push(if pick == 0 { none } else { pick - 1 })
+        longer.push(portfolio)
+      }
+    }
+
+    all = longer
+  }
+
+  all
+}
+
+fn installments_in(round: Round, portfolio: Portfolio, region: Str?) -> List<Installment> {
+  var installments = List<Installment>()
+  for p, proposal in round.proposals {
+    if portfolio[p] is some(v) and (region is none or region == proposal.region) {
+      installments.extend(proposal.versions[v].installments)
+    }
+  }
+
+  installments
+}
+
+pub fn is_payable(round: Round, portfolio: Portfolio) -> Bool {
+  missing_cents(round.funds, installments_in(round, portfolio, none)) == 0
+}
+
+pub fn is_allowed(round: Round, portfolio: Portfolio) -> Bool {
+  round.minimums.all(minimum => {
+    installments_in(round, portfolio, minimum.region).sum(each => each.cents) >= minimum.cents
+  }) and is_payable(round, portfolio)
 }

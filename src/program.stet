@@ -1,0 +1,151 @@
+// A round as an integer program: take one choice for each proposal, within linear limits, for the
+// greatest total value.
+//
+// Payments don't appear in it. Awards can be paid for exactly when no set of funds holds less than
+// the installments that depend on it (Hall's theorem). That's one limit for each set, which is too
+// many to list, so a limit is added only when the flow finds that it's broken.
+import ./payments
+import ./round { Fund, Installment, Portfolio, Round }
+
+// One version of a proposal, or its rejection.
+pub data Choice { proposal: Int, version: Size?, score: Int, cost: Int, dues: List<Due> }
+
+// An installment, with its purpose and year as an index into `Program.slots`.
+pub data Due { slot: Int, cents: Int }
+
+// The weights of the choices that are taken may add up to `most`. The floats are the same weights
+// times `scale`, which brings them between -1 and 1.
+pub type Limit {
+  pub readonly weights: List<Int>,
+  pub readonly most: Int,
+  pub readonly scale: F64,
+  pub readonly scaled: List<F64>,
+}
+
+// A value for each choice, counted in `unit`s so that every total is a whole number of them.
+pub type Goal {
+  pub readonly values: List<Int>,
+  pub readonly unit: Int,
+  pub readonly scale: F64,
+  pub readonly scaled: List<F64>,
+}
+
+pub type Program {
+  pub readonly choices: List<Choice>,
+  pub readonly proposal_count: Int,
+  pub limits: List<Limit> = [],
+  pub goal: Goal,
+  funds: List<Fund>,
+  slots: List<Installment>,
+}
+
+// For each proposal, the index of the choice that's taken.
+pub type Selection = List<Int>
+
+pub fn Limit.new(take weights: List<Int>, most: Int) -> Limit {
+  // Every total is a multiple of the weights' common factor, so rounding down loses nothing.
+  unit = common_factor(weights)
+  for edit weight in weights { weight /= unit }
+  scale = scale_of(weights)
+  scaled = weights.map(weight => F64(weight) * scale)
+  Limit { weights, most: most.floor_div(unit), scale, scaled }
+}
+
+pub fn Goal.new(take values: List<Int>) -> Goal {
+  unit = common_factor(values)
+  for edit value in values { value /= unit }
+  scale = scale_of(values)
+  scaled = values.map(value => F64(value) * scale)
+  Goal { values, unit, scale, scaled }
+}
+
+fn common_factor(numbers: [Int]) -> Int {
+  var factor = 0
+  for number in numbers { factor = factor.gcd(number) }
+  if factor == 0 { 1 } else { factor }
+}
+
+fn scale_of(numbers: [Int]) -> F64 {
+  var largest = 1
+  for number in numbers { largest = max(largest, number.abs()) }
+  1.0 / F64(largest)
+}
+
+// The goal is the total score. Versions that couldn't be paid for even alone are left out.
+pub fn Program.new(round: Round) -> Program {
+  var choices = List<Choice>(), slots = List<Installment>(), slot_of = Map<(Text, Int), Int>()
+  for p, proposal in round.proposals {
+    choices.push(Choice { proposal: p, version: none, score: 0, cost: 0, dues: [] })
+    for v, version in proposal.versions {
+      if payments.arrange(round.funds, version.installments) is :short(_) { continue }
+      dues = version.installments.map(installment => {
+        slot = slot_of.get_or_insert((installment.purpose, installment.year), slots.size)
+        if slot == slots.size { slots.push(Installment { ..installment, cents: 0 }) }
+        Due { slot, cents: installment.cents }
+      })
+
+      choices.push(Choice {
+        proposal: p,
+        version: v,
+        score: version.score,
+        cost: version.cost(),
+        dues,
+      })
+    }
+  }
+
+  limits = round.minimums.map(minimum => {
+    weights = choices.map(choice => {
+      if round.proposals[choice.proposal].region == minimum.region { -choice.cost } else { 0 }
+    })
+
+    Limit.new(weights, -minimum.cents)
+  })
+
+  goal = Goal.new(choices.map(choice => choice.score))
+  Program { choices, proposal_count: round.proposals.size, limits, goal, funds: round.funds, slots }
+}
+
+pub fn Program.portfolio(self, selection: Selection) -> Portfolio {
+  selection.map(choice => @choices[choice].version)
+}
+
+pub fn Program.value(self, selection: Selection) -> Int {
+  selection.sum(choice => @goal.values[choice])
+}
+
+// What these choices cost in each slot.
+pub fn Program.demand(self, taken: [Int]) -> List<Int> {
+  var demand = List.filled(@slots.size, 0)
+  for choice in taken {
+    for due in @choices[choice].dues { demand[due.slot] += due.cents }
+  }
+
+  demand
+}
+
+// If the funds can't meet this demand, returns a limit that it breaks, and that every selection
+// that can be paid for keeps.
+pub fn Program.broken_limit(self, demand: [Int]) -> Limit? {
+  installments =
+    List.filled_by(@slots.size, slot => Installment { ..@slots[slot], cents: demand[slot] })
+  :short(shortage) = payments.arrange(@funds, installments) else return none
+
+  var held = 0, is_dependent = List.filled(@slots.size, true)
+  for f, fund in @funds {
+    if shortage.is_drained[f] {
+      held += fund.cents
+      continue
+    }
+
+    for slot, installment in @slots {
+      if fund.permits(installment) { is_dependent[slot] = false }
+    }
+  }
+
+  weights = @choices.map(choice => {
+    choice.dues.sum(due => if is_dependent[due.slot] { due.cents } else { 0 })
+  })
+
+  Limit.new(weights, held)
+}

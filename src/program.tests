@@ -1,0 +1,37 @@
+import ./model
+
+fn Limit.allows(self, selection: Selection) -> Bool {
+  selection.sum(choice => @weights[choice]) <= @most
+}
+
+fn Program.selection(self, portfolio: Portfolio) -> Selection? {
+  selection = List.filled_by(portfolio.size, p => p).filter_map(p => {
+    @choices.find_where(choice => choice.proposal == p and choice.version == portfolio[p])
+  })
+
+  if selection.size == portfolio.size { selection } else { none }
+}
+
+test "a limit is rounded to what its weights can add up to" {
+  expect Limit.new([0, 300, 600], 1000).most == 3
+  expect Limit.new([0, -300, -600], -1000).most == -4
+}
+
+test "the limits keep exactly the portfolios that the spec allows" (seed: u32) {
+  round = model.random_round(seed, 4, 6, 9)
+  var program = Program.new(round)
+  portfolios = model.all_portfolios(round)
+  for portfolio in portfolios {
+    selection = program.selection(portfolio) else continue
+    if program.broken_limit(program.demand(selection)) is some(limit) {
+      expect not limit.allows(selection)
+      program.limits.push(limit)
+    }
+  }
+
+  for portfolio in portfolios {
+    is_kept = program.selection(portfolio) is some(selection)
+      and program.limits.all(limit => limit.allows(selection))
+    expect is_kept == model.is_allowed(round, portfolio)
+  }
+}
