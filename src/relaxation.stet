@@ -1,0 +1,291 @@
+// One branch of the search, and its linear relaxation, in which choices may be taken in part.
+//
+// Each proposal has a *key* choice, which is taken for whatever share its other choices leave. So
+// the dual simplex method only needs a matrix as large as the number of limits that are tight, and
+// that's inverted afresh at each step, which keeps errors from building up.
+//
+// The simplex method only proposes a price for each limit. `ceiling` holds for any prices at all,
+// so a poor step can slow the search, but can't make it miss a better selection.
+import ./matrix { Matrix }
+import ./program { Program, Selection }
+
+// A share or a scaled slack within this much of zero is taken as zero.
+const tolerance = 1e-9
+
+// How far to move the prices when nothing stops them, which means that the branch is empty.
+const unbounded_step = 1e9
+
+// A choice that's taken in part, in place of its proposal's key. One that's banned stays here until
+// the simplex method takes its share away.
+data Partial { choice: Int, share: F64 = 0.0, is_banned: Bool = false }
+
+data Price { limit: Int, price: F64 }
+
+pub type Branch {
+  pub readonly keys: Selection,
+  pub readonly value: Int,       // The keys' total value.
+  slacks: List<Int>,             // What the keys leave of each limit.
+  partials: List<Partial> = [],  // There's one for each tight limit.
+  tight: List<Int> = [],
+  idle: List<Int>,  // The other choices that are still allowed.
+  prices: List<Price> = [],
+}
+
+// What's wrong with the current shares. `exceeded` holds a limit, and the others an index into
+// `partials`. An `overfilled` one leaves its key a negative share.
+type Fault = negative(Int) | banned(Int) | overfilled(Int) | exceeded(Int)
+
+// What mends a fault, by an index into `idle` or `tight`.
+type Remedy = take_up(Int) | loosen(Int)
+
+// `allowed` has to have a choice for every proposal.
+pub fn Branch.new(program: Program, allowed: [Int]) -> Branch {
+  values = program.goal.values[..]
+  var best = List<Int?>.filled(program.proposal_count, none)
+  for choice in allowed {
+    edit key = best[program.choices[choice].proposal]
+    if key is not some(rival) or values[choice] > values[rival] { key = choice }
+  }
+
+  keys = best.map(key => key else panic("every proposal has a choice"))
+  idle = allowed.filter(choice => keys[program.choices[choice].proposal] != choice)
+  var branch = Branch { value: program.value(keys), keys, slacks: [], idle }
+  branch.add_new_limits(program)
+  branch
+}
+
+fn Branch.add_new_limits(edit self, program: Program) {
+  for limit in program.limits[@slacks.size..] {
+    @slacks.push(limit.most - @keys.sum(key => limit.weights[key]))
+  }
+}
+
+inline fn Branch.key_beside(self, program: Program, choice: Int) -> Int {
+  @keys[program.choices[choice].proposal]
+}
+
+// Makes this choice its proposal's key, and returns the old one.
+fn Branch.swap_key(edit self, program: Program, choice: Int) -> Int {
+  former = replace(edit @keys[program.choices[choice].proposal], choice)
+  @value += program.goal.values[choice] - program.goal.values[former]
+  for index, edit slack in @slacks {
+    weights = program.limits[index].weights[..]
+    slack -= weights[choice] - weights[former]
+  }
+
+  former
+}
+
+// How much of a limit, or of the goal, a choice has beyond its key.
+inline fn Branch.extra(self, program: Program, scaled: [F64], choice: Int) -> F64 {
+  scaled[choice] - scaled[@key_beside(program, choice)]
+}
+
+inline fn Branch.extra_price(self, program: Program, prices: [Price], choice: Int) -> F64 {
+  key = @key_beside(program, choice)
+  var total = 0.0
+  for each in prices {
+    scaled = program.limits[each.limit].scaled[..]
+    total += each.price * (scaled[choice] - scaled[key])
+  }
+
+  total
+}
+
+// What taking a choice in place of its key would gain, after paying for the limits that it uses.
+inline fn Branch.gain(self, program: Program, choice: Int) -> F64 {
+  @extra(program, program.goal.scaled, choice) - @extra_price(program, @prices, choice)
+}
+
+fn Branch.scaled_slack(self, program: Program, limit: Int) -> F64 {
+  F64(@slacks[limit]) * program.limits[limit].scale
+}
+
+// Improves the prices until they're the best, or show that the branch can't reach `wanted`. Returns
+// a measure of the work that it took.
+pub fn Branch.solve(edit self, program: Program, wanted: Int) -> Int {
+  @add_new_limits(program)
+  var work = 0
+
+  // Ties can make the simplex method go round in circles, so it only gets so many steps.
+  for _ in 0..100 + 4 * @idle.size {
+    order = @tight.size
+    work += (order + 4) * (@idle.size + @slacks.size + 2 * order * order + 40)
+    inverse = Matrix
+        .filled_by(order, (row, column) => {
+          @extra(program, program.limits[@tight[row]].scaled, @partials[column].choice)
+        })
+        .inverse() else {
+      self = Branch.new(program, @allowed())
+      break
+    }
+
+    estimate = @set_shares_and_prices(program, inverse)
+    if estimate < F64(wanted) * program.goal.scale - 1000.0 * tolerance { break }
+    fault = @worst_fault(program) else break
+    if not @mend(program, inverse, fault) { break }
+  }
+
+  work
+}
+
+// Returns the scaled value of the shares.
+fn Branch.set_shares_and_prices(edit self, program: Program, inverse: Matrix) -> F64 {
+  shares = inverse.times_column(@tight.map(limit => @scaled_slack(program, limit)))
+  extras = @partials.map(partial => @extra(program, program.goal.scaled, partial.choice))
+  var value = F64(@value) * program.goal.scale
+  @prices.clear()
+  for at, price in inverse.row_times(extras) {
+    @partials[at].share = shares[at]
+    @prices.push(Price { limit: @tight[at], price: non_negative(price) })
+    value += shares[at] * extras[at]
+  }
+
+  value
+}
+
+// `ceiling` is only right if no price is negative.
+fn non_negative(price: F64) -> F64 {
+  if price > 0.0 { price } else { 0.0 }
+}
+
+fn Branch.key_share(self, program: Program, proposal: Int) -> F64 {
+  var share = 1.0
+  for partial in @partials {
+    if program.choices[partial.choice].proposal == proposal { share -= partial.share }
+  }
+
+  share
+}
+
+fn Branch.worst_fault(self, program: Program) -> Fault? {
+  // These come first, so that a banned choice is never needed as a key.
+  if @partials.find_where(partial => partial.is_banned and partial.share > tolerance) is some(at) {
+    return :banned(at)
+  }
+
+  var worst: Fault? = none, lowest = -tolerance
+  for at, partial in @partials {
+    if partial.share < lowest { (worst, lowest) = (:negative(at), partial.share) }
+    share = @key_share(program, program.choices[partial.choice].proposal)
+    if share < lowest and not partial.is_banned { (worst, lowest) = (:overfilled(at), share) }
+  }
+
+  for index, limit in program.limits {
+    var slack = @scaled_slack(program, index)
+    for partial in @partials {
+      slack -= partial.share * @extra(program, limit.scaled, partial.choice)
+    }
+
+    if slack < lowest and not @tight.has(index) { (worst, lowest) = (:exceeded(index), slack) }
+  }
+
+  worst
+}
+
+// Takes one step of the dual simplex method. Returns false if nothing can mend the fault.
+fn Branch.mend(edit self, program: Program, inverse: Matrix, fault: Fault) -> Bool {
+  direction = @price_direction(program, inverse, fault)
+  if fault is :overfilled(at) {
+    @partials[at].choice = @swap_key(program, @partials[at].choice)
+  }
+
+  remedy = @cheapest_remedy(program, direction) else {
+    for each in direction {
+      @prices.push(Price { limit: each.limit, price: non_negative(each.price * unbounded_step) })
+    }
+
+    return false
+  }
+
+  match remedy {
+    :take_up(at) => @partials.push(Partial { choice: @idle.swap_remove(at) })
+    :loosen(at) => _ = @tight.swap_remove(at)
+  }
+
+  match fault {
+    :exceeded(limit) => @tight.push(limit)
+    :negative(at) | :banned(at) | :overfilled(at) => {
+      partial = @partials.swap_remove(at)
+      if not partial.is_banned { @idle.push(partial.choice) }
+    }
+  }
+
+  true
+}
+
+// How the prices have to change to press on the fault, while the other partial choices break even.
+fn Branch.price_direction(self, program: Program, inverse: Matrix, fault: Fault) -> List<Price> {
+  pressure = List.filled_by(@partials.size, index => {
+    choice = @partials[index].choice
+    match fault {
+      :negative(at) => if index == at { 1.0 } else { 0.0 }
+      :banned(at) => if index == at { -1.0 } else { 0.0 }
+      :overfilled(at) => {
+        is_sibling = @key_beside(program, choice) == @key_beside(program, @partials[at].choice)
+        if is_sibling { -1.0 } else { 0.0 }
+      }
+      :exceeded(limit) => -@extra(program, program.limits[limit].scaled, choice)
+    }
+  })
+
+  var direction = List<Price>()
+  for at, price in inverse.row_times(pressure) {
+    direction.push(Price { limit: @tight[at], price })
+  }
+
+  if fault is :exceeded(limit) { direction.push(Price { limit, price: 1.0 }) }
+  direction
+}
+
+// As the prices move, finds the first idle choice to break even, or the first price to reach zero.
+// Adding the tolerance settles a tie in favor of the larger rate, which is the steadier step.
+fn Branch.cheapest_remedy(self, program: Program, direction: [Price]) -> Remedy? {
+  var remedy: Remedy? = none, shortest = F64.infinity()
+  for at, choice in @idle {
+    rate = -@extra_price(program, direction, choice)
+    if rate <= tolerance { continue }
+    step = (non_negative(-@gain(program, choice)) + tolerance) / rate
+    if step < shortest { (remedy, shortest) = (:take_up(at), step) }
+  }
+
+  for at, each in @prices {
+    rate = -direction[at].price
+    if rate <= tolerance { continue }
+    step = (each.price + tolerance) / rate
+    if step < shortest { (remedy, shortest) = (:loosen(at), step) }
+  }
+
+  remedy
+}
+
+pub fn Branch.allowed(self) -> List<Int> { @keys + @alternatives() }
+
+// The choices that are still allowed, apart from the keys.
+fn Branch.alternatives(self) -> List<Int> {
+  @partials.filter(partial => not partial.is_banned).map(partial => partial.choice) + @idle
+}
+
+// No selection in this branch that keeps the limits is worth more than this.
+//
+// Such a selection is worth no more than its value plus the price of the slack that it leaves. That
+// is the same sum for the keys, plus the gain of each choice that replaces one.
+pub fn Branch.ceiling(self, program: Program) -> F64 {
+  var total = F64(@value) * program.goal.scale, magnitude = 1.0 + total.abs()
+  for each in @prices {
+    worth = each.price * @scaled_slack(program, each.limit)
+    total += worth
+    magnitude += worth.abs() + each.price
+  }
+
+  alternatives = @alternatives()
+  for choice in alternatives {
+    gain = non_negative(@gain(program, choice))
+    total += gain
+    magnitude += gain
+  }
+
+  // Each operation above is off by at most an epsilon of the magnitude, so this covers them all.
+  operations = 8 * (@prices.size + 4) * (alternatives.size + 1)
+  (total + F64(operations) * F64.epsilon() * magnitude) / program.goal.scale
+}

@@ -1,0 +1,49 @@
+import ./model
+import ./program { Limit }
+import ./round { Fund, Installment, Proposal, Round, Version }
+
+fn solved(program: Program) -> Branch {
+  var branch = Branch.new(program, List.filled_by(program.choices.size, choice => choice))
+  _ = branch.solve(program, 0)
+  branch
+}
+
+// Each request is a score and a cost.
+fn knapsack(requests: [(Int, Int)], cents: Int) -> Program {
+  proposals = requests.map(((score, cost)) => {
+    installments: List<Installment> = [Installment { purpose: "water", year: 2027, cents: cost }]
+    versions: List<Version> = [Version { name: "full", score, installments }]
+    Proposal { name: "P", region: "North", purpose: "water", versions }
+  })
+
+  var program = Program.new(Round { proposals, funds: [Fund { name: "General", cents }] })
+  program.limits.push(Limit.new(program.choices.map(choice => choice.cost), cents))
+  program
+}
+
+test "a knapsack's ceiling takes the best value for money first, and then a part" {
+  program = knapsack([(61, 11), (100, 20), (120, 30)], 46)
+  expect 221.0 <= solved(program).ceiling(program) < 221.001
+}
+
+test "limits that contradict each other give a ceiling below any value" {
+  var program = knapsack([(61, 11), (100, 20), (120, 30)], 46)
+  program.limits.push(Limit.new(program.choices.map(choice => -choice.cost), -47))
+  expect solved(program).ceiling(program) < 0.0
+}
+
+test "no allowed portfolio scores more than the ceiling" (seed: u32) {
+  round = model.random_round(seed, 5, 20, 30)
+  var program = Program.new(round)
+  for choice in 1..=program.choices.size {
+    demand = program.demand(List.filled_by(choice, index => index))
+    if program.broken_limit(demand) is some(limit) { program.limits.push(limit) }
+  }
+
+  ceiling = solved(program).ceiling(program)
+  for portfolio in model.all_portfolios(round) {
+    if F64(round.score(portfolio) / program.goal.unit) > ceiling {
+      expect not model.is_allowed(round, portfolio)
+    }
+  }
+}
