@@ -289,3 +289,89 @@ pub fn Branch.ceiling(self, program: Program) -> F64 {
   operations = 8 * (@prices.size + 4) * (alternatives.size + 1)
   (total + F64(operations) * F64.epsilon() * magnitude) / program.goal.scale
 }
+
+// Rules out each idle choice whose loss alone would bring the ceiling below `wanted`.
+pub fn Branch.drop_hopeless(edit self, program: Program, ceiling: F64, wanted: Int) {
+  margin = (ceiling - F64(wanted)) * program.goal.scale
+  @idle = @idle.filter(choice => -@gain(program, choice) <= margin)
+}
+
+pub fn Branch.keys_keep_limits(self) -> Bool { @slacks.all(slack => slack >= 0) }
+
+// What the shares cost in each slot, to about a cent.
+pub fn Branch.demand(self, program: Program) -> List<Int> {
+  var demand = program.demand(@keys).map(cents => F64(cents))
+  for partial in @partials {
+    for due in program.choices[partial.choice].dues {
+      demand[due.slot] += partial.share * F64(due.cents)
+    }
+
+    for due in program.choices[@key_beside(program, partial.choice)].dues {
+      demand[due.slot] -= partial.share * F64(due.cents)
+    }
+  }
+
+  // Shares can be out of range if the simplex method stopped early.
+  demand.map(cents => cents.to_int_clamped(0, Int.max_value() / (demand.size + 1)))
+}
+
+// Rules out one choice. Returns false, and changes nothing, if it's the last for its proposal.
+pub fn Branch.ban(edit self, program: Program, choice: Int) -> Bool {
+  if @key_beside(program, choice) == choice {
+    siblings = @alternatives().filter(other => @key_beside(program, other) == choice)
+    heir = siblings.first_where(other => @partials.any(partial => partial.choice == other))
+      else siblings.max_by(other => @gain(program, other))
+      else return false
+    _ = @swap_key(program, heir)
+    for edit partial in @partials {
+      if partial.choice == heir { partial = Partial { choice, is_banned: true } }
+    }
+
+    @idle.retain(other => other != heir)
+    return true
+  }
+
+  for edit partial in @partials {
+    if partial.choice == choice { partial.is_banned = true }
+  }
+
+  @idle.retain(other => other != choice)
+  true
+}
+
+// Divides one proposal's choices between this branch and a new one, and keeps the side that has
+// the larger share. Returns none if only the keys are left.
+pub fn Branch.split(edit self, program: Program) -> Branch? {
+  rival = try @most_contested(program)
+  proposal = program.choices[rival.choice].proposal
+  key = @keys[proposal]
+
+  // The other choices each go with whichever of the two is nearer in price.
+  rival_price = @extra_price(program, @prices, rival.choice)
+  var with_key: List<Int> = [key], with_rival: List<Int> = [rival.choice]
+  for choice in @alternatives() {
+    if choice == rival.choice or program.choices[choice].proposal != proposal { continue }
+    price = @extra_price(program, @prices, choice)
+    if price.abs() <= (price - rival_price).abs() {
+      with_key.push(choice)
+    } else {
+      with_rival.push(choice)
+    }
+  }
+
+  if rival.share > @key_share(program, proposal) { swap(edit with_key, edit with_rival) }
+  var other = copy self
+  for choice in reverse with_rival { _ = @ban(program, choice) }
+  for choice in reverse with_key { _ = other.ban(program, choice) }
+  other
+}
+
+// The partial choice with the most at stake, or any other if none is taken in part.
+fn Branch.most_contested(self, program: Program) -> Partial? {
+  contested = @partials.filter(partial => not partial.is_banned).max_by(partial => {
+    share = min(partial.share, @key_share(program, program.choices[partial.choice].proposal))
+    share * (@extra(program, program.goal.scaled, partial.choice).abs() + tolerance)
+  })
+
+  contested else Partial { choice: try @idle.first() }
+}

@@ -1,0 +1,107 @@
+// Branch and bound: finds the selection of greatest value that keeps the limits and can be paid
+// for.
+import ./program { Program, Selection }
+import ./relaxation { Branch }
+
+// No selection is worth more than `ceiling`, which is none if there's no selection at all. So the
+// answer is exact if `ceiling` is the value of `best`, or if both are none.
+pub data Answer { best: Selection?, ceiling: Int? }
+
+data Waiting { branch: Branch, ceiling: F64 }
+
+type Search {
+  best: Selection?,
+  wanted: Int,  // The least value that would be an improvement.
+  work_left: Int,
+  waiting: Heap<Waiting> = Heap(),
+  stack: List<Waiting> = [],
+}
+
+// Once the waiting branches hold this many choices, the search goes depth first, which takes no
+// more memory.
+const max_waiting_choices = 20_000_000
+
+// Solves a branch that holds every selection, and adds the fund limits that its shares break.
+pub fn prepare(edit program: Program, edit root: Branch) {
+  loop {
+    _ = root.solve(program, Int.min_value())
+    limit = program.broken_limit(root.demand(program)) else return
+    if program.limits.any(known => known.most == limit.most and known.weights == limit.weights) {
+      return
+    }
+
+    program.limits.push(limit)
+  }
+}
+
+// `known` is a valid selection to improve on. The search stops soon after it has done `max_work`,
+// which is counted and not timed, so that the same input always gives the same answer.
+pub fn maximize(
+  edit program: Program,
+  take root: Branch,
+  take known: Selection?,
+  max_work: Int,
+) -> Answer {
+  prepare(edit program, edit root)
+  (least, most) = value_range(program, root)
+  wanted = if known is some(selection) { program.value(selection) + 1 } else { least }
+  var search = Search { best: known, wanted, work_left: max_work }
+  search.dive(edit program, root)
+  while search.work_left > 0 and search.next() is some(branch) { search.dive(edit program, branch) }
+
+  var ceiling = search.best.map(selection => program.value(selection))
+  open = (search.waiting.unordered() + search.stack).map(each => each.ceiling).max()
+  if open is some(top) and top >= F64(search.wanted) and most >= search.wanted {
+    ceiling = top.floor().to_int_clamped(search.wanted, most)
+  }
+
+  Answer { best: search.best, ceiling }
+}
+
+// The least and the most that a branch could be worth if there were no limits.
+fn value_range(program: Program, branch: Branch) -> (Int, Int) {
+  var least = branch.keys.map(key => program.goal.values[key]), most = copy least
+  for choice in branch.allowed() {
+    proposal = program.choices[choice].proposal
+    least[proposal] = min(least[proposal], program.goal.values[choice])
+    most[proposal] = max(most[proposal], program.goal.values[choice])
+  }
+
+  (least.sum(), most.sum())
+}
+
+fn is_more_promising(a: Waiting, b: Waiting) -> Bool { a.ceiling > b.ceiling }
+
+fn Search.next(edit self) -> Branch? {
+  loop {
+    next = try (@stack.pop() else @waiting.pop(is_more_promising))
+    if next.ceiling >= F64(@wanted) { return next.branch }
+  }
+}
+
+// Follows the likelier side of each split to its end, and leaves the other sides waiting.
+fn Search.dive(edit self, edit program: Program, take branch: Branch) {
+  loop {
+    @work_left -= branch.solve(program, @wanted) + program.proposal_count
+    if branch.value >= @wanted and branch.keys_keep_limits() {
+      if program.broken_limit(program.demand(branch.keys)) is some(limit) {
+        program.limits.push(limit)
+        continue
+      }
+
+      @best = branch.keys
+      @wanted = branch.value + 1
+    }
+
+    ceiling = branch.ceiling(program)
+    if ceiling < F64(@wanted) { return }
+    branch.drop_hopeless(program, ceiling, @wanted)
+
+    other = Waiting { branch: branch.split(program) else return, ceiling }
+    if @waiting.size * program.choices.size < max_waiting_choices {
+      @waiting.push(other, is_more_promising)
+    } else {
+      @stack.push(other)
+    }
+  }
+}
