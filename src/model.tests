@@ -23,6 +23,13 @@ pub fn random_funds(edit rng: random.Rng, max_cents: Int) -> List<Fund> {
   })
 }
 
+// The largest scale has amounts that floats can't tell apart to the cent.
+pub table Scale | max_cents: Int          | max_score: Int {
+  many_ties     | 4                       | 3
+  ordinary      | 50_000_00               | 100
+  huge          | 100_000_000_000_000_000 | 100_000_000_000_000_000
+}
+
 // A small `max_cents` or `max_score` makes ties and exact fits common.
 pub fn random_round(seed: Int, max_proposals: Int, max_cents: Int, max_score: Int) -> Round {
   var rng = random.new(seed)

@@ -124,13 +124,16 @@ pub fn Program.demand(self, taken: [Int]) -> List<Int> {
   demand
 }
 
+fn Program.shortage(self, demand: [Int]) -> payments.Shortage? {
+  installments =
+    List.filled_by(@slots.size, slot => Installment { ..@slots[slot], cents: demand[slot] })
+  if payments.arrange(@funds, installments) is :short(shortage) { shortage } else { none }
+}
+
 // If the funds can't meet this demand, returns a limit that it breaks, and that every selection
 // that can be paid for keeps.
 pub fn Program.broken_limit(self, demand: [Int]) -> Limit? {
-  installments =
-    List.filled_by(@slots.size, slot => Installment { ..@slots[slot], cents: demand[slot] })
-  :short(shortage) = payments.arrange(@funds, installments) else return none
-
+  shortage = try @shortage(demand)
   var held = 0, is_dependent = List.filled(@slots.size, true)
   for f, fund in @funds {
     if shortage.is_drained[f] {
@@ -148,4 +151,34 @@ pub fn Program.broken_limit(self, demand: [Int]) -> Limit? {
   })
 
   Limit.new(weights, held)
+}
+
+pub fn Program.all_choices(self) -> List<Int> { List.filled_by(@choices.size, choice => choice) }
+
+// The selection that rejects every proposal.
+pub fn Program.rejections(self) -> Selection {
+  @all_choices().filter(choice => @choices[choice].version is none)
+}
+
+pub fn Program.keeps_limits(self, selection: Selection) -> Bool {
+  @limits.all(limit => selection.sum(choice => limit.weights[choice]) <= limit.most)
+}
+
+// Adds each candidate that can be paid for, if its proposal is still rejected, taking those with
+// the most score for their cost first. Awards only use up room, so one pass leaves none that fits.
+pub fn Program.topped_up(self, take selection: Selection, candidates: [Int]) -> Selection {
+  awards = candidates.filter(choice => @choices[choice].version is not none)
+  var demand = @demand(selection)
+  for index in awards.sorted_by(each => F64(@choices[each].cost) / F64(@choices[each].score)) {
+    choice = @choices[index]
+    if @choices[selection[choice.proposal]].version is not none { continue }
+    var enlarged = copy demand
+    for due in choice.dues { enlarged[due.slot] += due.cents }
+    if @shortage(enlarged) is none {
+      demand = enlarged
+      selection[choice.proposal] = index
+    }
+  }
+
+  selection
 }

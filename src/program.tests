@@ -1,9 +1,5 @@
 import ./model
 
-fn Limit.allows(self, selection: Selection) -> Bool {
-  selection.sum(choice => @weights[choice]) <= @most
-}
-
 fn Program.selection(self, portfolio: Portfolio) -> Selection? {
   selection = List.filled_by(portfolio.size, p => p).filter_map(p => {
     @choices.find_where(choice => choice.proposal == p and choice.version == portfolio[p])
@@ -24,14 +20,13 @@ test "the limits keep exactly the portfolios that the spec allows" (seed: u32) {
   for portfolio in portfolios {
     selection = program.selection(portfolio) else continue
     if program.broken_limit(program.demand(selection)) is some(limit) {
-      expect not limit.allows(selection)
+      expect selection.sum(choice => limit.weights[choice]) > limit.most
       program.limits.push(limit)
     }
   }
 
   for portfolio in portfolios {
-    is_kept = program.selection(portfolio) is some(selection)
-      and program.limits.all(limit => limit.allows(selection))
+    is_kept = program.selection(portfolio) is some(selection) and program.keeps_limits(selection)
     expect is_kept == model.is_allowed(round, portfolio)
   }
 }

@@ -3,7 +3,7 @@ import ./program { Limit }
 import ./round { Fund, Installment, Proposal, Round, Version }
 
 fn solved(program: Program) -> Branch {
-  var branch = Branch.new(program, List.filled_by(program.choices.size, choice => choice))
+  var branch = Branch.new(program, program.all_choices())
   _ = branch.solve(program, 0)
   branch
 }

@@ -1,6 +1,6 @@
 // Branch and bound: finds the selection of greatest value that keeps the limits and can be paid
 // for.
-import ./program { Program, Selection }
+import ./program { Goal, Limit, Program, Selection }
 import ./relaxation { Branch }
 
 // No selection is worth more than `ceiling`, which is none if there's no selection at all. So the
@@ -56,6 +56,26 @@ pub fn maximize(
   }
 
   Answer { best: search.best, ceiling }
+}
+
+// Of the selections in `root` that are worth as much as `best`, looks for the one with the lowest
+// total penalty. Also returns whether the search finished.
+pub fn break_tie(
+  take program: Program,
+  take root: Branch,
+  take best: Selection,
+  penalties: [Int],
+  max_work: Int,
+) -> (Selection, Bool) {
+  value = program.value(best)
+  _ = root.solve(program, value)
+  root.drop_hopeless(program, root.ceiling(program), value)
+
+  program.limits.push(Limit.new(program.goal.values.map(each => -each), -value))
+  program.goal = Goal.new(penalties.map(penalty => -penalty))
+  answer = maximize(edit program, Branch.new(program, root.allowed()), best, max_work)
+  winner = answer.best else panic("the search began with a selection")
+  (winner, answer.ceiling == program.value(winner))
 }
 
 // The least and the most that a branch could be worth if there were no limits.

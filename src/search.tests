@@ -2,18 +2,9 @@ import ./model
 
 const plenty = 1_000_000_000
 
-fn whole(program: Program) -> Branch {
-  Branch.new(program, List.filled_by(program.choices.size, choice => choice))
-}
+fn whole(program: Program) -> Branch { Branch.new(program, program.all_choices()) }
 
-// The largest scale has amounts that floats can't tell apart to the cent.
-table Scale | max_cents: Int          | max_score: Int {
-  many_ties | 4                       | 3
-  ordinary  | 50_000_00               | 100
-  huge      | 100_000_000_000_000_000 | 100_000_000_000_000_000
-}
-
-test "the search finds the best score that any portfolio has" (seed: u32, scale: Scale) {
+test "the search finds the best score that any portfolio has" (seed: u32, scale: model.Scale) {
   round = model.random_round(seed, 6, scale.max_cents, scale.max_score)
   allowed = model.all_portfolios(round).filter(portfolio => model.is_allowed(round, portfolio))
   best_score = allowed.map(portfolio => round.score(portfolio)).max()
