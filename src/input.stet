@@ -1,0 +1,134 @@
+// Reads a round from its sheets of proposals, funds and regional minimums.
+import unicode
+import ./round { Fund, Installment, Minimum, Proposal, Version, Year }
+import ./sheet { Mistake, Row }
+
+// Names are the same whatever their case, and each keeps the spelling that it was first given. Use
+// one of these for all of a round's sheets.
+pub type Spellings { purposes: Names = Names {}, regions: Names = Names {} }
+
+type Names { by_key: Map<Text, Text> = Map() }
+
+fn Names.spelling(edit self, name: Str) -> Text {
+  @by_key.get_or_insert(unicode.name_key(name), name)
+}
+
+// Once a whole column is known to add up to an Int, no later sum of a part of it can overflow.
+fn add_to_total(edit total: Int, amount: Int, row: Row, what: Str) {
+  if amount >= Int.max_value() - total {
+    fail row.mistake("the {what} must add up to less than {sheet.money(Int.max_value())}")
+  }
+
+  total += amount
+}
+
+// Each row is one version of a proposal, with a column for each year.
+pub fn read_proposals(bytes: [u8], edit spellings: Spellings) -> List<Proposal> {
+  table = sheet.read(bytes, ["proposal", "region", "purpose", "score"], column => {
+    column == "version" or sheet.parse_year(column) is not none
+  })
+
+  years = table.columns.filter_map(column => sheet.parse_year(column)).sorted()
+  if years.is_empty() {
+    fail Mistake { row: none, message: "there's no column for a year's costs, such as \"2027\"" }
+  }
+
+  var proposals = Map<Text, Proposal>(), total_cost = 0, total_score = 0
+  for row in table.rows {
+    name = row.text("proposal")
+    region = spellings.regions.spelling(row.text("region"))
+    purpose = spellings.purposes.spelling(row.text("purpose"))
+    if purpose.has(';') { fail row.mistake("a proposal can only have one purpose") }
+
+    version = read_version(row, purpose, years)
+    for each in version.installments { add_to_total(edit total_cost, each.cents, row, "costs") }
+    add_to_total(edit total_score, version.score, row, "scores")
+
+    edit proposal = proposals.get_or_insert(unicode.name_key(name), Proposal {
+      name,
+      region,
+      purpose,
+      versions: [],
+    })
+
+    if proposal.region != region or proposal.purpose != purpose {
+      fail row.mistake("an earlier row has \"{name}\" as {proposal.purpose} in {proposal.region}")
+    }
+
+    if proposal.versions.any(
+      other => unicode.name_key(other.name) == unicode.name_key(version.name)
+    ) {
+      fail row.mistake("\"{name}\" already has a version called \"{version.name}\"")
+    }
+
+    proposal.versions.push(version)
+  }
+
+  proposals.values()
+}
+
+fn read_version(row: Row, purpose: Str, years: [Year]) -> Version {
+  score = row.score("score")
+  var installments = List<Installment>()
+  for year in years {
+    column = "{year}"
+    if row.optional(column) is none { continue }
+    cents = row.cents(column)
+    if cents > 0 { installments.push(Installment { purpose, year, cents }) }
+  }
+
+  if installments.is_empty() { fail row.mistake("it has no cost in any year") }
+  Version { name: row.optional("version") else "full", score, installments }
+}
+
+pub fn read_funds(bytes: [u8], edit spellings: Spellings) -> List<Fund> {
+  table =
+    sheet.read(bytes, ["fund", "amount", "purposes", "last_year"], column => column == "first_year")
+  var seen = Set<Text>(), total = 0
+  table.rows.map(row => {
+    fund = Fund {
+      name: row.text("fund"),
+      cents: row.cents("amount"),
+      purposes: read_purposes(row, edit spellings),
+      first_year: row.year("first_year"),
+      last_year: row.year("last_year"),
+    }
+
+    if not seen.add(unicode.name_key(fund.name)) {
+      fail row.mistake("\"{fund.name}\" is listed twice")
+    }
+
+    if fund.first_year is some(first) and fund.last_year is some(last) and first > last {
+      fail row.mistake("the first_year is after the last_year")
+    }
+
+    add_to_total(edit total, fund.cents, row, "amounts")
+    fund
+  })
+}
+
+// A fund is only unrestricted if it says so, since a cell may be left blank by mistake.
+fn read_purposes(row: Row, edit spellings: Spellings) -> List<Text>? {
+  advice = "the purposes should be \"any\", or a list such as \"water; clinic\""
+  cell = row.optional("purposes") else fail row.mistake(advice)
+  if unicode.name_key(cell) == "any" { return none }
+
+  var purposes = List<Text>()
+  for part in cell.split(';') {
+    name = unicode.trim(part)
+    if unicode.name_key(name) is "" | "any" { fail row.mistake(advice) }
+    purposes.push_unique(spellings.purposes.spelling(name))
+  }
+
+  purposes
+}
+
+pub fn read_minimums(bytes: [u8], edit spellings: Spellings) -> List<Minimum> {
+  table = sheet.read(bytes, ["region", "minimum"], _ => false)
+  var seen = Set<Text>()
+  table.rows.map(row => {
+    region = spellings.regions.spelling(row.text("region"))
+    if not seen.add(region) { fail row.mistake("\"{region}\" is listed twice") }
+    Minimum { region, cents: row.cents("minimum") }
+  })
+}

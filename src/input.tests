@@ -1,0 +1,85 @@
+const proposal_header = "proposal,version,region,purpose,score,2028,2027\n"
+const fund_header = "fund,amount,purposes,first_year,last_year\n"
+
+test "versions are gathered, and names keep their first spelling across the sheets" {
+  var spellings = Spellings {}
+  rows = "Well,,North,Water,9.5,20,$10.01\nPump,,South,water,1,,1\nwell,small,north,WATER,5,0,7\n"
+  proposals = read_proposals(proposal_header + rows, edit spellings)
+  expect proposals.map(proposal => proposal.name) == ["Well", "Pump"]
+  expect proposals[0].versions == [
+    Version {
+      name: "full",
+      score: 950,
+      installments: [
+        Installment { purpose: "Water", year: 2027, cents: 10_01 },
+        Installment { purpose: "Water", year: 2028, cents: 20_00 },
+      ],
+    },
+    Version {
+      name: "small",
+      score: 500,
+      installments: [Installment { purpose: "Water", year: 2027, cents: 7_00 }],
+    },
+  ]
+
+  expect read_funds(fund_header + "A,5,water; clinic,2027,2028\nB,0,Any,,\n", edit spellings) == [
+    Fund {
+      name: "A",
+      cents: 500,
+      purposes: ["Water", "clinic"],
+      first_year: 2027,
+      last_year: 2028,
+    },
+    Fund { name: "B", cents: 0 },
+  ]
+  expect read_minimums("region,minimum\nNORTH,3\n", edit spellings)
+    == [Minimum { region: "North", cents: 300 }]
+}
+
+fn proposal_mistake(rows: Str) -> Text {
+  var spellings = Spellings {}
+  _ = read_proposals(proposal_header + rows, edit spellings) catch e { return e.message }
+  "accepted"
+}
+
+fn fund_mistake(rows: Str) -> Text {
+  var spellings = Spellings {}
+  _ = read_funds(fund_header + rows, edit spellings) catch e { return e.message }
+  "accepted"
+}
+
+test "mistakes in proposals are refused" {
+  expect proposal_mistake(",,N,w,1,1,1") == "the proposal is blank"
+  expect proposal_mistake("A,,N,w,0,1,1").contains("should be a number above 0")
+  expect proposal_mistake("A,,N,w,1,-1,1").starts_with(`"-1" under 2028 should be an amount`)
+  expect proposal_mistake("A,,N,w,1,0,") == "it has no cost in any year"
+  expect proposal_mistake("A,,N,w;c,1,1,1") == "a proposal can only have one purpose"
+  expect proposal_mistake("A,,N,w,1,1,1\nA,Full,N,w,1,1,1")
+    == `"A" already has a version called "Full"`
+  expect proposal_mistake("A,,N,w,1,1,1\nA,b,S,w,1,1,1") == `an earlier row has "A" as w in N`
+  expect proposal_mistake("A,,N,w,1,92233720368547758,1")
+    .starts_with("the costs must add up to less")
+}
+
+test "mistakes in funds are refused" {
+  expect fund_mistake(each("A,1,,,", "A,1,any;water,,", "A,1,water;,,"))
+    .starts_with("the purposes should")
+  expect fund_mistake("A,1,any,,27") == `"27" under last_year should be a year such as 2027`
+  expect fund_mistake("A,1,any,2028,2027") == "the first_year is after the last_year"
+  expect fund_mistake("A,1,any,,\na,1,any,,") == `"a" is listed twice`
+  expect fund_mistake("A,92233720368547758,any,,\nB,1,any,,")
+    .starts_with("the amounts must add up to less")
+}
+
+test "a region can't have two minimums" {
+  var spellings = Spellings {}
+  expect read_minimums("region,minimum\nN,1\nn,2", edit spellings) fails Mistake { row: 3, .. }
+}
+
+test "a damaged sheet is read or refused, without a panic" (position: u16, byte: u8) {
+  var bytes = concat([proposal_header, "A,,N,w,1.5,\"1,000.25\",1\nA,b,N,w,1,,$2\n"])
+  bytes[Int(position) % bytes.size] = byte
+  var spellings = Spellings {}
+  proposals = read_proposals(bytes, edit spellings) catch Mistake(_) { return }
+  expect proposals.all(proposal => proposal.versions.all(version => version.cost() > 0))
+}
