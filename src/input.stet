@@ -9,6 +9,8 @@ pub type Spellings { purposes: Names = Names {}, regions: Names = Names {} }
 
 type Names { by_key: Map<Text, Text> = Map() }
 
+pub fn Spellings.new() -> Spellings { Spellings {} }
+
 fn Names.spelling(edit self, name: Str) -> Text {
   @by_key.get_or_insert(unicode.name_key(name), name)
 }

@@ -259,11 +259,11 @@ fn Branch.cheapest_remedy(self, program: Program, direction: [Price]) -> Remedy?
   remedy
 }
 
-pub fn Branch.allowed(self) -> List<Int> { @keys + @alternatives() }
+pub fn Branch.allowed(self) -> List<Int> { copy @keys + @alternatives() }
 
 // The choices that are still allowed, apart from the keys.
 fn Branch.alternatives(self) -> List<Int> {
-  @partials.filter(partial => not partial.is_banned).map(partial => partial.choice) + @idle
+  @partials.filter(partial => not partial.is_banned).map(partial => partial.choice) + copy @idle
 }
 
 // No selection in this branch that keeps the limits is worth more than this.

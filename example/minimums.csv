@@ -1,0 +1,3 @@
+region,minimum
+North,100000
+East,150000

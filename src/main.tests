@@ -1,0 +1,62 @@
+// These tests run the real main on a simulated machine.
+import server/scenarios { CommandResult, run_command, write_file }
+
+const proposals: [u8] = embed "../example/proposals.csv"
+const funds: [u8] = embed "../example/funds.csv"
+const minimums: [u8] = embed "../example/minimums.csv"
+const example_report: [u8] = embed "../example/report.txt"
+
+fn with_example(scene: fn()) {
+  files: List<(Str, [u8])> = [("p.csv", proposals), ("f.csv", funds), ("m.csv", minimums)]
+  scenarios.run(main, autostart: false, files: files, scene)
+}
+
+test "the example prints its report" with scenarios {
+  with_example(() => {
+    expect run_command("p.csv f.csv --minimums m.csv")
+      == CommandResult { stdout: example_report.utf8_lossy() }
+  })
+}
+
+test "bad input is named, and nothing is printed" with scenarios {
+  with_example(() => {
+    expect run_command("p.csv x.csv")
+      == CommandResult { exit_code: 2, stderr: "grants: x.csv: no such file or folder\n" }
+    expect run_command("f.csv p.csv") == CommandResult {
+      exit_code: 2,
+      stderr: "grants: f.csv, row 1: \"fund\" isn't a known column\n",
+    }
+
+    expect run_command("p.csv f.csv --effort -1").exit_code == 2
+  })
+}
+
+test "minimums that can't be met give no portfolio" with scenarios {
+  with_example(() => {
+    write_file("m.csv", "region,minimum\nWest,1\n")
+    expect run_command("p.csv f.csv --minimums m.csv")
+      == CommandResult { exit_code: 1, stderr: "grants: the regional minimums can't be met\n" }
+  })
+}
+
+test "a fund that no proposal can use is pointed out, and stays unspent" with scenarios {
+  with_example(() => {
+    write_file("f.csv", "fund,amount,purposes,last_year\nWells,900000,watr,\n")
+    printed = run_command("p.csv f.csv").stdout
+    expect printed.contains("AWARDS\n  None.\n")
+    expect printed.contains("  Wells  watr      any    900,000.00  0.00  900,000.00\n")
+    expect printed.contains("Note: Wells may pay for \"watr\", but no proposal has that purpose.\n")
+  })
+}
+
+test "a name can't send commands to the terminal" with scenarios {
+  with_example(() => {
+    write_file(
+      "p.csv",
+      "proposal,region,purpose,score,2027\nA\u{1b},B\u{1b},C\u{1b},1,1\nD\u{1b},B,E\u{1b},1,9\n",
+    )
+    write_file("f.csv", "fund,amount,purposes,last_year\nF\u{1b},1,C\u{1b};G\u{1b},\n")
+    result = run_command("p.csv f.csv")
+    expect result.exit_code == 0 and not result.stdout.contains("\u{1b}")
+  })
+}
