@@ -3,6 +3,7 @@
 import ./payments { Payments }
 import ./round { Installment, Portfolio, Proposal, Round }
 import ./rules
+import ./trades { Trade }
 
 // Each award names a version that exists.
 pub spec fn is_portfolio(round: Round, portfolio: [Size?]) -> Bool {
@@ -56,6 +57,23 @@ pub spec fn is_full(round: Round, portfolio: [Size?]) -> Bool {
       has_no_room_for(round, portfolio, version.installments)
     }
   }
+}
+
+// A rejected proposal has a trade. If that offers a portfolio, the proposal is in it, and it can be
+// funded.
+spec fn is_real_trade(round: Round, proposal: Int, award: Size?, trade: Trade?) -> Bool {
+  (trade is none) == (award is not none)
+    and if trade is some(:possible(alternative)) {
+      alternative.portfolio.get(proposal) is some(some(_))
+        and any paid: Payments { is_funded(round, alternative.portfolio, paid) }
+    } else {
+      true
+    }
+}
+
+pub spec fn are_real_trades(round: Round, portfolio: [Size?], trades: [Trade?]) -> Bool {
+  trades.size == portfolio.size
+    and every p in 0..trades.size { is_real_trade(round, p, portfolio[p], trades[p]) }
 }
 
 pub fn installments_of(round: Round, portfolio: Portfolio) -> List<Installment> {
@@ -124,4 +142,20 @@ pub fn confirm_full(round: Round, portfolio: Portfolio) {
       }
     }
   }
+}
+
+pub fn confirm_trades(round: Round, portfolio: Portfolio, trades: [Trade?]) {
+  require trades.size == portfolio.size
+  claim are_real_trades(round, portfolio, trades)
+
+  for p, trade in trades { confirm_trade(round, p, portfolio[p], trade) }
+}
+
+fn confirm_trade(round: Round, proposal: Int, award: Size?, trade: Trade?) {
+  claim is_real_trade(round, proposal, award, trade)
+
+  if (trade is none) != (award is not none) { panic("only a rejected proposal has a trade") }
+  some(:possible(alternative)) = trade else return
+  if alternative.portfolio[proposal] is none { panic("a trade includes its proposal") }
+  _ = settle(round, alternative.portfolio)
 }

@@ -1,36 +1,51 @@
-// Chooses a round's portfolio.
+// Chooses a round's portfolio, and the trade that would include each runner-up.
 import ./audit
 import ./payments { Payments }
 import ./program { Program, Selection }
 import ./relaxation { Branch }
 import ./round { Portfolio, Round }
 import ./search
+import ./trades { Trade }
 
 pub data Plan {
   portfolio: Portfolio,
   paid: Payments,        // There's a row for each of `audit.installments_of`.
   score_ceiling: Int,    // No portfolio scores more. It's this one's score if the search finished.
   is_tie_settled: Bool,  // No portfolio that scores as much costs less.
+  trades: List<Trade?>,  // For each proposal, none if it's awarded.
 }
 
 pub type NoPlan = minimums_unmet | out_of_effort
+
+// There's a search for each runner-up, so each gets only a part of what the portfolio's does.
+const trades_per_portfolio = 20
 
 // `max_work` limits each search for the portfolio (see `search.maximize`).
 pub fn plan(round: Round, max_work: Int) -> Plan {
   claim if succeeds { audit.is_funded(round, result.portfolio, result.paid) }
   claim if succeeds { audit.is_full(round, result.portfolio) }
+  claim if succeeds {
+    audit.are_real_trades(round, result.portfolio, result.trades)
+  }
 
   proposed = propose(round, max_work)
   audit.confirm_full(round, proposed.portfolio)
+  audit.confirm_trades(round, proposed.portfolio, proposed.trades)
   Plan {
     portfolio: proposed.portfolio,
     paid: audit.settle(round, proposed.portfolio),
     score_ceiling: proposed.score_ceiling,
     is_tie_settled: proposed.is_tie_settled,
+    trades: proposed.trades,
   }
 }
 
-data Proposed { portfolio: Portfolio, score_ceiling: Int, is_tie_settled: Bool }
+data Proposed {
+  portfolio: Portfolio,
+  score_ceiling: Int,
+  is_tie_settled: Bool,
+  trades: List<Trade?>,
+}
 
 fn propose(round: Round, max_work: Int) -> Proposed {
   var program = Program.new(round)
@@ -47,11 +62,34 @@ fn propose(round: Round, max_work: Int) -> Proposed {
   costs = program.choices.map(choice => choice.cost)
   (cheapest, is_tie_settled) = search.break_tie(program, root, best, costs, max_work)
 
-  // The best portfolio has no room left anyway, but one from an unfinished search might.
-  chosen = program.topped_up(cheapest, everything)
-  Proposed {
-    portfolio: program.portfolio(chosen),
-    score_ceiling: ceiling * program.goal.unit,
-    is_tie_settled: is_tie_settled and chosen == cheapest,
+  // A finished search leaves no room to top up, and no trade that scores more. One that was cut
+  // short may leave either, and then the better portfolio takes its place.
+  var chosen = copy cheapest
+  loop {
+    chosen = program.topped_up(chosen, everything)
+    portfolio = program.portfolio(chosen)
+    found = trades.find_all(program, root, chosen, max_work / trades_per_portfolio)
+    if best_alternative(round, found) is some(rival)
+        and round.score(rival) > round.score(portfolio) {
+      chosen = program.selection(rival) else panic("a trade is made of the program's choices")
+      continue
+    }
+
+    return Proposed {
+      portfolio,
+      score_ceiling: ceiling * program.goal.unit,
+      is_tie_settled: is_tie_settled and chosen == cheapest,
+      trades: found,
+    }
   }
+}
+
+fn best_alternative(round: Round, found: [Trade?]) -> Portfolio? {
+  found
+    .filter_map(trade => if trade is some(:possible(each)) {
+      some(copy each.portfolio)
+    } else {
+      none
+    })
+    .max_by(portfolio => round.score(portfolio))
 }

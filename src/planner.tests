@@ -21,6 +21,37 @@ test "the plan has the best score, and of those the lowest cost" (seed: u32, sca
   expect found.score_ceiling == round.score(best) and found.is_tie_settled
 }
 
+fn changes(a: Portfolio, b: Portfolio) -> Int {
+  List.filled_by(a.size, p => p).count(p => a[p] != b[p])
+}
+
+test "each trade has the best score, and of those the fewest changes" (
+  seed: u32,
+  scale: model.Scale,
+) {
+  round = model.random_round(seed, 6, scale.max_cents, scale.max_score)
+  allowed = allowed_portfolios(round)
+  if allowed.is_empty() { return }
+  found = plan(round, plenty)
+  for p, proposal in round.proposals {
+    trade = found.trades[p] else continue
+    including = allowed.filter(portfolio => portfolio[p] is not none)
+    best = including.max_by(each => (round.score(each), -changes(each, found.portfolio))) else {
+      is_affordable = proposal.versions.any(
+        version => model.missing_cents(round.funds, version.installments) == 0
+      )
+      expect trade == if is_affordable { Trade.breaks_minimums } else { Trade.unaffordable }
+      continue
+    }
+
+    :possible(alternative) = trade else panic("the model found a trade")
+    expect including.has(alternative.portfolio)
+    expect round.score(alternative.portfolio) == round.score(best)
+    expect alternative.score_ceiling == round.score(best)
+    expect changes(alternative.portfolio, found.portfolio) == changes(best, found.portfolio)
+  }
+}
+
 test "a search that's cut short still leaves no room for a rejected proposal" (seed: u32) {
   round = Round { ..model.random_round(seed, 25, 40, 100), minimums: [] }
   found = plan(round, 0)
@@ -28,6 +59,10 @@ test "a search that's cut short still leaves no room for a rejected proposal" (s
   expect found.score_ceiling >= round.score(plan(round, plenty).portfolio)
   for p, proposal in round.proposals {
     if found.portfolio[p] is not none { continue }
+    if found.trades[p] is some(:possible(alternative)) {
+      expect round.score(alternative.portfolio) <= round.score(found.portfolio)
+    }
+
     for version in 0..proposal.versions.size {
       var enlarged = copy found.portfolio
       enlarged[p] = version

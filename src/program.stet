@@ -110,6 +110,13 @@ pub fn Program.portfolio(self, selection: Selection) -> Portfolio {
   selection.map(choice => @choices[choice].version)
 }
 
+// Returns none if the portfolio has a version that was left out.
+pub fn Program.selection(self, portfolio: Portfolio) -> Selection? {
+  selection = @all_choices()
+    .filter(choice => @choices[choice].version == portfolio[@choices[choice].proposal])
+  if selection.size == @proposal_count { selection } else { none }
+}
+
 pub fn Program.value(self, selection: Selection) -> Int {
   selection.sum(choice => @goal.values[choice])
 }

@@ -1,13 +1,5 @@
 import ./model
 
-fn Program.selection(self, portfolio: Portfolio) -> Selection? {
-  selection = List.filled_by(portfolio.size, p => p).filter_map(p => {
-    @choices.find_where(choice => choice.proposal == p and choice.version == portfolio[p])
-  })
-
-  if selection.size == portfolio.size { selection } else { none }
-}
-
 test "a limit is rounded to what its weights can add up to" {
   expect Limit.new([0, 300, 600], 1000).most == 3
   expect Limit.new([0, -300, -600], -1000).most == -4
