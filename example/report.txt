@@ -40,3 +40,12 @@ UNSPENT BALANCES
   Clean Water Trust  water     any           230,000.00  230,000.00      0.00
   Health Appeal      clinic    2028-2029     150,000.00  150,000.00      0.00
   Total                                      780,000.00  775,000.50  4,999.50
+
+RUNNERS-UP
+  Hill Springs: including it lowers the score by 3.
+    Change  Proposal         Version       Score         Cost
+    add     Hill Springs     two villages    +61  +120,000.00
+    drop    Lakeside Clinic  one ward        -64  -180,000.50
+    net                                       -3   -60,000.50
+
+  City Hospital Wing: no trade helps. Even alone, its "full" version is 200,000.00 short of money that may pay for it.

@@ -39,6 +39,28 @@ test "minimums that can't be met give no portfolio" with scenarios {
   })
 }
 
+test "a runner-up may tie, or be shut out by a minimum" with scenarios {
+  with_example(() => {
+    write_file(
+      "p.csv",
+      "proposal,region,purpose,score,2027\nA,S,water,9,10\nB,N,water,5,10\nC,N,water,5,9\n",
+    )
+    write_file("f.csv", "fund,amount,purposes,last_year\nF,10,any,\n")
+    write_file("m.csv", "region,minimum\nN,1\n")
+    expect run_command("p.csv f.csv --minimums m.csv").stdout.ends_with("""
+      RUNNERS-UP
+        B: including it gives the same score.
+          Change  Proposal  Version  Score    Cost
+          add     B         full        +5  +10.00
+          drop    C         full        -5   -9.00
+          net                            0   +1.00
+
+        A: no trade helps. With it, the regional minimums can't be met.
+
+      """)
+  })
+}
+
 test "a fund that no proposal can use is pointed out, and stays unspent" with scenarios {
   with_example(() => {
     write_file("f.csv", "fund,amount,purposes,last_year\nWells,900000,watr,\n")

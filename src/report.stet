@@ -2,16 +2,19 @@
 import unicode { Align }
 import ./audit
 import ./planner { Plan }
-import ./round { Fund, Round }
+import ./payments
+import ./round { Fund, Proposal, Round }
 import ./sheet { money, points }
+import ./trades { Alternative }
 
 pub fn write(round: Round, plan: Plan) -> Text {
   [
     summary(round, plan),
     awards(round, plan),
-    payments(round, plan),
+    schedule(round, plan),
     regions(round, plan),
     balances(round, plan),
+    runners_up(round, plan),
   ].join("\n")
 }
 
@@ -28,8 +31,11 @@ fn section(title: Str, header: List<Text>, numeric: Int, rows: List<List<Text>>)
 }
 
 fn indented(text: Str, margin: Str) -> Text {
-  text.lines().map(line => "{margin}{line}\n").join("")
+  text.lines().map(each => "{margin}{each}\n").join("")
 }
+
+// Like a table's cell, this can't hold control characters, which a name from the input might have.
+fn line(text: Str) -> Text { indented(unicode.format_table([[text]], []), "  ") }
 
 fn summary(round: Round, plan: Plan) -> Text {
   count = plan.portfolio.count(award => award is not none)
@@ -69,7 +75,7 @@ fn awards(round: Round, plan: Plan) -> Text {
 }
 
 // An installment that several funds share has a line for each.
-fn payments(round: Round, plan: Plan) -> Text {
+fn schedule(round: Round, plan: Plan) -> Text {
   var rows = List<List<Text>>(), next = 0
   for p, proposal in round.proposals {
     for installment in proposal.versions[plan.portfolio[p] else continue].installments {
@@ -103,7 +109,7 @@ fn regions(round: Round, plan: Plan) -> Text {
 }
 
 fn balances(round: Round, plan: Plan) -> Text {
-  var rows = List<List<Text>>(), notes = List<List<Text>>()
+  var rows = List<List<Text>>(), notes = ""
   for f, fund in round.funds {
     spent = plan.paid.sum(row => row[f])
     purposes = fund.purposes?.join("; ") else "any"
@@ -119,7 +125,9 @@ fn balances(round: Round, plan: Plan) -> Text {
     // This is how a misspelled purpose gets noticed.
     for purpose in fund.purposes else [] {
       if round.proposals.any(proposal => proposal.purpose == purpose) { continue }
-      notes.push(["Note: {fund.name} may pay for \"{purpose}\", but no proposal has that purpose."])
+      notes += line(
+        "Note: {fund.name} may pay for \"{purpose}\", but no proposal has that purpose."
+      )
     }
   }
 
@@ -127,7 +135,7 @@ fn balances(round: Round, plan: Plan) -> Text {
   cost = round.cost(plan.portfolio)
   rows.push(["Total", "", "", money(held), money(cost), money(held - cost)])
   section("UNSPENT BALANCES", ["Fund", "Purposes", "Years", "Amount", "Paid", "Unspent"], 3, rows)
-    + indented(unicode.format_table(notes, []), "  ")
+    + notes
 }
 
 fn years(fund: Fund) -> Text {
@@ -137,4 +145,94 @@ fn years(fund: Fund) -> Text {
     (none, some(last)) => "through {last}"
     (none, none) => "any"
   }
+}
+
+// The nearest misses come first, and last those that have no trade.
+fn runners_up(round: Round, plan: Plan) -> Text {
+  var near = List<(Int, Text)>(), far = List<Text>()
+  for p, proposal in round.proposals {
+    match plan.trades[p] else continue {
+      :possible(alternative) => {
+        loss = round.score(plan.portfolio) - round.score(alternative.portfolio)
+        heading = line("{proposal.name}: {price_of_trade(round, plan, alternative)}")
+        near.push((loss, heading + changes(round, plan, p, alternative)))
+      }
+      :unaffordable =>
+        far.push(line("{proposal.name}: no trade helps. {shortfall(round, proposal)}"))
+      :breaks_minimums => far.push(
+        line("{proposal.name}: no trade helps. With it, the regional minimums can't be met.")
+      )
+      :out_of_effort => far.push(
+        line("{proposal.name}: the search stopped before it found a trade. Try a higher --effort.")
+      )
+    }
+  }
+
+  near.sort_by(entry => entry.0)
+  entries = near.map(entry => copy entry.1) + far
+  "RUNNERS-UP\n" + if entries.is_empty() { line("None.") } else { entries.join("\n") }
+}
+
+fn price_of_trade(round: Round, plan: Plan, alternative: Alternative) -> Text {
+  score = round.score(alternative.portfolio)
+  loss = round.score(plan.portfolio) - score
+  price = if loss == 0 {
+    "including it gives the same score."
+  } else {
+    "including it lowers the score by {points(loss)}."
+  }
+
+  ceiling = min(alternative.score_ceiling, plan.score_ceiling)
+  if ceiling == score { return price }
+  "{price} The search stopped early, and another trade may score up to {points(ceiling - score)} more."
+}
+
+// Lists the runner-up, then what it displaces, and then whatever else the freed money brings in.
+fn changes(round: Round, plan: Plan, runner_up: Int, alternative: Alternative) -> Text {
+  var rows: List<(Int, List<Text>)> = [(0, ["Change", "Proposal", "Version", "Score", "Cost"])]
+  for p, proposal in round.proposals {
+    if plan.portfolio[p] == alternative.portfolio[p] { continue }
+    before = plan.portfolio[p].map(version => copy proposal.versions[version])
+    after = alternative.portfolio[p].map(version => copy proposal.versions[version])
+    (rank, verb) = if p == runner_up {
+      (0, "add")
+    } else if after is none {
+      (1, "drop")
+    } else if before is not none {
+      (2, "resize")
+    } else {
+      (3, "add")
+    }
+
+    versions =
+      [before, after].filter_map(version => version.map(each => copy each.name)).join(" -> ")
+    score = (after?.score else 0) - (before?.score else 0)
+    cost = (after?.cost() else 0) - (before?.cost() else 0)
+    rows.push((rank, [verb, proposal.name, versions, signed(points(score)), signed(money(cost))]))
+  }
+
+  score = round.score(alternative.portfolio) - round.score(plan.portfolio)
+  cost = round.cost(alternative.portfolio) - round.cost(plan.portfolio)
+  rows.push((4, ["net", "", "", signed(points(score)), signed(money(cost))]))
+  rows.sort_by(row => row.0)
+  indented(
+    unicode.format_table(rows.map(row => copy row.1), [:left, :left, :left, :right, :right]),
+    "    ",
+  )
+}
+
+fn signed(number: Str) -> Text {
+  if number.starts_with("-") or number is "0" | "0.00" { number } else { "+{number}" }
+}
+
+// Says how near a proposal comes when it has all the funds to itself.
+fn shortfall(round: Round, proposal: Proposal) -> Text {
+  gaps = proposal.versions.map(version => {
+    :short(shortage) = payments.arrange(round.funds, version.installments)
+      else panic("no version of an unaffordable proposal can be paid for")
+    (shortage.cents, copy version.name)
+  })
+
+  (cents, name) = gaps.min() else panic("a proposal has a version")
+  "Even alone, its \"{name}\" version is {money(cents)} short of money that may pay for it."
 }
