@@ -31,11 +31,21 @@ test "bad input is named, and nothing is printed" with scenarios {
   })
 }
 
-test "minimums that can't be met give no portfolio" with scenarios {
+fn refusal(minimum_rows: Str) -> Text {
+  write_file("m.csv", "region,minimum\n{minimum_rows}\n")
+  result = run_command("p.csv f.csv --minimums m.csv")
+  expect result.exit_code == 1 and result.stdout == ""
+  result.stderr
+}
+
+test "minimums that can't be met give no portfolio, and the reason" with scenarios {
   with_example(() => {
-    write_file("m.csv", "region,minimum\nWest,1\n")
-    expect run_command("p.csv f.csv --minimums m.csv")
-      == CommandResult { exit_code: 1, stderr: "grants: the regional minimums can't be met\n" }
+    expect refusal("North,1\nWest,1")
+      == "grants: the minimum of 1.00 for West can't be met: no proposal is in that region\n"
+    expect refusal("North,340000.01").ends_with("its proposals ask for 340,000.00 at most\n")
+    expect refusal("South,500000").ends_with("the funds can't pay for enough of its proposals\n")
+    expect refusal("North,340000\nSouth,400000\nEast,1")
+      == "grants: the funds can't meet these minimums together: North (340,000.00), South (400,000.00)\n"
   })
 }
 

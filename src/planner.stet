@@ -1,9 +1,10 @@
 // Chooses a round's portfolio, and the trade that would include each runner-up.
 import ./audit
+import ./conflict
 import ./payments { Payments }
 import ./program { Program, Selection }
 import ./relaxation { Branch }
-import ./round { Portfolio, Round }
+import ./round { Minimum, Portfolio, Round }
 import ./search
 import ./trades { Trade }
 
@@ -15,7 +16,8 @@ pub data Plan {
   trades: List<Trade?>,  // For each proposal, none if it's awarded.
 }
 
-pub type NoPlan = minimums_unmet | out_of_effort
+// `minimums_unmet` holds the minimums that are at fault.
+pub type NoPlan = minimums_unmet(List<Minimum>) | out_of_effort
 
 // There's a search for each runner-up, so each gets only a part of what the portfolio's does.
 const trades_per_portfolio = 20
@@ -56,7 +58,7 @@ fn propose(round: Round, max_work: Int) -> Proposed {
   greedy = program.topped_up(program.rejections(), everything)
   known: Selection? = if program.keeps_limits(greedy) { greedy } else { none }
   answer = search.maximize(edit program, root, known, max_work)
-  ceiling = answer.ceiling else fail NoPlan.minimums_unmet
+  ceiling = answer.ceiling else fail NoPlan.minimums_unmet(conflict.narrow(round, max_work))
   best = answer.best else fail NoPlan.out_of_effort
 
   costs = program.choices.map(choice => choice.cost)

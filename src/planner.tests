@@ -10,7 +10,7 @@ test "the plan has the best score, and of those the lowest cost" (seed: u32, sca
   round = model.random_round(seed, 6, scale.max_cents, scale.max_score)
   allowed = allowed_portfolios(round)
   best = allowed.max_by(portfolio => (round.score(portfolio), -round.cost(portfolio))) else {
-    expect plan(round, plenty) fails NoPlan.minimums_unmet
+    expect plan(round, plenty) fails NoPlan.minimums_unmet(_)
     return
   }
 

@@ -3,7 +3,7 @@ import unicode { Align }
 import ./audit
 import ./planner { Plan }
 import ./payments
-import ./round { Fund, Proposal, Round }
+import ./round { Fund, Minimum, Proposal, Round }
 import ./sheet { money, points }
 import ./trades { Alternative }
 
@@ -235,4 +235,26 @@ fn shortfall(round: Round, proposal: Proposal) -> Text {
 
   (cents, name) = gaps.min() else panic("a proposal has a version")
   "Even alone, its \"{name}\" version is {money(cents)} short of money that may pay for it."
+}
+
+// Explains why there's no portfolio, given the minimums that are at fault.
+pub fn unmet(round: Round, minimums: [Minimum]) -> Text {
+  [minimum] = minimums else {
+    listed = minimums.map(each => "{each.region} ({money(each.cents)})").join(", ")
+    return "the funds can't meet these minimums together: {listed}"
+  }
+
+  asked = round.proposals.filter(proposal => proposal.region == minimum.region).sum(proposal => {
+    proposal.versions.map(version => version.cost()).max() else panic("a proposal has a version")
+  })
+
+  reason = if asked == 0 {
+    "no proposal is in that region"
+  } else if asked < minimum.cents {
+    "its proposals ask for {money(asked)} at most"
+  } else {
+    "the funds can't pay for enough of its proposals"
+  }
+
+  "the minimum of {money(minimum.cents)} for {minimum.region} can't be met: {reason}"
 }

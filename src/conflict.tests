@@ -1,0 +1,20 @@
+import random
+import ./model
+
+fn can_be_met(round: Round, minimums: List<Minimum>) -> Bool {
+  changed = Round { ..round, minimums }
+  model.all_portfolios(round).any(portfolio => model.is_allowed(changed, portfolio))
+}
+
+test "the minimums that are named can't be met, but any fewer of them can" (seed: u32) {
+  var rng = random.new(seed), round = model.random_round(seed, 6, 10, 9)
+  round.minimums =
+    ["North", "South", "East"].map(region => Minimum { region, cents: rng.below(12) })
+  if can_be_met(round, round.minimums) { return }
+
+  named = narrow(round, 1_000_000_000)
+  expect not can_be_met(round, named)
+  for dropped in named {
+    expect can_be_met(round, named.filter(minimum => minimum != dropped))
+  }
+}
