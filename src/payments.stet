@@ -4,8 +4,8 @@ import ./round { Cents, Fund, Installment }
 // `paid[i][f]` is what fund f pays toward installment i.
 pub type Payments = List<List<Cents>>
 
-// Together, the marked funds hold `cents` less than the installments that no other fund may pay.
-// So no arrangement pays for everything.
+// Every arrangement leaves at least `cents` unpaid. As evidence that something has to be, the
+// marked funds together hold less than the installments that no other fund may pay.
 pub data Shortage { is_drained: List<Bool>, cents: Cents }
 
 pub type Outcome = paid(Payments) | short(Shortage)
@@ -18,9 +18,11 @@ pub fn arrange(funds: [Fund], installments: [Installment]) -> Outcome {
     while flow.left[fund] > 0 and flow.path_from(fund) is some(path) { flow.pay_along(path) }
   }
 
-  missing = flow.unpaid.sum()
-  if missing == 0 { return :paid(flow.paid) }
-  :short(Shortage { is_drained: flow.drained_funds(), cents: missing })
+  if flow.unpaid.find_max_by(cents => cents) is some(worst) and flow.unpaid[worst] > 0 {
+    return :short(Shortage { is_drained: flow.drained_funds(worst), cents: flow.unpaid.sum() })
+  }
+
+  :paid(flow.paid)
 }
 
 // Merges the installments that have the same purpose and year. That makes `arrange` quicker, and
@@ -123,10 +125,11 @@ fn Flow.pay_along(edit self, path: [Step]) {
 }
 
 // Marks the funds that may pay an unpaid installment, then the funds that could take over from
-// those, and so on. Once no path is left, all of them are empty.
-fn Flow.drained_funds(self) -> List<Bool> {
+// those, and so on. Once no path is left, all of them are empty. Starting from just one
+// installment keeps unrelated shortages apart, which gives the search fewer and sharper limits.
+fn Flow.drained_funds(self, unpaid: Int) -> List<Bool> {
   var is_drained = List.filled(@left.size, false)
-  var waiting = List.filled_by(@unpaid.size, i => i).filter(i => @unpaid[i] > 0)
+  var waiting: List<Int> = [unpaid]
   while waiting.pop() is some(installment) {
     for fund in @payers[installment] {
       if is_drained[fund] { continue }
