@@ -1,77 +1,85 @@
-// A small square matrix, stored a row at a time.
-pub type Matrix { order: Int, cells: List<F64> }
+// A small square matrix, factored so that it can solve equations from either side.
+//
+// `cells` holds the LU factors a row at a time, and row i of them came from row `sources[i]`.
+pub type Matrix { order: Int, cells: List<F64>, sources: List<Int> }
 
 // A pivot this small is taken to be rounding error.
 const smallest_pivot = 1e-13
 
-pub inline fn Matrix.filled_by(order: Int, cell: fn(Int, Int) -> F64) -> Matrix {
+// Returns none if the matrix is singular.
+pub inline fn Matrix.factored(order: Int, cell: fn(Int, Int) -> F64) -> Matrix? {
   var cells = List.filled(order * order, 0.0)
   for row in 0..order {
     for column in 0..order { cells[row * order + column] = cell(row, column) }
   }
 
-  Matrix { order, cells }
+  factor(order, cells)
 }
 
-// Gauss-Jordan elimination with partial pivoting. Returns none if the matrix is singular.
-pub fn Matrix.inverse(take self) -> Matrix? {
-  order = @order
-  var left = take @cells
-  var right = Matrix.filled_by(order, (row, column) => if row == column { 1.0 } else { 0.0 }).cells
+// Gaussian elimination with partial pivoting.
+fn factor(order: Int, take cells: List<F64>) -> Matrix? {
+  var sources = List.filled_by(order, row => row)
   for step in 0..order {
     var best = step
     for row in step + 1..order {
-      if left[row * order + step].abs() > left[best * order + step].abs() { best = row }
+      if cells[row * order + step].abs() > cells[best * order + step].abs() { best = row }
     }
 
-    pivot = left[best * order + step]
+    pivot = cells[best * order + step]
     if not pivot.abs() > smallest_pivot { return none }
-    for column in 0..order {
-      left.swap(step * order + column, best * order + column)
-      right.swap(step * order + column, best * order + column)
-      left[step * order + column] /= pivot
-      right[step * order + column] /= pivot
-    }
+    sources.swap(step, best)
+    for column in 0..order { cells.swap(step * order + column, best * order + column) }
 
-    for row in 0..order {
-      factor = left[row * order + step]
-      if row == step or factor == 0.0 { continue }
-      for column in 0..order {
-        left[row * order + column] -= factor * left[step * order + column]
-        right[row * order + column] -= factor * right[step * order + column]
+    for row in step + 1..order {
+      if cells[row * order + step] == 0.0 { continue }
+      ratio = cells[row * order + step] / pivot
+      cells[row * order + step] = ratio
+      for column in step + 1..order {
+        cells[row * order + column] -= ratio * cells[step * order + column]
       }
     }
   }
 
-  Matrix { order, cells: right }
+  Matrix { order, cells, sources }
 }
 
-pub fn Matrix.times_column(self, vector: [F64]) -> List<F64> {
-  var product = List.filled(@order, 0.0)
+inline fn Matrix.at(self, row: Int, column: Int) -> F64 { @cells[row * @order + column] }
+
+// Returns the column x for which the matrix times x is `totals`.
+pub fn Matrix.solve_column(self, totals: [F64]) -> List<F64> {
+  var x = @sources.map(source => totals[source])
   for row in 0..@order {
-    for column in 0..@order {
-      product[row] += @cells[row * @order + column] * vector[column]
-    }
+    for column in 0..row { x[row] -= @at(row, column) * x[column] }
   }
 
-  product
-}
-
-pub fn Matrix.row_times(self, vector: [F64]) -> List<F64> {
-  var product = List.filled(@order, 0.0)
-  for row in 0..@order {
-    for column in 0..@order {
-      product[column] += vector[row] * @cells[row * @order + column]
-    }
+  for row in reverse 0..@order {
+    for column in row + 1..@order { x[row] -= @at(row, column) * x[column] }
+    x[row] /= @at(row, row)
   }
 
-  product
+  x
 }
 
-test "an inverse solves equations from either side" {
-  cells = [[0.0, 2.0], [4.0, 1.0]]
-  inverse = Matrix.filled_by(2, (row, column) => cells[row][column]).inverse() else panic("regular")
-  expect inverse.times_column([6.0, 7.0]) == [1.0, 3.0]
-  expect inverse.row_times([12.0, 5.0]) == [1.0, 3.0]
-  expect Matrix.filled_by(2, (_, _) => 1.0).inverse() is none
+// Returns the row y for which y times the matrix is `totals`.
+pub fn Matrix.solve_row(self, take totals: List<F64>) -> List<F64> {
+  for row in 0..@order {
+    totals[row] /= @at(row, row)
+    for column in row + 1..@order { totals[column] -= totals[row] * @at(row, column) }
+  }
+
+  var y = List.filled(@order, 0.0)
+  for row in reverse 0..@order {
+    y[@sources[row]] = totals[row]
+    for column in 0..row { totals[column] -= totals[row] * @at(row, column) }
+  }
+
+  y
+}
+
+test "equations are solved from either side" {
+  cells = [[0.0, 2.0, 1.0], [4.0, 1.0, 0.0], [2.0, 4.5, 4.0]]
+  matrix = Matrix.factored(3, (row, column) => cells[row][column]) else panic("it isn't singular")
+  expect matrix.solve_column([8.0, 7.0, 23.5]) == [1.0, 3.0, 2.0]
+  expect matrix.solve_row([16.0, 14.0, 9.0]) == [1.0, 3.0, 2.0]
+  expect Matrix.factored(2, (_, _) => 1.0) is none
 }

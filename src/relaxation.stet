@@ -2,7 +2,7 @@
 //
 // Each proposal has a *key* choice, which is taken for whatever share its other choices leave. So
 // the dual simplex method only needs a matrix as large as the number of limits that are tight, and
-// that's inverted afresh at each step, which keeps errors from building up.
+// that's factored afresh at each step, which keeps errors from building up.
 //
 // The simplex method only proposes a price for each limit. `ceiling` holds for any prices at all,
 // so a poor step can slow the search, but can't make it miss a better selection.
@@ -110,32 +110,35 @@ pub fn Branch.solve(edit self, program: Program, wanted: Int) -> Int {
   // Ties can make the simplex method go round in circles, so it only gets so many steps.
   for _ in 0..100 + 4 * @idle.size {
     order = @tight.size
-    work += (order + 4) * (@idle.size + @slacks.size + 2 * order * order + 40)
-    inverse = Matrix
-        .filled_by(order, (row, column) => {
-          @extra(program, program.limits[@tight[row]].scaled, @partials[column].choice)
-        })
-        .inverse() else {
+    work += (order + 4) * (@idle.size + @slacks.size + 5 * order + 40)
+    basis = @basis(program) else {
       self = Branch.new(program, @allowed())
       break
     }
 
-    estimate = @set_shares_and_prices(program, inverse)
+    estimate = @set_shares_and_prices(program, basis)
     if estimate < F64(wanted) * program.goal.scale - 1000.0 * tolerance { break }
     fault = @worst_fault(program) else break
-    if not @mend(program, inverse, fault) { break }
+    if not @mend(program, basis, fault) { break }
   }
 
   work
 }
 
+// How much of each tight limit each partial choice uses. Only rounding can make this singular.
+fn Branch.basis(self, program: Program) -> Matrix? {
+  Matrix.factored(@tight.size, (row, column) => {
+    @extra(program, program.limits[@tight[row]].scaled, @partials[column].choice)
+  })
+}
+
 // Returns the scaled value of the shares.
-fn Branch.set_shares_and_prices(edit self, program: Program, inverse: Matrix) -> F64 {
-  shares = inverse.times_column(@tight.map(limit => @scaled_slack(program, limit)))
+fn Branch.set_shares_and_prices(edit self, program: Program, basis: Matrix) -> F64 {
+  shares = basis.solve_column(@tight.map(limit => @scaled_slack(program, limit)))
   extras = @partials.map(partial => @extra(program, program.goal.scaled, partial.choice))
   var value = F64(@value) * program.goal.scale
   @prices.clear()
-  for at, price in inverse.row_times(extras) {
+  for at, price in basis.solve_row(extras) {
     @partials[at].share = shares[at]
     @prices.push(Price { limit: @tight[at], price: non_negative(price) })
     value += shares[at] * extras[at]
@@ -184,8 +187,8 @@ fn Branch.worst_fault(self, program: Program) -> Fault? {
 }
 
 // Takes one step of the dual simplex method. Returns false if nothing can mend the fault.
-fn Branch.mend(edit self, program: Program, inverse: Matrix, fault: Fault) -> Bool {
-  direction = @price_direction(program, inverse, fault)
+fn Branch.mend(edit self, program: Program, basis: Matrix, fault: Fault) -> Bool {
+  direction = @price_direction(program, basis, fault)
   if fault is :overfilled(at) {
     @partials[at].choice = @swap_key(program, @partials[at].choice)
   }
@@ -215,7 +218,7 @@ fn Branch.mend(edit self, program: Program, inverse: Matrix, fault: Fault) -> Bo
 }
 
 // How the prices have to change to press on the fault, while the other partial choices break even.
-fn Branch.price_direction(self, program: Program, inverse: Matrix, fault: Fault) -> List<Price> {
+fn Branch.price_direction(self, program: Program, basis: Matrix, fault: Fault) -> List<Price> {
   pressure = List.filled_by(@partials.size, index => {
     choice = @partials[index].choice
     match fault {
@@ -230,9 +233,7 @@ fn Branch.price_direction(self, program: Program, inverse: Matrix, fault: Fault)
   })
 
   var direction = List<Price>()
-  for at, price in inverse.row_times(pressure) {
-    direction.push(Price { limit: @tight[at], price })
-  }
+  for at, price in basis.solve_row(pressure) { direction.push(Price { limit: @tight[at], price }) }
 
   if fault is :exceeded(limit) { direction.push(Price { limit, price: 1.0 }) }
   direction
