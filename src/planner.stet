@@ -55,20 +55,20 @@ fn propose(round: Round, max_work: Int) -> Proposed {
   var root = Branch.new(program, everything)
   search.prepare(edit program, edit root)
 
-  greedy = program.topped_up(program.rejections(), everything)
-  known: Selection? = if program.keeps_limits(greedy) { greedy } else { none }
+  costs = program.choices.map(choice => choice.cost)
+  known = search.any_selection(program, everything, costs, max_work)
+    .map(selection => program.topped_up(selection))
   answer = search.maximize(edit program, root, known, max_work)
   ceiling = answer.ceiling else fail NoPlan.minimums_unmet(conflict.narrow(round, max_work))
   best = answer.best else fail NoPlan.out_of_effort
 
-  costs = program.choices.map(choice => choice.cost)
   (cheapest, is_tie_settled) = search.break_tie(program, root, best, costs, max_work)
 
   // A finished search leaves no room to top up, and no trade that scores more. One that was cut
   // short may leave either, and then the better portfolio takes its place.
   var chosen = copy cheapest
   loop {
-    chosen = program.topped_up(chosen, everything)
+    chosen = program.topped_up(chosen)
     portfolio = program.portfolio(chosen)
     found = trades.find_all(program, root, chosen, max_work / trades_per_portfolio)
     if best_alternative(round, found) is some(rival)

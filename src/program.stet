@@ -162,19 +162,10 @@ pub fn Program.broken_limit(self, demand: [Int]) -> Limit? {
 
 pub fn Program.all_choices(self) -> List<Int> { List.filled_by(@choices.size, choice => choice) }
 
-// The selection that rejects every proposal.
-pub fn Program.rejections(self) -> Selection {
-  @all_choices().filter(choice => @choices[choice].version is none)
-}
-
-pub fn Program.keeps_limits(self, selection: Selection) -> Bool {
-  @limits.all(limit => selection.sum(choice => limit.weights[choice]) <= limit.most)
-}
-
-// Adds each candidate that can be paid for, if its proposal is still rejected, taking those with
+// Adds each version that can be paid for, if its proposal is still rejected, taking those with
 // the most score for their cost first. Awards only use up room, so one pass leaves none that fits.
-pub fn Program.topped_up(self, take selection: Selection, candidates: [Int]) -> Selection {
-  awards = candidates.filter(choice => @choices[choice].version is not none)
+pub fn Program.topped_up(self, take selection: Selection) -> Selection {
+  awards = @all_choices().filter(choice => @choices[choice].version is not none)
   var demand = @demand(selection)
   for index in awards.sorted_by(each => F64(@choices[each].cost) / F64(@choices[each].score)) {
     choice = @choices[index]

@@ -1,5 +1,9 @@
 import ./model
 
+fn Program.keeps_limits(self, selection: Selection) -> Bool {
+  @limits.all(limit => selection.sum(choice => limit.weights[choice]) <= limit.most)
+}
+
 test "a limit is rounded to what its weights can add up to" {
   expect Limit.new([0, 300, 600], 1000).most == 3
   expect Limit.new([0, -300, -600], -1000).most == -4

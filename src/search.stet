@@ -42,12 +42,9 @@ pub fn maximize(
   take known: Selection?,
   max_work: Int,
 ) -> Answer {
-  prepare(edit program, edit root)
-  (least, most) = value_range(program, root)
-  wanted = if known is some(selection) { program.value(selection) + 1 } else { least }
-  var search = Search { best: known, wanted, work_left: max_work }
-  search.dive(edit program, root)
-  while search.work_left > 0 and search.next() is some(branch) { search.dive(edit program, branch) }
+  (_, most) = value_range(program, root)
+  var search = Search.start(edit program, root, known, max_work)
+  while search.dive_again(edit program) {}
 
   var ceiling = search.best.map(selection => program.value(selection))
   open = (search.waiting.unordered() + search.stack).map(each => each.ceiling).max()
@@ -56,6 +53,23 @@ pub fn maximize(
   }
 
   Answer { best: search.best, ceiling }
+}
+
+// Returns the first valid selection that turns up in a search for a low total penalty.
+//
+// A search for the best score presses against every limit at once, and under tight minimums it can
+// run out of work with nothing to show. Under a gentler goal a selection turns up quickly, and
+// gives that search a start.
+pub fn any_selection(
+  take program: Program,
+  allowed: [Int],
+  penalties: [Int],
+  max_work: Int,
+) -> Selection? {
+  program.goal = Goal.new(penalties.map(penalty => -penalty))
+  var search = Search.start(edit program, Branch.new(program, allowed), none, max_work)
+  while search.best is none and search.dive_again(edit program) {}
+  search.best
 }
 
 // Of the selections in `root` that are worth as much as `best`, looks for the one with the lowest
@@ -92,15 +106,36 @@ fn value_range(program: Program, branch: Branch) -> (Int, Int) {
 
 fn is_more_promising(a: Waiting, b: Waiting) -> Bool { a.ceiling > b.ceiling }
 
-fn Search.next(edit self) -> Branch? {
-  loop {
-    next = try (@stack.pop() else @waiting.pop(is_more_promising))
-    if next.ceiling >= F64(@wanted) { return next.branch }
+// Makes the first dive, however little work is allowed.
+fn Search.start(
+  edit program: Program,
+  take root: Branch,
+  take known: Selection?,
+  max_work: Int,
+) -> Search {
+  prepare(edit program, edit root)
+  wanted = if known is some(selection) {
+    program.value(selection) + 1
+  } else {
+    value_range(program, root).0
   }
+
+  var search = Search { best: known, wanted, work_left: max_work }
+  search.dive(edit program, Waiting { branch: root, ceiling: F64.infinity() })
+  search
+}
+
+// Returns false if there's no branch left to try, or no work left to try it with.
+fn Search.dive_again(edit self, edit program: Program) -> Bool {
+  if @work_left <= 0 { return false }
+  next = @stack.pop() else @waiting.pop(is_more_promising) else return false
+  if next.ceiling >= F64(@wanted) { @dive(edit program, next) }
+  true
 }
 
 // Follows the likelier side of each split to its end, and leaves the other sides waiting.
-fn Search.dive(edit self, edit program: Program, take branch: Branch) {
+fn Search.dive(edit self, edit program: Program, take start: Waiting) {
+  var branch = take start.branch, lowest_ceiling = start.ceiling
   loop {
     @work_left -= branch.solve(program, @wanted) + program.proposal_count
     if branch.value >= @wanted and branch.keys_keep_limits() {
@@ -117,7 +152,9 @@ fn Search.dive(edit self, edit program: Program, take branch: Branch) {
     if ceiling < F64(@wanted) { return }
     branch.drop_hopeless(program, ceiling, @wanted)
 
-    other = Waiting { branch: branch.split(program) else return, ceiling }
+    // If the simplex method stopped early, a ceiling from before the split may be the lower one.
+    lowest_ceiling = min(lowest_ceiling, ceiling)
+    other = Waiting { branch: branch.split(program) else return, ceiling: lowest_ceiling }
     if @waiting.size * program.choices.size < max_waiting_choices {
       @waiting.push(other, is_more_promising)
     } else {

@@ -35,29 +35,17 @@ fn find(
 ) -> Trade {
   if not root.ban(program, rejection) { return :unaffordable }
 
-  known = greedy_trade(program, chosen, program.choices[rejection].proposal)
+  changes =
+    program.all_choices().map(choice => Int(chosen[program.choices[choice].proposal] != choice))
+  known = search.any_selection(program, root.allowed(), changes, max_work)
   answer = search.maximize(edit program, root, known, max_work)
   ceiling = answer.ceiling else return :breaks_minimums
   best = answer.best else return :out_of_effort
 
   // Among equal scores, the trade that disturbs the fewest proposals is the one worth reading.
-  changes =
-    program.all_choices().map(choice => Int(chosen[program.choices[choice].proposal] != choice))
   (simplest, _) = search.break_tie(program, root, best, changes, max_work)
   :possible(Alternative {
     portfolio: program.portfolio(simplest),
     score_ceiling: ceiling * program.goal.unit,
   })
-}
-
-// Gives the search a start: the proposal's cheapest version, and the awards that still fit.
-fn greedy_trade(program: Program, chosen: Selection, proposal: Int) -> Selection? {
-  versions = program.all_choices().filter(choice => {
-    program.choices[choice].proposal == proposal and program.choices[choice].version is not none
-  })
-
-  var selection = program.rejections()
-  selection[proposal] = try versions.min_by(choice => program.choices[choice].cost)
-  selection = program.topped_up(selection, chosen)
-  if program.keeps_limits(selection) { selection } else { none }
 }
