@@ -294,7 +294,7 @@ pub fn Branch.ceiling(self, program: Program) -> F64 {
 // Rules out each idle choice whose loss alone would bring the ceiling below `wanted`.
 pub fn Branch.drop_hopeless(edit self, program: Program, ceiling: F64, wanted: Int) {
   margin = (ceiling - F64(wanted)) * program.goal.scale
-  @idle = @idle.filter(choice => -@gain(program, choice) <= margin)
+  @idle = @idle.filter(choice => not -@gain(program, choice) > margin)  // A NaN rules nothing out.
 }
 
 pub fn Branch.keys_keep_limits(self) -> Bool { @slacks.all(slack => slack >= 0) }
