@@ -71,6 +71,40 @@ test "a runner-up may tie, or be shut out by a minimum" with scenarios {
   })
 }
 
+test "a search that's cut short says so, and doesn't call the minimums impossible" with scenarios {
+  with_example(() => {
+    hurried = run_command("p.csv f.csv --effort 0").stdout
+    expect hurried.contains("The search stopped early, and one may score up to")
+    expect hurried.contains("The search stopped early, and another trade may score up to")
+
+    // No set of these costs comes to exactly 22, but it takes a search to see that.
+    write_file(
+      "p.csv",
+      "proposal,region,purpose,score,2027\nA,N,w,1,7\nB,N,w,1,11\nC,N,w,1,13\nD,N,w,1,17\n",
+    )
+    write_file("f.csv", "fund,amount,purposes,last_year\nF,22,any,\n")
+    write_file("m.csv", "region,minimum\nN,22\n")
+    expect run_command("p.csv f.csv --minimums m.csv --effort 0").exit_code == 3
+    expect run_command("p.csv f.csv --minimums m.csv").exit_code == 1
+  })
+}
+
+test "identical proposals, and no proposals or funds at all, are planned exactly" with scenarios {
+  with_example(() => {
+    header = "proposal,region,purpose,score,2027\n"
+    write_file("p.csv", header + List.filled_by(40, n => "Well {n},N,water,7,1000\n").join(""))
+    write_file("f.csv", "fund,amount,purposes,last_year\nF,20500,any,\n")
+    printed = run_command("p.csv f.csv").stdout
+    expect printed.contains("This portfolio scores 140. None scores more, or as much for less")
+    expect printed.count("gives the same score.\n") == 20 and printed.count("drop") == 20
+
+    write_file("p.csv", header)
+    write_file("f.csv", "fund,amount,purposes,last_year\n")
+    expect run_command("p.csv f.csv").stdout
+      .contains("Funds 0 of 0 proposals, with 0.00 of the 0.00")
+  })
+}
+
 test "a fund that no proposal can use is pointed out, and stays unspent" with scenarios {
   with_example(() => {
     write_file("f.csv", "fund,amount,purposes,last_year\nWells,900000,watr,\n")

@@ -55,13 +55,12 @@ fn propose(round: Round, max_work: Int) -> Proposed {
   var root = Branch.new(program, everything)
   search.prepare(edit program, edit root)
 
-  costs = program.choices.map(choice => choice.cost)
-  known = search.any_selection(program, everything, costs, max_work)
-    .map(selection => program.topped_up(selection))
+  known = search.frugal_selection(program, everything, max_work)
   answer = search.maximize(edit program, root, known, max_work)
   ceiling = answer.ceiling else fail NoPlan.minimums_unmet(conflict.narrow(round, max_work))
   best = answer.best else fail NoPlan.out_of_effort
 
+  costs = program.choices.map(choice => choice.cost)
   (cheapest, is_tie_settled) = search.break_tie(program, root, best, costs, max_work)
 
   // A finished search leaves no room to top up, and no trade that scores more. One that was cut

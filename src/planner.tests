@@ -59,6 +59,7 @@ test "a search that's cut short still leaves no room for a rejected proposal" (s
   expect found.score_ceiling >= round.score(plan(round, plenty).portfolio)
   for p, proposal in round.proposals {
     if found.portfolio[p] is not none { continue }
+    expect found.trades[p] is some(:possible(_) | :unaffordable)
     if found.trades[p] is some(:possible(alternative)) {
       expect round.score(alternative.portfolio) <= round.score(found.portfolio)
     }

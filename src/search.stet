@@ -15,6 +15,7 @@ type Search {
   work_left: Int,
   waiting: Heap<Waiting> = Heap(),
   stack: List<Waiting> = [],
+  max_waiting: Int,  // Past this many, branches go on the stack.
 }
 
 // Once the waiting branches hold this many choices, the search goes depth first, which takes no
@@ -72,6 +73,12 @@ pub fn any_selection(
   search.best
 }
 
+// Meets the minimums cheaply, and then spends what's left. With no minimums, this always succeeds.
+pub fn frugal_selection(program: Program, allowed: [Int], max_work: Int) -> Selection? {
+  costs = program.choices.map(choice => choice.cost)
+  program.topped_up(try any_selection(program, allowed, costs, max_work))
+}
+
 // Of the selections in `root` that are worth as much as `best`, looks for the one with the lowest
 // total penalty. Also returns whether the search finished.
 pub fn break_tie(
@@ -120,7 +127,13 @@ fn Search.start(
     value_range(program, root).0
   }
 
-  var search = Search { best: known, wanted, work_left: max_work }
+  var search = Search {
+    best: known,
+    wanted,
+    work_left: max_work,
+    max_waiting: max_waiting_choices / (program.choices.size + 1),
+  }
+
   search.dive(edit program, Waiting { branch: root, ceiling: F64.infinity() })
   search
 }
@@ -155,7 +168,7 @@ fn Search.dive(edit self, edit program: Program, take start: Waiting) {
     // If the simplex method stopped early, a ceiling from before the split may be the lower one.
     lowest_ceiling = min(lowest_ceiling, ceiling)
     other = Waiting { branch: branch.split(program) else return, ceiling: lowest_ceiling }
-    if @waiting.size * program.choices.size < max_waiting_choices {
+    if @waiting.size < @max_waiting {
       @waiting.push(other, is_more_promising)
     } else {
       @stack.push(other)

@@ -1,4 +1,5 @@
 import ./model
+import ./round { Fund, Round }
 
 const plenty = 1_000_000_000
 
@@ -22,4 +23,34 @@ test "the search finds the best score that any portfolio has" (seed: u32, scale:
   if best_score is some(score) {
     expect early.ceiling is some(ceiling) and ceiling * hurried.goal.unit >= score
   }
+}
+
+// The best score for a round that has one unrestricted fund, by dynamic programming.
+fn best_by_table(round: Round, cents: Int) -> Int {
+  var best = List.filled(cents + 1, 0)
+  for proposal in round.proposals {
+    for budget in reverse 0..cents + 1 {
+      for version in proposal.versions {
+        cost = version.installments.sum(installment => installment.cents)
+        if cost <= budget {
+          best[budget] = max(best[budget], best[budget - cost] + version.score)
+        }
+      }
+    }
+  }
+
+  best[cents]
+}
+
+test "a larger round agrees with a table, even if memory forces the search depth first" (
+  seed: u32,
+  is_depth_first: Bool,
+) {
+  funds: List<Fund> = [Fund { name: "General", cents: 700 }]
+  round = Round { proposals: model.random_round(seed, 60, 40, 100).proposals, funds }
+  var program = Program.new(round)
+  var search = Search.start(edit program, whole(program), none, plenty)
+  if is_depth_first { search.max_waiting = 0 }
+  while search.dive_again(edit program) {}
+  expect search.best.map(best => round.score(program.portfolio(best))) == best_by_table(round, 700)
 }

@@ -38,6 +38,7 @@ fn find(
   changes =
     program.all_choices().map(choice => Int(chosen[program.choices[choice].proposal] != choice))
   known = search.any_selection(program, root.allowed(), changes, max_work)
+    else search.frugal_selection(program, root.allowed(), max_work)
   answer = search.maximize(edit program, root, known, max_work)
   ceiling = answer.ceiling else return :breaks_minimums
   best = answer.best else return :out_of_effort
