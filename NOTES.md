@@ -20,3 +20,24 @@
 5. Every region gets at least its minimum.
 6. A trade that's shown can really be made: the portfolio after it keeps rules 1, 2, 3 and 5.
 7. A portfolio or a trade is only called the best if none scores higher.
+
+## Other rules
+- Of portfolios with the same score, the cheapest is chosen. If they cost the same too, the choice
+  is repeatable but arbitrary, and the proposal left out shows a trade with the same score.
+- Of trades with the same score, the one that changes the fewest proposals is shown. If the effort
+  runs out during that tie-break, the simplest so far is shown, without a remark.
+- Runners-up are listed by the score that their trades lose, least first, and those with no trade
+  come last. Each trade stands alone: two of them may not be possible together.
+- A fund's amount is one pot for all its years, and earns nothing. A yearly budget is a fund whose
+  first and last years are the same. Today's date plays no part.
+- Money that expires soonest is spent first, then money with the fewest purposes, and then funds go
+  in the order of their file.
+- A proposal has one region and one purpose, which all its versions have to repeat.
+- A score is above 0, with two decimals at most. A version has to cost something.
+- An amount has two decimals at most, and is never rounded. It may begin with $, and have commas
+  between thousands. A blank cost is 0. Years have four digits.
+- The costs, the scores and the funds each have to add up to less than 92,233,720,368,547,758.07.
+- Names and column titles match whatever their case, and names are shown as first spelled.
+- An unknown column, a blank `purposes`, or a repeated version, fund or minimum is refused, so that
+  a slip can't drop a cost or lift a restriction.
+- A fund's purpose that no proposal has is pointed out under the balances, in case it's misspelled.
