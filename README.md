@@ -37,7 +37,7 @@ are much harder: with 150 proposals and 20 one-year funds, the search stopped af
 within 0.5% of the best possible score, and many of its trades were far from settled.
 
 Wherever the search stops early, the report says so, and how much better an answer might be.
-`--effort 100` searches ten times as long as the default, and `--effort 0` gives a rough answer
+`--effort 100` searches up to ten times as long as the default, and `--effort 0` gives a rough answer
 quickly. The same input and effort always give the same report.
 
 ## What's proved, and what's only tested

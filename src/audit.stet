@@ -83,8 +83,6 @@ pub fn installments_of(round: Round, portfolio: Portfolio) -> List<Installment> 
 
   var installments = List<Installment>()
   for p, proposal in round.proposals {
-    invariant installments == owed(round, portfolio, p)
-
     if portfolio[p] is some(version) {
       installments.extend(proposal.versions[version].installments)
     }
@@ -99,8 +97,6 @@ pub fn region_total(round: Round, portfolio: Portfolio, region: Str) -> Int {
 
   var total = 0
   for p, proposal in round.proposals {
-    invariant total == received(round, portfolio, region, p)
-
     if proposal.region == region and portfolio[p] is some(version) {
       total += proposal.versions[version].cost()
     }

@@ -71,15 +71,11 @@ pub fn check_shortage(funds: [Fund], installments: [Installment], marked: [Bool]
 
   var available = 0
   for f, fund in funds {
-    invariant available == held(funds, marked, f)
-
     if marked[f] { available += fund.cents }
   }
 
   var needed = 0
-  for i, installment in installments {
-    invariant needed == dependent_cost(funds, marked, installments[..i])
-
+  for installment in installments {
     if not has_other_payer(funds, marked, installment) { needed += installment.cents }
   }
 
@@ -123,6 +119,8 @@ proof fn payments_fit(
 
   if pays_all(funds, installments, paid) {
     dependent_cost_is_drawn(funds, marked, installments, paid)
+
+    // This is the other half of the argument: no fund is overdrawn.
     drawn_is_held(funds, marked, paid, funds.size)
   }
 }
@@ -144,9 +142,7 @@ proof fn dependent_cost_is_drawn(
   require every i in 0..paid.size { pays_one(funds, installments[i], paid[i]) }
   claim dependent_cost(funds, marked, installments) <= drawn(paid, marked, funds.size)
 
-  if paid.size == 0 {
-    drawn_is_held(funds, marked, paid, funds.size)
-  } else {
+  if paid.size > 0 {
     last = paid.size - 1
     dependent_cost_is_drawn(funds, marked, installments[..last], paid[..last])
     last_row_is_drawn(funds, marked, installments[last], paid, funds.size)
