@@ -12,7 +12,10 @@ pub spec fn is_portfolio(round: Round, portfolio: [Size?]) -> Bool {
   }
 }
 
-spec fn owed_to(proposal: Proposal, award: Size?) -> [Installment] {
+pub spec fn owed_to(proposal: Proposal, award: Size?) -> [Installment] {
+  // So a rule about an installment's purpose is one about its proposal's.
+  claim every installment in result { installment.purpose == proposal.purpose }
+
   if award is some(version) and version < proposal.versions.size {
     proposal.versions[version].installments
   } else {

@@ -32,3 +32,14 @@ test "an overdraft, a missed minimum and a needless rejection are each stopped" 
   expect tasks.isolated(() => settle(round, [none, 0, none])) fails tasks.StopReport { .. }
   expect tasks.isolated(() => confirm_full(round, [0, none, none])) fails tasks.StopReport { .. }
 }
+
+test "a proposal can't have an installment for another purpose" {
+  sim.allow_panics(1)
+  versions = well("A", "North", 6).versions
+  expect tasks.isolated(() => Proposal {
+    name: "A",
+    region: "North",
+    purpose: "clinic",
+    versions,
+  }) fails tasks.StopReport { .. }
+}

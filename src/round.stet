@@ -11,7 +11,12 @@ pub type Score = Int where it > 0
 
 pub data Installment { purpose: Text, year: Year, cents: Cents }
 pub data Version { name: Text, score: Score, installments: List<Installment> }
+
+// Funds are matched to an installment's purpose, and the report shows the proposal's, so the two
+// have to be the same.
 pub data Proposal { name: Text, region: Text, purpose: Text, versions: List<Version> }
+  where every version in versions { version.is_for(purpose) }
+
 pub data Minimum { region: Text, cents: Cents }
 
 // A restriction that's none doesn't apply.
@@ -26,6 +31,10 @@ pub data Fund {
 pub data Round { proposals: List<Proposal>, funds: List<Fund>, minimums: List<Minimum> = [] }
 
 pub fn Version.cost(self) -> Int { @installments.sum(installment => installment.cents) }
+
+pub fn Version.is_for(self, purpose: Str) -> Bool {
+  @installments.all(installment => installment.purpose == purpose)
+}
 
 pub fn Fund.permits(self, installment: Installment) -> Bool {
   if @first_year is some(first) and installment.year < first { return false }
