@@ -1,7 +1,7 @@
 // The rules about a whole portfolio. Whatever the search proposes comes through here before it's
 // shown, and a panic means that the search or the flow has a bug.
 import ./payments { Payments }
-import ./round { Installment, Portfolio, Proposal, Round }
+import ./round { Fund, Installment, Portfolio, Proposal, Round }
 import ./rules
 import ./trades { Trade }
 
@@ -62,16 +62,34 @@ pub spec fn is_full(round: Round, portfolio: [Size?]) -> Bool {
   }
 }
 
-// A rejected proposal has a trade. If that offers a portfolio, the proposal is in it, and it can be
-// funded.
-spec fn is_real_trade(round: Round, proposal: Int, award: Size?, trade: Trade?) -> Bool {
-  (trade is none) == (award is not none)
-    and if trade is some(:possible(alternative)) {
-      alternative.portfolio.get(proposal) is some(some(_))
-        and any paid: Payments { is_funded(round, alternative.portfolio, paid) }
-    } else {
-      true
+// Some version of the proposal could be paid for if it had all the funds to itself.
+pub spec fn is_affordable(funds: [Fund], proposal: Proposal) -> Bool {
+  any version in proposal.versions { rules.is_payable(funds, version.installments) }
+}
+
+// This is what "no trade helps" tells an applicant: whatever else is dropped or resized, no
+// portfolio that can be funded has their proposal in it.
+pub spec fn is_shut_out(round: Round, proposal: Int) -> Bool {
+  every portfolio: Portfolio {
+    every paid: Payments {
+      if is_funded(round, portfolio, paid) { portfolio.get(proposal) is not some(some(_)) }
     }
+  }
+}
+
+// A rejected proposal is offered a portfolio that has it and can be funded, or else told why not.
+spec fn is_real_trade(round: Round, p: Int, award: Size?, trade: Trade?) -> Bool {
+  proposal = round.proposals.get(p) else return false
+  if trade is not some(outcome) { return award is not none }
+  award is none and match outcome {
+    :possible(alternative) => alternative.portfolio.get(p) is some(some(_))
+      and any paid: Payments { is_funded(round, alternative.portfolio, paid) }
+    :unaffordable => not is_affordable(round.funds, proposal) and is_shut_out(round, p)
+
+    // Without minimums, awarding nothing else is a trade.
+    :breaks_minimums | :out_of_effort => is_affordable(round.funds, proposal)
+      and any minimum in round.minimums { minimum.cents > 0 }
+  }
 }
 
 pub spec fn are_real_trades(round: Round, portfolio: [Size?], trades: [Trade?]) -> Bool {
@@ -150,11 +168,67 @@ pub fn confirm_trades(round: Round, portfolio: Portfolio, trades: [Trade?]) {
   for p, trade in trades { confirm_trade(round, p, portfolio[p], trade) }
 }
 
-fn confirm_trade(round: Round, proposal: Int, award: Size?, trade: Trade?) {
-  claim is_real_trade(round, proposal, award, trade)
+fn confirm_trade(round: Round, p: Int, award: Size?, trade: Trade?) {
+  claim is_real_trade(round, p, award, trade)
 
+  proposal = round.proposals[p]
   if (trade is none) != (award is not none) { panic("only a rejected proposal has a trade") }
-  some(:possible(alternative)) = trade else return
-  if alternative.portfolio[proposal] is none { panic("a trade includes its proposal") }
-  _ = settle(round, alternative.portfolio)
+  match trade else return {
+    :possible(alternative) => {
+      if alternative.portfolio[p] is none { panic("a trade includes its proposal") }
+      _ = settle(round, alternative.portfolio)
+    }
+    :unaffordable => {
+      if can_afford(round.funds, proposal) { panic("an unaffordable proposal can be paid for") }
+      proof unaffordable_is_shut_out(round, p)
+    }
+    :breaks_minimums | :out_of_effort => {
+      if not can_afford(round.funds, proposal) { panic("the trade hides a shortage of money") }
+      if round.minimums.all(minimum => minimum.cents == 0) {
+        panic("with no minimums, a proposal that can be paid for has a trade")
+      }
+    }
+  }
+}
+
+fn can_afford(funds: [Fund], proposal: Proposal) -> Bool {
+  claim result == is_affordable(funds, proposal)
+
+  for version in proposal.versions {
+    if rules.can_pay(funds, version.installments) { return true }
+  }
+
+  false
+}
+
+proof fn unaffordable_is_shut_out(round: Round, p: Int) {
+  require 0 <= p < round.proposals.size, not is_affordable(round.funds, round.proposals[p])
+  claim is_shut_out(round, p)
+
+  prove every portfolio: Portfolio {
+    every paid: Payments {
+      if is_funded(round, portfolio, paid) { portfolio[p] is none }
+    }
+  } by {
+    award_is_payable(round, portfolio, paid, p, portfolio.size)
+  }
+}
+
+// If the first `count` awards can be paid for together, so can each of them alone.
+proof fn award_is_payable(round: Round, portfolio: Portfolio, paid: Payments, p: Int, count: Int) {
+  require is_portfolio(round, portfolio), 0 <= p < count <= portfolio.size
+  require rules.pays_all(round.funds, owed(round, portfolio, count), paid)
+  claim rules.is_payable(round.funds, owed_to(round.proposals[p], portfolio[p]))
+  decreases count
+
+  earlier = owed(round, portfolio, count - 1)
+  rules.parts_are_paid(
+    round.funds,
+    earlier,
+    owed_to(round.proposals[count - 1], portfolio[count - 1]),
+    paid,
+  )
+  if p < count - 1 {
+    award_is_payable(round, portfolio, paid[..earlier.size], p, count - 1)
+  }
 }

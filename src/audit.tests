@@ -1,6 +1,6 @@
 import sim
 import tasks
-import ./round { Fund, Minimum, Version }
+import ./round { Minimum, Version }
 
 fn well(name: Str, region: Str, cents: Int) -> Proposal {
   installments: List<Installment> = [Installment { purpose: "water", year: 2027, cents }]
@@ -42,4 +42,23 @@ test "a proposal can't have an installment for another purpose" {
     purpose: "clinic",
     versions,
   }) fails tasks.StopReport { .. }
+}
+
+fn is_accepted(round: Round, p: Int, trade: Trade) -> Bool {
+  tasks.isolated(() => confirm_trade(round, p, none, trade)) catch _ { return false }
+  true
+}
+
+test "the reason for having no trade has to fit the money and the minimums" {
+  sim.allow_panics(3)
+  vague = each(Trade.breaks_minimums, :out_of_effort)
+  var round = three_wells()
+  round.proposals.push(well("D", "South", 11))
+  expect is_accepted(round, 3, :unaffordable) and not is_accepted(round, 3, vague)
+
+  round.proposals[3] = well("D", "South", 10)
+  expect is_accepted(round, 3, vague) and not is_accepted(round, 3, :unaffordable)
+
+  round.minimums = []
+  expect not is_accepted(round, 3, vague)
 }

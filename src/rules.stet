@@ -27,6 +27,27 @@ pub spec fn pays_all(funds: [Fund], installments: [Installment], paid: [List<Cen
     and every f in 0..funds.size { spent(paid, f) <= funds[f].cents }
 }
 
+// Some arrangement of payments covers these installments.
+pub spec fn is_payable(funds: [Fund], installments: [Installment]) -> Bool {
+  any paid: Payments { pays_all(funds, installments, paid) }
+}
+
+// Asks the flow, and checks its answer either way.
+pub fn can_pay(funds: [Fund], installments: [Installment]) -> Bool {
+  claim result == is_payable(funds, installments)
+
+  match payments.arrange(funds, installments) {
+    :paid(paid) => check_payments(funds, installments, paid) or panic("the payments are wrong")
+    :short(shortage) => {
+      if not check_shortage(funds, installments, shortage.is_drained) {
+        panic("the shortage is wrong")
+      }
+
+      false
+    }
+  }
+}
+
 pub fn check_payments(funds: [Fund], installments: [Installment], paid: Payments) -> Bool {
   claim result == pays_all(funds, installments, paid)
 
@@ -163,5 +184,20 @@ proof fn last_row_is_drawn(
 
   if count > 0 {
     last_row_is_drawn(funds, marked, installment, paid, count - 1)
+  }
+}
+
+// Payments for two lists of installments together split into payments for each.
+pub proof fn parts_are_paid(
+  funds: [Fund],
+  first: [Installment],
+  second: [Installment],
+  paid: Payments,
+) {
+  require pays_all(funds, first + second, paid)
+  claim pays_all(funds, first, paid[..first.size]) and pays_all(funds, second, paid[first.size..])
+
+  prove every f in 0..funds.size {
+    spent(paid, f) == spent(paid[..first.size], f) + spent(paid[first.size..], f)
   }
 }
