@@ -232,3 +232,10 @@ proof fn award_is_payable(round: Round, portfolio: Portfolio, paid: Payments, p:
     award_is_payable(round, portfolio, paid[..earlier.size], p, count - 1)
   }
 }
+
+pub proof fn owed_grows(round: Round, portfolio: [Size?], count: Int, more: Int) {
+  require 0 <= count <= more <= portfolio.size, more <= round.proposals.size
+  claim owed(round, portfolio, count).is_prefix_of(owed(round, portfolio, more))
+
+  if count < more { owed_grows(round, portfolio, count, more - 1) }
+}

@@ -22,13 +22,15 @@ pub type NoPlan = minimums_unmet(List<Minimum>) | out_of_effort
 // There's a search for each runner-up, so each gets only a part of what the portfolio's does.
 const trades_per_portfolio = 20
 
+pub spec fn is_sound(round: Round, plan: Plan) -> Bool {
+  audit.is_funded(round, plan.portfolio, plan.paid)
+    and audit.is_full(round, plan.portfolio)
+    and audit.are_real_trades(round, plan.portfolio, plan.trades)
+}
+
 // `max_work` limits each search for the portfolio (see `search.maximize`).
 pub fn plan(round: Round, max_work: Int) -> Plan {
-  claim if succeeds { audit.is_funded(round, result.portfolio, result.paid) }
-  claim if succeeds { audit.is_full(round, result.portfolio) }
-  claim if succeeds {
-    audit.are_real_trades(round, result.portfolio, result.trades)
-  }
+  claim if succeeds { is_sound(round, result) }
 
   proposed = propose(round, max_work)
   audit.confirm_full(round, proposed.portfolio)

@@ -5,15 +5,19 @@ import ./planner { Plan }
 import ./payments
 import ./round { Fund, Minimum, Proposal, Round }
 import ./sheet { money, points }
+import ./statement { Balance, Statement }
 import ./trades { Alternative }
 
 pub fn write(round: Round, plan: Plan) -> Text {
+  proved require planner.is_sound(round, plan)
+
+  accounts = statement.draw_up(round, plan.portfolio, plan.paid)
   [
-    summary(round, plan),
+    summary(round, plan, accounts),
     awards(round, plan),
-    schedule(round, plan),
+    schedule(round, accounts),
     regions(round, plan),
-    balances(round, plan),
+    balances(round, accounts),
     runners_up(round, plan),
   ].join("\n")
 }
@@ -37,9 +41,8 @@ fn indented(text: Str, margin: Str) -> Text {
 // Like a table's cell, this can't hold control characters, which a name from the input might have.
 fn line(text: Str) -> Text { indented(unicode.format_table([[text]], []), "  ") }
 
-fn summary(round: Round, plan: Plan) -> Text {
+fn summary(round: Round, plan: Plan, accounts: Statement) -> Text {
   count = plan.portfolio.count(award => award is not none)
-  held = round.funds.sum(fund => fund.cents)
   score = round.score(plan.portfolio)
   verdict = if plan.score_ceiling > score {
     "The search stopped early, and one may score up to {points(plan.score_ceiling)}. Try a higher --effort."
@@ -51,7 +54,7 @@ fn summary(round: Round, plan: Plan) -> Text {
 
   """
     PORTFOLIO
-      Funds {count} of {round.proposals.size.with_noun("proposal", "proposals")}, with {money(round.cost(plan.portfolio))} of the {money(held)} available.
+      Funds {count} of {round.proposals.size.with_noun("proposal", "proposals")}, with {money(accounts.total.paid)} of the {money(accounts.total.held)} available.
       This portfolio scores {points(score)}. {verdict}
 
     """
@@ -75,23 +78,16 @@ fn awards(round: Round, plan: Plan) -> Text {
 }
 
 // An installment that several funds share has a line for each.
-fn schedule(round: Round, plan: Plan) -> Text {
-  var rows = List<List<Text>>(), next = 0
-  for p, proposal in round.proposals {
-    for installment in proposal.versions[plan.portfolio[p] else continue].installments {
-      for f, cents in plan.paid[next] {
-        if cents == 0 { continue }
-        rows.push([
-          proposal.name,
-          "{installment.year}",
-          round.funds[f].name,
-          money(cents),
-          money(installment.cents),
-        ])
-      }
-
-      next += 1
-    }
+fn schedule(round: Round, accounts: Statement) -> Text {
+  var rows = List<List<Text>>()
+  for payment in accounts.payments {
+    rows.push([
+      round.proposals[payment.proposal].name,
+      "{payment.year}",
+      round.funds[payment.fund].name,
+      money(payment.cents),
+      money(payment.due),
+    ])
   }
 
   section("PAYMENTS", ["Proposal", "Year", "Fund", "Pays", "Of installment"], 2, rows)
@@ -108,19 +104,11 @@ fn regions(round: Round, plan: Plan) -> Text {
   section("REGIONS", ["Region", "Minimum", "Awarded"], 2, rows)
 }
 
-fn balances(round: Round, plan: Plan) -> Text {
+fn balances(round: Round, accounts: Statement) -> Text {
   var rows = List<List<Text>>(), notes = ""
   for f, fund in round.funds {
-    spent = plan.paid.sum(row => row[f])
     purposes = fund.purposes?.join("; ") else "any"
-    rows.push([
-      fund.name,
-      purposes,
-      years(fund),
-      money(fund.cents),
-      money(spent),
-      money(fund.cents - spent),
-    ])
+    rows.push(balance_row([fund.name, purposes, years(fund)], accounts.balances[f]))
 
     // This is how a misspelled purpose gets noticed.
     for purpose in fund.purposes else [] {
@@ -131,11 +119,13 @@ fn balances(round: Round, plan: Plan) -> Text {
     }
   }
 
-  held = round.funds.sum(fund => fund.cents)
-  cost = round.cost(plan.portfolio)
-  rows.push(["Total", "", "", money(held), money(cost), money(held - cost)])
+  rows.push(balance_row(["Total", "", ""], accounts.total))
   section("UNSPENT BALANCES", ["Fund", "Purposes", "Years", "Amount", "Paid", "Unspent"], 3, rows)
     + notes
+}
+
+fn balance_row(labels: List<Text>, balance: Balance) -> List<Text> {
+  labels + [money(balance.held), money(balance.paid), money(balance.unspent)]
 }
 
 fn years(fund: Fund) -> Text {

@@ -1,0 +1,183 @@
+// The accounts as they're printed: each payment by name, and what every fund has left.
+import ./audit
+import ./payments { Payments }
+import ./round { Cents, Fund, Installment, Portfolio, Round, Year }
+import ./rules
+
+// What one fund pays toward one installment, which comes to `due` in all.
+pub data Payment { proposal: Size, year: Year, fund: Size, cents: Cents, due: Cents }
+
+pub data Balance { held: Int, paid: Int, unspent: Int }
+
+// There's a balance for each fund.
+pub data Statement { payments: List<Payment>, balances: List<Balance>, total: Balance }
+
+// The payment is toward an awarded installment, from a fund that may pay for the proposal's own
+// purpose in that year.
+spec fn is_proper(round: Round, portfolio: [Size?], payment: Payment) -> Bool {
+  proposal = round.proposals.get(payment.proposal) else return false
+  fund = round.funds.get(payment.fund) else return false
+  award = portfolio.get(payment.proposal) else return false
+  installment = Installment { purpose: proposal.purpose, year: payment.year, cents: payment.due }
+  payment.cents > 0
+    and audit.owed_to(proposal, award).has(installment)
+    and rules.is_permitted(fund, installment)
+}
+
+spec fn paid_to(payments: [Payment], proposal: Int, year: Int) -> Int {
+  payments.sum(each => if each.proposal == proposal and each.year == year { each.cents } else { 0 })
+}
+
+spec fn paid_by(payments: [Payment], fund: Int) -> Int {
+  payments.sum(each => if each.fund == fund { each.cents } else { 0 })
+}
+
+spec fn due_in(installments: [Installment], year: Int) -> Int {
+  installments.sum(each => if each.year == year { each.cents } else { 0 })
+}
+
+// In every year, each of the first `count` proposals gets what its award costs, to the cent. A
+// rejected one gets nothing.
+spec fn pays_awards(round: Round, portfolio: [Size?], payments: [Payment], count: Int) -> Bool {
+  count <= round.proposals.size and count <= portfolio.size and every p in 0..count {
+    every year: Year {
+      paid_to(payments, p, year) == due_in(audit.owed_to(round.proposals[p], portfolio[p]), year)
+    }
+  }
+}
+
+// Every cent of every fund is either in a payment or shown as unspent, and none is overdrawn.
+spec fn is_balanced(funds: [Fund], payments: [Payment], balances: [Balance]) -> Bool {
+  balances.size == funds.size and every f, balance in balances {
+    balance.held == funds[f].cents
+      and balance.paid == paid_by(payments, f)
+      and balance.unspent >= 0
+      and balance.paid + balance.unspent == funds[f].cents
+  }
+}
+
+pub fn draw_up(round: Round, portfolio: Portfolio, paid: Payments) -> Statement {
+  proved require audit.is_funded(round, portfolio, paid)
+  claim every payment in result.payments { is_proper(round, portfolio, payment) }
+  claim pays_awards(round, portfolio, result.payments, round.proposals.size)
+  claim is_balanced(round.funds, result.payments, result.balances)
+  claim result.total.held == result.balances.sum(balance => balance.held)
+  claim result.total.paid == result.balances.sum(balance => balance.paid)
+  claim result.total.unspent == result.balances.sum(balance => balance.unspent)
+
+  payments = itemize(round, portfolio, paid)
+  var balances = List<Balance>(), total = Balance { held: 0, paid: 0, unspent: 0 }
+  for f, fund in round.funds {
+    invariant is_balanced(round.funds[..f], payments, balances)
+
+    spent = payments.sum(payment => if payment.fund == f { payment.cents } else { 0 })
+    balance = Balance { held: fund.cents, paid: spent, unspent: fund.cents - spent }
+    balances.push(balance)
+    total.held += balance.held
+    total.paid += balance.paid
+    total.unspent += balance.unspent
+  }
+
+  Statement { payments, balances, total }
+}
+
+// The rows of `paid` are in the order of the awards' installments.
+fn itemize(round: Round, portfolio: Portfolio, paid: Payments) -> List<Payment> {
+  proved require audit.is_funded(round, portfolio, paid)
+  claim every payment in result { is_proper(round, portfolio, payment) }
+  claim pays_awards(round, portfolio, result, round.proposals.size)
+  claim every f in 0..round.funds.size { paid_by(result, f) == rules.spent(paid, f) }
+
+  var payments = List<Payment>(), next = 0
+  for p, proposal in round.proposals {
+    invariant next == audit.owed(round, portfolio, p).size <= paid.size
+    invariant every payment in payments {
+      payment.proposal < p and is_proper(round, portfolio, payment)
+    }
+
+    invariant pays_awards(round, portfolio, payments, p)
+    invariant every f in 0..round.funds.size {
+      paid_by(payments, f) == rules.spent(paid[..next], f)
+    }
+
+    installments = proposal.versions[portfolio[p] else continue].installments[..]
+    proof audit.owed_grows(round, portfolio, p + 1, portfolio.size)
+    rows = paid[next..next + installments.size]
+    prove every i in 0..rows.size { rules.pays_one(round.funds, installments[i], rows[i]) }
+    payments.append(itemize_award(round, portfolio, p, installments, rows))
+    next += installments.size
+  }
+
+  payments
+}
+
+fn itemize_award(
+  round: Round,
+  portfolio: Portfolio,
+  p: Size,
+  installments: [Installment],
+  rows: [List<Cents>],
+) -> List<Payment> {
+  proved require p < round.proposals.size and p < portfolio.size
+  proved require installments == audit.owed_to(round.proposals[p], portfolio[p])
+  proved require rows.size == installments.size
+  proved require every i in 0..rows.size { rules.pays_one(round.funds, installments[i], rows[i]) }
+  claim every payment in result {
+    payment.proposal == p and is_proper(round, portfolio, payment)
+  }
+
+  claim every year: Year { paid_to(result, p, year) == due_in(installments, year) }
+  claim every f in 0..round.funds.size { paid_by(result, f) == rules.spent(rows, f) }
+
+  var payments = List<Payment>()
+  for i, installment in installments {
+    invariant every payment in payments {
+      payment.proposal == p and is_proper(round, portfolio, payment)
+    }
+
+    invariant every year: Year {
+      paid_to(payments, p, year) == due_in(installments[..i], year)
+    }
+
+    invariant every f in 0..round.funds.size { paid_by(payments, f) == rules.spent(rows[..i], f) }
+
+    payments.append(itemize_row(p, installment, rows[i]))
+  }
+
+  payments
+}
+
+fn itemize_row(proposal: Size, installment: Installment, row: [Cents]) -> List<Payment> {
+  claim every each in result {
+    each.proposal == proposal
+      and each.year == installment.year
+      and each.due == installment.cents
+      and each.fund < row.size
+      and each.cents == row[each.fund] > 0
+  }
+
+  claim every year: Year {
+    paid_to(result, proposal, year) == if year == installment.year { row.sum() } else { 0 }
+  }
+
+  claim every f in 0..row.size { paid_by(result, f) == row[f] }
+
+  var payments = List<Payment>()
+  for fund, cents in row {
+    invariant every f in 0..row.size {
+      paid_by(payments, f) == if f < fund { row[f] } else { 0 }
+    }
+
+    if cents > 0 {
+      payments.push(Payment {
+        proposal,
+        year: installment.year,
+        fund,
+        cents,
+        due: installment.cents,
+      })
+    }
+  }
+
+  payments
+}
