@@ -31,9 +31,13 @@ pub table Scale | max_cents: Int          | max_score: Int {
 }
 
 // A small `max_cents` or `max_score` makes ties and exact fits common.
-pub fn random_round(seed: Int, max_proposals: Int, max_cents: Int, max_score: Int) -> Round {
-  var rng = random.new(seed)
-  proposals = List.filled_by(rng.between(0, max_proposals), p => {
+fn random_proposals(
+  edit rng: random.Rng,
+  count: Int,
+  max_cents: Int,
+  max_score: Int,
+) -> List<Proposal> {
+  List.filled_by(count, p => {
     purpose = purposes[rng.below(3)]
     versions = List.filled_by(rng.between(1, 3), v => {
       installments = rng.sample([2027, 2028, 2029], rng.between(1, 3)).sorted().map(year => {
@@ -45,12 +49,29 @@ pub fn random_round(seed: Int, max_proposals: Int, max_cents: Int, max_score: In
 
     Proposal { name: "P{p}", region: regions[rng.below(3)], purpose, versions }
   })
+}
 
+pub fn random_round(seed: Int, max_proposals: Int, max_cents: Int, max_score: Int) -> Round {
+  var rng = random.new(seed)
+  count = rng.between(0, max_proposals)
+  proposals = random_proposals(edit rng, count, max_cents, max_score)
   minimums = regions
     .filter(_ => rng.chance(0.25))
     .map(region => { Minimum { region, cents: rng.between(0, max_cents) } })
 
   Round { proposals, funds: random_funds(edit rng, 3 * max_cents), minimums }
+}
+
+// A round that always has several funds and a minimum, with room for about half of its proposals.
+pub fn crowded_round(seed: Int, count: Int, scale: Scale) -> Round {
+  var rng = random.new(seed), funds = List<Fund>()
+  proposals = random_proposals(edit rng, count, scale.max_cents, scale.max_score)
+  while funds.size < 3 { funds = random_funds(edit rng, scale.max_cents * count / 4) }
+  minimums = rng.sample(regions, rng.between(1, 3)).map(region => {
+    Minimum { region, cents: rng.between(1, scale.max_cents * count / 6) }
+  })
+
+  Round { proposals, funds, minimums }
 }
 
 pub fn may_pay(fund: Fund, installment: Installment) -> Bool {
@@ -124,4 +145,34 @@ pub fn is_allowed(round: Round, portfolio: Portfolio) -> Bool {
   round.minimums.all(minimum => {
     installments_in(round, portfolio, minimum.region).sum(each => each.cents) >= minimum.cents
   }) and is_payable(round, portfolio)
+}
+
+pub fn score(round: Round, portfolio: Portfolio) -> Int {
+  var total = 0
+  for p, proposal in round.proposals {
+    total += proposal.versions[portfolio[p] else continue].score
+  }
+
+  total
+}
+
+pub fn cost(round: Round, portfolio: Portfolio, region: Str? = none) -> Int {
+  installments_in(round, portfolio, region).sum(each => each.cents)
+}
+
+// This only adds to portfolios that can be paid for, so it reaches larger rounds than
+// `all_portfolios` does.
+pub fn allowed_portfolios(round: Round) -> List<Portfolio> {
+  var payable: List<Portfolio> = [List<Size?>.filled(round.proposals.size, none)]
+  for p, proposal in round.proposals {
+    for at in 0..payable.size {
+      for v in 0..proposal.versions.size {
+        var enlarged = copy payable[at]
+        enlarged[p] = v
+        if is_payable(round, enlarged) { payable.push(enlarged) }
+      }
+    }
+  }
+
+  payable.filter(portfolio => is_allowed(round, portfolio))
 }

@@ -1,0 +1,188 @@
+// Runs the real main on drawn rounds, and holds what it prints against the model.
+import server/scenarios { run_command }
+import ./main
+import ./model
+import ./printout { figure, figure_after, lines_under, rows }
+import ./round { Installment, Portfolio }
+
+fn Round.index_of(self, name: Str) -> Int {
+  @proposals.find_where(proposal => proposal.name == name) else panic("{name} is a proposal")
+}
+
+fn Proposal.index_of(self, name: Str) -> Size {
+  @versions.find_where(version => version.name == name) else panic("{name} is a version")
+}
+
+fn read_awards(round: Round, report: Str) -> Portfolio {
+  var portfolio = List<Size?>.filled(round.proposals.size, none)
+  for row in rows(lines_under(report, "AWARDS")) {
+    p = round.index_of(row[0])
+    proposal = round.proposals[p]
+    v = proposal.index_of(row[1])
+    expect portfolio[p] is none and row[2] == proposal.region and row[3] == proposal.purpose
+    expect figure(row[4]) == proposal.versions[v].score
+    expect figure(row[5]) == proposal.versions[v].installments.sum(each => each.cents)
+    portfolio[p] = v
+  }
+
+  portfolio
+}
+
+fn check_accounts(round: Round, portfolio: Portfolio, report: Str) {
+  var owed = Map<(Text, Int), Int>()
+  for p, proposal in round.proposals {
+    for each in proposal.versions[portfolio[p] else continue].installments {
+      owed[(proposal.name, each.year)] = each.cents
+    }
+  }
+
+  var paid = Map<(Text, Int), Int>(), spent = List.filled(round.funds.size, 0)
+  for row in rows(lines_under(report, "PAYMENTS")) {
+    purpose = round.proposals[round.index_of(row[0])].purpose
+    year = row[1].to_int() else panic("a year")
+    f = round.funds.find_where(fund => fund.name == row[2]) else panic("a fund")
+    cents = figure(row[3])
+    expect model.may_pay(round.funds[f], Installment { purpose, year, cents })
+    expect owed.get((row[0], year)) == figure(row[4])
+    paid.get_or_insert((row[0], year), 0) += cents
+    spent[f] += cents
+  }
+
+  expect paid == owed
+
+  held = round.funds.sum(fund => fund.cents)
+  var balances = List<(Text, List<Int>)>()
+  for f, fund in round.funds {
+    expect spent[f] <= fund.cents
+    balances.push((fund.name, [fund.cents, spent[f], fund.cents - spent[f]]))
+  }
+
+  balances.push(("Total", [held, spent.sum(), held - spent.sum()]))
+  expect balances == rows(lines_under(report, "UNSPENT BALANCES"))
+    .map(row => { (copy row[0], row.last_items(3).map(cell => figure(cell))) })
+
+  expect figure_after(report, ", with ") == spent.sum() and figure_after(report, " of the ") == held
+
+  listed = rows(lines_under(report, "REGIONS"))
+  expect round.minimums.all(minimum => listed.any(row => row[0] == minimum.region))
+  for row in listed {
+    minimum = round.minimums.first_where(each => each.region == row[0])?.cents
+    expect minimum == if row[1] == "-" { none } else { some(figure(row[1])) }
+    expect figure(row[2]) == model.cost(round, portfolio, row[0])
+  }
+}
+
+fn check_summary(round: Round, portfolio: Portfolio, allowed: [Portfolio], report: Str) {
+  summary = lines_under(report, "PORTFOLIO").join("")
+  score = model.score(round, portfolio)
+  ceiling = figure_after(summary, "may score up to ")
+  expect figure_after(summary, "portfolio scores ") == score
+  expect (ceiling is none) == summary.contains("None scores more")
+  expect allowed.all(other => model.score(round, other) <= (ceiling else score))
+
+  // A ceiling that's printed leaves room for more, but not for more than there is.
+  if ceiling is some(most) {
+    expect score < most <= round.proposals.sum(each => each.versions.map(v => v.score).max() else 0)
+  }
+
+  if summary.contains("or as much for less money") {
+    expect allowed.all(other => {
+      model.score(round, other) < score or model.cost(round, other) >= model.cost(round, portfolio)
+    })
+  }
+}
+
+// Makes the changes that a trade's table lists, and checks the figures beside them.
+fn after_trade(round: Round, portfolio: Portfolio, table: [Text]) -> Portfolio {
+  var after = copy portfolio
+  for row in rows(table) {
+    before = if row[0] == "net" { copy portfolio } else { copy after }
+    if row[0] != "net" {
+      p = round.index_of(row[1])
+      named = row[2].split_text(" -> ").map(name => some(round.proposals[p].index_of(name)))
+      expect after[p] == if row[0] == "add" { none } else { named[0] }
+      after[p] = if row[0] == "drop" { none } else { named[named.size - 1] }
+    }
+
+    expect figure(row[row.size - 2]) == model.score(round, after) - model.score(round, before)
+    expect figure(row[row.size - 1]) == model.cost(round, after) - model.cost(round, before)
+  }
+
+  after
+}
+
+fn check_runners_up(round: Round, portfolio: Portfolio, allowed: [Portfolio], report: Str) {
+  var is_listed = portfolio.map(award => award is not none), last_loss = 0
+  for entry in lines_under(report, "RUNNERS-UP").split_where(line => line == "") {
+    heading = entry.first() else continue
+    p = round.index_of(heading.cut(':').0.trim())
+    expect not replace(edit is_listed[p], true)
+
+    versions = round.proposals[p].versions
+    for v in 0..versions.size {
+      var enlarged = copy portfolio
+      enlarged[p] = v
+      expect not model.is_payable(round, enlarged)
+    }
+
+    best =
+      allowed.filter(other => other[p] is not none).map(other => model.score(round, other)).max()
+    missing = versions.map(version => model.missing_cents(round.funds, version.installments)).min()
+    expect (figure_after(heading, "version is ") else 0) == missing
+    if entry.size == 1 {
+      expect heading.contains("stopped before it found")
+        or (heading.contains("no trade helps") and best is none)
+      last_loss = Int.max_value()
+      continue
+    }
+
+    after = after_trade(round, portfolio, entry[1..])
+    expect after[p] is not none and model.is_allowed(round, after)
+
+    score = model.score(round, after)
+    loss = figure_after(heading, "lowers the score by ") else 0
+    expect loss == model.score(round, portfolio) - score and loss >= last_loss
+    last_loss = loss
+
+    room = figure_after(heading, "may score up to ") else 0
+    expect best is some(top) and top <= score + room
+    expect score + room <= (figure_after(report, "one may score up to ") else score + loss)
+  }
+
+  expect is_listed.all(each => each)
+}
+
+fn check_run(round: Round, effort: Int) {
+  allowed = model.allowed_portfolios(round)
+  scenarios.write_file("p.csv", printout.proposal_sheet(round))
+  scenarios.write_file("f.csv", printout.fund_sheet(round))
+  scenarios.write_file("m.csv", printout.minimum_sheet(round))
+  result = run_command("p.csv f.csv --minimums m.csv --effort {effort}")
+  if effort == 0 and result.exit_code == 3 {
+    expect result.stdout == "" and not round.minimums.is_empty()
+    return
+  }
+
+  expect result.exit_code == if allowed.is_empty() { 1 } else { 0 }
+  if allowed.is_empty() { return }
+  report = result.stdout
+  expect effort == 0 or not report.contains("stopped")
+
+  portfolio = read_awards(round, report)
+  expect model.is_allowed(round, portfolio)
+  check_accounts(round, portfolio, report)
+  check_summary(round, portfolio, allowed, report)
+  check_runners_up(round, portfolio, allowed, report)
+}
+
+test "every figure that's printed is true, whether or not the search finishes" (
+  seed: u32,
+  scale: model.Scale,
+) with scenarios {
+  set_time_limit(120s)
+  scenarios.run(main.main, autostart: false, () => {
+    round = model.crowded_round(seed, 9, scale)
+    check_run(round, 0)
+    check_run(round, 10)
+  })
+}
