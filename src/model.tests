@@ -31,7 +31,7 @@ pub table Scale | max_cents: Int          | max_score: Int {
 }
 
 // A small `max_cents` or `max_score` makes ties and exact fits common.
-fn random_proposals(
+pub fn random_proposals(
   edit rng: random.Rng,
   count: Int,
   max_cents: Int,

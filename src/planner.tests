@@ -1,4 +1,6 @@
+import random
 import ./model
+import ./round { Fund, Proposal }
 
 const plenty = 1_000_000_000
 
@@ -69,5 +71,70 @@ test "a search that's cut short still leaves no room for a rejected proposal" (s
       enlarged[p] = version
       expect not model.is_payable(round, enlarged)
     }
+  }
+}
+
+// Each of these may be spent on water, on anything else, or on either.
+const pot = 12
+
+fn three_pots(seed: Int, north: Int) -> Round {
+  var rng = random.new(seed)
+  Round {
+    proposals: model.random_proposals(edit rng, 40, 3, 100),
+    funds: [
+      Fund { name: "Wells", cents: pot, purposes: ["water"] },
+      Fund { name: "Buildings", cents: pot, purposes: ["clinic", "school"] },
+      Fund { name: "General", cents: pot },
+    ],
+    minimums: [Minimum { region: "North", cents: north }],
+  }
+}
+
+data Spent { water: Int = 0, other: Int = 0, north: Int = 0 }
+
+// Dynamic programming over what's been spent, which reaches rounds that are too large to list.
+fn best_of_three_pots(round: Round, required: Proposal?) -> Int? {
+  minimum = round.minimums[0].cents
+  var best = Map.of_pairs([(Spent {}, 0)])
+  for proposal in round.proposals {
+    var next = if required == proposal { Map<Spent, Int>() } else { copy best }
+    for version in proposal.versions {
+      cost = version.installments.sum(each => each.cents)
+      for before, score in best {
+        var spent = copy before
+        if proposal.purpose == "water" { spent.water += cost } else { spent.other += cost }
+        if proposal.region == "North" { spent.north = min(spent.north + cost, minimum) }
+        if max(spent.water, spent.other) > 2 * pot or spent.water + spent.other > 3 * pot {
+          continue
+        }
+
+        edit known = next.get_or_insert(spent, 0)
+        known = max(known, score + version.score)
+      }
+    }
+
+    best = next
+  }
+
+  best.filter_map((spent, score) => if spent.north == minimum { some(score) } else { none }).max()
+}
+
+test "40 proposals with three funds and a minimum agree with a table" (seed: u32) {
+  set_time_limit(120s)
+  round = three_pots(seed, 10 + seed % 28)
+  best = best_of_three_pots(round, none) else {
+    expect plan(round, plenty) fails NoPlan.minimums_unmet(_)
+    return
+  }
+
+  found = plan(round, plenty)
+  expect model.score(round, found.portfolio) == best and found.score_ceiling == best
+
+  p = found.portfolio.find_where(award => award is none) else panic("40 awards cost too much")
+  including = best_of_three_pots(round, round.proposals[p])
+  if found.trades[p] is some(:possible(trade)) {
+    expect including == model.score(round, trade.portfolio) and including == trade.score_ceiling
+  } else {
+    expect including is none
   }
 }

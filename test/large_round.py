@@ -53,10 +53,13 @@ write_sheet("f.csv", ["fund", "amount", "purposes", "first_year", "last_year"], 
 ])
 write_sheet("m.csv", ["region", "minimum"], [[region, dollars(cents)] for region, cents in minimums.items()])
 
-command = [os.environ["PROGRAM"], "p.csv", "f.csv", "--minimums", "m.csv"]
-report = subprocess.run(command, check=True, stdout=subprocess.PIPE, text=True).stdout
-parts = re.split(r"^([A-Z][A-Z -]+)\n", report, flags=re.M)
-sections = dict(zip(parts[1::2], parts[2::2]))
+
+def plan(*options):
+    """Returns the report's sections by title."""
+    command = [os.environ["PROGRAM"], "p.csv", "f.csv", "--minimums", "m.csv", *options]
+    report = subprocess.run(command, check=True, stdout=subprocess.PIPE, text=True).stdout
+    parts = re.split(r"^([A-Z][A-Z -]+)\n", report, flags=re.M)
+    return dict(zip(parts[1::2], parts[2::2]))
 
 
 def table(text):
@@ -75,40 +78,100 @@ def check_minimums(portfolio):
     assert all(received[region] >= cents for region, cents in minimums.items())
 
 
-awards = {name: version for name, version, *_ in table(sections["AWARDS"])}
-assert len(awards) == len(table(sections["AWARDS"])), "a proposal is awarded twice"
-assert f"scores {total_score(awards)}. None scores more, or as much" in sections["PORTFOLIO"]
-check_minimums(awards)
+def check_payable(portfolio):
+    """Pays for the portfolio by augmenting paths, and fails if some cost is left with no path."""
+    owed, left, paid = Counter(), {name: fund[0] for name, fund in funds.items()}, Counter()
+    for name, version in portfolio.items():
+        for year, cost in versions[name, version][1].items():
+            owed[proposals[name][1], year] += cost
 
-paid, spent = Counter(), Counter()
-for name, year, fund, amount, _ in table(sections["PAYMENTS"]):
-    _, purposes, first, last = funds[fund]
-    assert proposals[name][1] in purposes and first <= int(year) <= last, (name, year, fund)
-    paid[name, int(year)] += cents_in(amount)
-    spent[fund] += cents_in(amount)
+    def pay(slot, cents, seen):
+        seen.add(slot)
+        payers = [name for name, (_, purposes, first, last) in funds.items()
+                  if slot[0] in purposes and first <= slot[1] <= last]
+        for fund in payers:
+            if found := min(cents, left[fund]):
+                left[fund] -= found
+                paid[slot, fund] += found
+                return found
 
-owed = {(award[0], year): cost for award in awards.items() for year, cost in versions[award][1].items()}
-assert dict(paid) == owed
+        for fund in payers:
+            for other in owed.keys() - seen:
+                if paid[other, fund] and (found := pay(other, min(cents, paid[other, fund]), seen)):
+                    paid[other, fund] -= found
+                    paid[slot, fund] += found
+                    return found
 
-unspent = {row[0]: cents_in(row[-1]) for row in table(sections["UNSPENT BALANCES"])}
-assert all(unspent[name] == fund[0] - spent[name] >= 0 for name, fund in funds.items())
+        return 0
 
-runners_up, losses = [], []
-for entry in sections["RUNNERS-UP"].split("\n\n"):
-    heading, changes = entry.split("\n", 1)
-    name, price = re.fullmatch(r"  (\w+): including it (?:gives the same score|lowers the score by (\d+))\.", heading).groups()
-    after = dict(awards)
-    for verb, changed, version, *_ in table(changes)[:-1]:
-        if verb == "drop":
-            assert after.pop(changed) == version
-        else:
-            after[changed] = version.split(" -> ")[-1]
+    for slot, cents in owed.items():
+        while cents:
+            found = pay(slot, cents, set())
+            assert found, f"{slot} is {cents} cents short"
+            cents -= found
 
-    loss = total_score(awards) - total_score(after)
-    assert name in after and loss == int(price or 0), entry
-    check_minimums(after)
-    runners_up.append(name)
-    losses.append(loss)
 
-assert sorted(runners_up + list(awards)) == sorted(proposals)
-assert losses == sorted(losses)
+def check_accounts(sections, awards):
+    paid, spent = Counter(), Counter()
+    for name, year, fund, amount, _ in table(sections["PAYMENTS"]):
+        _, purposes, first, last = funds[fund]
+        assert proposals[name][1] in purposes and first <= int(year) <= last, (name, year, fund)
+        paid[name, int(year)] += cents_in(amount)
+        spent[fund] += cents_in(amount)
+
+    owed = {(award[0], year): cost for award in awards.items() for year, cost in versions[award][1].items()}
+    assert dict(paid) == owed
+
+    unspent = {row[0]: cents_in(row[-1]) for row in table(sections["UNSPENT BALANCES"])}
+    assert all(unspent[name] == fund[0] - spent[name] >= 0 for name, fund in funds.items())
+
+
+HEADING = re.compile(
+    r"  (\w+): including it (?:gives the same score|lowers the score by (\d+))\."
+    r"(?: The search stopped early, and another trade may score up to (\d+) more\.)?"
+)
+
+
+def check_report(sections):
+    """Returns the score and the ceiling that are printed for the best portfolio with each proposal."""
+    awards = {name: version for name, version, *_ in table(sections["AWARDS"])}
+    assert len(awards) == len(table(sections["AWARDS"])), "a proposal is awarded twice"
+    check_minimums(awards)
+    check_accounts(sections, awards)
+
+    score = total_score(awards)
+    verdict = rf"scores {score}\. (?:None scores more|The search stopped early, and one may score up to (\d+))"
+    ceiling = int(re.search(verdict, sections["PORTFOLIO"])[1] or score)
+    bounds, losses = {name: (score, ceiling) for name in awards}, []
+    for entry in sections["RUNNERS-UP"].split("\n\n"):
+        heading, changes = entry.split("\n", 1)
+        name, price, room = HEADING.fullmatch(heading).groups()
+        after = dict(awards)
+        for verb, changed, version, *_ in table(changes)[:-1]:
+            if verb == "drop":
+                assert after.pop(changed) == version
+            else:
+                after[changed] = version.split(" -> ")[-1]
+
+        loss = score - total_score(after)
+        assert name in after and name not in bounds and loss == int(price or 0), entry
+        check_minimums(after)
+        check_payable(after)
+        bounds[name] = (score - loss, score - loss + int(room or 0))
+        losses.append(loss)
+
+    assert sorted(bounds) == sorted(proposals)
+    assert losses == sorted(losses)
+    return bounds
+
+
+finished = plan()
+assert "None scores more, or as much" in finished["PORTFOLIO"]
+assert "stopped early" not in finished["RUNNERS-UP"]
+best = check_report(finished)
+
+# What a hurried search says that it may have missed has to cover what the full one finds.
+hurried = plan("--effort", "0")
+assert "stopped early" in hurried["PORTFOLIO"]
+for name, (score, ceiling) in check_report(hurried).items():
+    assert score <= best[name][0] <= ceiling, name
