@@ -1,0 +1,464 @@
+// A set of selections, with a ceiling on their value that's worked out in exact arithmetic.
+//
+// The search proposes a price for each limit. The ceiling is proved for any prices at all, so
+// rounding in the search can only make it less tight.
+import ./program { Limit, Selection }
+
+// An integer program: take one choice for each proposal, within the limits, for the greatest value.
+pub data Problem {
+  owners: List<Int>,  // For each choice, its proposal.
+  values: List<Int>,
+  limits: List<Limit> = [],
+}
+
+// Each proposal takes its key, or one of its choices in `others`.
+pub type Region {
+  pub readonly keys: Selection,
+  pub readonly others: List<Int>,
+  pub readonly ceiling: Int,
+  value: Int,         // The keys' total value.
+  slacks: List<Int>,  // What the keys leave of each limit, as far as that's been worked out.
+}
+
+// A unit of a limit is worth `price / per_value` units of value.
+pub data Prices { per_value: Divisor, limits: List<Price> }
+pub data Price { limit: Int, price: Multiplier }
+pub type Divisor = Int where it > 0
+pub type Multiplier = Int where it >= 0
+
+pub spec fn total(weights: [Int], selection: [Int]) -> Int {
+  selection.sum(choice => weights.get(choice) else 0)
+}
+
+pub spec fn is_selection(owners: [Int], selection: [Int]) -> Bool {
+  every p, choice in selection { owners.get(choice) == p }
+}
+
+pub spec fn keeps(limits: [Limit], selection: [Int]) -> Bool {
+  every limit in limits { total(limit.weights, selection) <= limit.most }
+}
+
+pub spec fn is_drawn(owners: [Int], keys: [Int], others: [Int], selection: [Int]) -> Bool {
+  selection.size == keys.size
+    and is_selection(owners, selection)
+    and every p, choice in selection { choice == keys[p] or others.has(choice) }
+}
+
+// The selection is in this region, and isn't above its ceiling.
+pub spec fn Region.covers(self, problem: Problem, selection: [Int]) -> Bool {
+  is_drawn(problem.owners, @keys, @others, selection)
+    and total(problem.values, selection) <= @ceiling
+}
+
+// The totals that the region keeps are up to date.
+pub spec fn Region.fits(self, problem: Problem) -> Bool {
+  is_selection(problem.owners, @keys)
+    and @value == total(problem.values, @keys)
+    and @slacks.size <= problem.limits.size
+    and every at, slack in @slacks {
+      slack == problem.limits[at].most - total(problem.limits[at].weights, @keys)
+    }
+}
+
+// `allowed` has to have a choice for each of the `count` proposals.
+pub fn Region.new(problem: Problem, count: Size, allowed: [Int]) -> Region {
+  claim result.fits(problem)
+  claim every selection: Selection {
+    if selection.size == count
+        and is_selection(problem.owners, selection)
+        and every choice in selection { allowed.has(choice) } {
+      result.covers(problem, selection)
+    }
+  }
+
+  keys = most_valuable(problem, count, allowed)
+  others = allowed.filter(choice => keys[problem.owners[choice]] != choice)
+  value = add_up(problem.values, keys)
+  prove every selection: Selection {
+    if selection.size == count
+        and is_selection(problem.owners, selection)
+        and every choice in selection { allowed.has(choice) } {
+      total(problem.values, selection) <= value
+    }
+  } by {
+    total_is_at_most(problem.values, selection, keys)
+  }
+
+  Region { keys, others, ceiling: value, value, slacks: [] }
+}
+
+fn most_valuable(problem: Problem, count: Size, allowed: [Int]) -> Selection {
+  claim result.size == count and is_selection(problem.owners, result)
+  claim every choice in allowed {
+    0 <= choice < problem.owners.size
+      and 0 <= problem.owners[choice] < count
+      and (problem.values.get(choice) else 0)
+        <= (problem.values.get(result[problem.owners[choice]]) else 0)
+  }
+
+  var best = List.filled(count, -1)
+  for at, choice in allowed {
+    invariant best.size == count
+    invariant every p, key in best { key < 0 or problem.owners.get(key) == p }
+    invariant every seen in allowed[..at] {
+      0 <= seen < problem.owners.size
+        and 0 <= problem.owners[seen] < count
+        and best[problem.owners[seen]] >= 0
+        and (problem.values.get(seen) else 0)
+          <= (problem.values.get(best[problem.owners[seen]]) else 0)
+    }
+
+    edit key = best[problem.owners[choice]]
+    if key < 0 or problem.values[choice] > problem.values[key] { key = choice }
+  }
+
+  if best.any(key => key < 0) { panic("every proposal has a choice") }
+  best
+}
+
+fn add_up(weights: [Int], selection: Selection) -> Int {
+  claim result == total(weights, selection)
+
+  selection.sum(choice => weights[choice])
+}
+
+// Makes `others[at]` its proposal's key.
+fn Region.swap_key(edit self, problem: Problem, at: Int) {
+  proved require @fits(problem)
+  claim @fits(problem) and @others.size == (old @others).size and @slacks.size == (old @slacks).size
+  claim @keys.size == (old @keys).size
+    and @keys.get(problem.owners[(old @others)[at]]) == (old @others)[at]
+  claim every selection: Selection {
+    if (old self).covers(problem, selection) { @covers(problem, selection) }
+  }
+
+  choice = @others[at]
+  former = replace(edit @keys[problem.owners[choice]], choice)
+  @others[at] = former
+  @value += problem.values[choice] - problem.values[former]
+  for index in 0..@slacks.size {
+    invariant @slacks.size == (old @slacks).size
+    invariant every each, slack in @slacks {
+      slack
+        == problem.limits[each].most
+          - total(problem.limits[each].weights, if each < index { @keys } else { old @keys })
+    }
+
+    weights = problem.limits[index].weights[..]
+    @slacks[index] -= weights[choice] - weights[former]
+  }
+}
+
+// Takes up the keys that the prices were made for, since those give the lowest ceiling.
+pub fn Region.follow(edit self, problem: Problem, keys: Selection) {
+  proved require @fits(problem)
+  claim @fits(problem)
+  claim every selection: Selection {
+    if (old self).covers(problem, selection) { @covers(problem, selection) }
+  }
+
+  for at in 0..@others.size {
+    invariant @fits(problem)
+    invariant every selection: Selection {
+      if (old self).covers(problem, selection) { @covers(problem, selection) }
+    }
+
+    if keys[problem.owners[@others[at]]] == @others[at] { @swap_key(problem, at) }
+  }
+
+  while @slacks.size < problem.limits.size {
+    invariant @fits(problem)
+
+    limit = problem.limits[@slacks.size]
+    @slacks.push(limit.most - add_up(limit.weights, @keys))
+  }
+}
+
+// Keeps only one proposal's choices that are in `group`, or only those that aren't.
+pub fn Region.restrict(edit self, problem: Problem, proposal: Int, group: [Int], is_inside: Bool) {
+  proved require @fits(problem)
+  claim @fits(problem) and 0 <= proposal < (old @keys).size
+  claim every selection: Selection {
+    if (old self).covers(problem, selection) and group.has(selection[proposal]) == is_inside {
+      @covers(problem, selection)
+    }
+  }
+
+  if group.has(@keys[proposal]) != is_inside {
+    heir = @others.find_where(
+      choice => problem.owners[choice] == proposal and group.has(choice) == is_inside
+    ) else panic("each side of a split has a choice")
+    @swap_key(problem, heir)
+  }
+
+  @others.retain(choice => problem.owners[choice] != proposal or group.has(choice) == is_inside)
+}
+
+// `dropped` holds the choices that were ruled out. `promise` is the ceiling before it's rounded.
+pub data Tightened { dropped: List<Int>, promise: F64 }
+
+// Lowers the ceiling as far as these prices allow, and rules out each choice that can't be part of
+// a selection that's worth `wanted`.
+//
+// A selection that keeps the limits is worth no more than its value plus the price of the slack
+// that it leaves. That is the same sum for the keys, plus the gain of each choice that replaces
+// one.
+pub fn Region.tighten(edit self, problem: Problem, prices: Prices, wanted: Int) -> Tightened {
+  proved require @fits(problem)
+  claim @fits(problem)
+  claim every selection: Selection {
+    if (old self).covers(problem, selection) and keeps(problem.limits, selection) {
+      @covers(problem, selection) or total(problem.values, selection) < wanted
+    }
+  }
+
+  gains = @gains(problem, prices)
+  most = @most_worth(problem, prices, gains)
+  prove every selection: Selection {
+    if @covers(problem, selection) and keeps(problem.limits, selection) {
+      prices.per_value * total(problem.values, selection) <= most and every at, choice in @others {
+        if selection.has(choice) and gains[at] < 0 {
+          prices.per_value * total(problem.values, selection) <= most + gains[at]
+        }
+      }
+    }
+  } by {
+    value_is_bounded(problem, prices, @keys, @others, gains, selection)
+  }
+
+  bound = most.floor_div(prices.per_value)
+  if bound < @ceiling { @ceiling = Int(max(bound, i128(Int.min_value()))) }
+
+  var dropped = List<Int>()
+  margin = most - i128(prices.per_value) * wanted
+  if margin >= 0 {
+    var kept = List<Int>()
+    kept.reserve(@others.size)
+    for at, choice in @others {
+      invariant every seen in 0..at { kept.has(@others[seen]) or gains[seen] + margin < 0 }
+
+      if gains[at] < -margin { dropped.push(choice) } else { kept.push(choice) }
+    }
+
+    @others = kept
+  }
+
+  // With only the keys left, no prices are needed.
+  if @others.is_empty() {
+    prove every selection: Selection {
+      if @covers(problem, selection) { selection == @keys }
+    }
+
+    @ceiling = if @slacks.any(slack => slack < 0) { Int.min_value() } else { min(@ceiling, @value) }
+  }
+
+  Tightened { dropped, promise: F64(most) / F64(prices.per_value) }
+}
+
+fn Region.gains(self, problem: Problem, prices: Prices) -> List<i128> {
+  claim are_gains(problem, prices, @keys, @others, result)
+
+  var gains = List<i128>()
+  gains.reserve(@others.size)
+  for at, choice in @others {
+    invariant are_gains(problem, prices, @keys, @others[..at], gains)
+
+    gains.push(gain_over(problem, prices, choice, @keys[problem.owners[choice]]))
+  }
+
+  gains
+}
+
+inline fn gain_over(problem: Problem, prices: Prices, choice: Int, key: Int) -> i128 {
+  claim result == gain(problem, prices, choice, key)
+
+  var sum = i128(prices.per_value) * (problem.values[choice] - problem.values[key])
+  for at, each in prices.limits {
+    invariant sum
+      == prices.per_value * (problem.values[choice] - problem.values[key])
+        - extra_price(problem.limits, prices.limits[..at], choice, key)
+
+    weights = problem.limits[each.limit].weights[..]
+    sum -= i128(each.price) * (weights[choice] - weights[key])
+  }
+
+  sum
+}
+
+fn Region.most_worth(self, problem: Problem, prices: Prices, gains: [i128]) -> i128 {
+  proved require @fits(problem)
+  claim result == worth(problem, prices, @keys) + gains.sum(each => max(each, 0))
+
+  var most = i128(prices.per_value) * @value
+  for at, each in prices.limits {
+    invariant most
+      == prices.per_value * @value + slack_price(problem.limits, prices.limits[..at], @keys)
+
+    most += i128(each.price) * @slacks[each.limit]
+  }
+
+  most + gains.sum(each => max(each, 0))
+}
+
+// The price of the slack that a selection leaves.
+spec fn slack_price(limits: [Limit], prices: [Price], selection: [Int]) -> Int {
+  last = prices.last() else return 0
+  slack = if limits.get(last.limit) is some(limit) {
+    limit.most - total(limit.weights, selection)
+  } else {
+    0
+  }
+
+  slack_price(limits, prices[..prices.size - 1], selection) + last.price * slack
+}
+
+// The price of what a choice uses beyond a key.
+spec fn extra_price(limits: [Limit], prices: [Price], choice: Int, key: Int) -> Int {
+  last = prices.last() else return 0
+  used = if limits.get(last.limit) is some(limit) { extra(limit.weights, choice, key) } else { 0 }
+  extra_price(limits, prices[..prices.size - 1], choice, key) + last.price * used
+}
+
+spec fn extra(weights: [Int], choice: Int, key: Int) -> Int {
+  (weights.get(choice) else 0) - (weights.get(key) else 0)
+}
+
+spec fn worth(problem: Problem, prices: Prices, selection: [Int]) -> Int {
+  prices.per_value * total(problem.values, selection)
+    + slack_price(problem.limits, prices.limits, selection)
+}
+
+spec fn gain(problem: Problem, prices: Prices, choice: Int, key: Int) -> Int {
+  prices.per_value * extra(problem.values, choice, key)
+    - extra_price(problem.limits, prices.limits, choice, key)
+}
+
+spec fn are_gains(
+  problem: Problem,
+  prices: Prices,
+  keys: [Int],
+  others: [Int],
+  gains: [i128],
+) -> Bool {
+  gains.size == others.size and every at, choice in others {
+    0 <= choice < problem.owners.size
+      and 0 <= problem.owners[choice] < keys.size
+      and gains[at] == gain(problem, prices, choice, keys[problem.owners[choice]])
+  }
+}
+
+proof fn total_is_at_most(values: [Int], lower: [Int], upper: [Int]) {
+  require lower.size == upper.size
+  require every p in 0..lower.size {
+    (values.get(lower[p]) else 0) <= (values.get(upper[p]) else 0)
+  }
+
+  claim total(values, lower) <= total(values, upper)
+
+  if lower.size > 0 {
+    total_is_at_most(values, lower[..lower.size - 1], upper[..lower.size - 1])
+  }
+}
+
+proof fn slack_has_a_price(limits: [Limit], prices: [Price], selection: [Int]) {
+  require keeps(limits, selection)
+  claim slack_price(limits, prices, selection) >= 0
+
+  if prices.size > 0 {
+    slack_has_a_price(limits, prices[..prices.size - 1], selection)
+  }
+}
+
+proof fn slack_after_change(limits: [Limit], prices: [Price], selection: [Int], p: Int, key: Int) {
+  require 0 <= p < selection.size
+  claim slack_price(limits, prices, selection)
+    == slack_price(limits, prices, selection.with_item_at(p, key))
+      - extra_price(limits, prices, selection[p], key)
+
+  if prices.last() is some(last) {
+    slack_after_change(limits, prices[..prices.size - 1], selection, p, key)
+    if limits.get(last.limit) is some(limit) {
+      prove total(limit.weights, selection)
+        == total(limit.weights, selection.with_item_at(p, key))
+          + extra(limit.weights, selection[p], key)
+    }
+  }
+}
+
+proof fn worth_after_change(problem: Problem, prices: Prices, selection: [Int], p: Int, key: Int) {
+  require 0 <= p < selection.size
+  claim worth(problem, prices, selection)
+    == worth(problem, prices, selection.with_item_at(p, key))
+      + gain(problem, prices, selection[p], key)
+
+  slack_after_change(problem.limits, prices.limits, selection, p, key)
+  prove total(problem.values, selection)
+    == total(problem.values, selection.with_item_at(p, key))
+      + extra(problem.values, selection[p], key)
+}
+
+// Puts the keys back one at a time.
+proof fn worth_is_bounded(
+  problem: Problem,
+  prices: Prices,
+  keys: [Int],
+  others: [Int],
+  gains: [i128],
+  selection: [Int],
+) {
+  require is_selection(problem.owners, keys), are_gains(problem, prices, keys, others, gains)
+  require is_drawn(problem.owners, keys, others, selection)
+  claim worth(problem, prices, selection)
+    <= worth(problem, prices, keys) + gains.sum(each => max(each, 0))
+  decreases others.size
+
+  if others.last() is some(choice) {
+    last = others.size - 1
+    p = problem.owners[choice]
+    if selection[p] == choice {
+      worth_after_change(problem, prices, selection, p, keys[p])
+      worth_is_bounded(
+        problem,
+        prices,
+        keys,
+        others[..last],
+        gains[..last],
+        selection.with_item_at(p, keys[p]),
+      )
+    } else {
+      worth_is_bounded(problem, prices, keys, others[..last], gains[..last], selection)
+    }
+  } else {
+    prove selection == keys
+  }
+}
+
+proof fn value_is_bounded(
+  problem: Problem,
+  prices: Prices,
+  keys: [Int],
+  others: [Int],
+  gains: [i128],
+  selection: [Int],
+) {
+  require is_selection(problem.owners, keys), are_gains(problem, prices, keys, others, gains)
+  require is_drawn(problem.owners, keys, others, selection), keeps(problem.limits, selection)
+
+  spec most = worth(problem, prices, keys) + gains.sum(each => max(each, 0))
+  claim prices.per_value * total(problem.values, selection) <= most
+  claim every at, choice in others {
+    if selection.has(choice) {
+      prices.per_value * total(problem.values, selection) <= most + gains[at]
+    }
+  }
+
+  slack_has_a_price(problem.limits, prices.limits, selection)
+  worth_is_bounded(problem, prices, keys, others, gains, selection)
+  prove every at, choice in others {
+    if selection.has(choice) { worth(problem, prices, selection) <= most + gains[at] }
+  } by {
+    p = problem.owners[choice]
+    worth_after_change(problem, prices, selection, p, keys[p])
+    worth_is_bounded(problem, prices, keys, others, gains, selection.with_item_at(p, keys[p]))
+  }
+}
