@@ -230,7 +230,7 @@ pub fn Region.tighten(edit self, problem: Problem, prices: Prices, wanted: Int) 
   if bound < @ceiling { @ceiling = Int(max(bound, i128(Int.min_value()))) }
 
   var dropped = List<Int>()
-  margin = most - i128(prices.per_value) * wanted
+  margin = most - product(prices.per_value, wanted)
   if margin >= 0 {
     var kept = List<Int>()
     kept.reserve(@others.size)
@@ -255,46 +255,50 @@ pub fn Region.tighten(edit self, problem: Problem, prices: Prices, wanted: Int) 
   Tightened { dropped, promise: F64(most) / F64(prices.per_value) }
 }
 
+// What taking each of `others` in place of its key would gain, after paying for the limits.
 fn Region.gains(self, problem: Problem, prices: Prices) -> List<i128> {
   claim are_gains(problem, prices, @keys, @others, result)
 
-  var gains = List<i128>()
-  gains.reserve(@others.size)
-  for at, choice in @others {
-    invariant are_gains(problem, prices, @keys, @others[..at], gains)
+  keys = @others.map(choice => @keys[problem.owners[choice]])
+  var gains = List.filled(@others.size, i128(0))
+  add_extras(edit gains, prices.per_value, problem.values, @others, keys)
+  for done, each in prices.limits {
+    invariant gains.size == @others.size and every at, choice in @others {
+      gains[at]
+        == prices.per_value * extra(problem.values, choice, keys[at])
+          - extra_price(problem.limits, prices.limits[..done], choice, keys[at])
+    }
 
-    gains.push(gain_over(problem, prices, choice, @keys[problem.owners[choice]]))
+    add_extras(edit gains, -each.price, problem.limits[each.limit].weights, @others, keys)
   }
 
   gains
 }
 
-inline fn gain_over(problem: Problem, prices: Prices, choice: Int, key: Int) -> i128 {
-  claim result == gain(problem, prices, choice, key)
-
-  var sum = i128(prices.per_value) * (problem.values[choice] - problem.values[key])
-  for at, each in prices.limits {
-    invariant sum
-      == prices.per_value * (problem.values[choice] - problem.values[key])
-        - extra_price(problem.limits, prices.limits[..at], choice, key)
-
-    weights = problem.limits[each.limit].weights[..]
-    sum -= i128(each.price) * (weights[choice] - weights[key])
+fn add_extras(edit sums: [i128], factor: Int, weights: [Int], choices: [Int], keys: [Int]) {
+  require choices.size == sums.size, keys.size == sums.size
+  claim every at, sum in sums {
+    sum == (old sums)[at] + factor * extra(weights, choices[at], keys[at])
   }
 
-  sum
+  for at, edit sum in sums {
+    sum += product(factor, weights[choices[at]] - weights[keys[at]])
+  }
 }
+
+// Taking Ints keeps this to one multiplication.
+inline fn product(a: Int, b: Int) -> i128 { i128(a) * i128(b) }
 
 fn Region.most_worth(self, problem: Problem, prices: Prices, gains: [i128]) -> i128 {
   proved require @fits(problem)
   claim result == worth(problem, prices, @keys) + gains.sum(each => max(each, 0))
 
-  var most = i128(prices.per_value) * @value
+  var most = product(prices.per_value, @value)
   for at, each in prices.limits {
     invariant most
       == prices.per_value * @value + slack_price(problem.limits, prices.limits[..at], @keys)
 
-    most += i128(each.price) * @slacks[each.limit]
+    most += product(each.price, @slacks[each.limit])
   }
 
   most + gains.sum(each => max(each, 0))

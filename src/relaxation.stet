@@ -4,16 +4,22 @@
 // the dual simplex method only needs a matrix as large as the number of limits that are tight, and
 // that's factored afresh at each step, which keeps errors from building up.
 //
-// The simplex method only proposes a price for each limit. `ceiling` holds for any prices at all,
-// so a poor step can slow the search, but can't make it miss a better selection.
+// The simplex method only proposes a price for each limit. The ledger's ceiling holds for any
+// prices at all, so a poor step can slow the search, but can't make it miss a better selection.
+import ./ledger { Ledger }
 import ./matrix { Matrix }
 import ./program { Program, Selection }
+import ./region { Prices, Problem }
 
 // A share or a scaled slack within this much of zero is taken as zero.
 const tolerance = 1e-9
 
 // How far to move the prices when nothing stops them, which means that the branch is empty.
 const unbounded_step = 1e9
+
+// What the whole-number prices add up to. It's as fine as leaves room in an i128 to add their
+// products with any weights.
+const price_budget = 1 << 58
 
 // A choice that's taken in part, in place of its proposal's key. One that's banned stays here until
 // the simplex method takes its share away.
@@ -52,6 +58,12 @@ pub fn Branch.new(program: Program, allowed: [Int]) -> Branch {
   var branch = Branch { value: program.value(keys), keys, slacks: [], idle }
   branch.add_new_limits(program)
   branch
+}
+
+// A ledger whose first region holds this branch's choices.
+pub fn Branch.open_ledger(self, program: Program) -> Ledger {
+  owners = program.choices.map(choice => choice.proposal)
+  Ledger.new(Problem { owners, values: program.goal.values }, @keys.size, @allowed())
 }
 
 fn Branch.add_new_limits(edit self, program: Program) {
@@ -147,7 +159,6 @@ fn Branch.set_shares_and_prices(edit self, program: Program, basis: Matrix) -> F
   value
 }
 
-// `ceiling` is only right if no price is negative.
 fn non_negative(price: F64) -> F64 {
   if price > 0.0 { price } else { 0.0 }
 }
@@ -260,41 +271,57 @@ fn Branch.cheapest_remedy(self, program: Program, direction: [Price]) -> Remedy?
   remedy
 }
 
-pub fn Branch.allowed(self) -> List<Int> { copy @keys + @alternatives() }
+pub fn Branch.allowed(self) -> List<Int> { copy @keys + @taken_in_part() + copy @idle }
 
-// The choices that are still allowed, apart from the keys.
-fn Branch.alternatives(self) -> List<Int> {
-  @partials.filter(partial => not partial.is_banned).map(partial => partial.choice) + copy @idle
+fn Branch.taken_in_part(self) -> List<Int> {
+  @partials.filter(partial => not partial.is_banned).map(partial => partial.choice)
 }
 
-// No selection in this branch that keeps the limits is worth more than this.
-//
-// Such a selection is worth no more than its value plus the price of the slack that it leaves. That
-// is the same sum for the keys, plus the gain of each choice that replaces one.
-pub fn Branch.ceiling(self, program: Program) -> F64 {
-  var total = F64(@value) * program.goal.scale, magnitude = 1.0 + total.abs()
-  for each in @prices {
-    worth = each.price * @scaled_slack(program, each.limit)
-    total += worth
-    magnitude += worth.abs() + each.price
+// One proposal's choices that are still allowed, apart from its key.
+fn Branch.alternatives(self, program: Program, proposal: Int) -> List<Int> {
+  var found = @taken_in_part()
+  found.retain(choice => program.choices[choice].proposal == proposal)
+  for choice in @idle {
+    if program.choices[choice].proposal == proposal { found.push(choice) }
   }
 
-  alternatives = @alternatives()
-  for choice in alternatives {
-    gain = non_negative(@gain(program, choice))
-    total += gain
-    magnitude += gain
-  }
-
-  // Each operation above is off by at most an epsilon of the magnitude, so this covers them all.
-  operations = 8 * (@prices.size + 4) * (alternatives.size + 1)
-  (total + F64(operations) * F64.epsilon() * magnitude) / program.goal.scale
+  found
 }
 
-// Rules out each idle choice whose loss alone would bring the ceiling below `wanted`.
-pub fn Branch.drop_hopeless(edit self, program: Program, ceiling: F64, wanted: Int) {
-  margin = (ceiling - F64(wanted)) * program.goal.scale
-  @idle = @idle.filter(choice => not -@gain(program, choice) > margin)  // A NaN rules nothing out.
+// The prices in the goal's and the limits' own units, rounded to whole numbers.
+fn Branch.whole_prices(self, program: Program) -> Prices {
+  unscaled = @prices.map(each => each.price * program.limits[each.limit].scale)
+  factor = F64(price_budget) / (program.goal.scale + unscaled.sum())
+  Prices {
+    per_value: (program.goal.scale * factor).to_int_clamped(1, price_budget),
+    limits: List.filled_by(@prices.size, at => region.Price {
+      limit: @prices[at].limit,
+      price: (unscaled[at] * factor).to_int_clamped(0, price_budget),
+    }),
+  }
+}
+
+// Puts the prices to the ledger, for the region that holds this branch's choices, and gives up the
+// choices that it rules out. Returns how promising the branch is.
+pub fn Branch.tighten(
+  edit self,
+  program: Program,
+  edit ledger: Ledger,
+  at: Int,
+  wanted: Int,
+) -> F64 {
+  for limit in program.limits[ledger.problem.limits.size..] { ledger.add_limit(limit) }
+  tightened = ledger.tighten(at, @keys, @whole_prices(program), wanted)
+  if not tightened.dropped.is_empty() {
+    var is_dropped = List.filled(program.choices.size, false)
+    for choice in tightened.dropped { is_dropped[choice] = true }
+    @idle.retain(choice => not is_dropped[choice])
+    for edit partial in @partials {
+      if is_dropped[partial.choice] { partial.is_banned = true }
+    }
+  }
+
+  tightened.promise
 }
 
 pub fn Branch.keys_keep_limits(self) -> Bool { @slacks.all(slack => slack >= 0) }
@@ -319,7 +346,7 @@ pub fn Branch.demand(self, program: Program) -> List<Int> {
 // Rules out one choice. Returns false, and changes nothing, if it's the last for its proposal.
 pub fn Branch.ban(edit self, program: Program, choice: Int) -> Bool {
   if @key_beside(program, choice) == choice {
-    siblings = @alternatives().filter(other => @key_beside(program, other) == choice)
+    siblings = @alternatives(program, program.choices[choice].proposal)
     heir = siblings.first_where(other => @partials.any(partial => partial.choice == other))
       else siblings.max_by(other => @gain(program, other))
       else return false
@@ -341,8 +368,9 @@ pub fn Branch.ban(edit self, program: Program, choice: Int) -> Bool {
 }
 
 // Divides one proposal's choices between this branch and a new one, and keeps the side that has
-// the larger share. Returns none if only the keys are left.
-pub fn Branch.split(edit self, program: Program) -> Branch? {
+// the larger share. Returns the new branch and its share of those choices, or none if only the keys
+// are left.
+pub fn Branch.split(edit self, program: Program) -> (Branch, List<Int>)? {
   rival = try @most_contested(program)
   proposal = program.choices[rival.choice].proposal
   key = @keys[proposal]
@@ -350,8 +378,8 @@ pub fn Branch.split(edit self, program: Program) -> Branch? {
   // The other choices each go with whichever of the two is nearer in price.
   rival_price = @extra_price(program, @prices, rival.choice)
   var with_key: List<Int> = [key], with_rival: List<Int> = [rival.choice]
-  for choice in @alternatives() {
-    if choice == rival.choice or program.choices[choice].proposal != proposal { continue }
+  for choice in @alternatives(program, proposal) {
+    if choice == rival.choice { continue }
     price = @extra_price(program, @prices, choice)
     if price.abs() <= (price - rival_price).abs() {
       with_key.push(choice)
@@ -364,7 +392,7 @@ pub fn Branch.split(edit self, program: Program) -> Branch? {
   var other = copy self
   for choice in reverse with_rival { _ = @ban(program, choice) }
   for choice in reverse with_key { _ = other.ban(program, choice) }
-  other
+  (other, with_rival)
 }
 
 // The partial choice with the most at stake, or any other if none is taken in part.

@@ -2,10 +2,13 @@ import ./model
 import ./program { Limit }
 import ./round { Fund, Installment, Proposal, Round, Version }
 
-fn solved(program: Program) -> Branch {
+// The ceiling that the simplex method's prices give, without a split.
+fn ceiling(program: Program) -> Int {
   var branch = Branch.new(program, program.all_choices())
   _ = branch.solve(program, 0)
-  branch
+  var book = branch.open_ledger(program)
+  _ = branch.tighten(program, edit book, ledger.first_region, 0)
+  book.ceiling()
 }
 
 // Each request is a score and a cost.
@@ -23,13 +26,13 @@ fn knapsack(requests: [(Int, Int)], cents: Int) -> Program {
 
 test "a knapsack's ceiling takes the best value for money first, and then a part" {
   program = knapsack([(61, 11), (100, 20), (120, 30)], 46)
-  expect 221.0 <= solved(program).ceiling(program) < 221.001
+  expect ceiling(program) == 221
 }
 
 test "limits that contradict each other give a ceiling below any value" {
   var program = knapsack([(61, 11), (100, 20), (120, 30)], 46)
   program.limits.push(Limit.new(program.choices.map(choice => -choice.cost), -47))
-  expect solved(program).ceiling(program) < 0.0
+  expect ceiling(program) < 0
 }
 
 test "no allowed portfolio scores more than the ceiling" (seed: u32) {
@@ -40,9 +43,9 @@ test "no allowed portfolio scores more than the ceiling" (seed: u32) {
     if program.broken_limit(demand) is some(limit) { program.limits.push(limit) }
   }
 
-  ceiling = solved(program).ceiling(program)
+  most = ceiling(program)
   for portfolio in model.all_portfolios(round) {
-    if F64(round.score(portfolio) / program.goal.unit) > ceiling {
+    if round.score(portfolio) / program.goal.unit > most {
       expect not model.is_allowed(round, portfolio)
     }
   }

@@ -1,5 +1,6 @@
 // Branch and bound: finds the selection of greatest value that keeps the limits and can be paid
 // for.
+import ./ledger { Ledger, first_region }
 import ./program { Goal, Limit, Program, Selection }
 import ./relaxation { Branch }
 
@@ -7,9 +8,11 @@ import ./relaxation { Branch }
 // answer is exact if `ceiling` is the value of `best`, or if both are none.
 pub data Answer { best: Selection?, ceiling: Int? }
 
-data Waiting { branch: Branch, ceiling: F64 }
+// `region` is where the ledger keeps the branch's selections.
+data Waiting { branch: Branch, region: Int, promise: F64 }
 
 type Search {
+  ledger: Ledger,
   best: Selection?,
   wanted: Int,  // The least value that would be an improvement.
   work_left: Int,
@@ -43,17 +46,12 @@ pub fn maximize(
   take known: Selection?,
   max_work: Int,
 ) -> Answer {
-  (_, most) = value_range(program, root)
   var search = Search.start(edit program, root, known, max_work)
   while search.dive_again(edit program) {}
 
-  var ceiling = search.best.map(selection => program.value(selection))
-  open = (search.waiting.unordered() + search.stack).map(each => each.ceiling).max()
-  if open is some(top) and top >= F64(search.wanted) and most >= search.wanted {
-    ceiling = top.floor().to_int_clamped(search.wanted, most)
-  }
-
-  Answer { best: search.best, ceiling }
+  ceiling = search.ledger.ceiling()
+  is_empty = search.best is none and ceiling < search.wanted
+  Answer { best: search.best, ceiling: if is_empty { none } else { ceiling } }
 }
 
 // Returns the first valid selection that turns up in a search for a low total penalty.
@@ -90,7 +88,8 @@ pub fn break_tie(
 ) -> (Selection, Bool) {
   value = program.value(best)
   _ = root.solve(program, value)
-  root.drop_hopeless(program, root.ceiling(program), value)
+  var ledger = root.open_ledger(program)
+  _ = root.tighten(program, edit ledger, first_region, value)
 
   program.limits.push(Limit.new(program.goal.values.map(each => -each), -value))
   program.goal = Goal.new(penalties.map(penalty => -penalty))
@@ -99,19 +98,7 @@ pub fn break_tie(
   (winner, answer.ceiling == program.value(winner))
 }
 
-// The least and the most that a branch could be worth if there were no limits.
-fn value_range(program: Program, branch: Branch) -> (Int, Int) {
-  var least = branch.keys.map(key => program.goal.values[key]), most = copy least
-  for choice in branch.allowed() {
-    proposal = program.choices[choice].proposal
-    least[proposal] = min(least[proposal], program.goal.values[choice])
-    most[proposal] = max(most[proposal], program.goal.values[choice])
-  }
-
-  (least.sum(), most.sum())
-}
-
-fn is_more_promising(a: Waiting, b: Waiting) -> Bool { a.ceiling > b.ceiling }
+fn is_more_promising(a: Waiting, b: Waiting) -> Bool { a.promise > b.promise }
 
 // Makes the first dive, however little work is allowed.
 fn Search.start(
@@ -124,17 +111,18 @@ fn Search.start(
   wanted = if known is some(selection) {
     program.value(selection) + 1
   } else {
-    value_range(program, root).0
+    program.goal.values.sum(value => min(value, 0))
   }
 
   var search = Search {
+    ledger: root.open_ledger(program),
     best: known,
     wanted,
     work_left: max_work,
     max_waiting: max_waiting_choices / (program.choices.size + 1),
   }
 
-  search.dive(edit program, Waiting { branch: root, ceiling: F64.infinity() })
+  search.dive(edit program, Waiting { branch: root, region: first_region, promise: F64.infinity() })
   search
 }
 
@@ -142,13 +130,18 @@ fn Search.start(
 fn Search.dive_again(edit self, edit program: Program) -> Bool {
   if @work_left <= 0 { return false }
   next = @stack.pop() else @waiting.pop(is_more_promising) else return false
-  if next.ceiling >= F64(@wanted) { @dive(edit program, next) }
+  if @ledger.ceiling_of(next.region) >= @wanted {
+    @dive(edit program, next)
+  } else {
+    @ledger.close(next.region)
+  }
+
   true
 }
 
 // Follows the likelier side of each split to its end, and leaves the other sides waiting.
 fn Search.dive(edit self, edit program: Program, take start: Waiting) {
-  var branch = take start.branch, lowest_ceiling = start.ceiling
+  var branch = take start.branch, promise = start.promise
   loop {
     @work_left -= branch.solve(program, @wanted) + program.proposal_count
     if branch.value >= @wanted and branch.keys_keep_limits() {
@@ -161,17 +154,18 @@ fn Search.dive(edit self, edit program: Program, take start: Waiting) {
       @wanted = branch.value + 1
     }
 
-    ceiling = branch.ceiling(program)
-    if ceiling < F64(@wanted) { return }
-    branch.drop_hopeless(program, ceiling, @wanted)
+    // If the simplex method stopped early, the promise from before the split may be the lower one.
+    promise = min(promise, branch.tighten(program, edit @ledger, start.region, @wanted))
+    if @ledger.ceiling_of(start.region) < @wanted { break }
 
-    // If the simplex method stopped early, a ceiling from before the split may be the lower one.
-    lowest_ceiling = min(lowest_ceiling, ceiling)
-    other = Waiting { branch: branch.split(program) else return, ceiling: lowest_ceiling }
+    (rest, moved) = branch.split(program) else break
+    other = Waiting { branch: rest, region: @ledger.split(start.region, moved), promise }
     if @waiting.size < @max_waiting {
       @waiting.push(other, is_more_promising)
     } else {
       @stack.push(other)
     }
   }
+
+  @ledger.close(start.region)
 }
