@@ -1,12 +1,12 @@
 // Accounts for every selection during a search, so that its ceiling holds however the search
 // behaves. A region can be split, tightened or closed, but there's no way to forget one.
-import ./program { Limit, Selection }
+import ./program { ChoiceId, Limit, Selection }
 import ./region { Prices, Problem, Region, Tightened, is_selection, keeps, total }
 
 pub type Ledger {
   pub readonly problem: Problem,
   pub readonly proposal_count: Size,
-  pub readonly allowed: List<Int>,  // The choices that the search began with.
+  pub readonly allowed: List<ChoiceId>,  // The choices that the search began with.
   regions: List<Region?>,
   vacant: List<Int> = [],  // The places in `regions` that hold none.
   closed_ceiling: Int = Int.min_value(),
@@ -21,7 +21,12 @@ pub type Ledger {
   }
 
 // The selection takes an allowed choice for each proposal, and keeps the limits.
-pub spec fn is_candidate(problem: Problem, count: Int, allowed: [Int], selection: [Int]) -> Bool {
+pub spec fn is_candidate(
+  problem: Problem,
+  count: Int,
+  allowed: [ChoiceId],
+  selection: [ChoiceId],
+) -> Bool {
   selection.size == count
     and is_selection(problem.owners, selection)
     and (every choice in selection { allowed.has(choice) })
@@ -32,7 +37,7 @@ spec fn is_accounted_for(
   problem: Problem,
   regions: [Region?],
   closed_ceiling: Int,
-  selection: [Int],
+  selection: [ChoiceId],
 ) -> Bool {
   total(problem.values, selection) <= closed_ceiling
     or any place in regions { place is some(region) and region.covers(problem, selection) }
@@ -41,7 +46,11 @@ spec fn is_accounted_for(
 // The region that a new ledger has, which holds every selection.
 pub const first_region = 0
 
-pub fn Ledger.new(take problem: Problem, proposal_count: Size, take allowed: List<Int>) -> Ledger {
+pub fn Ledger.new(
+  take problem: Problem,
+  proposal_count: Size,
+  take allowed: List<ChoiceId>,
+) -> Ledger {
   whole = Region.new(problem, proposal_count, allowed)
   Ledger { problem, proposal_count, allowed, regions: [whole] }
 }
@@ -87,7 +96,7 @@ pub fn Ledger.tighten(
 }
 
 // Moves these choices of one proposal to a new region, and returns it.
-pub fn Ledger.split(edit self, at: Int, moved: [Int]) -> Int {
+pub fn Ledger.split(edit self, at: Int, moved: [ChoiceId]) -> Int {
   proposal = @problem.owners[moved[0]]
   edit region = @regions[at] else panic("the region is open")
   var other = copy region

@@ -39,8 +39,11 @@ pub type Program {
   slots: List<Installment>,
 }
 
-// For each proposal, the index of the choice that's taken.
-pub type Selection = List<Int>
+// An index into `Program.choices`. Lists of these are most of what a search copies and stores.
+pub type ChoiceId = u32
+
+// For each proposal, the choice that's taken.
+pub type Selection = List<ChoiceId>
 
 pub fn Limit.new(take weights: List<Int>, most: Int) -> Limit {
   // Every total is a multiple of the weights' common factor, so rounding down loses nothing.
@@ -122,7 +125,7 @@ pub fn Program.value(self, selection: Selection) -> Int {
 }
 
 // What these choices cost in each slot.
-pub fn Program.demand(self, taken: [Int]) -> List<Int> {
+pub fn Program.demand(self, taken: [ChoiceId]) -> List<Int> {
   var demand = List.filled(@slots.size, 0)
   for choice in taken {
     for due in @choices[choice].dues { demand[due.slot] += due.cents }
@@ -160,7 +163,9 @@ pub fn Program.broken_limit(self, demand: [Int]) -> Limit? {
   Limit.new(weights, held)
 }
 
-pub fn Program.all_choices(self) -> List<Int> { List.filled_by(@choices.size, choice => choice) }
+pub fn Program.all_choices(self) -> List<ChoiceId> {
+  List.filled_by(@choices.size, choice => ChoiceId(choice))
+}
 
 // Adds each version that can be paid for, if its proposal is still rejected, taking those with
 // the most score for their cost first. Awards only use up room, so one pass leaves none that fits.

@@ -2,7 +2,7 @@
 //
 // The search proposes a price for each limit. The ceiling is proved for any prices at all, so
 // rounding in the search can only make it less tight.
-import ./program { Limit, Selection }
+import ./program { ChoiceId, Limit, Selection }
 
 // An integer program: take one choice for each proposal, within the limits, for the greatest value.
 pub data Problem {
@@ -14,7 +14,7 @@ pub data Problem {
 // Each proposal takes its key, or one of its choices in `others`.
 pub type Region {
   pub readonly keys: Selection,
-  pub readonly others: List<Int>,
+  pub readonly others: List<ChoiceId>,
   pub readonly ceiling: Int,
   value: Int,         // The keys' total value.
   slacks: List<Int>,  // What the keys leave of each limit, as far as that's been worked out.
@@ -26,26 +26,31 @@ pub data Price { limit: Int, price: Multiplier }
 pub type Divisor = Int where it > 0
 pub type Multiplier = Int where it >= 0
 
-pub spec fn total(weights: [Int], selection: [Int]) -> Int {
+pub spec fn total(weights: [Int], selection: [ChoiceId]) -> Int {
   selection.sum(choice => weights.get(choice) else 0)
 }
 
-pub spec fn is_selection(owners: [Int], selection: [Int]) -> Bool {
+pub spec fn is_selection(owners: [Int], selection: [ChoiceId]) -> Bool {
   every p, choice in selection { owners.get(choice) == p }
 }
 
-pub spec fn keeps(limits: [Limit], selection: [Int]) -> Bool {
+pub spec fn keeps(limits: [Limit], selection: [ChoiceId]) -> Bool {
   every limit in limits { total(limit.weights, selection) <= limit.most }
 }
 
-pub spec fn is_drawn(owners: [Int], keys: [Int], others: [Int], selection: [Int]) -> Bool {
+pub spec fn is_drawn(
+  owners: [Int],
+  keys: [ChoiceId],
+  others: [ChoiceId],
+  selection: [ChoiceId],
+) -> Bool {
   selection.size == keys.size
     and is_selection(owners, selection)
     and every p, choice in selection { choice == keys[p] or others.has(choice) }
 }
 
 // The selection is in this region, and isn't above its ceiling.
-pub spec fn Region.covers(self, problem: Problem, selection: [Int]) -> Bool {
+pub spec fn Region.covers(self, problem: Problem, selection: [ChoiceId]) -> Bool {
   is_drawn(problem.owners, @keys, @others, selection)
     and total(problem.values, selection) <= @ceiling
 }
@@ -61,7 +66,7 @@ pub spec fn Region.fits(self, problem: Problem) -> Bool {
 }
 
 // `allowed` has to have a choice for each of the `count` proposals.
-pub fn Region.new(problem: Problem, count: Size, allowed: [Int]) -> Region {
+pub fn Region.new(problem: Problem, count: Size, allowed: [ChoiceId]) -> Region {
   claim result.fits(problem)
   claim every selection: Selection {
     if selection.size == count
@@ -87,33 +92,32 @@ pub fn Region.new(problem: Problem, count: Size, allowed: [Int]) -> Region {
   Region { keys, others, ceiling: value, value, slacks: [] }
 }
 
-fn most_valuable(problem: Problem, count: Size, allowed: [Int]) -> Selection {
+fn most_valuable(problem: Problem, count: Size, allowed: [ChoiceId]) -> Selection {
   claim result.size == count and is_selection(problem.owners, result)
   claim every choice in allowed {
-    0 <= choice < problem.owners.size
-      and 0 <= problem.owners[choice] < count
-      and (problem.values.get(choice) else 0)
-        <= (problem.values.get(result[problem.owners[choice]]) else 0)
+    choice < problem.owners.size
+      and result.get(problem.owners[choice]) is some(key)
+      and extra(problem.values, choice, key) <= 0
   }
 
-  var best = List.filled(count, -1)
+  var best = List<ChoiceId?>.filled(count, none)
   for at, choice in allowed {
     invariant best.size == count
-    invariant every p, key in best { key < 0 or problem.owners.get(key) == p }
-    invariant every seen in allowed[..at] {
-      0 <= seen < problem.owners.size
-        and 0 <= problem.owners[seen] < count
-        and best[problem.owners[seen]] >= 0
-        and (problem.values.get(seen) else 0)
-          <= (problem.values.get(best[problem.owners[seen]]) else 0)
+    invariant every p, place in best {
+      if place is some(key) { problem.owners.get(key) == p }
     }
 
-    edit key = best[problem.owners[choice]]
-    if key < 0 or problem.values[choice] > problem.values[key] { key = choice }
+    invariant every seen in allowed[..at] {
+      seen < problem.owners.size
+        and best.get(problem.owners[seen]) is some(some(key))
+        and extra(problem.values, seen, key) <= 0
+    }
+
+    edit place = best[problem.owners[choice]]
+    if place is not some(key) or problem.values[choice] > problem.values[key] { place = choice }
   }
 
-  if best.any(key => key < 0) { panic("every proposal has a choice") }
-  best
+  best.map(place => place else panic("every proposal has a choice"))
 }
 
 fn add_up(weights: [Int], selection: Selection) -> Int {
@@ -175,7 +179,13 @@ pub fn Region.follow(edit self, problem: Problem, keys: Selection) {
 }
 
 // Keeps only one proposal's choices that are in `group`, or only those that aren't.
-pub fn Region.restrict(edit self, problem: Problem, proposal: Int, group: [Int], is_inside: Bool) {
+pub fn Region.restrict(
+  edit self,
+  problem: Problem,
+  proposal: Int,
+  group: [ChoiceId],
+  is_inside: Bool,
+) {
   proved require @fits(problem)
   claim @fits(problem) and 0 <= proposal < (old @keys).size
   claim every selection: Selection {
@@ -195,7 +205,7 @@ pub fn Region.restrict(edit self, problem: Problem, proposal: Int, group: [Int],
 }
 
 // `dropped` holds the choices that were ruled out. `promise` is the ceiling before it's rounded.
-pub data Tightened { dropped: List<Int>, promise: F64 }
+pub data Tightened { dropped: List<ChoiceId>, promise: F64 }
 
 // Lowers the ceiling as far as these prices allow, and rules out each choice that can't be part of
 // a selection that's worth `wanted`.
@@ -229,10 +239,10 @@ pub fn Region.tighten(edit self, problem: Problem, prices: Prices, wanted: Int) 
   bound = most.floor_div(prices.per_value)
   if bound < @ceiling { @ceiling = Int(max(bound, i128(Int.min_value()))) }
 
-  var dropped = List<Int>()
+  var dropped = List<ChoiceId>()
   margin = most - product(prices.per_value, wanted)
   if margin >= 0 {
-    var kept = List<Int>()
+    var kept = List<ChoiceId>()
     kept.reserve(@others.size)
     for at, choice in @others {
       invariant every seen in 0..at { kept.has(@others[seen]) or gains[seen] + margin < 0 }
@@ -275,7 +285,13 @@ fn Region.gains(self, problem: Problem, prices: Prices) -> List<i128> {
   gains
 }
 
-fn add_extras(edit sums: [i128], factor: Int, weights: [Int], choices: [Int], keys: [Int]) {
+fn add_extras(
+  edit sums: [i128],
+  factor: Int,
+  weights: [Int],
+  choices: [ChoiceId],
+  keys: [ChoiceId],
+) {
   require choices.size == sums.size, keys.size == sums.size
   claim every at, sum in sums {
     sum == (old sums)[at] + factor * extra(weights, choices[at], keys[at])
@@ -305,7 +321,7 @@ fn Region.most_worth(self, problem: Problem, prices: Prices, gains: [i128]) -> i
 }
 
 // The price of the slack that a selection leaves.
-spec fn slack_price(limits: [Limit], prices: [Price], selection: [Int]) -> Int {
+spec fn slack_price(limits: [Limit], prices: [Price], selection: [ChoiceId]) -> Int {
   last = prices.last() else return 0
   slack = if limits.get(last.limit) is some(limit) {
     limit.most - total(limit.weights, selection)
@@ -317,22 +333,22 @@ spec fn slack_price(limits: [Limit], prices: [Price], selection: [Int]) -> Int {
 }
 
 // The price of what a choice uses beyond a key.
-spec fn extra_price(limits: [Limit], prices: [Price], choice: Int, key: Int) -> Int {
+spec fn extra_price(limits: [Limit], prices: [Price], choice: ChoiceId, key: ChoiceId) -> Int {
   last = prices.last() else return 0
   used = if limits.get(last.limit) is some(limit) { extra(limit.weights, choice, key) } else { 0 }
   extra_price(limits, prices[..prices.size - 1], choice, key) + last.price * used
 }
 
-spec fn extra(weights: [Int], choice: Int, key: Int) -> Int {
+spec fn extra(weights: [Int], choice: ChoiceId, key: ChoiceId) -> Int {
   (weights.get(choice) else 0) - (weights.get(key) else 0)
 }
 
-spec fn worth(problem: Problem, prices: Prices, selection: [Int]) -> Int {
+spec fn worth(problem: Problem, prices: Prices, selection: [ChoiceId]) -> Int {
   prices.per_value * total(problem.values, selection)
     + slack_price(problem.limits, prices.limits, selection)
 }
 
-spec fn gain(problem: Problem, prices: Prices, choice: Int, key: Int) -> Int {
+spec fn gain(problem: Problem, prices: Prices, choice: ChoiceId, key: ChoiceId) -> Int {
   prices.per_value * extra(problem.values, choice, key)
     - extra_price(problem.limits, prices.limits, choice, key)
 }
@@ -340,8 +356,8 @@ spec fn gain(problem: Problem, prices: Prices, choice: Int, key: Int) -> Int {
 spec fn are_gains(
   problem: Problem,
   prices: Prices,
-  keys: [Int],
-  others: [Int],
+  keys: [ChoiceId],
+  others: [ChoiceId],
   gains: [i128],
 ) -> Bool {
   gains.size == others.size and every at, choice in others {
@@ -351,7 +367,7 @@ spec fn are_gains(
   }
 }
 
-proof fn total_is_at_most(values: [Int], lower: [Int], upper: [Int]) {
+proof fn total_is_at_most(values: [Int], lower: [ChoiceId], upper: [ChoiceId]) {
   require lower.size == upper.size
   require every p in 0..lower.size {
     (values.get(lower[p]) else 0) <= (values.get(upper[p]) else 0)
@@ -364,7 +380,7 @@ proof fn total_is_at_most(values: [Int], lower: [Int], upper: [Int]) {
   }
 }
 
-proof fn slack_has_a_price(limits: [Limit], prices: [Price], selection: [Int]) {
+proof fn slack_has_a_price(limits: [Limit], prices: [Price], selection: [ChoiceId]) {
   require keeps(limits, selection)
   claim slack_price(limits, prices, selection) >= 0
 
@@ -373,7 +389,13 @@ proof fn slack_has_a_price(limits: [Limit], prices: [Price], selection: [Int]) {
   }
 }
 
-proof fn slack_after_change(limits: [Limit], prices: [Price], selection: [Int], p: Int, key: Int) {
+proof fn slack_after_change(
+  limits: [Limit],
+  prices: [Price],
+  selection: [ChoiceId],
+  p: Int,
+  key: ChoiceId,
+) {
   require 0 <= p < selection.size
   claim slack_price(limits, prices, selection)
     == slack_price(limits, prices, selection.with_item_at(p, key))
@@ -389,7 +411,13 @@ proof fn slack_after_change(limits: [Limit], prices: [Price], selection: [Int], 
   }
 }
 
-proof fn worth_after_change(problem: Problem, prices: Prices, selection: [Int], p: Int, key: Int) {
+proof fn worth_after_change(
+  problem: Problem,
+  prices: Prices,
+  selection: [ChoiceId],
+  p: Int,
+  key: ChoiceId,
+) {
   require 0 <= p < selection.size
   claim worth(problem, prices, selection)
     == worth(problem, prices, selection.with_item_at(p, key))
@@ -405,10 +433,10 @@ proof fn worth_after_change(problem: Problem, prices: Prices, selection: [Int], 
 proof fn worth_is_bounded(
   problem: Problem,
   prices: Prices,
-  keys: [Int],
-  others: [Int],
+  keys: [ChoiceId],
+  others: [ChoiceId],
   gains: [i128],
-  selection: [Int],
+  selection: [ChoiceId],
 ) {
   require is_selection(problem.owners, keys), are_gains(problem, prices, keys, others, gains)
   require is_drawn(problem.owners, keys, others, selection)
@@ -440,10 +468,10 @@ proof fn worth_is_bounded(
 proof fn value_is_bounded(
   problem: Problem,
   prices: Prices,
-  keys: [Int],
-  others: [Int],
+  keys: [ChoiceId],
+  others: [ChoiceId],
   gains: [i128],
-  selection: [Int],
+  selection: [ChoiceId],
 ) {
   require is_selection(problem.owners, keys), are_gains(problem, prices, keys, others, gains)
   require is_drawn(problem.owners, keys, others, selection), keeps(problem.limits, selection)

@@ -30,7 +30,7 @@ test "a single selection is worth its own value, unless it breaks a limit" {
   cents = each(30, 31)
   problem = knapsack(cents)
   var region = whole(problem)
-  for p, key in [1, 3, 4] { region.restrict(problem, p, [key], true) }
+  for p, key in [1, 3, 4] { region.restrict(problem, p, [ChoiceId(key)], true) }
   _ = region.tighten(problem, Prices { per_value: 1, limits: [] }, 0)
   expect region.ceiling == if cents == 31 { 161 } else { Int.min_value() }
 }

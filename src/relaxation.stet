@@ -8,7 +8,7 @@
 // prices at all, so a poor step can slow the search, but can't make it miss a better selection.
 import ./ledger { Ledger }
 import ./matrix { Matrix }
-import ./program { Program, Selection }
+import ./program { ChoiceId, Program, Selection }
 import ./region { Prices, Problem }
 
 // A share or a scaled slack within this much of zero is taken as zero.
@@ -23,7 +23,7 @@ const price_budget = 1 << 58
 
 // A choice that's taken in part, in place of its proposal's key. One that's banned stays here until
 // the simplex method takes its share away.
-data Partial { choice: Int, share: F64 = 0.0, is_banned: Bool = false }
+data Partial { choice: ChoiceId, share: F64 = 0.0, is_banned: Bool = false }
 
 data Price { limit: Int, price: F64 }
 
@@ -33,7 +33,7 @@ pub type Branch {
   slacks: List<Int>,             // What the keys leave of each limit.
   partials: List<Partial> = [],  // There's one for each tight limit.
   tight: List<Int> = [],
-  idle: List<Int>,  // The other choices that are still allowed.
+  idle: List<ChoiceId>,  // The other choices that are still allowed.
   prices: List<Price> = [],
 }
 
@@ -45,9 +45,9 @@ type Fault = negative(Int) | banned(Int) | overfilled(Int) | exceeded(Int)
 type Remedy = take_up(Int) | loosen(Int)
 
 // `allowed` has to have a choice for every proposal.
-pub fn Branch.new(program: Program, allowed: [Int]) -> Branch {
+pub fn Branch.new(program: Program, allowed: [ChoiceId]) -> Branch {
   values = program.goal.values[..]
-  var best = List<Int?>.filled(program.proposal_count, none)
+  var best = List<ChoiceId?>.filled(program.proposal_count, none)
   for choice in allowed {
     edit key = best[program.choices[choice].proposal]
     if key is not some(rival) or values[choice] > values[rival] { key = choice }
@@ -72,12 +72,12 @@ fn Branch.add_new_limits(edit self, program: Program) {
   }
 }
 
-inline fn Branch.key_beside(self, program: Program, choice: Int) -> Int {
+inline fn Branch.key_beside(self, program: Program, choice: ChoiceId) -> ChoiceId {
   @keys[program.choices[choice].proposal]
 }
 
 // Makes this choice its proposal's key, and returns the old one.
-fn Branch.swap_key(edit self, program: Program, choice: Int) -> Int {
+fn Branch.swap_key(edit self, program: Program, choice: ChoiceId) -> ChoiceId {
   former = replace(edit @keys[program.choices[choice].proposal], choice)
   @value += program.goal.values[choice] - program.goal.values[former]
   for index, edit slack in @slacks {
@@ -89,11 +89,11 @@ fn Branch.swap_key(edit self, program: Program, choice: Int) -> Int {
 }
 
 // How much of a limit, or of the goal, a choice has beyond its key.
-inline fn Branch.extra(self, program: Program, scaled: [F64], choice: Int) -> F64 {
+inline fn Branch.extra(self, program: Program, scaled: [F64], choice: ChoiceId) -> F64 {
   scaled[choice] - scaled[@key_beside(program, choice)]
 }
 
-inline fn Branch.extra_price(self, program: Program, prices: [Price], choice: Int) -> F64 {
+inline fn Branch.extra_price(self, program: Program, prices: [Price], choice: ChoiceId) -> F64 {
   key = @key_beside(program, choice)
   var total = 0.0
   for each in prices {
@@ -105,7 +105,7 @@ inline fn Branch.extra_price(self, program: Program, prices: [Price], choice: In
 }
 
 // What taking a choice in place of its key would gain, after paying for the limits that it uses.
-inline fn Branch.gain(self, program: Program, choice: Int) -> F64 {
+inline fn Branch.gain(self, program: Program, choice: ChoiceId) -> F64 {
   @extra(program, program.goal.scaled, choice) - @extra_price(program, @prices, choice)
 }
 
@@ -271,14 +271,14 @@ fn Branch.cheapest_remedy(self, program: Program, direction: [Price]) -> Remedy?
   remedy
 }
 
-pub fn Branch.allowed(self) -> List<Int> { copy @keys + @taken_in_part() + copy @idle }
+pub fn Branch.allowed(self) -> List<ChoiceId> { copy @keys + @taken_in_part() + copy @idle }
 
-fn Branch.taken_in_part(self) -> List<Int> {
+fn Branch.taken_in_part(self) -> List<ChoiceId> {
   @partials.filter(partial => not partial.is_banned).map(partial => partial.choice)
 }
 
 // One proposal's choices that are still allowed, apart from its key.
-fn Branch.alternatives(self, program: Program, proposal: Int) -> List<Int> {
+fn Branch.alternatives(self, program: Program, proposal: Int) -> List<ChoiceId> {
   var found = @taken_in_part()
   found.retain(choice => program.choices[choice].proposal == proposal)
   for choice in @idle {
@@ -344,7 +344,7 @@ pub fn Branch.demand(self, program: Program) -> List<Int> {
 }
 
 // Rules out one choice. Returns false, and changes nothing, if it's the last for its proposal.
-pub fn Branch.ban(edit self, program: Program, choice: Int) -> Bool {
+pub fn Branch.ban(edit self, program: Program, choice: ChoiceId) -> Bool {
   if @key_beside(program, choice) == choice {
     siblings = @alternatives(program, program.choices[choice].proposal)
     heir = siblings.first_where(other => @partials.any(partial => partial.choice == other))
@@ -370,14 +370,14 @@ pub fn Branch.ban(edit self, program: Program, choice: Int) -> Bool {
 // Divides one proposal's choices between this branch and a new one, and keeps the side that has
 // the larger share. Returns the new branch and its share of those choices, or none if only the keys
 // are left.
-pub fn Branch.split(edit self, program: Program) -> (Branch, List<Int>)? {
+pub fn Branch.split(edit self, program: Program) -> (Branch, List<ChoiceId>)? {
   rival = try @most_contested(program)
   proposal = program.choices[rival.choice].proposal
   key = @keys[proposal]
 
   // The other choices each go with whichever of the two is nearer in price.
   rival_price = @extra_price(program, @prices, rival.choice)
-  var with_key: List<Int> = [key], with_rival: List<Int> = [rival.choice]
+  var with_key: List<ChoiceId> = [key], with_rival: List<ChoiceId> = [rival.choice]
   for choice in @alternatives(program, proposal) {
     if choice == rival.choice { continue }
     price = @extra_price(program, @prices, choice)

@@ -39,7 +39,7 @@ test "no allowed portfolio scores more than the ceiling" (seed: u32) {
   round = model.random_round(seed, 5, 20, 30)
   var program = Program.new(round)
   for choice in 1..=program.choices.size {
-    demand = program.demand(List.filled_by(choice, index => index))
+    demand = program.demand(List.filled_by(choice, index => ChoiceId(index)))
     if program.broken_limit(demand) is some(limit) { program.limits.push(limit) }
   }
 

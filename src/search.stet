@@ -1,7 +1,7 @@
 // Branch and bound: finds the selection of greatest value that keeps the limits and can be paid
 // for.
 import ./ledger { Ledger, first_region }
-import ./program { Goal, Limit, Program, Selection }
+import ./program { ChoiceId, Goal, Limit, Program, Selection }
 import ./relaxation { Branch }
 
 // No selection is worth more than `ceiling`, which is none if there's no selection at all. So the
@@ -61,7 +61,7 @@ pub fn maximize(
 // gives that search a start.
 pub fn any_selection(
   take program: Program,
-  allowed: [Int],
+  allowed: [ChoiceId],
   penalties: [Int],
   max_work: Int,
 ) -> Selection? {
@@ -72,7 +72,7 @@ pub fn any_selection(
 }
 
 // Meets the minimums cheaply, and then spends what's left. With no minimums, this always succeeds.
-pub fn frugal_selection(program: Program, allowed: [Int], max_work: Int) -> Selection? {
+pub fn frugal_selection(program: Program, allowed: [ChoiceId], max_work: Int) -> Selection? {
   costs = program.choices.map(choice => choice.cost)
   program.topped_up(try any_selection(program, allowed, costs, max_work))
 }

@@ -1,6 +1,6 @@
 // Works out what it would take to include each proposal that was rejected.
 import parallel
-import ./program { Program, Selection }
+import ./program { ChoiceId, Program, Selection }
 import ./relaxation { Branch }
 import ./round { Portfolio }
 import ./search
@@ -30,7 +30,7 @@ fn find(
   take program: Program,
   take root: Branch,
   chosen: Selection,
-  rejection: Int,
+  rejection: ChoiceId,
   max_work: Int,
 ) -> Trade {
   if not root.ban(program, rejection) { return :unaffordable }
