@@ -104,6 +104,26 @@ inline fn Branch.extra_price(self, program: Program, prices: [Price], choice: Ch
   total
 }
 
+// This is `extra_price` for many choices, which is quicker a limit at a time.
+fn extra_prices(
+  program: Program,
+  prices: [Price],
+  choices: [ChoiceId],
+  keys: [ChoiceId],
+) -> List<F64> {
+  require keys.size == choices.size
+
+  var totals = List.filled(choices.size, 0.0)
+  for each in prices {
+    scaled = program.limits[each.limit].scaled[..]
+    for at, edit total in totals {
+      total += each.price * (scaled[choices[at]] - scaled[keys[at]])
+    }
+  }
+
+  totals
+}
+
 // What taking a choice in place of its key would gain, after paying for the limits that it uses.
 inline fn Branch.gain(self, program: Program, choice: ChoiceId) -> F64 {
   @extra(program, program.goal.scaled, choice) - @extra_price(program, @prices, choice)
@@ -254,10 +274,11 @@ fn Branch.price_direction(self, program: Program, basis: Matrix, fault: Fault) -
 // Adding the tolerance settles a tie in favor of the larger rate, which is the steadier step.
 fn Branch.cheapest_remedy(self, program: Program, direction: [Price]) -> Remedy? {
   var remedy: Remedy? = none, shortest = F64.infinity()
-  for at, choice in @idle {
-    rate = -@extra_price(program, direction, choice)
+  keys = @idle.map(choice => @key_beside(program, choice))
+  for at, change in extra_prices(program, direction, @idle, keys) {
+    rate = -change
     if rate <= tolerance { continue }
-    step = (non_negative(-@gain(program, choice)) + tolerance) / rate
+    step = (non_negative(-@gain(program, @idle[at])) + tolerance) / rate
     if step < shortest { (remedy, shortest) = (:take_up(at), step) }
   }
 
