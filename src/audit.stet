@@ -67,24 +67,54 @@ pub spec fn is_affordable(funds: [Fund], proposal: Proposal) -> Bool {
   any version in proposal.versions { rules.is_payable(funds, version.installments) }
 }
 
-// This is what "no trade helps" tells an applicant: whatever else is dropped or resized, no
-// portfolio that can be funded has their proposal in it.
-pub spec fn is_shut_out(round: Round, proposal: Int) -> Bool {
+pub spec fn score_of(proposal: Proposal, award: Size?) -> Int {
+  if award is some(version) and version < proposal.versions.size {
+    proposal.versions[version].score
+  } else {
+    0
+  }
+}
+
+// The total score of the versions that are awarded to the first `count` proposals.
+pub spec fn scored(round: Round, portfolio: [Size?], count: Int) -> Int {
+  if count <= 0 or count > round.proposals.size or count > portfolio.size { return 0 }
+  scored(round, portfolio, count - 1) + score_of(round.proposals[count - 1], portfolio[count - 1])
+}
+
+// The portfolio has the required proposal, if there is one.
+pub spec fn includes(portfolio: [Size?], required: Size?) -> Bool {
+  required is not some(p) or portfolio.get(p) is some(some(_))
+}
+
+// No portfolio that can be funded, and has the required proposal, scores more.
+pub spec fn is_ceiling(round: Round, required: Size?, ceiling: Int) -> Bool {
   every portfolio: Portfolio {
     every paid: Payments {
-      if is_funded(round, portfolio, paid) { portfolio.get(proposal) is not some(some(_)) }
+      if is_funded(round, portfolio, paid) and includes(portfolio, required) {
+        scored(round, portfolio, portfolio.size) <= ceiling
+      }
+    }
+  }
+}
+
+// No portfolio that has the required proposal can be funded, whatever else is dropped or resized.
+// This is what "no trade helps" tells an applicant.
+pub spec fn is_impossible(round: Round, required: Size?) -> Bool {
+  every portfolio: Portfolio {
+    every paid: Payments {
+      not (is_funded(round, portfolio, paid) and includes(portfolio, required))
     }
   }
 }
 
 // A rejected proposal is offered a portfolio that has it and can be funded, or else told why not.
-spec fn is_real_trade(round: Round, p: Int, award: Size?, trade: Trade?) -> Bool {
+spec fn is_real_trade(round: Round, p: Size, award: Size?, trade: Trade?) -> Bool {
   proposal = round.proposals.get(p) else return false
   if trade is not some(outcome) { return award is not none }
   award is none and match outcome {
     :possible(alternative) => alternative.portfolio.get(p) is some(some(_))
       and any paid: Payments { is_funded(round, alternative.portfolio, paid) }
-    :unaffordable => not is_affordable(round.funds, proposal) and is_shut_out(round, p)
+    :unaffordable => not is_affordable(round.funds, proposal) and is_impossible(round, p)
 
     // Without minimums, awarding nothing else is a trade.
     :breaks_minimums | :out_of_effort => is_affordable(round.funds, proposal)
@@ -168,7 +198,7 @@ pub fn confirm_trades(round: Round, portfolio: Portfolio, trades: [Trade?]) {
   for p, trade in trades { confirm_trade(round, p, portfolio[p], trade) }
 }
 
-fn confirm_trade(round: Round, p: Int, award: Size?, trade: Trade?) {
+fn confirm_trade(round: Round, p: Size, award: Size?, trade: Trade?) {
   claim is_real_trade(round, p, award, trade)
 
   proposal = round.proposals[p]
@@ -180,7 +210,7 @@ fn confirm_trade(round: Round, p: Int, award: Size?, trade: Trade?) {
     }
     :unaffordable => {
       if can_afford(round.funds, proposal) { panic("an unaffordable proposal can be paid for") }
-      proof unaffordable_is_shut_out(round, p)
+      proof unaffordable_is_impossible(round, p)
     }
     :breaks_minimums | :out_of_effort => {
       if not can_afford(round.funds, proposal) { panic("the trade hides a shortage of money") }
@@ -201,9 +231,9 @@ fn can_afford(funds: [Fund], proposal: Proposal) -> Bool {
   false
 }
 
-proof fn unaffordable_is_shut_out(round: Round, p: Int) {
-  require 0 <= p < round.proposals.size, not is_affordable(round.funds, round.proposals[p])
-  claim is_shut_out(round, p)
+proof fn unaffordable_is_impossible(round: Round, p: Size) {
+  require p < round.proposals.size, not is_affordable(round.funds, round.proposals[p])
+  claim is_impossible(round, p)
 
   prove every portfolio: Portfolio {
     every paid: Payments {
@@ -215,7 +245,13 @@ proof fn unaffordable_is_shut_out(round: Round, p: Int) {
 }
 
 // If the first `count` awards can be paid for together, so can each of them alone.
-proof fn award_is_payable(round: Round, portfolio: Portfolio, paid: Payments, p: Int, count: Int) {
+pub proof fn award_is_payable(
+  round: Round,
+  portfolio: Portfolio,
+  paid: Payments,
+  p: Int,
+  count: Int,
+) {
   require is_portfolio(round, portfolio), 0 <= p < count <= portfolio.size
   require rules.pays_all(round.funds, owed(round, portfolio, count), paid)
   claim rules.is_payable(round.funds, owed_to(round.proposals[p], portfolio[p]))

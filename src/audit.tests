@@ -44,7 +44,7 @@ test "a proposal can't have an installment for another purpose" {
   }) fails tasks.StopReport { .. }
 }
 
-fn is_accepted(round: Round, p: Int, trade: Trade) -> Bool {
+fn is_accepted(round: Round, p: Size, trade: Trade) -> Bool {
   tasks.isolated(() => confirm_trade(round, p, none, trade)) catch _ { return false }
   true
 }

@@ -55,11 +55,13 @@ pub fn Ledger.new(
   Ledger { problem, proposal_count, allowed, regions: [whole] }
 }
 
+pub spec fn Ledger.has(self, selection: [ChoiceId]) -> Bool {
+  is_candidate(@problem, @proposal_count, @allowed, selection)
+}
+
 pub fn Ledger.ceiling(self) -> Int {
   claim every selection: Selection {
-    if is_candidate(@problem, @proposal_count, @allowed, selection) {
-      total(@problem.values, selection) <= result
-    }
+    if @has(selection) { total(@problem.values, selection) <= result }
   }
 
   var ceiling = @closed_ceiling

@@ -13,9 +13,15 @@ pub data Choice { proposal: Int, version: Size?, score: Int, cost: Int, dues: Li
 // An installment, with its purpose and year as an index into `Program.slots`.
 pub data Due { slot: Int, cents: Int }
 
-// The weights of the choices that are taken may add up to `most`. The floats are the same weights
-// times `scale`, which brings them between -1 and 1.
+// Where a limit comes from: one of the round's minimums, what the marked funds hold, or a search's
+// own wishes.
+pub type Source = minimum(Int) | funds(List<Bool>) | search
+
+// The weights of the choices that are taken may add up to `most`, counted in `unit`s. The floats
+// are the same weights times `scale`, which brings them between -1 and 1.
 pub type Limit {
+  pub readonly source: Source,
+  pub readonly unit: Int,
   pub readonly weights: List<Int>,
   pub readonly most: Int,
   pub readonly scale: F64,
@@ -45,13 +51,13 @@ pub type ChoiceId = u32
 // For each proposal, the choice that's taken.
 pub type Selection = List<ChoiceId>
 
-pub fn Limit.new(take weights: List<Int>, most: Int) -> Limit {
+pub fn Limit.new(take weights: List<Int>, most: Int, take source: Source = :search) -> Limit {
   // Every total is a multiple of the weights' common factor, so rounding down loses nothing.
   unit = common_factor(weights)
   for edit weight in weights { weight /= unit }
   scale = scale_of(weights)
   scaled = weights.map(weight => F64(weight) * scale)
-  Limit { weights, most: most.floor_div(unit), scale, scaled }
+  Limit { source, unit, weights, most: most.floor_div(unit), scale, scaled }
 }
 
 pub fn Goal.new(take values: List<Int>) -> Goal {
@@ -97,12 +103,13 @@ pub fn Program.new(round: Round) -> Program {
     }
   }
 
-  limits = round.minimums.map(minimum => {
+  limits = List.filled_by(round.minimums.size, at => {
+    minimum = round.minimums[at]
     weights = choices.map(choice => {
       if round.proposals[choice.proposal].region == minimum.region { -choice.cost } else { 0 }
     })
 
-    Limit.new(weights, -minimum.cents)
+    Limit.new(weights, -minimum.cents, :minimum(at))
   })
 
   goal = Goal.new(choices.map(choice => choice.score))
@@ -160,7 +167,7 @@ pub fn Program.broken_limit(self, demand: [Int]) -> Limit? {
     choice.dues.sum(due => if is_dependent[due.slot] { due.cents } else { 0 })
   })
 
-  Limit.new(weights, held)
+  Limit.new(weights, held, :funds(shortage.is_drained))
 }
 
 pub fn Program.all_choices(self) -> List<ChoiceId> {

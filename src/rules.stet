@@ -67,17 +67,17 @@ pub fn check_payments(funds: [Fund], installments: [Installment], paid: Payments
 }
 
 // Whether no fund but the marked ones may pay this installment.
-spec fn depends_on(funds: [Fund], marked: [Bool], installment: Installment) -> Bool {
+pub spec fn depends_on(funds: [Fund], marked: [Bool], installment: Installment) -> Bool {
   every f in 0..funds.size {
     marked.get(f) == true or not is_permitted(funds[f], installment)
   }
 }
 
-spec fn dependent_cost(funds: [Fund], marked: [Bool], installments: [Installment]) -> Int {
+pub spec fn dependent_cost(funds: [Fund], marked: [Bool], installments: [Installment]) -> Int {
   installments.sum(each => if depends_on(funds, marked, each) { each.cents } else { 0 })
 }
 
-spec fn held(funds: [Fund], marked: [Bool], count: Int) -> Int {
+pub spec fn held(funds: [Fund], marked: [Bool], count: Int) -> Int {
   if count <= 0 or count > funds.size { return 0 }
   held(funds, marked, count - 1)
     + if marked.get(count - 1) == true { funds[count - 1].cents } else { 0 }
@@ -90,16 +90,8 @@ pub fn check_shortage(funds: [Fund], installments: [Installment], marked: [Bool]
     every paid: Payments { not pays_all(funds, installments, paid) }
   }
 
-  var available = 0
-  for f, fund in funds {
-    if marked[f] { available += fund.cents }
-  }
-
-  var needed = 0
-  for installment in installments {
-    if not has_other_payer(funds, marked, installment) { needed += installment.cents }
-  }
-
+  available = add_held(funds, marked)
+  needed = add_dependent_cost(funds, marked, installments)
   prove every paid: Payments {
     if pays_all(funds, installments, paid) { needed <= available }
   } by {
@@ -107,6 +99,30 @@ pub fn check_shortage(funds: [Fund], installments: [Installment], marked: [Bool]
   }
 
   needed > available
+}
+
+pub fn add_held(funds: [Fund], marked: [Bool]) -> Int {
+  require marked.size == funds.size
+  claim result == held(funds, marked, funds.size)
+
+  var cents = 0
+  for f, fund in funds {
+    if marked[f] { cents += fund.cents }
+  }
+
+  cents
+}
+
+pub fn add_dependent_cost(funds: [Fund], marked: [Bool], installments: [Installment]) -> Int {
+  require marked.size == funds.size
+  claim result == dependent_cost(funds, marked, installments)
+
+  var cents = 0
+  for installment in installments {
+    if not has_other_payer(funds, marked, installment) { cents += installment.cents }
+  }
+
+  cents
 }
 
 fn has_other_payer(funds: [Fund], marked: [Bool], installment: Installment) -> Bool {
@@ -128,7 +144,7 @@ spec fn drawn(paid: [List<Cents>], marked: [Bool], count: Int) -> Int {
 }
 
 // In any valid arrangement, what depends on the marked funds is drawn from them, and they hold it.
-proof fn payments_fit(
+pub proof fn payments_fit(
   funds: [Fund],
   marked: [Bool],
   installments: [Installment],

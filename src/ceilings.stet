@@ -1,0 +1,340 @@
+// Turns what a ledger shows about an integer program into a fact about the round. Nothing here
+// trusts the program: its choices, values and limits are each checked against the round.
+import ./audit { is_funded, owed, owed_to }
+import ./ledger { Ledger }
+import ./payments { Payments }
+import ./program { Choice, ChoiceId, Limit, Source }
+import ./region { total }
+import ./round { Portfolio, Round }
+import ./rules
+
+// The searches of one round share most of their limits, so those are only checked once.
+pub type Auditor { pub readonly round: Round, choices: List<Choice>, checked: List<Limit> }
+  claim is_complete(@round, @choices)
+  claim every limit in @checked { is_fair(@round, @choices, limit.weights, limit.most) }
+
+spec fn offers(choices: [Choice], p: Int, award: Size?) -> Bool {
+  any choice in choices { choice.proposal == p and choice.version == award }
+}
+
+// A proposal can be rejected, or given any version that could be paid for alone.
+spec fn is_complete(round: Round, choices: [Choice]) -> Bool {
+  choices.size <= ChoiceId.max_value() and every p, proposal in round.proposals {
+    offers(choices, p, none) and every v, version in proposal.versions {
+      offers(choices, p, v) or not rules.is_payable(round.funds, version.installments)
+    }
+  }
+}
+
+// The choices that make up a portfolio's first `count` awards.
+spec fn selection_for(choices: [Choice], portfolio: [Size?], count: Int) -> [ChoiceId] {
+  if count <= 0 or count > portfolio.size { return [] }
+  at = choices.find_where(
+    choice => choice.proposal == count - 1 and choice.version == portfolio[count - 1]
+  ) else 0
+  selection_for(choices, portfolio, count - 1) + [ChoiceId.of(at) else 0]
+}
+
+spec fn stands_for(choices: [Choice], selection: [ChoiceId], portfolio: [Size?]) -> Bool {
+  selection.size <= portfolio.size and every p, at in selection {
+    at < choices.size and choices[at].proposal == p and choices[at].version == portfolio[p]
+  }
+}
+
+// The limit rules out no portfolio that can be funded.
+spec fn is_fair(round: Round, choices: [Choice], weights: [Int], most: Int) -> Bool {
+  every portfolio: Portfolio {
+    every paid: Payments {
+      if is_funded(round, portfolio, paid) {
+        total(weights, selection_for(choices, portfolio, portfolio.size)) <= most
+      }
+    }
+  }
+}
+
+pub fn Auditor.new(round: Round, choices: List<Choice>, limits: List<Limit>) -> Auditor {
+  claim result.round == round
+
+  confirm_complete(round, choices)
+  for limit in limits { confirm_fair(round, choices, limit) }
+  Auditor { round, choices, checked: limits }
+}
+
+// Returns a score that no portfolio beats, of those that have the `required` proposal. The ledger
+// counts scores in `unit`s.
+pub fn Auditor.ceiling(self, ledger: Ledger, unit: Int, required: Size?) -> Int {
+  claim audit.is_ceiling(@round, required, result)
+
+  @confirm_ledger(ledger, required)
+  scores = measure_all(@round, @choices, :score)
+  values = ledger.problem.values[..]
+  if unit <= 0 or values.size != scores.size { panic("the goal isn't the score") }
+  for at, score in scores {
+    if values[at] * unit != score { panic("the goal isn't the score") }
+  }
+
+  most = ledger.ceiling()
+  prove every portfolio: Portfolio {
+    every paid: Payments {
+      if is_funded(@round, portfolio, paid) and audit.includes(portfolio, required) {
+        audit.scored(@round, portfolio, portfolio.size) <= most * unit
+      }
+    }
+  } by {
+    selection = selection_for(@choices, portfolio, portfolio.size)
+    is_selected(@round, @choices, portfolio, paid, portfolio.size)
+    total_is_measured(@round, @choices, :score, scores, selection, portfolio)
+    total_scales(values, unit, scores, selection)
+    prove total(values, selection) <= most
+  }
+
+  most * unit
+}
+
+// Confirms that no portfolio that has the `required` proposal can be funded.
+pub fn Auditor.confirm_impossible(self, ledger: Ledger, required: Size?) {
+  claim audit.is_impossible(@round, required)
+
+  @confirm_ledger(ledger, required)
+  if ledger.ceiling() >= 0 or ledger.problem.values.any(value => value < 0) {
+    panic("the search hasn't ruled every portfolio out")
+  }
+
+  prove every portfolio: Portfolio {
+    total(ledger.problem.values, selection_for(@choices, portfolio, portfolio.size)) >= 0
+  }
+}
+
+fn Auditor.confirm_ledger(self, ledger: Ledger, required: Size?) {
+  claim every portfolio: Portfolio {
+    every paid: Payments {
+      if is_funded(@round, portfolio, paid) and audit.includes(portfolio, required) {
+        ledger.has(selection_for(@choices, portfolio, portfolio.size))
+      }
+    }
+  }
+
+  if ledger.proposal_count != @round.proposals.size
+      or ledger.problem.owners != @choices.map(choice => choice.proposal) {
+    panic("the search was of another round")
+  }
+
+  var is_allowed = List.filled(@choices.size, false)
+  for choice in ledger.allowed {
+    invariant is_allowed.size == @choices.size
+    invariant every at in 0..is_allowed.size {
+      if is_allowed[at] {
+        any each in ledger.allowed { each == at }
+      }
+    }
+
+    is_allowed[choice] = true
+  }
+
+  for at, choice in @choices {
+    is_refusal = choice.version is none and required is some(p) and choice.proposal == p
+    if not is_allowed[at] and not is_refusal { panic("the search left a choice out") }
+  }
+
+  for at, limit in ledger.problem.limits {
+    invariant every seen in ledger.problem.limits[..at] {
+      is_fair(@round, @choices, seen.weights, seen.most)
+    }
+
+    is_known = @checked.get(at) is some(known)
+      and known.most == limit.most
+      and known.weights == limit.weights
+    if not is_known { confirm_fair(@round, @choices, limit) }
+  }
+
+  prove every portfolio: Portfolio {
+    every paid: Payments {
+      if is_funded(@round, portfolio, paid) and audit.includes(portfolio, required) {
+        ledger.has(selection_for(@choices, portfolio, portfolio.size))
+      }
+    }
+  } by {
+    is_selected(@round, @choices, portfolio, paid, portfolio.size)
+  }
+}
+
+fn confirm_complete(round: Round, choices: [Choice]) {
+  claim is_complete(round, choices)
+
+  if choices.size > ChoiceId.max_value() { panic("every choice has an id") }
+  for p, proposal in round.proposals {
+    if not choices.any(choice => choice.proposal == p and choice.version is none) {
+      panic("a proposal can be rejected")
+    }
+
+    for v, version in proposal.versions {
+      if choices.any(choice => choice.proposal == p and choice.version == v) { continue }
+      if rules.can_pay(round.funds, version.installments) { panic("a version was left out") }
+    }
+  }
+}
+
+// What's added up over a portfolio's awards.
+type Measure = score | owed_by(List<Bool>) | withheld_from(Text)
+
+spec fn measure_one(round: Round, measure: Measure, p: Int, award: Size?) -> Int {
+  proposal = round.proposals.get(p) else return 0
+  match measure {
+    :score => audit.score_of(proposal, award)
+    :owed_by(marked) => rules.dependent_cost(round.funds, marked, owed_to(proposal, award))
+    :withheld_from(region) => if proposal.region == region {
+      -owed_to(proposal, award).sum(each => each.cents)
+    } else {
+      0
+    }
+  }
+}
+
+spec fn measure_first(round: Round, measure: Measure, portfolio: [Size?], count: Int) -> Int {
+  match measure {
+    :score => audit.scored(round, portfolio, count)
+    :owed_by(marked) => rules.dependent_cost(round.funds, marked, owed(round, portfolio, count))
+    :withheld_from(region) => -audit.received(round, portfolio, region, count)
+  }
+}
+
+spec fn are_measured(round: Round, choices: [Choice], measure: Measure, amounts: [Int]) -> Bool {
+  amounts.size == choices.size and every at, choice in choices {
+    amounts[at] == measure_one(round, measure, choice.proposal, choice.version)
+  }
+}
+
+fn measure_all(round: Round, choices: [Choice], measure: Measure) -> List<Int> {
+  claim are_measured(round, choices, measure, result)
+
+  choices.map(choice => measure_choice(round, measure, choice))
+}
+
+fn measure_choice(round: Round, measure: Measure, choice: Choice) -> Int {
+  claim result == measure_one(round, measure, choice.proposal, choice.version)
+
+  proposal = round.proposals[choice.proposal]
+  version = proposal.versions[choice.version else return 0]
+  match measure {
+    :score => version.score
+    :owed_by(marked) => rules.add_dependent_cost(round.funds, marked, version.installments)
+    :withheld_from(region) => if proposal.region == region { -version.cost() } else { 0 }
+  }
+}
+
+fn confirm_fair(round: Round, choices: [Choice], limit: Limit) {
+  proved require is_complete(round, choices)
+  claim is_fair(round, choices, limit.weights, limit.most)
+
+  (measure, most) = bound_behind(round, limit.source)
+  amounts = measure_all(round, choices, measure)
+
+  // The limit may count in a larger unit, as long as it rounds everything down.
+  unit = i128(limit.unit)
+  if unit <= 0 or limit.weights.size != amounts.size or (limit.most + 1) * unit <= most {
+    panic("a limit is too strict")
+  }
+
+  for at, amount in amounts {
+    if limit.weights[at] * unit > amount { panic("a limit is too strict") }
+  }
+
+  prove every portfolio: Portfolio {
+    every paid: Payments {
+      if is_funded(round, portfolio, paid) {
+        total(limit.weights, selection_for(choices, portfolio, portfolio.size)) <= limit.most
+      }
+    }
+  } by {
+    selection = selection_for(choices, portfolio, portfolio.size)
+    is_selected(round, choices, portfolio, paid, portfolio.size)
+    total_is_measured(round, choices, measure, amounts, selection, portfolio)
+    total_scales(limit.weights, unit, amounts, selection)
+    prove total(limit.weights, selection) * unit < (limit.most + 1) * unit
+  }
+}
+
+// The rule that a limit comes from, as a measure and the most that it can add up to.
+fn bound_behind(round: Round, source: Source) -> (Measure, Int) {
+  claim every portfolio: Portfolio {
+    every paid: Payments {
+      if is_funded(round, portfolio, paid) {
+        measure_first(round, result.0, portfolio, portfolio.size) <= result.1
+      }
+    }
+  }
+
+  match source {
+    :minimum(at) => (:withheld_from(round.minimums[at].region), -round.minimums[at].cents)
+    :funds(marked) => {
+      held = rules.add_held(round.funds, marked)
+      prove every portfolio: Portfolio {
+        every paid: Payments {
+          if is_funded(round, portfolio, paid) {
+            rules.dependent_cost(round.funds, marked, owed(round, portfolio, portfolio.size))
+              <= held
+          }
+        }
+      } by {
+        rules.payments_fit(round.funds, marked, owed(round, portfolio, portfolio.size), paid)
+      }
+
+      (:owed_by(marked), held)
+    }
+    :search => panic("a limit has to come from the round")
+  }
+}
+
+// Every award in a funded portfolio is one of the choices.
+proof fn is_selected(
+  round: Round,
+  choices: [Choice],
+  portfolio: Portfolio,
+  paid: Payments,
+  count: Int,
+) {
+  require is_complete(round, choices),
+    is_funded(round, portfolio, paid),
+    0 <= count <= portfolio.size
+  claim selection_for(choices, portfolio, count).size == count
+  claim stands_for(choices, selection_for(choices, portfolio, count), portfolio)
+
+  if count > 0 {
+    is_selected(round, choices, portfolio, paid, count - 1)
+    audit.award_is_payable(round, portfolio, paid, count - 1, portfolio.size)
+    prove offers(choices, count - 1, portfolio[count - 1])
+  }
+}
+
+proof fn total_is_measured(
+  round: Round,
+  choices: [Choice],
+  measure: Measure,
+  amounts: [Int],
+  selection: [ChoiceId],
+  portfolio: [Size?],
+) {
+  require are_measured(round, choices, measure, amounts), stands_for(choices, selection, portfolio)
+  require portfolio.size == round.proposals.size
+  claim total(amounts, selection) == measure_first(round, measure, portfolio, selection.size)
+  decreases selection.size
+
+  if selection.size > 0 {
+    total_is_measured(round, choices, measure, amounts, selection[..selection.size - 1], portfolio)
+  }
+}
+
+proof fn total_scales(weights: [Int], unit: Int, amounts: [Int], selection: [ChoiceId]) {
+  require weights.size == amounts.size
+  claim if every at, amount in amounts { weights[at] * unit <= amount } {
+    total(weights, selection) * unit <= total(amounts, selection)
+  }
+
+  claim if every at, amount in amounts { weights[at] * unit == amount } {
+    total(weights, selection) * unit == total(amounts, selection)
+  }
+
+  if selection.size > 0 {
+    total_scales(weights, unit, amounts, selection[..selection.size - 1])
+  }
+}

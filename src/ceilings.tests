@@ -1,0 +1,85 @@
+import sim
+import tasks
+import ./ledger { first_region }
+import ./program { Program }
+import ./region { Price, Prices, Problem }
+import ./round { Fund, Installment, Minimum, Proposal, Version }
+
+fn well(region: Str, score: Int, cents: Int) -> Proposal {
+  installments: List<Installment> = [Installment { purpose: "water", year: 2027, cents }]
+  versions: List<Version> = [Version { name: "full", score, installments }]
+  Proposal { name: "P", region, purpose: "water", versions }
+}
+
+// The best portfolio has just the first well. The even choices are rejections.
+fn two_wells() -> Round {
+  Round {
+    proposals: [well("North", 60, 6), well("South", 40, 8)],
+    funds: [Fund { name: "General", cents: 11 }],
+    minimums: [Minimum { region: "North", cents: 5 }],
+  }
+}
+
+fn auditor() -> Auditor {
+  program = Program.new(two_wells())
+  Auditor.new(two_wells(), program.choices, program.limits)
+}
+
+const funds_limit = Limit.new([0, 6, 0, 8], 11, :funds([true]))
+const north_limit = Limit.new([0, -6, 0, 0], -5, :minimum(0))
+
+// The scores are in units of 20.
+fn ledger_of(limits: List<Limit>, allowed: List<ChoiceId> = [0, 1, 2, 3]) -> Ledger {
+  Ledger.new(Problem { owners: [0, 0, 1, 1], values: [0, 3, 0, 2], limits }, 2, allowed)
+}
+
+fn ceiling_from(ledger: Ledger, unit: Int = 20, required: Size? = none) -> Int? {
+  tasks.isolated(() => auditor().ceiling(ledger, unit, required)) catch _ { return none }
+}
+
+test "a sound ledger gives its ceiling as a score" {
+  var ledger = ledger_of([north_limit, funds_limit])
+  expect ceiling_from(ledger) == 100
+
+  prices = Prices { per_value: 2, limits: [Price { limit: 1, price: 1 }] }
+  _ = ledger.tighten(first_region, [1, 2], prices, 0)
+  expect ceiling_from(ledger) == 80
+}
+
+test "a limit that the round doesn't impose is stopped" {
+  sim.allow_panics(1)
+  limit = each(
+    Limit.new([0, 6, 0, 8], 9, :funds([true])),
+    Limit.new([0, 6, 0, 10], 11, :funds([true])),
+    Limit.new([0, -6, 0, 0], -7, :minimum(0)),
+    Limit.new([0, 0, 0, -8], -5, :minimum(0)),
+    Limit.new([0, 6, 0, 8], 11),
+  )
+  expect ceiling_from(ledger_of([limit])) is none
+}
+
+test "a search of too few choices, or for the wrong goal, is stopped" {
+  sim.allow_panics(5)
+  expect ceiling_from(ledger_of([], [0, 1, 2])) is none
+  expect ceiling_from(ledger_of([], [0, 1, 3])) is none
+  expect ceiling_from(ledger_of([], [0, 1, 3]), required: 0) is none
+  expect ceiling_from(ledger_of([], [0, 1, 3]), required: 1) == 100
+  expect ceiling_from(ledger_of([]), unit: 10) is none
+
+  choices = Program.new(two_wells()).choices
+  expect tasks.isolated(() => Auditor.new(two_wells(), choices[..3], [])) fails tasks.StopReport {
+    ..,
+  }
+}
+
+test "a proposal is only shut out once every portfolio with it has been ruled out" {
+  sim.allow_panics(1)
+  var ledger = ledger_of([north_limit, funds_limit], [0, 1, 3])
+  no_prices = Prices { per_value: 1, limits: [] }
+  alone = ledger.split(first_region, [0])
+  _ = ledger.tighten(first_region, [1, 3], no_prices, 0)
+  expect tasks.isolated(() => auditor().confirm_impossible(ledger, 1)) fails tasks.StopReport { .. }
+
+  _ = ledger.tighten(alone, [0, 3], no_prices, 0)
+  auditor().confirm_impossible(ledger, 1)
+}
