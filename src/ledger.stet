@@ -121,3 +121,10 @@ pub fn Ledger.close(edit self, at: Int) {
   @closed_ceiling = max(@closed_ceiling, region.ceiling)
   @vacant.push(at)
 }
+
+// Frees the regions that are still open, and keeps their ceiling.
+pub fn Ledger.close_all(edit self) {
+  @closed_ceiling = @ceiling()
+  @regions = []
+  @vacant = []
+}

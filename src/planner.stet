@@ -1,5 +1,6 @@
 // Chooses a round's portfolio, and the trade that would include each runner-up.
 import ./audit
+import ./ceilings { Auditor }
 import ./conflict
 import ./payments { Payments }
 import ./program { Program, Selection }
@@ -26,6 +27,8 @@ pub spec fn is_sound(round: Round, plan: Plan) -> Bool {
   audit.is_funded(round, plan.portfolio, plan.paid)
     and audit.is_full(round, plan.portfolio)
     and audit.are_real_trades(round, plan.portfolio, plan.trades)
+    and audit.is_ceiling(round, none, plan.score_ceiling)
+    and trades.are_bounded(round, plan.trades)
 }
 
 // `max_work` limits each search for the portfolio (see `search.maximize`).
@@ -52,6 +55,9 @@ data Proposed {
 }
 
 fn propose(round: Round, max_work: Int) -> Proposed {
+  claim if succeeds { audit.is_ceiling(round, none, result.score_ceiling) }
+  claim if succeeds { trades.are_bounded(round, result.trades) }
+
   var program = Program.new(round)
   everything = program.all_choices()
   var root = Branch.new(program, everything)
@@ -59,8 +65,10 @@ fn propose(round: Round, max_work: Int) -> Proposed {
 
   known = search.frugal_selection(program, everything, max_work)
   answer = search.maximize(edit program, root, known, max_work)
-  ceiling = answer.ceiling else fail NoPlan.minimums_unmet(conflict.narrow(round, max_work))
+  if answer.ceiling is none { fail NoPlan.minimums_unmet(conflict.narrow(round, max_work)) }
   best = answer.best else fail NoPlan.out_of_effort
+  auditor = Auditor.new(round, program.choices, program.limits)
+  score_ceiling = auditor.ceiling(answer.ledger, program.goal.unit, none)
 
   costs = program.choices.map(choice => choice.cost)
   (cheapest, is_tie_settled) = search.break_tie(program, root, best, costs, max_work)
@@ -71,7 +79,7 @@ fn propose(round: Round, max_work: Int) -> Proposed {
   loop {
     chosen = program.topped_up(chosen)
     portfolio = program.portfolio(chosen)
-    found = trades.find_all(program, root, chosen, max_work / trades_per_portfolio)
+    found = trades.find_all(auditor, program, root, chosen, max_work / trades_per_portfolio)
     if best_alternative(round, found) is some(rival)
         and round.score(rival) > round.score(portfolio) {
       chosen = program.selection(rival) else panic("a trade is made of the program's choices")
@@ -80,7 +88,7 @@ fn propose(round: Round, max_work: Int) -> Proposed {
 
     return Proposed {
       portfolio,
-      score_ceiling: ceiling * program.goal.unit,
+      score_ceiling,
       is_tie_settled: is_tie_settled and chosen == cheapest,
       trades: found,
     }

@@ -5,8 +5,9 @@ import ./program { ChoiceId, Goal, Limit, Program, Selection }
 import ./relaxation { Branch }
 
 // No selection is worth more than `ceiling`, which is none if there's no selection at all. So the
-// answer is exact if `ceiling` is the value of `best`, or if both are none.
-pub data Answer { best: Selection?, ceiling: Int? }
+// answer is exact if `ceiling` is the value of `best`, or if both are none. The ledger is the
+// evidence.
+pub data Answer { best: Selection?, ceiling: Int?, ledger: Ledger }
 
 // `region` is where the ledger keeps the branch's selections.
 data Waiting { branch: Branch, region: Int, promise: F64 }
@@ -49,9 +50,14 @@ pub fn maximize(
   var search = Search.start(edit program, root, known, max_work)
   while search.dive_again(edit program) {}
 
+  search.ledger.close_all()
   ceiling = search.ledger.ceiling()
   is_empty = search.best is none and ceiling < search.wanted
-  Answer { best: search.best, ceiling: if is_empty { none } else { ceiling } }
+  Answer {
+    best: search.best,
+    ceiling: if is_empty { none } else { ceiling },
+    ledger: search.ledger,
+  }
 }
 
 // Returns the first valid selection that turns up in a search for a low total penalty.

@@ -1,8 +1,10 @@
 // Works out what it would take to include each proposal that was rejected.
 import parallel
-import ./program { ChoiceId, Program, Selection }
+import ./audit
+import ./ceilings { Auditor }
+import ./program { Program, Selection }
 import ./relaxation { Branch }
-import ./round { Portfolio }
+import ./round { Portfolio, Round }
 import ./search
 
 pub type Trade =
@@ -15,38 +17,66 @@ pub type Trade =
 // `score_ceiling`, which is this one's score if the search finished.
 pub data Alternative { portfolio: Portfolio, score_ceiling: Int }
 
+// What the trade says can't be done really can't.
+spec fn is_bounded(round: Round, p: Size, trade: Trade?) -> Bool {
+  match trade {
+    some(:possible(alternative)) => audit.is_ceiling(round, p, alternative.score_ceiling)
+    some(:breaks_minimums) => audit.is_impossible(round, p)
+
+    // `audit.are_real_trades` covers these.
+    some(:unaffordable | :out_of_effort) | none => true
+  }
+}
+
+pub spec fn are_bounded(round: Round, trades: [Trade?]) -> Bool {
+  every p, trade in trades { is_bounded(round, p, trade) }
+}
+
 // Returns a trade for each proposal that `chosen` rejects, and none for the others.
-pub fn find_all(program: Program, root: Branch, chosen: Selection, max_work: Int) -> List<Trade?> {
-  parallel.map(chosen, choice => {
-    if program.choices[choice].version is not none {
+pub fn find_all(
+  auditor: Auditor,
+  program: Program,
+  root: Branch,
+  chosen: Selection,
+  max_work: Int,
+) -> List<Trade?> {
+  claim are_bounded(auditor.round, result)
+
+  parallel.filled_by(chosen.size, p => {
+    if program.choices[chosen[p]].version is not none {
       none
     } else {
-      some(find(program, root, chosen, choice, max_work))
+      some(find(auditor, program, root, chosen, p, max_work))
     }
   })
 }
 
 fn find(
+  auditor: Auditor,
   take program: Program,
   take root: Branch,
   chosen: Selection,
-  rejection: ChoiceId,
+  p: Size,
   max_work: Int,
 ) -> Trade {
-  if not root.ban(program, rejection) { return :unaffordable }
+  claim is_bounded(auditor.round, p, result)
+
+  if not root.ban(program, chosen[p]) { return :unaffordable }
 
   changes =
     program.all_choices().map(choice => Int(chosen[program.choices[choice].proposal] != choice))
   known = search.any_selection(program, root.allowed(), changes, max_work)
     else search.frugal_selection(program, root.allowed(), max_work)
   answer = search.maximize(edit program, root, known, max_work)
-  ceiling = answer.ceiling else return :breaks_minimums
+  if answer.ceiling is none {
+    auditor.confirm_impossible(answer.ledger, p)
+    return :breaks_minimums
+  }
+
   best = answer.best else return :out_of_effort
+  score_ceiling = auditor.ceiling(answer.ledger, program.goal.unit, p)
 
   // Among equal scores, the trade that disturbs the fewest proposals is the one worth reading.
   (simplest, _) = search.break_tie(program, root, best, changes, max_work)
-  :possible(Alternative {
-    portfolio: program.portfolio(simplest),
-    score_ceiling: ceiling * program.goal.unit,
-  })
+  :possible(Alternative { portfolio: program.portfolio(simplest), score_ceiling })
 }
