@@ -1,25 +1,48 @@
 // Narrows minimums that can't all be met down to the ones that are at fault.
+import ./audit
+import ./ceilings { Auditor }
 import ./program { Goal, Program }
 import ./relaxation { Branch }
 import ./round { Minimum, Round }
 import ./search
 
-// Returns minimums that can't be met together. If the searches finish, dropping any one of them
-// would let the others be met.
+// These are some of the round's minimums, and no portfolio that can be paid for meets them all.
+pub spec fn is_conflict(round: Round, minimums: List<Minimum>) -> Bool {
+  (every minimum in minimums { round.minimums.has(minimum) })
+    and audit.is_impossible(Round { ..round, minimums }, none)
+}
+
+// If the searches finish, dropping any one of the minimums that it returns would let the others be
+// met.
 pub fn narrow(take round: Round, max_work: Int) -> List<Minimum> {
+  proved require audit.is_impossible(round, none)
+  claim is_conflict(old round, result)
+
   for at in reverse 0..round.minimums.size {
+    invariant round.proposals == (old round).proposals and round.funds == (old round).funds
+    invariant is_conflict(old round, round.minimums)
+
+    spec before = round.minimums
     minimum = round.minimums.remove(at)
-    if not is_impossible(round, max_work) { round.minimums.insert(at, minimum) }
+    if not is_impossible(round, max_work) {
+      round.minimums.insert(at, minimum)
+      prove round.minimums == before
+    }
   }
 
   round.minimums
 }
 
 fn is_impossible(round: Round, max_work: Int) -> Bool {
+  claim if result { audit.is_impossible(round, none) }
+
   var program = Program.new(round)
 
   // With nothing to gain, the search ends at the first selection that it finds.
   program.goal = Goal.new(List.filled(program.choices.size, 0))
   root = Branch.new(program, program.all_choices())
-  search.maximize(edit program, root, none, max_work).ceiling is none
+  answer = search.maximize(edit program, root, none, max_work)
+  if answer.ceiling is not none { return false }
+  Auditor.new(round, program.choices, []).confirm_impossible(answer.ledger, none)
+  true
 }

@@ -34,6 +34,7 @@ pub spec fn is_sound(round: Round, plan: Plan) -> Bool {
 // `max_work` limits each search for the portfolio (see `search.maximize`).
 pub fn plan(round: Round, max_work: Int) -> Plan {
   claim if succeeds { is_sound(round, result) }
+  claim if fails NoPlan.minimums_unmet(named) { conflict.is_conflict(round, named) }
 
   proposed = propose(round, max_work)
   audit.confirm_full(round, proposed.portfolio)
@@ -57,6 +58,7 @@ data Proposed {
 fn propose(round: Round, max_work: Int) -> Proposed {
   claim if succeeds { audit.is_ceiling(round, none, result.score_ceiling) }
   claim if succeeds { trades.are_bounded(round, result.trades) }
+  claim if fails NoPlan.minimums_unmet(named) { conflict.is_conflict(round, named) }
 
   var program = Program.new(round)
   everything = program.all_choices()
@@ -65,9 +67,13 @@ fn propose(round: Round, max_work: Int) -> Proposed {
 
   known = search.frugal_selection(program, everything, max_work)
   answer = search.maximize(edit program, root, known, max_work)
-  if answer.ceiling is none { fail NoPlan.minimums_unmet(conflict.narrow(round, max_work)) }
-  best = answer.best else fail NoPlan.out_of_effort
   auditor = Auditor.new(round, program.choices, program.limits)
+  if answer.ceiling is none {
+    auditor.confirm_impossible(answer.ledger, none)
+    fail NoPlan.minimums_unmet(conflict.narrow(round, max_work))
+  }
+
+  best = answer.best else fail NoPlan.out_of_effort
   score_ceiling = auditor.ceiling(answer.ledger, program.goal.unit, none)
 
   costs = program.choices.map(choice => choice.cost)
