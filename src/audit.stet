@@ -1,7 +1,7 @@
 // The rules about a whole portfolio. Whatever the search proposes comes through here before it's
 // shown, and a panic means that the search or the flow has a bug.
 import ./payments { Payments }
-import ./round { Fund, Installment, Portfolio, Proposal, Round }
+import ./round { Fund, Installment, Portfolio, Proposal, Round, scored }
 import ./rules
 import ./trades { Trade }
 
@@ -65,20 +65,6 @@ pub spec fn is_full(round: Round, portfolio: [Size?]) -> Bool {
 // Some version of the proposal could be paid for if it had all the funds to itself.
 pub spec fn is_affordable(funds: [Fund], proposal: Proposal) -> Bool {
   any version in proposal.versions { rules.is_payable(funds, version.installments) }
-}
-
-pub spec fn score_of(proposal: Proposal, award: Size?) -> Int {
-  if award is some(version) and version < proposal.versions.size {
-    proposal.versions[version].score
-  } else {
-    0
-  }
-}
-
-// The total score of the versions that are awarded to the first `count` proposals.
-pub spec fn scored(round: Round, portfolio: [Size?], count: Int) -> Int {
-  if count <= 0 or count > round.proposals.size or count > portfolio.size { return 0 }
-  scored(round, portfolio, count - 1) + score_of(round.proposals[count - 1], portfolio[count - 1])
 }
 
 // The portfolio has the required proposal, if there is one.

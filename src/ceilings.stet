@@ -5,7 +5,7 @@ import ./ledger { Ledger }
 import ./payments { Payments }
 import ./program { Choice, ChoiceId, Limit, Source }
 import ./region { total }
-import ./round { Portfolio, Round }
+import ./round { Portfolio, Round, score_of, scored }
 import ./rules
 
 // The searches of one round share most of their limits, so those are only checked once.
@@ -77,7 +77,7 @@ pub fn Auditor.ceiling(self, ledger: Ledger, unit: Int, required: Size?) -> Int 
   prove every portfolio: Portfolio {
     every paid: Payments {
       if is_funded(@round, portfolio, paid) and audit.includes(portfolio, required) {
-        audit.scored(@round, portfolio, portfolio.size) <= most * unit
+        scored(@round, portfolio, portfolio.size) <= most * unit
       }
     }
   } by {
@@ -180,7 +180,7 @@ type Measure = score | owed_by(List<Bool>) | withheld_from(Text)
 spec fn measure_one(round: Round, measure: Measure, p: Int, award: Size?) -> Int {
   proposal = round.proposals.get(p) else return 0
   match measure {
-    :score => audit.score_of(proposal, award)
+    :score => score_of(proposal, award)
     :owed_by(marked) => rules.dependent_cost(round.funds, marked, owed_to(proposal, award))
     :withheld_from(region) => if proposal.region == region {
       -owed_to(proposal, award).sum(each => each.cents)
@@ -192,7 +192,7 @@ spec fn measure_one(round: Round, measure: Measure, p: Int, award: Size?) -> Int
 
 spec fn measure_first(round: Round, measure: Measure, portfolio: [Size?], count: Int) -> Int {
   match measure {
-    :score => audit.scored(round, portfolio, count)
+    :score => scored(round, portfolio, count)
     :owed_by(marked) => rules.dependent_cost(round.funds, marked, owed(round, portfolio, count))
     :withheld_from(region) => -audit.received(round, portfolio, region, count)
   }

@@ -5,7 +5,7 @@ import ./conflict
 import ./payments { Payments }
 import ./program { Program, Selection }
 import ./relaxation { Branch }
-import ./round { Minimum, Portfolio, Round }
+import ./round { Minimum, Portfolio, Round, scored }
 import ./search
 import ./trades { Trade }
 
@@ -46,6 +46,28 @@ pub fn plan(round: Round, max_work: Int) -> Plan {
     is_tie_settled: proposed.is_tie_settled,
     trades: proposed.trades,
   }
+}
+
+// How much more than the plan's portfolio another might score. The report calls it the best at 0.
+pub fn Plan.headroom(self, round: Round) -> Int {
+  claim if is_sound(round, self) {
+    result >= 0
+      and audit.is_ceiling(round, none, scored(round, @portfolio, @portfolio.size) + result)
+  }
+
+  @score_ceiling - round.score(@portfolio)
+}
+
+// The same for a runner-up's trade, among the portfolios that include it.
+pub fn Plan.trade_headroom(self, round: Round, p: Size) -> Int {
+  claim if is_sound(round, self) {
+    @trades[p] is some(:possible(trade))
+      and result >= 0
+      and audit.is_ceiling(round, p, scored(round, trade.portfolio, trade.portfolio.size) + result)
+  }
+
+  some(:possible(trade)) = @trades[p] else panic("the proposal has a trade")
+  min(trade.score_ceiling, @score_ceiling) - round.score(trade.portfolio)
 }
 
 data Proposed {

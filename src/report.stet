@@ -44,8 +44,9 @@ fn line(text: Str) -> Text { indented(unicode.format_table([[text]], []), "  ") 
 fn summary(round: Round, plan: Plan, accounts: Statement) -> Text {
   count = plan.portfolio.count(award => award is not none)
   score = round.score(plan.portfolio)
-  verdict = if plan.score_ceiling > score {
-    "The search stopped early, and one may score up to {points(plan.score_ceiling)}. Try a higher --effort."
+  headroom = plan.headroom(round)
+  verdict = if headroom > 0 {
+    "The search stopped early, and one may score up to {points(score + headroom)}. Try a higher --effort."
   } else if plan.is_tie_settled {
     "None scores more, or as much for less money."
   } else {
@@ -144,7 +145,7 @@ fn runners_up(round: Round, plan: Plan) -> Text {
     match plan.trades[p] else continue {
       :possible(alternative) => {
         loss = round.score(plan.portfolio) - round.score(alternative.portfolio)
-        heading = line("{proposal.name}: {price_of_trade(round, plan, alternative)}")
+        heading = line("{proposal.name}: {price_of_trade(loss, plan.trade_headroom(round, p))}")
         near.push((loss, heading + changes(round, plan, p, alternative)))
       }
       :unaffordable =>
@@ -163,18 +164,15 @@ fn runners_up(round: Round, plan: Plan) -> Text {
   "RUNNERS-UP\n" + if entries.is_empty() { line("None.") } else { entries.join("\n") }
 }
 
-fn price_of_trade(round: Round, plan: Plan, alternative: Alternative) -> Text {
-  score = round.score(alternative.portfolio)
-  loss = round.score(plan.portfolio) - score
+fn price_of_trade(loss: Int, headroom: Int) -> Text {
   price = if loss == 0 {
     "including it gives the same score."
   } else {
     "including it lowers the score by {points(loss)}."
   }
 
-  ceiling = min(alternative.score_ceiling, plan.score_ceiling)
-  if ceiling == score { return price }
-  "{price} The search stopped early, and another trade may score up to {points(ceiling - score)} more."
+  if headroom == 0 { return price }
+  "{price} The search stopped early, and another trade may score up to {points(headroom)} more."
 }
 
 // Lists the runner-up, then what it displaces, and then whatever else the freed money brings in.

@@ -56,8 +56,29 @@ pub fn Round.awarded_versions(self, portfolio: Portfolio) -> List<read Version> 
   versions
 }
 
+pub spec fn score_of(proposal: Proposal, award: Size?) -> Int {
+  if award is some(version) and version < proposal.versions.size {
+    proposal.versions[version].score
+  } else {
+    0
+  }
+}
+
+// The total score of the versions that are awarded to the first `count` proposals.
+pub spec fn scored(round: Round, portfolio: [Size?], count: Int) -> Int {
+  if count <= 0 or count > round.proposals.size or count > portfolio.size { return 0 }
+  scored(round, portfolio, count - 1) + score_of(round.proposals[count - 1], portfolio[count - 1])
+}
+
 pub fn Round.score(self, portfolio: Portfolio) -> Int {
-  @awarded_versions(portfolio).sum(version => version.score)
+  claim result == scored(self, portfolio, @proposals.size)
+
+  var total = 0
+  for p, proposal in @proposals {
+    if portfolio[p] is some(version) { total += proposal.versions[version].score }
+  }
+
+  total
 }
 
 pub fn Round.cost(self, portfolio: Portfolio) -> Int {
