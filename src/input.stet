@@ -63,6 +63,7 @@ pub fn read_proposals(bytes: [u8], edit spellings: Spellings) -> List<Proposal> 
       fail row.mistake("\"{name}\" already has a version called \"{version.name}\"")
     }
 
+    // allow(slow-guard): the search for a repeated name has just been over the same versions.
     proposal.versions.push(version)
   }
 

@@ -23,11 +23,14 @@ pub fn random_funds(edit rng: random.Rng, max_cents: Int) -> List<Fund> {
   })
 }
 
-// The largest scale has amounts that floats can't tell apart to the cent.
+// The largest amounts are ones that floats can't tell apart to the cent. Beside small scores they
+// make prices round to almost nothing, and the other way round they make prices enormous.
 pub table Scale | max_cents: Int          | max_score: Int {
   many_ties     | 4                       | 3
   ordinary      | 50_000_00               | 100
   huge          | 100_000_000_000_000_000 | 100_000_000_000_000_000
+  huge_costs    | 100_000_000_000_000_000 | 3
+  huge_scores   | 4                       | 100_000_000_000_000_000
 }
 
 // A small `max_cents` or `max_score` makes ties and exact fits common.

@@ -47,3 +47,21 @@ test "it pays exactly when the model says that it can" (seed: u32) {
     }
   }
 }
+
+test "the funds that should go first pay as much as any arrangement lets them" (seed: u32) {
+  var rng = random.new(seed)
+  funds = model.random_funds(edit rng, 30)
+  installments = List.filled_by(rng.below(8), _ => model.random_installment(edit rng, 12))
+  :paid(paid) = arrange(funds, installments) else return
+
+  // A fund with no restriction comes after any that's drawn with one.
+  order = List
+    .filled_by(funds.size, f => (funds[f].last_year else 2030, funds[f].purposes?.size else 4, f))
+    .sorted()
+  var first = List<Fund>(), spent = 0
+  for (_, _, f) in order {
+    first.push(funds[f])
+    spent += paid.sum(row => row[f])
+    expect spent == installments.sum(each => each.cents) - model.missing_cents(first, installments)
+  }
+}
