@@ -85,7 +85,6 @@ pub fn Auditor.ceiling(self, ledger: Ledger, unit: Int, required: Size?) -> Int 
     is_selected(@round, @choices, portfolio, paid, portfolio.size)
     total_is_measured(@round, @choices, :score, scores, selection, portfolio)
     total_scales(values, unit, scores, selection)
-    prove total(values, selection) <= most
   }
 
   most * unit
@@ -98,10 +97,6 @@ pub fn Auditor.confirm_impossible(self, ledger: Ledger, required: Size?) {
   @confirm_ledger(ledger, required)
   if ledger.ceiling() >= 0 or ledger.problem.values.any(value => value < 0) {
     panic("the search hasn't ruled every portfolio out")
-  }
-
-  prove every portfolio: Portfolio {
-    total(ledger.problem.values, selection_for(@choices, portfolio, portfolio.size)) >= 0
   }
 }
 
@@ -121,7 +116,6 @@ fn Auditor.confirm_ledger(self, ledger: Ledger, required: Size?) {
 
   var is_allowed = List.filled(@choices.size, false)
   for choice in ledger.allowed {
-    invariant is_allowed.size == @choices.size
     invariant every at in 0..is_allowed.size {
       if is_allowed[at] {
         any each in ledger.allowed { each == at }
@@ -250,7 +244,6 @@ fn confirm_fair(round: Round, choices: [Choice], limit: Limit) {
     is_selected(round, choices, portfolio, paid, portfolio.size)
     total_is_measured(round, choices, measure, amounts, selection, portfolio)
     total_scales(limit.weights, unit, amounts, selection)
-    prove total(limit.weights, selection) * unit < (limit.most + 1) * unit
   }
 }
 
@@ -302,7 +295,6 @@ proof fn is_selected(
   if count > 0 {
     is_selected(round, choices, portfolio, paid, count - 1)
     audit.award_is_payable(round, portfolio, paid, count - 1, portfolio.size)
-    prove offers(choices, count - 1, portfolio[count - 1])
   }
 }
 

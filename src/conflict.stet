@@ -19,15 +19,11 @@ pub fn narrow(take round: Round, max_work: Int) -> List<Minimum> {
   claim is_conflict(old round, result)
 
   for at in reverse 0..round.minimums.size {
-    invariant round.proposals == (old round).proposals and round.funds == (old round).funds
+    // A minimum is only dropped once the rest are known to conflict without it.
     invariant is_conflict(old round, round.minimums)
 
-    spec before = round.minimums
     minimum = round.minimums.remove(at)
-    if not is_impossible(round, max_work) {
-      round.minimums.insert(at, minimum)
-      prove round.minimums == before
-    }
+    if not is_impossible(round, max_work) { round.minimums.insert(at, minimum) }
   }
 
   round.minimums

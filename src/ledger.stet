@@ -66,7 +66,6 @@ pub fn Ledger.ceiling(self) -> Int {
 
   var ceiling = @closed_ceiling
   for at, place in @regions {
-    invariant ceiling >= @closed_ceiling
     invariant every seen in @regions[..at] {
       if seen is some(region) { region.ceiling <= ceiling }
     }

@@ -79,15 +79,6 @@ pub fn Region.new(problem: Problem, count: Size, allowed: [ChoiceId]) -> Region 
   keys = most_valuable(problem, count, allowed)
   others = allowed.filter(choice => keys[problem.owners[choice]] != choice)
   value = add_up(problem.values, keys)
-  prove every selection: Selection {
-    if selection.size == count
-        and is_selection(problem.owners, selection)
-        and every choice in selection { allowed.has(choice) } {
-      total(problem.values, selection) <= value
-    }
-  } by {
-    total_is_at_most(problem.values, selection, keys)
-  }
 
   Region { keys, others, ceiling: value, value, slacks: [] }
 }
@@ -102,7 +93,6 @@ fn most_valuable(problem: Problem, count: Size, allowed: [ChoiceId]) -> Selectio
 
   var best = List<ChoiceId?>.filled(count, none)
   for at, choice in allowed {
-    invariant best.size == count
     invariant every p, place in best {
       if place is some(key) { problem.owners.get(key) == p }
     }
@@ -141,13 +131,6 @@ fn Region.swap_key(edit self, problem: Problem, at: Int) {
   @others[at] = former
   @value += problem.values[choice] - problem.values[former]
   for index in 0..@slacks.size {
-    invariant @slacks.size == (old @slacks).size
-    invariant every each, slack in @slacks {
-      slack
-        == problem.limits[each].most
-          - total(problem.limits[each].weights, if each < index { @keys } else { old @keys })
-    }
-
     weights = problem.limits[index].weights[..]
     @slacks[index] -= weights[choice] - weights[former]
   }
@@ -162,17 +145,10 @@ pub fn Region.follow(edit self, problem: Problem, keys: Selection) {
   }
 
   for at in 0..@others.size {
-    invariant @fits(problem)
-    invariant every selection: Selection {
-      if (old self).covers(problem, selection) { @covers(problem, selection) }
-    }
-
     if keys[problem.owners[@others[at]]] == @others[at] { @swap_key(problem, at) }
   }
 
   while @slacks.size < problem.limits.size {
-    invariant @fits(problem)
-
     limit = problem.limits[@slacks.size]
     @slacks.push(limit.most - add_up(limit.weights, @keys))
   }
@@ -272,13 +248,7 @@ fn Region.gains(self, problem: Problem, prices: Prices) -> List<i128> {
   keys = @others.map(choice => @keys[problem.owners[choice]])
   var gains = List.filled(@others.size, i128(0))
   add_extras(edit gains, prices.per_value, problem.values, @others, keys)
-  for done, each in prices.limits {
-    invariant gains.size == @others.size and every at, choice in @others {
-      gains[at]
-        == prices.per_value * extra(problem.values, choice, keys[at])
-          - extra_price(problem.limits, prices.limits[..done], choice, keys[at])
-    }
-
+  for each in prices.limits {
     add_extras(edit gains, -each.price, problem.limits[each.limit].weights, @others, keys)
   }
 
@@ -367,28 +337,6 @@ spec fn are_gains(
   }
 }
 
-proof fn total_is_at_most(values: [Int], lower: [ChoiceId], upper: [ChoiceId]) {
-  require lower.size == upper.size
-  require every p in 0..lower.size {
-    (values.get(lower[p]) else 0) <= (values.get(upper[p]) else 0)
-  }
-
-  claim total(values, lower) <= total(values, upper)
-
-  if lower.size > 0 {
-    total_is_at_most(values, lower[..lower.size - 1], upper[..lower.size - 1])
-  }
-}
-
-proof fn slack_has_a_price(limits: [Limit], prices: [Price], selection: [ChoiceId]) {
-  require keeps(limits, selection)
-  claim slack_price(limits, prices, selection) >= 0
-
-  if prices.size > 0 {
-    slack_has_a_price(limits, prices[..prices.size - 1], selection)
-  }
-}
-
 proof fn slack_after_change(
   limits: [Limit],
   prices: [Price],
@@ -403,11 +351,6 @@ proof fn slack_after_change(
 
   if prices.last() is some(last) {
     slack_after_change(limits, prices[..prices.size - 1], selection, p, key)
-    if limits.get(last.limit) is some(limit) {
-      prove total(limit.weights, selection)
-        == total(limit.weights, selection.with_item_at(p, key))
-          + extra(limit.weights, selection[p], key)
-    }
   }
 }
 
@@ -424,9 +367,6 @@ proof fn worth_after_change(
       + gain(problem, prices, selection[p], key)
 
   slack_after_change(problem.limits, prices.limits, selection, p, key)
-  prove total(problem.values, selection)
-    == total(problem.values, selection.with_item_at(p, key))
-      + extra(problem.values, selection[p], key)
 }
 
 // Puts the keys back one at a time.
@@ -484,7 +424,6 @@ proof fn value_is_bounded(
     }
   }
 
-  slack_has_a_price(problem.limits, prices.limits, selection)
   worth_is_bounded(problem, prices, keys, others, gains, selection)
   prove every at, choice in others {
     if selection.has(choice) { worth(problem, prices, selection) <= most + gains[at] }

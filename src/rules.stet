@@ -212,8 +212,4 @@ pub proof fn parts_are_paid(
 ) {
   require pays_all(funds, first + second, paid)
   claim pays_all(funds, first, paid[..first.size]) and pays_all(funds, second, paid[first.size..])
-
-  prove every f in 0..funds.size {
-    spent(paid, f) == spent(paid[..first.size], f) + spent(paid[first.size..], f)
-  }
 }

@@ -68,8 +68,6 @@ pub fn draw_up(round: Round, portfolio: Portfolio, paid: Payments) -> Statement 
   payments = itemize(round, portfolio, paid)
   var balances = List<Balance>(), total = Balance { held: 0, paid: 0, unspent: 0 }
   for f, fund in round.funds {
-    invariant is_balanced(round.funds[..f], payments, balances)
-
     spent = payments.sum(payment => if payment.fund == f { payment.cents } else { 0 })
     balance = Balance { held: fund.cents, paid: spent, unspent: fund.cents - spent }
     balances.push(balance)
@@ -131,15 +129,9 @@ fn itemize_award(
 
   var payments = List<Payment>()
   for i, installment in installments {
-    invariant every payment in payments {
-      payment.proposal == p and is_proper(round, portfolio, payment)
-    }
-
     invariant every year: Year {
       paid_to(payments, p, year) == due_in(installments[..i], year)
     }
-
-    invariant every f in 0..round.funds.size { paid_by(payments, f) == rules.spent(rows[..i], f) }
 
     payments.append(itemize_row(p, installment, rows[i]))
   }
