@@ -23,6 +23,7 @@ pub type NoPlan = minimums_unmet(List<Minimum>) | out_of_effort
 // There's a search for each runner-up, so each gets only a part of what the portfolio's does.
 const trades_per_portfolio = 20
 
+// All that's proved of a plan. The report won't take one that isn't known to meet this.
 pub spec fn is_sound(round: Round, plan: Plan) -> Bool {
   audit.is_funded(round, plan.portfolio, plan.paid)
     and audit.is_full(round, plan.portfolio)
