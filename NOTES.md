@@ -19,7 +19,10 @@
 4. No proposal is rejected for lack of money if rearranging which funds pay would cover it.
 5. Every region gets at least its minimum.
 6. A trade that's shown can really be made: the portfolio after it keeps rules 1, 2, 3 and 5.
-7. A portfolio or a trade is only called the best if none scores higher.
+7. A portfolio or a trade is only called the best if none scores higher. If the search stops early,
+   none scores higher than the report says that one may.
+8. "No trade helps" is only said if no portfolio with that proposal keeps rules 1, 2, 3 and 5, and
+   minimums are only refused if they can't be met.
 
 ## Other rules
 - Of portfolios with the same score, the cheapest is chosen. If they cost the same too, the choice

@@ -41,21 +41,38 @@ Wherever the search stops early, the report says so, and how much better an answ
 quickly. The same input and effort always give the same report.
 
 ## What's proved, and what's only tested
-These rules are **checked on every run**, at any effort, before anything is printed. It's **proved**
-that every plan that passes the checks keeps them. A plan that didn't would stop the program.
+The search and the flow aren't proved. They propose answers, which are **checked on every run**, at
+any effort, before anything is printed. An answer that failed a check would stop the program. It's
+**proved** that whatever passes the checks keeps these rules:
 - Each award is one version of its proposal, and each of its installments is paid to the cent.
-- A fund pays only for its purposes and years, and never more than it holds.
+- A fund pays only in its years and for its purposes, and never more than it holds. The purpose is
+  the proposal's own: that its installments have the same one is checked as it's read.
 - Every region gets its minimum.
 - No version of a rejected proposal could be added to the awards, under any arrangement of payments.
 - Each trade that's offered includes its runner-up, and can be funded within the first three rules.
+- "No trade helps" is true: no portfolio with that proposal keeps the first three rules. It blames
+  money exactly when no version can be paid for even alone. If there are no minimums, every other
+  runner-up is offered a trade.
+- No portfolio that keeps those rules scores more than one that's called the best, or than the
+  figure after "may score up to". The same goes for each trade, among the portfolios that have its
+  runner-up. These ceilings are worked out in whole numbers, and floating point only guides the
+  search.
+- When the minimums are refused, those that are named can't be met together.
 
-The rest is **only tested**:
-- That the search gives a plan whenever there's one, that its portfolio and trades are the best when
-  it says so, and that it's right when it says that no trade helps or that minimums conflict. These
-  are compared with trying every portfolio, on small random rounds.
-- Which fund's money is spent first.
-- Reading the files, and printing the plan, including the unspent balances. A script checks the
-  printed report for 1,000 proposals against its input.
+It's also **proved** that the lines under PAYMENTS add up to each award's cost in each year, and that
+each fund's lines and its unspent balance add up to its amount.
+
+The proofs start from the round as it was read, and stop at the figures that the report is given.
+They don't say that the program finishes, or that it never stops with a panic. These jobs are **only
+tested**:
+
+| Job | How it's tested |
+|-|-|
+| Finding a plan when there is one, and finishing the search, so that a ceiling is no higher than it needs to be | Against every portfolio of random rounds with up to 9 proposals, and against a table for 40 proposals with three funds and a minimum |
+| Breaking ties: "or as much for less money", and the trade with the fewest changes | Against every portfolio of random rounds, with up to 9 proposals for the cost and 6 for the changes |
+| Naming no more minimums than conflict | Against every portfolio of up to 6 proposals. The reason that's given for a single minimum has examples only |
+| Which fund's money is spent first | Against a model, on random funds |
+| Reading the files, and turning the plan into text. That includes the wording, each trade's table of changes, and how far short an unaffordable proposal is | Random rounds go through the real command, hurried and not. The report is read back and held against a model, and each trade is made as printed and has to be payable. A script does the like for 1,000 proposals, where a hurried run's ceilings have to cover a finished run's scores |
 
 ## The code
 | In src/ | |
@@ -66,3 +83,5 @@ The rest is **only tested**:
 | program, relaxation, matrix, search | The choice of awards, by branch and bound |
 | planner, trades, conflict | The portfolio, its runners-up, and minimums that can't be met |
 | rules, audit | The rules, their checks and the proofs |
+| region, ledger, ceilings, proofs/ | The proved ceilings on the score, which the search is pruned by |
+| statement | The payments and balances, as they're printed |
