@@ -83,3 +83,9 @@ test "a damaged sheet is read or refused, without a panic" (position: u16, byte:
   proposals = read_proposals(bytes, edit spellings) catch Mistake(_) { return }
   expect proposals.all(proposal => proposal.versions.all(version => version.cost() > 0))
 }
+
+test "a point between thousands isn't taken for a decimal point" {
+  expect proposal_mistake("A,,N,w,1,120.000,1").starts_with(`"120.000" under 2028 should be`)
+  expect proposal_mistake("A,,N,w,1.500,1,1").starts_with(`"1.500" under score should be`)
+  expect fund_mistake("A,250.000,any,,").starts_with(`"250.000" under amount should be`)
+}
