@@ -126,3 +126,14 @@ test "a name can't send commands to the terminal" with scenarios {
     expect result.exit_code == 0 and not result.stdout.contains("\u{1b}")
   })
 }
+
+test "a proposal is awarded once, even if its rows differ in what can't be seen" with scenarios {
+  with_example(() => {
+    pasted = each("Hill\u{a0}Springs", "Hill  Springs", "Hill Springs\u{200e}")
+    write_file(
+      "p.csv",
+      "proposal,version,region,purpose,score,2027\nHill Springs,,N,w,9,100\n{pasted},small,N,w,5,50\n",
+    )
+    expect run_command("p.csv f.csv").stdout.contains("Funds 1 of 1 proposal, with 100.00 of")
+  })
+}
