@@ -1,3 +1,5 @@
+import random
+
 const proposal_header = "proposal,version,region,purpose,score,2028,2027\n"
 const fund_header = "fund,amount,purposes,first_year,last_year\n"
 
@@ -88,4 +90,51 @@ test "a point between thousands isn't taken for a decimal point" {
   expect proposal_mistake("A,,N,w,1,120.000,1").starts_with(`"120.000" under 2028 should be`)
   expect proposal_mistake("A,,N,w,1.500,1,1").starts_with(`"1.500" under score should be`)
   expect fund_mistake("A,250.000,any,,").starts_with(`"250.000" under amount should be`)
+}
+
+// Retypes a name in another case, with other spaces, and with marks that take no room.
+fn disguised(name: Str, edit rng: random.Rng) -> Text {
+  spaces = [" ", "  ", "\t", "\u{a0}", "\u{202f}", " \u{3000}"]
+  marks = ["\u{ad}", "\u{200b}", "\u{200e}", "\u{2060}", "\u{feff}"]
+  var text = ""
+  for letter in (if rng.chance(0.5) { unicode.nfd(name) } else { copy name }).chars {
+    if rng.chance(0.1) { text += marks[rng.below(marks.size)] }
+    if letter == ' ' {
+      text += spaces[rng.below(spaces.size)]
+    } else {
+      text.push_char(if rng.chance(0.5) { unicode.upper_char(letter) } else { letter })
+    }
+  }
+
+  text
+}
+
+test "a name is the same in every column of every sheet, however it's retyped" (seed: u32) {
+  var rng = random.new(seed), spellings = Spellings {}
+  name = "são joão 2"
+  other = List.filled_by(6, _ => disguised(name, edit rng))
+
+  rows = "{name},big,{name},{name},1,1,1\n{other[0]},small,{other[1]},{other[2]},1,1,1\n"
+  proposals = read_proposals(proposal_header + rows, edit spellings)
+  expect proposals.map(each => each.name) == [name] and proposals[0].versions.size == 2
+  expect read_funds(fund_header + "A,1,{other[3]},,", edit spellings)[0].purposes == [name]
+  expect read_minimums("region,minimum\n{other[4]},1", edit spellings)[0].region == name
+
+  expect proposal_mistake("A,{name},N,w,1,1,1\nA,{other[5]},N,w,1,1,1").contains("already has")
+  expect fund_mistake("{name},1,any,,\n{other[5]},1,any,,").ends_with("is listed twice")
+  expect read_minimums("region,minimum\n{name},1\n{other[5]},1", edit spellings) fails Mistake {
+    row: 3,
+    ..,
+  }
+
+  header = "fund,amount,purposes,{disguised("last year", edit rng)}\n"
+  expect read_funds(header + "A,1,{disguised("any", edit rng)},2027", edit spellings)
+    == [Fund { name: "A", cents: 1_00, last_year: 2027 }]
+}
+
+test "names that can be told apart stay apart" {
+  var spellings = Spellings {}
+  names = ["são joão 2", "sao joao 2", "sãojoão 2", "são-joão 2", "são joão ²", "são joão"]
+  rows = names.map(name => "{name},,N,w,1,1,1\n").join("")
+  expect read_proposals(proposal_header + rows, edit spellings).size == names.size
 }
