@@ -37,10 +37,12 @@
   in the order of their file.
 - A proposal has one region and one purpose, which all its versions have to repeat.
 - A score is above 0, with two decimals at most. A version has to cost something.
-- An amount has two decimals at most, and is never rounded. It may begin with $, and have commas
-  between thousands. A blank cost is 0. Years have four digits.
+- An amount has two decimals at most, and is never rounded, so 12.500 is refused. It may begin with
+  $, and have commas between thousands. A blank cost is 0. Years have four digits.
 - The costs, the scores and the funds each have to add up to less than 92,233,720,368,547,758.07.
-- Names and column titles match whatever their case, and names are shown as first spelled.
+- Names and column titles match whatever their case, the kind and number of spaces between their
+  words, and any invisible characters. Accents and punctuation count. Names are shown as first
+  spelled.
 - An unknown column, a blank `purposes`, or a repeated version, fund or minimum is refused, so that
   a slip can't drop a cost or lift a restriction.
 - A fund's purpose that no proposal has is pointed out under the balances, in case it's misspelled.

@@ -1,9 +1,9 @@
 // Reads a round from its sheets of proposals, funds and regional minimums.
 import unicode
 import ./round { Fund, Installment, Minimum, Proposal, Version, Year }
-import ./sheet { Mistake, Row }
+import ./sheet { Mistake, Row, name_key }
 
-// Names are the same whatever their case, and each keeps the spelling that it was first given. Use
+// Names with the same key are the same, and each keeps the spelling that it was first given. Use
 // one of these for all of a round's sheets.
 pub type Spellings { purposes: Names = Names {}, regions: Names = Names {} }
 
@@ -11,9 +11,7 @@ type Names { by_key: Map<Text, Text> = Map() }
 
 pub fn Spellings.new() -> Spellings { Spellings {} }
 
-fn Names.spelling(edit self, name: Str) -> Text {
-  @by_key.get_or_insert(unicode.name_key(name), name)
-}
+fn Names.spelling(edit self, name: Str) -> Text { @by_key.get_or_insert(name_key(name), name) }
 
 // Once a whole column is known to add up to an Int, no later sum of a part of it can overflow.
 fn add_to_total(edit total: Int, amount: Int, row: Row, what: Str) {
@@ -46,20 +44,14 @@ pub fn read_proposals(bytes: [u8], edit spellings: Spellings) -> List<Proposal> 
     for each in version.installments { add_to_total(edit total_cost, each.cents, row, "costs") }
     add_to_total(edit total_score, version.score, row, "scores")
 
-    edit proposal = proposals.get_or_insert(unicode.name_key(name), Proposal {
-      name,
-      region,
-      purpose,
-      versions: [],
-    })
+    edit proposal =
+      proposals.get_or_insert(name_key(name), Proposal { name, region, purpose, versions: [] })
 
     if proposal.region != region or proposal.purpose != purpose {
       fail row.mistake("an earlier row has \"{name}\" as {proposal.purpose} in {proposal.region}")
     }
 
-    if proposal.versions.any(
-      other => unicode.name_key(other.name) == unicode.name_key(version.name)
-    ) {
+    if proposal.versions.any(other => name_key(other.name) == name_key(version.name)) {
       fail row.mistake("\"{name}\" already has a version called \"{version.name}\"")
     }
 
@@ -97,9 +89,7 @@ pub fn read_funds(bytes: [u8], edit spellings: Spellings) -> List<Fund> {
       last_year: row.year("last_year"),
     }
 
-    if not seen.add(unicode.name_key(fund.name)) {
-      fail row.mistake("\"{fund.name}\" is listed twice")
-    }
+    if not seen.add(name_key(fund.name)) { fail row.mistake("\"{fund.name}\" is listed twice") }
 
     if fund.first_year is some(first) and fund.last_year is some(last) and first > last {
       fail row.mistake("the first_year is after the last_year")
@@ -114,12 +104,12 @@ pub fn read_funds(bytes: [u8], edit spellings: Spellings) -> List<Fund> {
 fn read_purposes(row: Row, edit spellings: Spellings) -> List<Text>? {
   advice = "the purposes should be \"any\", or a list such as \"water; clinic\""
   cell = row.optional("purposes") else fail row.mistake(advice)
-  if unicode.name_key(cell) == "any" { return none }
+  if name_key(cell) == "any" { return none }
 
   var purposes = List<Text>()
   for part in cell.split(';') {
     name = unicode.trim(part)
-    if unicode.name_key(name) is "" | "any" { fail row.mistake(advice) }
+    if name_key(name) is "" | "any" { fail row.mistake(advice) }
     purposes.push_unique(spellings.purposes.spelling(name))
   }
 

@@ -17,7 +17,7 @@ pub fn read(bytes: [u8], required: [Str], is_optional: fn(Str) -> Bool) -> Sheet
   text = bytes.utf8() else fail Mistake { row: none, message: "it isn't UTF-8 text" }
   records = parse(text) catch e { fail Mistake { row: none, message: "{e}" } }
   (header_row, header) = records.first() else fail Mistake { row: none, message: "it's empty" }
-  columns = header.map(name => unicode.name_key(name).replace(" ", "_"))
+  columns = header.map(name => name_key(name).replace(" ", "_"))
   for at, column in columns {
     if column == "" or column == "notes" { continue }
     if not required.has(column) and not is_optional(column) {
@@ -63,6 +63,13 @@ fn parse(text: Str) -> List<(Int, List<Text>)> {
   }
 
   records
+}
+
+// Names have the same key if they differ only in case, in the spaces between their words, or in
+// characters that can't be seen. Text that's pasted from a form or a letter often has those.
+pub fn name_key(name: Str) -> Text {
+  visible = unicode.split_where(name, char => unicode.is_default_ignorable(char)).join("")
+  unicode.name_key(unicode.words(visible).join(" "))
 }
 
 pub fn Row.mistake(self, message: Str) -> Mistake { Mistake { row: @number, message } }
