@@ -137,3 +137,12 @@ test "a proposal is awarded once, even if its rows differ in what can't be seen"
     expect run_command("p.csv f.csv").stdout.contains("Funds 1 of 1 proposal, with 100.00 of")
   })
 }
+
+test "a second file of minimums is refused, and doesn't replace the first" with scenarios {
+  with_example(() => {
+    write_file("west.csv", "region,minimum\nWest,1\n")
+    result = run_command("p.csv f.csv --minimums west.csv --minimums m.csv")
+    expect result.exit_code == 2 and result.stdout == ""
+    expect result.stderr.contains("--minimums was given twice")
+  })
+}
