@@ -43,6 +43,6 @@
 - Names and column titles match whatever their case, the kind and number of spaces between their
   words, and any invisible characters. Accents and punctuation count. Names are shown as first
   spelled.
-- An unknown column, a blank `purposes`, or a repeated version, fund or minimum is refused, so that
-  a slip can't drop a cost or lift a restriction.
+- An unknown column, a blank `purposes`, or a repeated version, fund, minimum or option is refused,
+  so that a slip can't drop a cost or lift a restriction.
 - A fund's purpose that no proposal has is pointed out under the balances, in case it's misspelled.

@@ -69,7 +69,7 @@ fn run(options: Options) {
 }
 
 fn main() -> u8 {
-  options = cli.read<Options>("grants") catch e { return cli.report(e) }
+  options = cli.read<Options>("grants", reject_repeats: true) catch e { return cli.report(e) }
   run(options) catch failure {
     return io.report(failure.exit_code, "grants: {system.unquoted_line(failure.message)}")
   }
