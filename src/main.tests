@@ -146,3 +146,21 @@ test "a second file of minimums is refused, and doesn't replace the first" with 
     expect result.stderr.contains("--minimums was given twice")
   })
 }
+
+test "a hurried refusal doesn't blame a region that may not be at fault" with scenarios {
+  with_example(() => {
+    // No set of N's costs comes to exactly 22, with or without S, but it takes a search to see
+    // that.
+    write_file(
+      "p.csv",
+      "proposal,region,purpose,score,2027\nA,N,w,1,7\nB,N,w,1,11\nC,N,w,1,13\nD,N,w,1,17\nE,S,w,1,1\n",
+    )
+    write_file("f.csv", "fund,amount,purposes,last_year\nF,22,any,\n")
+    expect refusal("N,22\nS,1").starts_with("grants: the minimum of 22.00 for N can't be met")
+    expect run_command("p.csv f.csv --minimums m.csv --effort 0") == CommandResult {
+      exit_code: 1,
+      stderr: "grants: the funds can't meet these minimums together: N (22.00), S (1.00). "
+        + "The search stopped early, so some of them may not be at fault. Try a higher --effort\n",
+    }
+  })
+}
