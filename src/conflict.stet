@@ -12,11 +12,20 @@ pub spec fn is_conflict(round: Round, minimums: List<Minimum>) -> Bool {
     and audit.is_impossible(Round { ..round, minimums }, none)
 }
 
-// If the searches finish, dropping any one of the minimums that it returns would let the others be
-// met.
+spec fn without(round: Round, minimums: [Minimum], at: Size) -> Round {
+  if at >= minimums.size { return round }
+  Round { ..round, minimums: minimums[..at] + minimums[at + 1..] }
+}
+
+// Dropping any one of these minimums would let the others be met.
+pub spec fn are_all_at_fault(round: Round, minimums: [Minimum]) -> Bool {
+  every at in 0..minimums.size { not audit.is_impossible(without(round, minimums, at), none) }
+}
+
 pub fn narrow(take round: Round, max_work: Int) -> List<Minimum> {
   proved require audit.is_impossible(round, none)
   claim is_conflict(old round, result)
+  claim are_all_at_fault(old round, result)
 
   for at in reverse 0..round.minimums.size {
     // A minimum is only dropped once the rest are known to conflict without it.
