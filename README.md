@@ -57,7 +57,8 @@ any effort, before anything is printed. An answer that failed a check would stop
   figure after "may score up to". The same goes for each trade, among the portfolios that have its
   runner-up. These ceilings are worked out in whole numbers, and floating point only guides the
   search.
-- When the minimums are refused, those that are named can't be met together.
+- When the minimums are refused, those that are named can't be met together. Dropping any one of
+  them would let the other named ones be met, unless the refusal says that the search stopped early.
 
 It's also **proved** that the lines under PAYMENTS add up to each award's cost in each year, and that
 each fund's lines and its unspent balance add up to its amount.
@@ -70,7 +71,7 @@ tested**:
 |-|-|
 | Finding a plan when there is one, and finishing the search, so that a ceiling is no higher than it needs to be | Against every portfolio of random rounds with up to 9 proposals, and against a table for 40 proposals with three funds and a minimum |
 | Breaking ties: "or as much for less money", and the trade with the fewest changes | Against every portfolio of random rounds, with up to 9 proposals for the cost and 6 for the changes |
-| Naming no more minimums than conflict | Against every portfolio of up to 6 proposals. The reason that's given for a single minimum has examples only |
+| The reason that's given when a single minimum can't be met | Examples only |
 | Which fund's money is spent first | Against a model, on random funds |
 | Reading the files, and turning the plan into text. That includes the wording, each trade's table of changes, and how far short an unaffordable proposal is | Random rounds go through the real command, hurried and not. The report is read back and held against a model, and each trade is made as printed and has to be payable. A script does the like for 1,000 proposals, where a hurried run's ceilings have to cover a finished run's scores |
 

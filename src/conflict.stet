@@ -3,11 +3,15 @@ import ./audit
 import ./ceilings { Auditor }
 import ./program { Goal, Program }
 import ./relaxation { Branch }
-import ./round { Minimum, Round }
+import ./round { Minimum, Portfolio, Round }
 import ./search
 
+// Minimums that can't be met together. `is_narrowest` is false if a search stopped before it could
+// tell whether one of them is at fault.
+pub data Conflict { minimums: List<Minimum>, is_narrowest: Bool }
+
 // These are some of the round's minimums, and no portfolio that can be paid for meets them all.
-pub spec fn is_conflict(round: Round, minimums: List<Minimum>) -> Bool {
+spec fn is_conflict(round: Round, minimums: List<Minimum>) -> Bool {
   (every minimum in minimums { round.minimums.has(minimum) })
     and audit.is_impossible(Round { ..round, minimums }, none)
 }
@@ -18,28 +22,44 @@ spec fn without(round: Round, minimums: [Minimum], at: Size) -> Round {
 }
 
 // Dropping any one of these minimums would let the others be met.
-pub spec fn are_all_at_fault(round: Round, minimums: [Minimum]) -> Bool {
+spec fn are_all_at_fault(round: Round, minimums: [Minimum]) -> Bool {
   every at in 0..minimums.size { not audit.is_impossible(without(round, minimums, at), none) }
 }
 
-pub fn narrow(take round: Round, max_work: Int) -> List<Minimum> {
-  proved require audit.is_impossible(round, none)
-  claim is_conflict(old round, result)
-  claim are_all_at_fault(old round, result)
+pub spec fn is_sound(round: Round, conflict: Conflict) -> Bool {
+  is_conflict(round, conflict.minimums)
+    and (not conflict.is_narrowest or are_all_at_fault(round, conflict.minimums))
+}
 
+pub fn narrow(take round: Round, max_work: Int) -> Conflict {
+  proved require audit.is_impossible(round, none)
+  claim is_sound(old round, result)
+
+  // For each minimum that's known to be at fault, a portfolio that meets the others.
+  var examples = List<Portfolio>()
   for at in reverse 0..round.minimums.size {
     // A minimum is only dropped once the rest are known to conflict without it.
     invariant is_conflict(old round, round.minimums)
 
     minimum = round.minimums.remove(at)
-    if not is_impossible(round, max_work) { round.minimums.insert(at, minimum) }
+    match try_to_meet(round, max_work) {
+      :impossible => continue
+      :met(portfolio) => examples.insert(0, portfolio)
+      :out_of_effort => {}
+    }
+
+    round.minimums.insert(at, minimum)
   }
 
-  round.minimums
+  is_narrowest = examples.size == round.minimums.size
+  if is_narrowest { confirm_at_fault(round, round.minimums, examples) }
+  Conflict { minimums: round.minimums, is_narrowest }
 }
 
-fn is_impossible(round: Round, max_work: Int) -> Bool {
-  claim if result { audit.is_impossible(round, none) }
+type Attempt = met(Portfolio) | impossible | out_of_effort
+
+fn try_to_meet(round: Round, max_work: Int) -> Attempt {
+  claim if result is :impossible { audit.is_impossible(round, none) }
 
   var program = Program.new(round)
 
@@ -47,7 +67,17 @@ fn is_impossible(round: Round, max_work: Int) -> Bool {
   program.goal = Goal.new(List.filled(program.choices.size, 0))
   root = Branch.new(program, program.all_choices())
   answer = search.maximize(edit program, root, none, max_work)
-  if answer.ceiling is not none { return false }
+  if answer.best is some(best) { return :met(program.portfolio(best)) }
+  if answer.ceiling is not none { return :out_of_effort }
   Auditor.new(round, program.choices, []).confirm_impossible(answer.ledger, none)
-  true
+  :impossible
+}
+
+fn confirm_at_fault(take round: Round, minimums: [Minimum], examples: [Portfolio]) {
+  claim are_all_at_fault(old round, minimums)
+
+  for at in 0..minimums.size {
+    round.minimums = copy minimums[..at] + minimums[at + 1..]
+    _ = audit.settle(round, examples[at])
+  }
 }

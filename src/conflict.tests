@@ -12,8 +12,12 @@ test "the minimums that are named can't be met, but any fewer of them can" (seed
     ["North", "South", "East"].map(region => Minimum { region, cents: rng.below(12) })
   if can_be_met(round, round.minimums) { return }
 
-  named = narrow(round, 1_000_000_000)
+  max_work = each(0, 1_000_000_000)
+  conflict = narrow(round, max_work)
+  named = conflict.minimums
   expect not can_be_met(round, named)
+  expect conflict.is_narrowest or max_work == 0
+  if not conflict.is_narrowest { return }
   for dropped in named {
     expect can_be_met(round, named.filter(minimum => minimum != dropped))
   }

@@ -1,11 +1,11 @@
 // Chooses a round's portfolio, and the trade that would include each runner-up.
 import ./audit
 import ./ceilings { Auditor }
-import ./conflict
+import ./conflict { Conflict }
 import ./payments { Payments }
 import ./program { Program, Selection }
 import ./relaxation { Branch }
-import ./round { Minimum, Portfolio, Round, scored }
+import ./round { Portfolio, Round, scored }
 import ./search
 import ./trades { Trade }
 
@@ -17,8 +17,7 @@ pub data Plan {
   trades: List<Trade?>,  // For each proposal, none if it's awarded.
 }
 
-// `minimums_unmet` holds the minimums that are at fault.
-pub type NoPlan = minimums_unmet(List<Minimum>) | out_of_effort
+pub type NoPlan = minimums_unmet(Conflict) | out_of_effort
 
 // There's a search for each runner-up, so each gets only a part of what the portfolio's does.
 const trades_per_portfolio = 20
@@ -35,7 +34,7 @@ pub spec fn is_sound(round: Round, plan: Plan) -> Bool {
 // `max_work` limits each search for the portfolio (see `search.maximize`).
 pub fn plan(round: Round, max_work: Int) -> Plan {
   claim if succeeds { is_sound(round, result) }
-  claim if fails NoPlan.minimums_unmet(named) { conflict.is_conflict(round, named) }
+  claim if fails NoPlan.minimums_unmet(named) { conflict.is_sound(round, named) }
 
   proposed = propose(round, max_work)
   audit.confirm_full(round, proposed.portfolio)
@@ -81,7 +80,7 @@ data Proposed {
 fn propose(round: Round, max_work: Int) -> Proposed {
   claim if succeeds { audit.is_ceiling(round, none, result.score_ceiling) }
   claim if succeeds { trades.are_bounded(round, result.trades) }
-  claim if fails NoPlan.minimums_unmet(named) { conflict.is_conflict(round, named) }
+  claim if fails NoPlan.minimums_unmet(named) { conflict.is_sound(round, named) }
 
   var program = Program.new(round)
   everything = program.all_choices()

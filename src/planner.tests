@@ -1,6 +1,6 @@
 import random
 import ./model
-import ./round { Fund, Proposal }
+import ./round { Fund, Minimum, Proposal }
 
 const plenty = 1_000_000_000
 

@@ -1,9 +1,10 @@
 // Writes a plan for people to read.
 import unicode { Align }
 import ./audit
+import ./conflict { Conflict }
 import ./planner { Plan }
 import ./payments
-import ./round { Fund, Minimum, Proposal, Round }
+import ./round { Fund, Proposal, Round }
 import ./sheet { money, points }
 import ./statement { Balance, Statement }
 import ./trades { Alternative }
@@ -225,11 +226,13 @@ fn shortfall(round: Round, proposal: Proposal) -> Text {
   "Even alone, its \"{name}\" version is {money(cents)} short of money that may pay for it."
 }
 
-// Explains why there's no portfolio, given the minimums that are at fault.
-pub fn unmet(round: Round, minimums: [Minimum]) -> Text {
-  [minimum] = minimums else {
-    listed = minimums.map(each => "{each.region} ({money(each.cents)})").join(", ")
-    return "the funds can't meet these minimums together: {listed}"
+// Explains why there's no portfolio.
+pub fn unmet(round: Round, named: Conflict) -> Text {
+  [minimum] = named.minimums else {
+    listed = named.minimums.map(each => "{each.region} ({money(each.cents)})").join(", ")
+    refusal = "the funds can't meet these minimums together: {listed}"
+    if named.is_narrowest { return refusal }
+    return "{refusal}. The search stopped early, so some of them may not be at fault. Try a higher --effort"
   }
 
   asked = round.proposals.filter(proposal => proposal.region == minimum.region).sum(proposal => {
