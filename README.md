@@ -57,6 +57,7 @@ any effort, before anything is printed. An answer that failed a check would stop
   figure after "may score up to". The same goes for each trade, among the portfolios that have its
   runner-up. These ceilings are worked out in whole numbers, and floating point only guides the
   search.
+- A round with no minimums is never refused, whatever the effort.
 - When the minimums are refused, those that are named can't be met together. Dropping any one of
   them would let the other named ones be met, unless the refusal says that the search stopped early.
 

@@ -35,6 +35,9 @@ pub spec fn is_sound(round: Round, plan: Plan) -> Bool {
 pub fn plan(round: Round, max_work: Int) -> Plan {
   claim if succeeds { is_sound(round, result) }
   claim if fails NoPlan.minimums_unmet(named) { conflict.is_sound(round, named) }
+  claim if fails NoPlan.out_of_effort {
+    any minimum in round.minimums { minimum.cents > 0 }
+  }
 
   proposed = propose(round, max_work)
   audit.confirm_full(round, proposed.portfolio)
@@ -81,6 +84,9 @@ fn propose(round: Round, max_work: Int) -> Proposed {
   claim if succeeds { audit.is_ceiling(round, none, result.score_ceiling) }
   claim if succeeds { trades.are_bounded(round, result.trades) }
   claim if fails NoPlan.minimums_unmet(named) { conflict.is_sound(round, named) }
+  claim if fails NoPlan.out_of_effort {
+    any minimum in round.minimums { minimum.cents > 0 }
+  }
 
   var program = Program.new(round)
   everything = program.all_choices()
@@ -95,7 +101,14 @@ fn propose(round: Round, max_work: Int) -> Proposed {
     fail NoPlan.minimums_unmet(conflict.narrow(round, max_work))
   }
 
-  best = answer.best else fail NoPlan.out_of_effort
+  best = answer.best else {
+    if round.minimums.all(minimum => minimum.cents == 0) {
+      panic("with no minimums, awarding nothing is a portfolio")
+    }
+
+    fail NoPlan.out_of_effort
+  }
+
   score_ceiling = auditor.ceiling(answer.ledger, program.goal.unit, none)
 
   costs = program.choices.map(choice => choice.cost)
