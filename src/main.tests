@@ -164,3 +164,15 @@ test "a hurried refusal doesn't blame a region that may not be at fault" with sc
     }
   })
 }
+
+test "a proposal that can't be paid for is told which version comes nearest" with scenarios {
+  with_example(() => {
+    write_file(
+      "p.csv",
+      "proposal,version,region,purpose,score,2027,2028\nA,big,N,w,3,40,\nA,slow,N,w,2,12,1\nA,late,N,w,1,,5\n",
+    )
+    write_file("f.csv", "fund,amount,purposes,last_year\nF,10,any,2027\n")
+    expect run_command("p.csv f.csv").stdout
+      .contains(`A: no trade helps. Even alone, its "slow" version is 3.00 short`)
+  })
+}

@@ -16,6 +16,15 @@ pub fn figure_after(text: Str, words: Str) -> Int? {
   figure((try rest.words().first()).trim_chars(ascii_set(".,")))
 }
 
+// Reads a first and a last year, such as "2027-2028", "from 2027" or "any".
+pub fn years(text: Str) -> (Int?, Int?) {
+  if text == "any" { return (none, none) }
+  if text.strip_prefix("from ") is some(first) { return (first.to_int(), none) }
+  if text.strip_prefix("through ") is some(last) { return (none, last.to_int()) }
+  (first, last) = text.cut('-')
+  (first.to_int(), (last else first).to_int())
+}
+
 pub fn proposal_sheet(round: Round) -> Text {
   var sheet = "proposal,version,region,purpose,score,2027,2028,2029\n"
   for proposal in round.proposals {

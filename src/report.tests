@@ -72,10 +72,27 @@ fn check_accounts(round: Round, portfolio: Portfolio, report: Str) {
   }
 }
 
+// Staff decide how to use an unspent balance by the restrictions that are printed beside it.
+fn check_restrictions(round: Round, report: Str) {
+  listed = rows(lines_under(report, "UNSPENT BALANCES"))
+  for f, fund in round.funds {
+    expect fund.purposes
+      == if listed[f][1] == "any" {
+        none
+      } else {
+        some(listed[f][1].split_text("; ").map(purpose => copy purpose))
+      }
+
+    expect (fund.first_year, fund.last_year) == printout.years(listed[f][2])
+  }
+}
+
 fn check_summary(round: Round, portfolio: Portfolio, allowed: [Portfolio], report: Str) {
   summary = lines_under(report, "PORTFOLIO").join("")
   score = model.score(round, portfolio)
   ceiling = figure_after(summary, "may score up to ")
+  count = portfolio.count(award => award is not none)
+  expect summary.contains("Funds {count} of {portfolio.size} proposal")
   expect figure_after(summary, "portfolio scores ") == score
   expect (ceiling is none) == summary.contains("None scores more")
   expect allowed.all(other => model.score(round, other) <= (ceiling else score))
@@ -129,6 +146,11 @@ fn check_runners_up(round: Round, portfolio: Portfolio, allowed: [Portfolio], re
       allowed.filter(other => other[p] is not none).map(other => model.score(round, other)).max()
     missing = versions.map(version => model.missing_cents(round.funds, version.installments)).min()
     expect (figure_after(heading, "version is ") else 0) == missing
+    if heading.split('"').get(1) is some(name) {
+      nearest = versions[round.proposals[p].index_of(name)]
+      expect model.missing_cents(round.funds, nearest.installments) == missing
+    }
+
     if entry.size == 1 {
       expect heading.contains("stopped before it found")
         or (heading.contains("no trade helps") and best is none)
@@ -171,6 +193,7 @@ fn check_run(round: Round, effort: Int) {
   portfolio = read_awards(round, report)
   expect model.is_allowed(round, portfolio)
   check_accounts(round, portfolio, report)
+  check_restrictions(round, report)
   check_summary(round, portfolio, allowed, report)
   check_runners_up(round, portfolio, allowed, report)
 }
