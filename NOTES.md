@@ -11,6 +11,10 @@
 - **What's a runner-up, and what's its trade?** Taken to be every rejected proposal, and the
   difference between the chosen portfolio and the best one that includes it. So a trade may also
   resize awards, or bring in other proposals with the money that it frees.
+- **How large is a round, and how long may it take?** Taken to be hundreds of proposals, with the
+  best trade for every runner-up, however long that takes in all. README.md has the times. Working
+  out only the nearest misses, or limiting the whole run, would be quicker, but would leave some
+  runners-up with a rough trade or none.
 
 ## Rules that must always hold
 1. A chosen proposal is funded in exactly one version, to the cent, for all its years.
@@ -22,11 +26,13 @@
 7. A portfolio or a trade is only called the best if none scores higher. If the search stops early,
    none scores higher than the report says that one may.
 8. "No trade helps" is only said if no portfolio with that proposal keeps rules 1, 2, 3 and 5, and
-   minimums are only refused if they can't be met.
+   minimums are only refused if they can't be met. A refusal names no minimum that isn't at fault,
+   unless it says that the search stopped early.
 
 ## Other rules
-- Of portfolios with the same score, the cheapest is chosen. If they cost the same too, the choice
-  is repeatable but arbitrary, and the proposal left out shows a trade with the same score.
+- Of portfolios with the same score, the cheapest is chosen, unless the report says that one may
+  cost less or score more. If they cost the same too, the choice is repeatable but arbitrary, and
+  the proposal left out shows a trade with the same score.
 - Of trades with the same score, the one that changes the fewest proposals is shown. If the effort
   runs out during that tie-break, the simplest so far is shown, without a remark.
 - Runners-up are listed by the score that their trades lose, least first, and those with no trade

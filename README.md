@@ -28,23 +28,33 @@ The inputs are CSV files in UTF-8, such as those in [example/](example).
 Any file may also have a `notes` column, which is ignored.
 
 The exit code is 0 for a report, 1 if the minimums can't be met (it names those at fault), 2 for a
-mistake in the input, and 3 if the search stopped before it could tell whether they can be met.
+mistake in the input or a report that couldn't be written in full, and 3 if the search stopped
+before it could tell whether the minimums can be met.
 
 ## How long it takes
-On four cores, a generated round of 1,000 proposals and 30 overlapping funds took 2 seconds, and one
-of 3,000 took 42 seconds and 500 MB. Both were solved exactly. Many small funds that don't overlap
-are much harder: with 150 proposals and 20 one-year funds, the search stopped after 36 seconds,
-within 0.5% of the best possible score, and many of its trades were far from settled.
+Most of the time goes on the trades, since each runner-up has searches of its own. These are
+generated rounds, on four cores, at the default effort:
 
-Wherever the search stops early, the report says so, and how much better an answer might be.
-`--effort 100` searches up to ten times as long as the default, and `--effort 0` gives a rough answer
-quickly. The same input and effort always give the same report.
+| Round | Time | Result |
+|-|-|-|
+| 1,000 proposals, 30 overlapping funds | 2 to 30 seconds, and up to 500 MB | The best portfolio, with up to 18 trades unsettled |
+| 3,000 proposals, 30 overlapping funds | 42 seconds for one round. Another hadn't finished after 8 minutes | The first was solved exactly |
+| 150 proposals, 20 one-year funds that don't overlap | 36 seconds | Within 0.5% of the best score, with many trades far from settled |
+| 200 proposals, 50 regions with minimums | 3 minutes | Within 10% of the best score |
+
+Wherever the search for a score stops early, the report says so, and how much better an answer might
+be. `--effort 100` allows each search ten times as much work as the default. `--effort 0` gives a
+rough answer, within a few seconds for 200 proposals, but for 1,000 it may be no quicker than the
+default. The effort isn't a limit on the whole run: if a trade turns out to beat the portfolio, it
+takes its place, and all the trades are worked out again. The same input and effort always give the
+same report.
 
 ## What's proved, and what's only tested
 The search and the flow aren't proved. They propose answers, which are **checked on every run**, at
 any effort, before anything is printed. An answer that failed a check would stop the program. It's
 **proved** that whatever passes the checks keeps these rules:
 - Each award is one version of its proposal, and each of its installments is paid to the cent.
+  Which rows belong to one proposal is decided as they're read, which is only tested.
 - A fund pays only in its years and for its purposes, and never more than it holds. The purpose is
   the proposal's own: that its installments have the same one is checked as it's read.
 - Every region gets its minimum.
@@ -74,6 +84,7 @@ tested**:
 | Breaking ties: "or as much for less money", and the trade with the fewest changes | Against every portfolio of random rounds, with up to 9 proposals for the cost and 6 for the changes |
 | The reason that's given when a single minimum can't be met | Examples only |
 | Which fund's money is spent first | Against a model, on random funds |
+| Reading amounts, and matching names | Every run of up to eight of `0`, `5`, `.` and `,` against the written rule, and names that are retyped at random in every column |
 | Reading the files, and turning the plan into text. That includes the wording, each trade's table of changes, and how far short an unaffordable proposal is | Random rounds go through the real command, hurried and not. The report is read back and held against a model, and each trade is made as printed and has to be payable. A script does the like for 1,000 proposals, where a hurried run's ceilings have to cover a finished run's scores |
 
 ## The code
