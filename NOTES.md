@@ -1,42 +1,52 @@
 # Notes
 
 ## Open questions about the spec
-- **What makes one portfolio better than another?** Taken to be the highest sum of scores, where
-  each version has its own score. A sum can favor several small grants over one large one, so staff
-  should score a version by the good that it does in all, and not per dollar.
-- **What does a regional minimum count?** Taken to be money, added up over all years, and not a
-  number of grants. It's a hard rule: if the minimums can't be met, no portfolio is printed.
-- **May two funds share one installment?** Taken to be yes, since otherwise a proposal could be
-  rejected while there's money that may pay for it.
-- **What's a runner-up, and what's its trade?** Taken to be every rejected proposal, and the
-  difference between the chosen portfolio and the best one that includes it. So a trade may also
-  resize awards, or bring in other proposals with the money that it frees.
-- **How large is a round, and how long may it take?** Taken to be hundreds of proposals, with the
-  best trade for every runner-up, however long that takes in all. README.md has the times. Working
-  out only the nearest misses, or limiting the whole run, would be quicker, but would leave some
-  runners-up with a rough trade or none.
+- **Is a decisions file without even a header "a file with no rows"?** Taken to be no. It's refused
+  as empty, like any other file, since a failed export mustn't lift every decision without a word.
 
 ## Rules that must always hold
 1. A chosen proposal is funded in exactly one version, to the cent, for all its years.
 2. Restricted money goes only to its permitted purposes and dates.
 3. No fund pays out more than it holds, and every cent of it is either paid or shown as unspent.
-4. No proposal is rejected for lack of money if rearranging which funds pay would cover it.
+4. No proposal is rejected for lack of money if rearranging which funds pay would cover it. One
+   that the board declines isn't rejected for lack of money.
 5. Every region gets at least its minimum.
 6. A trade that's shown can really be made: the portfolio after it keeps rules 1, 2, 3 and 5.
-7. A portfolio or a trade is only called the best if none scores higher. If the search stops early,
-   none scores higher than the report says that one may.
-8. "No trade helps" is only said if no portfolio with that proposal keeps rules 1, 2, 3 and 5, and
-   minimums are only refused if they can't be met. A refusal names no minimum that isn't at fault,
-   unless it says that the search stopped early.
+7. A portfolio or a trade is only called the best if none that keeps the decisions scores higher. If
+   the search stops early, none scores higher than the report says that one may. The same goes for
+   the best score with no decisions, among all portfolios.
+8. "No trade helps" is only said if no portfolio with that proposal keeps the decisions and rules 1,
+   2, 3 and 5, and minimums are only refused if they can't be met. A refusal names no minimum or
+   decision that isn't at fault, unless it says that the search stopped early.
+9. The portfolio and every runner-up's trade keep every decision, at any effort. A decision never
+   bends a fund's limits or a minimum.
+10. A decision's price is true: its changes can be paid for and keep the minimums and the other
+    decisions, and no such portfolio scores more than the report allows.
+11. Decisions are only refused, or blamed for a runner-up, if they really can't be kept.
 
 ## Other rules
+- The best portfolio has the highest sum of scores, where each version has its own score. So staff
+  should score a version by the good that it does in all, and not per dollar.
+- A regional minimum counts money, added up over all years, and decided awards count toward it.
+- Two funds may share one installment.
+- Every proposal that's rejected and wasn't declined is a runner-up, and its trade is worked out,
+  however long that takes in all. The trade is the difference between the chosen portfolio and the
+  best one that includes it, so it may also resize awards, or bring in other proposals.
 - Of portfolios with the same score, the cheapest is chosen, unless the report says that one may
   cost less or score more. If they cost the same too, the choice is repeatable but arbitrary, and
   the proposal left out shows a trade with the same score.
-- Of trades with the same score, the one that changes the fewest proposals is shown. If the effort
-  runs out during that tie-break, the simplest so far is shown, without a remark.
+- Of trades with the same score, the one that changes the fewest proposals is shown, and likewise
+  for a decision's price. If the effort runs out during that tie-break, the simplest so far is
+  shown, without a remark.
 - Runners-up are listed by the score that their trades lose, least first, and those with no trade
   come last. Each trade stands alone: two of them may not be possible together.
+- A decision's price is measured from the portfolio that's printed, with that decision alone lifted.
+  So prices needn't add up to the gap between the portfolio and the best with no decisions.
+- A runner-up is blamed on the decisions only if it would have a trade with none of them. If it
+  wouldn't, it's blamed on the money or the minimums. If the search can't tell, the report says so.
+- Minimums that can't be met even with no decisions are refused without naming a decision. But if
+  the search stops before it can tell that, and the decisions can't be kept, it may name those.
+- If several sets of decisions and minimums can't be kept, a refusal names just one of them.
 - A fund's amount is one pot for all its years, and earns nothing. A yearly budget is a fund whose
   first and last years are the same. Today's date plays no part.
 - Money that expires soonest is spent first, then money with the fewest purposes, and then funds go
@@ -46,9 +56,12 @@
 - An amount has two decimals at most, and is never rounded, so 12.500 is refused. It may begin with
   $, and have commas between thousands. A blank cost is 0. Years have four digits.
 - The costs, the scores and the funds each have to add up to less than 92,233,720,368,547,758.07.
-- Names and column titles match whatever their case, the kind and number of spaces between their
-  words, and any invisible characters. Accents and punctuation count. Names are shown as first
-  spelled.
+- Names, column titles, `fund` and `decline` match whatever their case, the kind and number of
+  spaces between their words, and any invisible characters. Accents and punctuation count. Names are
+  shown as first spelled.
 - An unknown column, a blank `purposes`, or a repeated version, fund, minimum or option is refused,
   so that a slip can't drop a cost or lift a restriction.
+- A decision is refused if its proposal, version or word is unknown, if it's the second for its
+  proposal, or if it declines one version. A blank version means any version, and not "full". A file
+  with just a header changes nothing.
 - A fund's purpose that no proposal has is pointed out under the balances, in case it's misspelled.
