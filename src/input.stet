@@ -1,6 +1,6 @@
-// Reads a round from its sheets of proposals, funds and regional minimums.
+// Reads a round from its sheets of proposals, funds, regional minimums and decisions.
 import unicode
-import ./round { Fund, Installment, Minimum, Proposal, Version, Year }
+import ./round { Decision, Fund, Installment, Minimum, Proposal, Ruling, Version, Year }
 import ./sheet { Mistake, Row, name_key }
 
 // Names with the same key are the same, and each keeps the spelling that it was first given. Use
@@ -124,4 +124,32 @@ pub fn read_minimums(bytes: [u8], edit spellings: Spellings) -> List<Minimum> {
     if not seen.add(region) { fail row.mistake("\"{region}\" is listed twice") }
     Minimum { region, cents: row.cents("minimum") }
   })
+}
+
+pub fn read_decisions(bytes: [u8], proposals: [Proposal]) -> List<Decision> {
+  table = sheet.read(bytes, ["proposal", "decision"], column => column == "version")
+  keys = proposals.map(proposal => name_key(proposal.name))
+  var seen = Set<Int>()
+  table.rows.map(row => {
+    name = row.text("proposal")
+    p = keys.find(name_key(name)) else fail row.mistake("there's no proposal called \"{name}\"")
+    if not seen.add(p) { fail row.mistake("\"{name}\" is listed twice") }
+    Decision { proposal: p, ruling: read_ruling(row, proposals[p]) }
+  })
+}
+
+fn read_ruling(row: Row, proposal: Proposal) -> Ruling {
+  word = row.text("decision")
+  match (name_key(word), row.optional("version")) {
+    ("fund", none) => :fund
+    ("fund", some(name)) => {
+      version = proposal.versions.find_where(each => name_key(each.name) == name_key(name))
+        else fail row.mistake("\"{proposal.name}\" has no version called \"{name}\"")
+      :fund_version(version)
+    }
+    ("decline", none) => :decline
+    ("decline", some(_)) =>
+      fail row.mistake("a decline is of the whole proposal, so its version should be blank")
+    else => fail row.mistake("\"{word}\" under decision should be \"fund\" or \"decline\"")
+  }
 }

@@ -138,3 +138,45 @@ test "names that can be told apart stay apart" {
   rows = names.map(name => "{name},,N,w,1,1,1\n").join("")
   expect read_proposals(proposal_header + rows, edit spellings).size == names.size
 }
+
+fn decisions_in(rows: Str, header: Str = "proposal,decision,version\n") -> List<Decision> {
+  var spellings = Spellings {}
+  versions = "são joão,,N,w,2,2,2\nsão joão,one well,N,w,1,1,1\nB,,N,w,1,1,1\nC,,N,w,1,1,1\n"
+  read_decisions(header + rows, read_proposals(proposal_header + versions, edit spellings))
+}
+
+test "decisions keep their file's order, and a blank version is any version" {
+  expect decisions_in("C,decline,\nsão joão,fund,\nB,fund,full") == [
+    Decision { proposal: 2, ruling: :decline },
+    Decision { proposal: 0, ruling: :fund },
+    Decision { proposal: 1, ruling: :fund_version(0) },
+  ]
+  expect decisions_in("promised,fund,B", "Notes,Decision,Proposal\n")
+    == [Decision { proposal: 1, ruling: :fund }]
+  expect decisions_in("").is_empty()
+}
+
+fn decision_mistake(rows: Str) -> Text {
+  _ = decisions_in(rows) catch e { return "{e.row else 0}: {e.message}" }
+  "accepted"
+}
+
+test "mistakes in decisions are refused, with their rows" {
+  expect decision_mistake("B,fund,\nsao joao,fund,") == `3: there's no proposal called "sao joao"`
+  expect decision_mistake("B,fund,one well") == `2: "B" has no version called "one well"`
+  expect decision_mistake("B,defer,") == `2: "defer" under decision should be "fund" or "decline"`
+  expect decision_mistake("B,,full") == "2: the decision is blank"
+  expect decision_mistake("B,fund,\n\nb,{each("fund", "decline")},") == `4: "b" is listed twice`
+  expect decision_mistake("B,decline,full").starts_with("2: a decline is of the whole proposal")
+  expect decisions_in("B,fund,full", "proposal,decision,verison\n") fails Mistake { row: 1, .. }
+}
+
+test "a decision is the same however it's retyped" (seed: u32) {
+  var rng = random.new(seed)
+  retyped = ["são joão", "fund", "one well", "decline"].map(cell => disguised(cell, edit rng))
+  expect decisions_in("{retyped[..3].join(",")}\nB,{retyped[3]},") == [
+    Decision { proposal: 0, ruling: :fund_version(1) },
+    Decision { proposal: 1, ruling: :decline },
+  ]
+  expect decision_mistake("são joão,fund,\n{retyped[0]},fund,").ends_with("is listed twice")
+}

@@ -1,4 +1,5 @@
-// A funding round: what's asked for, what there is to pay with, and what each region is promised.
+// A funding round: what's asked for, what there is to pay with, what each region is promised, and
+// what the board has decided.
 //
 // Purposes and regions are compared exactly here, so whoever builds a Round gives each one a single
 // spelling.
@@ -28,7 +29,16 @@ pub data Fund {
   last_year: Year? = none,
 }
 
-pub data Round { proposals: List<Proposal>, funds: List<Fund>, minimums: List<Minimum> = [] }
+// A proposal and a version are both given by their indexes.
+pub data Decision { proposal: Size, ruling: Ruling }
+pub type Ruling = fund | fund_version(Size) | decline
+
+pub data Round {
+  proposals: List<Proposal>,
+  funds: List<Fund>,
+  minimums: List<Minimum> = [],
+  decisions: List<Decision> = [],
+}
 
 pub fn Version.cost(self) -> Int { @installments.sum(installment => installment.cents) }
 
