@@ -1,7 +1,7 @@
 // The rules about a whole portfolio. Whatever the search proposes comes through here before it's
 // shown, and a panic means that the search or the flow has a bug.
 import ./payments { Payments }
-import ./round { Fund, Installment, Portfolio, Proposal, Round, scored }
+import ./round { Decision, Fund, Installment, Portfolio, Proposal, Round, Scope, scored }
 import ./rules
 import ./trades { Trade }
 
@@ -67,28 +67,39 @@ pub spec fn is_affordable(funds: [Fund], proposal: Proposal) -> Bool {
   any version in proposal.versions { rules.is_payable(funds, version.installments) }
 }
 
-// The portfolio has the required proposal, if there is one.
-pub spec fn includes(portfolio: [Size?], required: Size?) -> Bool {
-  required is not some(p) or portfolio.get(p) is some(some(_))
+// This restates `Ruling.allows` on purpose, so that one slip can't change both.
+pub spec fn keeps(portfolio: [Size?], decision: Decision) -> Bool {
+  match (decision.ruling, portfolio.get(decision.proposal)) {
+    (:fund, some(some(_))) | (:decline, some(none)) => true
+    (:fund_version(decided), some(some(awarded))) => awarded == decided
+    else => false
+  }
 }
 
-// No portfolio that can be funded, and has the required proposal, scores more.
-pub spec fn is_ceiling(round: Round, required: Size?, ceiling: Int) -> Bool {
+pub spec fn is_within(portfolio: [Size?], scope: Scope) -> Bool {
+  (scope.required is not some(p) or portfolio.get(p) is some(some(_)))
+    and every at, decision in scope.decisions {
+      keeps(portfolio, decision) == (scope.overturned != at)
+    }
+}
+
+// No portfolio in the scope that can be funded scores more.
+pub spec fn is_ceiling(round: Round, scope: Scope, ceiling: Int) -> Bool {
   every portfolio: Portfolio {
     every paid: Payments {
-      if is_funded(round, portfolio, paid) and includes(portfolio, required) {
+      if is_funded(round, portfolio, paid) and is_within(portfolio, scope) {
         scored(round, portfolio, portfolio.size) <= ceiling
       }
     }
   }
 }
 
-// No portfolio that has the required proposal can be funded, whatever else is dropped or resized.
-// This is what "no trade helps" tells an applicant.
-pub spec fn is_impossible(round: Round, required: Size?) -> Bool {
+// No portfolio in the scope can be funded, whatever else is dropped or resized. This is what "no
+// trade helps" tells an applicant.
+pub spec fn is_impossible(round: Round, scope: Scope) -> Bool {
   every portfolio: Portfolio {
     every paid: Payments {
-      not (is_funded(round, portfolio, paid) and includes(portfolio, required))
+      not (is_funded(round, portfolio, paid) and is_within(portfolio, scope))
     }
   }
 }
@@ -100,7 +111,8 @@ spec fn is_real_trade(round: Round, p: Size, award: Size?, trade: Trade?) -> Boo
   award is none and match outcome {
     :possible(alternative) => alternative.portfolio.get(p) is some(some(_))
       and any paid: Payments { is_funded(round, alternative.portfolio, paid) }
-    :unaffordable => not is_affordable(round.funds, proposal) and is_impossible(round, p)
+    :unaffordable =>
+      not is_affordable(round.funds, proposal) and is_impossible(round, Scope { required: p })
 
     // Without minimums, awarding nothing else is a trade.
     :breaks_minimums | :out_of_effort => is_affordable(round.funds, proposal)
@@ -219,7 +231,7 @@ fn can_afford(funds: [Fund], proposal: Proposal) -> Bool {
 
 proof fn unaffordable_is_impossible(round: Round, p: Size) {
   require p < round.proposals.size, not is_affordable(round.funds, round.proposals[p])
-  claim is_impossible(round, p)
+  claim is_impossible(round, Scope { required: p })
 
   prove every portfolio: Portfolio {
     every paid: Payments {

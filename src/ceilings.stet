@@ -7,7 +7,7 @@ import ./ledger { Ledger }
 import ./payments { Payments }
 import ./program { Choice, ChoiceId, Limit, Source }
 import ./region { total }
-import ./round { Portfolio, Round, score_of, scored }
+import ./round { Portfolio, Round, Scope, score_of, scored }
 import ./rules
 
 // The searches of one round share most of their limits, so those are only checked once.
@@ -62,12 +62,11 @@ pub fn Auditor.new(round: Round, choices: List<Choice>, limits: List<Limit>) -> 
   Auditor { round, choices, checked: limits }
 }
 
-// Returns a score that no portfolio beats, of those that have the `required` proposal. The ledger
-// counts scores in `unit`s.
-pub fn Auditor.ceiling(self, ledger: Ledger, unit: Int, required: Size?) -> Int {
-  claim audit.is_ceiling(@round, required, result)
+// Returns a score that no portfolio in the scope beats. The ledger counts scores in `unit`s.
+pub fn Auditor.ceiling(self, ledger: Ledger, unit: Int, scope: Scope) -> Int {
+  claim audit.is_ceiling(@round, scope, result)
 
-  @confirm_ledger(ledger, required)
+  @confirm_ledger(ledger, scope)
   scores = measure_all(@round, @choices, :score)
   values = ledger.problem.values[..]
   if unit <= 0 or values.size != scores.size { panic("the goal isn't the score") }
@@ -78,7 +77,7 @@ pub fn Auditor.ceiling(self, ledger: Ledger, unit: Int, required: Size?) -> Int 
   most = ledger.ceiling()
   prove every portfolio: Portfolio {
     every paid: Payments {
-      if is_funded(@round, portfolio, paid) and audit.includes(portfolio, required) {
+      if is_funded(@round, portfolio, paid) and audit.is_within(portfolio, scope) {
         scored(@round, portfolio, portfolio.size) <= most * unit
       }
     }
@@ -92,20 +91,33 @@ pub fn Auditor.ceiling(self, ledger: Ledger, unit: Int, required: Size?) -> Int 
   most * unit
 }
 
-// Confirms that no portfolio that has the `required` proposal can be funded.
-pub fn Auditor.confirm_impossible(self, ledger: Ledger, required: Size?) {
-  claim audit.is_impossible(@round, required)
+// Confirms that no portfolio in the scope can be funded.
+pub fn Auditor.confirm_impossible(self, ledger: Ledger, scope: Scope) {
+  claim audit.is_impossible(@round, scope)
 
-  @confirm_ledger(ledger, required)
+  @confirm_ledger(ledger, scope)
   if ledger.ceiling() >= 0 or ledger.problem.values.any(value => value < 0) {
     panic("the search hasn't ruled every portfolio out")
   }
 }
 
-fn Auditor.confirm_ledger(self, ledger: Ledger, required: Size?) {
+// Whether the scope leaves some proposal no choice at all, as when it has to be awarded a version
+// that can't be paid for. Such a scope can't be searched.
+pub fn Auditor.leaves_no_choice(self, scope: Scope) -> Bool {
+  claim if result { audit.is_impossible(@round, scope) }
+
+  var has_choice = List.filled(@round.proposals.size, false)
+  for choice in @choices {
+    if scope.allows(choice.proposal, choice.version) { has_choice[choice.proposal] = true }
+  }
+
+  has_choice.has(false)
+}
+
+fn Auditor.confirm_ledger(self, ledger: Ledger, scope: Scope) {
   claim every portfolio: Portfolio {
     every paid: Payments {
-      if is_funded(@round, portfolio, paid) and audit.includes(portfolio, required) {
+      if is_funded(@round, portfolio, paid) and audit.is_within(portfolio, scope) {
         ledger.has(selection_for(@choices, portfolio, portfolio.size))
       }
     }
@@ -128,8 +140,9 @@ fn Auditor.confirm_ledger(self, ledger: Ledger, required: Size?) {
   }
 
   for at, choice in @choices {
-    is_refusal = choice.version is none and required is some(p) and choice.proposal == p
-    if not is_allowed[at] and not is_refusal { panic("the search left a choice out") }
+    if not is_allowed[at] and scope.allows(choice.proposal, choice.version) {
+      panic("the search left a choice out")
+    }
   }
 
   for at, limit in ledger.problem.limits {
@@ -145,7 +158,7 @@ fn Auditor.confirm_ledger(self, ledger: Ledger, required: Size?) {
 
   prove every portfolio: Portfolio {
     every paid: Payments {
-      if is_funded(@round, portfolio, paid) and audit.includes(portfolio, required) {
+      if is_funded(@round, portfolio, paid) and audit.is_within(portfolio, scope) {
         ledger.has(selection_for(@choices, portfolio, portfolio.size))
       }
     }

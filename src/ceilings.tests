@@ -3,7 +3,7 @@ import tasks
 import ./ledger { first_region }
 import ./program { Program }
 import ./region { Price, Prices, Problem }
-import ./round { Fund, Installment, Minimum, Proposal, Version }
+import ./round { Decision, Fund, Installment, Minimum, Proposal, Ruling, Version }
 
 fn well(region: Str, score: Int, cents: Int) -> Proposal {
   installments: List<Installment> = [Installment { purpose: "water", year: 2027, cents }]
@@ -33,8 +33,8 @@ fn ledger_of(limits: List<Limit>, allowed: List<ChoiceId> = [0, 1, 2, 3]) -> Led
   Ledger.new(Problem { owners: [0, 0, 1, 1], values: [0, 3, 0, 2], limits }, 2, allowed)
 }
 
-fn ceiling_from(ledger: Ledger, unit: Int = 20, required: Size? = none) -> Int? {
-  tasks.isolated(() => auditor().ceiling(ledger, unit, required)) catch _ { return none }
+fn ceiling_from(ledger: Ledger, unit: Int = 20, scope: Scope = Scope {}) -> Int? {
+  tasks.isolated(() => auditor().ceiling(ledger, unit, scope)) catch _ { return none }
 }
 
 test "a sound ledger gives its ceiling as a score" {
@@ -62,8 +62,8 @@ test "a search of too few choices, or for the wrong goal, is stopped" {
   sim.allow_panics(5)
   expect ceiling_from(ledger_of([], [0, 1, 2])) is none
   expect ceiling_from(ledger_of([], [0, 1, 3])) is none
-  expect ceiling_from(ledger_of([], [0, 1, 3]), required: 0) is none
-  expect ceiling_from(ledger_of([], [0, 1, 3]), required: 1) == 100
+  expect ceiling_from(ledger_of([], [0, 1, 3]), scope: Scope { required: 0 }) is none
+  expect ceiling_from(ledger_of([], [0, 1, 3]), scope: Scope { required: 1 }) == 100
   expect ceiling_from(ledger_of([]), unit: 10) is none
 
   choices = Program.new(two_wells()).choices
@@ -78,8 +78,36 @@ test "a proposal is only shut out once every portfolio with it has been ruled ou
   no_prices = Prices { per_value: 1, limits: [] }
   alone = ledger.split(first_region, [0])
   _ = ledger.tighten(first_region, [1, 3], no_prices, 0)
-  expect tasks.isolated(() => auditor().confirm_impossible(ledger, 1)) fails tasks.StopReport { .. }
+  scope = Scope { required: 1 }
+  expect tasks.isolated(() => auditor().confirm_impossible(ledger, scope)) fails tasks.StopReport {
+    ..,
+  }
 
   _ = ledger.tighten(alone, [0, 3], no_prices, 0)
-  auditor().confirm_impossible(ledger, 1)
+  auditor().confirm_impossible(ledger, scope)
+}
+
+test "a search may only leave out what a decision rules out, or the rest if it's overturned" {
+  sim.allow_panics(2)
+  (ruling, if_kept, if_overturned) = each(
+    (Ruling.fund, ChoiceId(3), ChoiceId(2)),
+    (Ruling.fund_version(0), ChoiceId(3), ChoiceId(2)),
+    (Ruling.decline, ChoiceId(2), ChoiceId(3)),
+  )
+  kept = Scope { decisions: [Decision { proposal: 1, ruling }] }
+  expect ceiling_from(ledger_of([], [0, 1, if_kept]), scope: kept) is not none
+  expect ceiling_from(ledger_of([], [0, 1, if_overturned]), scope: kept) is none
+
+  overturned = Scope { ..kept, overturned: 0 }
+  expect ceiling_from(ledger_of([], [0, 1, if_overturned]), scope: overturned) is not none
+  expect ceiling_from(ledger_of([], [0, 1, if_kept]), scope: overturned) is none
+}
+
+test "funding what can't be paid for even alone leaves no choice" {
+  cents = each(7, 8)
+  round = Round { ..two_wells(), funds: [Fund { name: "General", cents }] }
+  checker = Auditor.new(round, Program.new(round).choices, [])
+  funded = Scope { decisions: [Decision { proposal: 1, ruling: :fund }] }
+  expect checker.leaves_no_choice(funded) == (cents == 7)
+  expect not checker.leaves_no_choice(Scope { ..funded, overturned: 0 })
 }

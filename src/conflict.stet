@@ -3,7 +3,7 @@ import ./audit
 import ./ceilings { Auditor }
 import ./program { Goal, Program }
 import ./relaxation { Branch }
-import ./round { Minimum, Portfolio, Round }
+import ./round { Minimum, Portfolio, Round, Scope }
 import ./search
 
 // Minimums that can't be met together. `is_narrowest` is false if a search stopped before it could
@@ -13,7 +13,7 @@ pub data Conflict { minimums: List<Minimum>, is_narrowest: Bool }
 // These are some of the round's minimums, and no portfolio that can be paid for meets them all.
 spec fn is_conflict(round: Round, minimums: List<Minimum>) -> Bool {
   (every minimum in minimums { round.minimums.has(minimum) })
-    and audit.is_impossible(Round { ..round, minimums }, none)
+    and audit.is_impossible(Round { ..round, minimums }, Scope {})
 }
 
 spec fn without(round: Round, minimums: [Minimum], at: Size) -> Round {
@@ -23,7 +23,9 @@ spec fn without(round: Round, minimums: [Minimum], at: Size) -> Round {
 
 // Dropping any one of these minimums would let the others be met.
 spec fn are_all_at_fault(round: Round, minimums: [Minimum]) -> Bool {
-  every at in 0..minimums.size { not audit.is_impossible(without(round, minimums, at), none) }
+  every at in 0..minimums.size {
+    not audit.is_impossible(without(round, minimums, at), Scope {})
+  }
 }
 
 pub spec fn is_sound(round: Round, conflict: Conflict) -> Bool {
@@ -32,7 +34,7 @@ pub spec fn is_sound(round: Round, conflict: Conflict) -> Bool {
 }
 
 pub fn narrow(take round: Round, max_work: Int) -> Conflict {
-  proved require audit.is_impossible(round, none)
+  proved require audit.is_impossible(round, Scope {})
   claim is_sound(old round, result)
 
   // For each minimum that's known to be at fault, a portfolio that meets the others.
@@ -59,7 +61,7 @@ pub fn narrow(take round: Round, max_work: Int) -> Conflict {
 type Attempt = met(Portfolio) | impossible | out_of_effort
 
 fn try_to_meet(round: Round, max_work: Int) -> Attempt {
-  claim if result is :impossible { audit.is_impossible(round, none) }
+  claim if result is :impossible { audit.is_impossible(round, Scope {}) }
 
   var program = Program.new(round)
 
@@ -69,7 +71,7 @@ fn try_to_meet(round: Round, max_work: Int) -> Attempt {
   answer = search.maximize(edit program, root, none, max_work)
   if answer.best is some(best) { return :met(program.portfolio(best)) }
   if answer.ceiling is not none { return :out_of_effort }
-  Auditor.new(round, program.choices, []).confirm_impossible(answer.ledger, none)
+  Auditor.new(round, program.choices, []).confirm_impossible(answer.ledger, Scope {})
   :impossible
 }
 

@@ -5,7 +5,7 @@ import ./conflict { Conflict }
 import ./payments { Payments }
 import ./program { Program, Selection }
 import ./relaxation { Branch }
-import ./round { Portfolio, Round, scored }
+import ./round { Portfolio, Round, Scope, scored }
 import ./search
 import ./trades { Trade }
 
@@ -27,7 +27,7 @@ pub spec fn is_sound(round: Round, plan: Plan) -> Bool {
   audit.is_funded(round, plan.portfolio, plan.paid)
     and audit.is_full(round, plan.portfolio)
     and audit.are_real_trades(round, plan.portfolio, plan.trades)
-    and audit.is_ceiling(round, none, plan.score_ceiling)
+    and audit.is_ceiling(round, Scope {}, plan.score_ceiling)
     and trades.are_bounded(round, plan.trades)
 }
 
@@ -55,7 +55,7 @@ pub fn plan(round: Round, max_work: Int) -> Plan {
 pub fn Plan.headroom(self, round: Round) -> Int {
   claim if is_sound(round, self) {
     result >= 0
-      and audit.is_ceiling(round, none, scored(round, @portfolio, @portfolio.size) + result)
+      and audit.is_ceiling(round, Scope {}, scored(round, @portfolio, @portfolio.size) + result)
   }
 
   @score_ceiling - round.score(@portfolio)
@@ -66,7 +66,11 @@ pub fn Plan.trade_headroom(self, round: Round, p: Size) -> Int {
   claim if is_sound(round, self) {
     @trades[p] is some(:possible(trade))
       and result >= 0
-      and audit.is_ceiling(round, p, scored(round, trade.portfolio, trade.portfolio.size) + result)
+      and audit.is_ceiling(
+        round,
+        Scope { required: p },
+        scored(round, trade.portfolio, trade.portfolio.size) + result,
+      )
   }
 
   some(:possible(trade)) = @trades[p] else panic("the proposal has a trade")
@@ -81,7 +85,7 @@ data Proposed {
 }
 
 fn propose(round: Round, max_work: Int) -> Proposed {
-  claim if succeeds { audit.is_ceiling(round, none, result.score_ceiling) }
+  claim if succeeds { audit.is_ceiling(round, Scope {}, result.score_ceiling) }
   claim if succeeds { trades.are_bounded(round, result.trades) }
   claim if fails NoPlan.minimums_unmet(named) { conflict.is_sound(round, named) }
   claim if fails NoPlan.out_of_effort {
@@ -97,7 +101,7 @@ fn propose(round: Round, max_work: Int) -> Proposed {
   answer = search.maximize(edit program, root, known, max_work)
   auditor = Auditor.new(round, program.choices, program.limits)
   if answer.ceiling is none {
-    auditor.confirm_impossible(answer.ledger, none)
+    auditor.confirm_impossible(answer.ledger, Scope {})
     fail NoPlan.minimums_unmet(conflict.narrow(round, max_work))
   }
 
@@ -109,7 +113,7 @@ fn propose(round: Round, max_work: Int) -> Proposed {
     fail NoPlan.out_of_effort
   }
 
-  score_ceiling = auditor.ceiling(answer.ledger, program.goal.unit, none)
+  score_ceiling = auditor.ceiling(answer.ledger, program.goal.unit, Scope {})
 
   costs = program.choices.map(choice => choice.cost)
   (cheapest, is_tie_settled) = search.break_tie(program, root, best, costs, max_work)

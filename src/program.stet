@@ -5,7 +5,7 @@
 // the installments that depend on it (Hall's theorem). That's one limit for each set, which is too
 // many to list, so a limit is added only when the flow finds that it's broken.
 import ./payments
-import ./round { Fund, Installment, Portfolio, Round }
+import ./round { Fund, Installment, Portfolio, Round, Scope }
 
 // One version of a proposal, or its rejection.
 pub data Choice { proposal: Int, version: Size?, score: Int, cost: Int, dues: List<Due> }
@@ -172,6 +172,10 @@ pub fn Program.broken_limit(self, demand: [Int]) -> Limit? {
 
 pub fn Program.all_choices(self) -> List<ChoiceId> {
   List.filled_by(@choices.size, choice => ChoiceId(choice))
+}
+
+pub fn Program.choices_in(self, scope: Scope) -> List<ChoiceId> {
+  @all_choices().filter(choice => scope.allows(@choices[choice].proposal, @choices[choice].version))
 }
 
 // Adds each version that can be paid for, if its proposal is still rejected, taking those with

@@ -57,6 +57,29 @@ pub fn Fund.permits(self, installment: Installment) -> Bool {
 // proposal can be awarded twice.
 pub type Portfolio = List<Size?>
 
+// The portfolios that a search is among. They keep these decisions, except that they break the
+// `overturned` one, and they have the `required` proposal.
+pub data Scope { decisions: List<Decision> = [], overturned: Size? = none, required: Size? = none }
+
+fn Ruling.allows(self, award: Size?) -> Bool {
+  match self {
+    :fund => award is not none
+    :fund_version(version) => award == version
+    :decline => award is none
+  }
+}
+
+pub fn Scope.allows(self, p: Int, award: Size?) -> Bool {
+  if award is none and @required is some(required) and required == p { return false }
+  for at, decision in @decisions {
+    if decision.proposal == p and decision.ruling.allows(award) == (@overturned == at) {
+      return false
+    }
+  }
+
+  true
+}
+
 pub fn Round.awarded_versions(self, portfolio: Portfolio) -> List<read Version> {
   var versions = List<read Version>()
   for index, proposal in @proposals {

@@ -4,7 +4,7 @@ import ./audit
 import ./ceilings { Auditor }
 import ./program { Program, Selection }
 import ./relaxation { Branch }
-import ./round { Portfolio, Round }
+import ./round { Portfolio, Round, Scope }
 import ./search
 
 pub type Trade =
@@ -20,8 +20,9 @@ pub data Alternative { portfolio: Portfolio, score_ceiling: Int }
 // What the trade says can't be done really can't.
 spec fn is_bounded(round: Round, p: Size, trade: Trade?) -> Bool {
   match trade {
-    some(:possible(alternative)) => audit.is_ceiling(round, p, alternative.score_ceiling)
-    some(:breaks_minimums) => audit.is_impossible(round, p)
+    some(:possible(alternative)) =>
+      audit.is_ceiling(round, Scope { required: p }, alternative.score_ceiling)
+    some(:breaks_minimums) => audit.is_impossible(round, Scope { required: p })
 
     // `audit.are_real_trades` covers these.
     some(:unaffordable | :out_of_effort) | none => true
@@ -69,12 +70,12 @@ fn find(
     else search.frugal_selection(program, root.allowed(), max_work)
   answer = search.maximize(edit program, root, known, max_work)
   if answer.ceiling is none {
-    auditor.confirm_impossible(answer.ledger, p)
+    auditor.confirm_impossible(answer.ledger, Scope { required: p })
     return :breaks_minimums
   }
 
   best = answer.best else return :out_of_effort
-  score_ceiling = auditor.ceiling(answer.ledger, program.goal.unit, p)
+  score_ceiling = auditor.ceiling(answer.ledger, program.goal.unit, Scope { required: p })
 
   // Among equal scores, the trade that disturbs the fewest proposals is the one worth reading.
   (simplest, _) = search.break_tie(program, root, best, changes, max_work)
