@@ -171,6 +171,15 @@ pub fn settle(round: Round, portfolio: Portfolio) -> Payments {
   paid
 }
 
+// Confirms that a portfolio is in the scope, and can be funded.
+pub fn confirm_possible(round: Round, scope: Scope, portfolio: Portfolio) {
+  claim is_within(portfolio, scope) and any paid: Payments { is_funded(round, portfolio, paid) }
+  claim not is_impossible(round, scope)
+
+  if not scope.has(portfolio) { panic("the search only proposes what it was asked for") }
+  _ = settle(round, portfolio)
+}
+
 pub fn confirm_full(round: Round, portfolio: Portfolio) {
   claim is_full(round, portfolio)
 

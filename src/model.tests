@@ -1,6 +1,6 @@
 // Small random rounds, and a slow model of the spec that calls none of the program's logic.
 import random
-import ./round { Fund, Installment, Minimum, Portfolio, Proposal, Round, Version }
+import ./round { Decision, Fund, Installment, Minimum, Portfolio, Proposal, Round, Ruling, Version }
 
 const purposes: List<Text> = ["water", "clinic", "school"]
 const regions: List<Text> = ["North", "South", "East"]
@@ -77,6 +77,18 @@ pub fn crowded_round(seed: Int, count: Int, scale: Scale) -> Round {
   Round { proposals, funds, minimums }
 }
 
+// Adds from one to `most` decisions, in no order, if there are proposals to decide on.
+pub fn with_decisions(seed: Int, take round: Round, most: Int) -> Round {
+  var rng = random.new(seed + 1), order = List<Size>.filled_by(round.proposals.size, p => p)
+  rng.shuffle(edit order)
+  round.decisions = order.first_items(rng.between(1, most)).map(p => {
+    version = rng.below(round.proposals[p].versions.size)
+    Decision { proposal: p, ruling: [Ruling.fund, :fund_version(version), :decline][rng.below(3)] }
+  })
+
+  round
+}
+
 pub fn may_pay(fund: Fund, installment: Installment) -> Bool {
   (fund.first_year else 0) <= installment.year <= (fund.last_year else 9999)
     and (fund.purposes is not some(allowed) or allowed.has(installment.purpose))
@@ -144,10 +156,17 @@ pub fn is_payable(round: Round, portfolio: Portfolio) -> Bool {
   missing_cents(round.funds, installments_in(round, portfolio, none)) == 0
 }
 
+pub fn keeps(portfolio: Portfolio, decision: Decision) -> Bool {
+  version = portfolio[decision.proposal] else return decision.ruling == :decline
+  decision.ruling == :fund or decision.ruling == :fund_version(version)
+}
+
 pub fn is_allowed(round: Round, portfolio: Portfolio) -> Bool {
-  round.minimums.all(minimum => {
-    installments_in(round, portfolio, minimum.region).sum(each => each.cents) >= minimum.cents
-  }) and is_payable(round, portfolio)
+  round.decisions.all(decision => keeps(portfolio, decision))
+    and round.minimums.all(minimum => {
+      installments_in(round, portfolio, minimum.region).sum(each => each.cents) >= minimum.cents
+    })
+    and is_payable(round, portfolio)
 }
 
 pub fn score(round: Round, portfolio: Portfolio) -> Int {

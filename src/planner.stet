@@ -102,7 +102,7 @@ fn propose(round: Round, max_work: Int) -> Proposed {
   auditor = Auditor.new(round, program.choices, program.limits)
   if answer.ceiling is none {
     auditor.confirm_impossible(answer.ledger, Scope {})
-    fail NoPlan.minimums_unmet(conflict.narrow(round, max_work))
+    fail NoPlan.minimums_unmet(conflict.narrow(round, [], max_work))
   }
 
   best = answer.best else {

@@ -4,7 +4,7 @@ import ./audit
 import ./conflict { Conflict }
 import ./planner { Plan }
 import ./payments
-import ./round { Fund, Proposal, Round }
+import ./round { Decision, Fund, Minimum, Proposal, Round }
 import ./sheet { money, points }
 import ./statement { Balance, Statement }
 import ./trades { Alternative }
@@ -226,15 +226,35 @@ fn shortfall(round: Round, proposal: Proposal) -> Text {
   "Even alone, its \"{name}\" version is {money(cents)} short of money that may pay for it."
 }
 
+fn describe(round: Round, decision: Decision) -> Text {
+  proposal = round.proposals[decision.proposal]
+  match decision.ruling {
+    :fund => "fund {proposal.name}"
+    :fund_version(version) => "fund {proposal.name} ({proposal.versions[version].name})"
+    :decline => "decline {proposal.name}"
+  }
+}
+
 // Explains why there's no portfolio.
 pub fn unmet(round: Round, named: Conflict) -> Text {
-  [minimum] = named.minimums else {
-    listed = named.minimums.map(each => "{each.region} ({money(each.cents)})").join(", ")
-    refusal = "the funds can't meet these minimums together: {listed}"
-    if named.is_narrowest { return refusal }
-    return "{refusal}. The search stopped early, so some of them may not be at fault. Try a higher --effort"
+  if named.decisions.is_empty() and named.minimums is [minimum] {
+    return unmet_alone(round, minimum)
   }
 
+  minimums = named.minimums.map(each => "{each.region} ({money(each.cents)})")
+  refusal = if named.decisions.is_empty() {
+    "the funds can't meet these minimums together: {minimums.join(", ")}"
+  } else {
+    listed =
+      named.decisions.map(each => describe(round, each)) + minimums.map(each => "minimum {each}")
+    "no portfolio can keep: {listed.join(", ")}"
+  }
+
+  if named.is_narrowest { return refusal }
+  "{refusal}. The search stopped early, so some of them may not be at fault. Try a higher --effort"
+}
+
+fn unmet_alone(round: Round, minimum: Minimum) -> Text {
   asked = round.proposals.filter(proposal => proposal.region == minimum.region).sum(proposal => {
     proposal.versions.map(version => version.cost()).max() else panic("a proposal has a version")
   })

@@ -80,6 +80,15 @@ pub fn Scope.allows(self, p: Int, award: Size?) -> Bool {
   true
 }
 
+pub fn Scope.has(self, portfolio: Portfolio) -> Bool {
+  if @required is some(p) and portfolio[p] is none { return false }
+  for at, decision in @decisions {
+    if decision.ruling.allows(portfolio[decision.proposal]) == (@overturned == at) { return false }
+  }
+
+  true
+}
+
 pub fn Round.awarded_versions(self, portfolio: Portfolio) -> List<read Version> {
   var versions = List<read Version>()
   for index, proposal in @proposals {
