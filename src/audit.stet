@@ -53,10 +53,16 @@ pub spec fn has_no_room_for(round: Round, portfolio: [Size?], extra: [Installmen
   }
 }
 
-// No version of a rejected proposal could be added, however the payments were rearranged.
+spec fn is_runner_up(round: Round, portfolio: [Size?], p: Int) -> Bool {
+  portfolio.get(p) is not some(some(_)) and every decision in round.decisions {
+    decision.proposal != p or decision.ruling is not :decline
+  }
+}
+
+// No version of a runner-up could be added, however the payments were rearranged.
 pub spec fn is_full(round: Round, portfolio: [Size?]) -> Bool {
   every p in 0..round.proposals.size {
-    (portfolio.get(p) is some(some(_))) or every version in round.proposals[p].versions {
+    not is_runner_up(round, portfolio, p) or every version in round.proposals[p].versions {
       has_no_room_for(round, portfolio, version.installments)
     }
   }
@@ -74,6 +80,10 @@ pub spec fn keeps(portfolio: [Size?], decision: Decision) -> Bool {
     (:fund_version(decided), some(some(awarded))) => awarded == decided
     else => false
   }
+}
+
+pub spec fn keeps_decisions(round: Round, portfolio: [Size?]) -> Bool {
+  every decision in round.decisions { keeps(portfolio, decision) }
 }
 
 pub spec fn is_within(portfolio: [Size?], scope: Scope) -> Bool {
@@ -104,25 +114,35 @@ pub spec fn is_impossible(round: Round, scope: Scope) -> Bool {
   }
 }
 
-// A rejected proposal is offered a portfolio that has it and can be funded, or else told why not.
-spec fn is_real_trade(round: Round, p: Size, award: Size?, trade: Trade?) -> Bool {
+pub spec fn has_minimum(round: Round) -> Bool {
+  any minimum in round.minimums { minimum.cents > 0 }
+}
+
+// Something has to be awarded. Otherwise a portfolio is always at hand, which is to award nothing.
+pub spec fn has_obligation(round: Round) -> Bool {
+  has_minimum(round) or any decision in round.decisions { decision.ruling is not :decline }
+}
+
+// A runner-up is offered a portfolio that has it, keeps the decisions and can be funded, or else
+// told why not.
+spec fn is_real_trade(round: Round, portfolio: [Size?], p: Size, trade: Trade?) -> Bool {
   proposal = round.proposals.get(p) else return false
-  if trade is not some(outcome) { return award is not none }
-  award is none and match outcome {
+  if trade is not some(outcome) { return not is_runner_up(round, portfolio, p) }
+  is_runner_up(round, portfolio, p) and match outcome {
     :possible(alternative) => alternative.portfolio.get(p) is some(some(_))
+      and keeps_decisions(round, alternative.portfolio)
       and any paid: Payments { is_funded(round, alternative.portfolio, paid) }
     :unaffordable =>
       not is_affordable(round.funds, proposal) and is_impossible(round, Scope { required: p })
-
-    // Without minimums, awarding nothing else is a trade.
-    :breaks_minimums | :out_of_effort => is_affordable(round.funds, proposal)
-      and any minimum in round.minimums { minimum.cents > 0 }
+    :breaks_minimums | :breaks_either => is_affordable(round.funds, proposal) and has_minimum(round)
+    :breaks_decisions | :out_of_effort =>
+      is_affordable(round.funds, proposal) and has_obligation(round)
   }
 }
 
 pub spec fn are_real_trades(round: Round, portfolio: [Size?], trades: [Trade?]) -> Bool {
   trades.size == portfolio.size
-    and every p in 0..trades.size { is_real_trade(round, p, portfolio[p], trades[p]) }
+    and every p in 0..trades.size { is_real_trade(round, portfolio, p, trades[p]) }
 }
 
 pub fn installments_of(round: Round, portfolio: Portfolio) -> List<Installment> {
@@ -171,12 +191,18 @@ pub fn settle(round: Round, portfolio: Portfolio) -> Payments {
   paid
 }
 
+pub fn confirm_within(portfolio: Portfolio, scope: Scope) {
+  claim is_within(portfolio, scope)
+
+  if not scope.has(portfolio) { panic("the search only proposes what it was asked for") }
+}
+
 // Confirms that a portfolio is in the scope, and can be funded.
 pub fn confirm_possible(round: Round, scope: Scope, portfolio: Portfolio) {
   claim is_within(portfolio, scope) and any paid: Payments { is_funded(round, portfolio, paid) }
   claim not is_impossible(round, scope)
 
-  if not scope.has(portfolio) { panic("the search only proposes what it was asked for") }
+  confirm_within(portfolio, scope)
   _ = settle(round, portfolio)
 }
 
@@ -186,7 +212,7 @@ pub fn confirm_full(round: Round, portfolio: Portfolio) {
   awarded = installments_of(round, portfolio)
   pool = payments.pooled(awarded)
   for p, proposal in round.proposals {
-    if portfolio[p] is not none { continue }
+    if not round.is_runner_up(portfolio, p) { continue }
     for version in proposal.versions {
       :short(shortage) = payments.arrange(round.funds, copy pool + version.installments)
         else panic("a proposal that can be paid for was rejected")
@@ -202,27 +228,34 @@ pub fn confirm_trades(round: Round, portfolio: Portfolio, trades: [Trade?]) {
   require trades.size == portfolio.size
   claim are_real_trades(round, portfolio, trades)
 
-  for p, trade in trades { confirm_trade(round, p, portfolio[p], trade) }
+  for p, trade in trades { confirm_trade(round, portfolio, p, trade) }
 }
 
-fn confirm_trade(round: Round, p: Size, award: Size?, trade: Trade?) {
-  claim is_real_trade(round, p, award, trade)
+fn confirm_trade(round: Round, portfolio: Portfolio, p: Size, trade: Trade?) {
+  claim is_real_trade(round, portfolio, p, trade)
 
   proposal = round.proposals[p]
-  if (trade is none) != (award is not none) { panic("only a rejected proposal has a trade") }
+  if (trade is none) == round.is_runner_up(portfolio, p) { panic("only a runner-up has a trade") }
   match trade else return {
     :possible(alternative) => {
-      if alternative.portfolio[p] is none { panic("a trade includes its proposal") }
-      _ = settle(round, alternative.portfolio)
+      confirm_possible(
+        round,
+        Scope { decisions: round.decisions, required: p },
+        alternative.portfolio,
+      )
     }
     :unaffordable => {
       if can_afford(round.funds, proposal) { panic("an unaffordable proposal can be paid for") }
       proof unaffordable_is_impossible(round, p)
     }
-    :breaks_minimums | :out_of_effort => {
+    :breaks_minimums | :breaks_either => {
       if not can_afford(round.funds, proposal) { panic("the trade hides a shortage of money") }
-      if round.minimums.all(minimum => minimum.cents == 0) {
-        panic("with no minimums, a proposal that can be paid for has a trade")
+      if not round.has_minimum() { panic("there's no minimum to blame") }
+    }
+    :breaks_decisions | :out_of_effort => {
+      if not can_afford(round.funds, proposal) { panic("the trade hides a shortage of money") }
+      if not round.has_obligation() {
+        panic("if nothing else has to be awarded, a proposal that can be paid for has a trade")
       }
     }
   }

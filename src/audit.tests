@@ -1,6 +1,6 @@
 import sim
 import tasks
-import ./round { Minimum, Version }
+import ./round { Minimum, Ruling, Version }
 
 fn well(name: Str, region: Str, cents: Int) -> Proposal {
   installments: List<Installment> = [Installment { purpose: "water", year: 2027, cents }]
@@ -45,7 +45,7 @@ test "a proposal can't have an installment for another purpose" {
 }
 
 fn is_accepted(round: Round, p: Size, trade: Trade) -> Bool {
-  tasks.isolated(() => confirm_trade(round, p, none, trade)) catch _ { return false }
+  tasks.isolated(() => confirm_trade(round, [0, 0, none, none], p, trade)) catch _ { return false }
   true
 }
 
@@ -61,4 +61,19 @@ test "the reason for having no trade has to fit the money and the minimums" {
 
   round.minimums = []
   expect not is_accepted(round, 3, vague)
+}
+
+test "a trade that breaks a decision is stopped, and so is one for a declined proposal" {
+  sim.allow_panics(2)
+  var round = three_wells()
+  round.proposals.push(well("D", "North", 6))
+  trade = Trade.possible(trades.Alternative { portfolio: [none, 0, none, 0], score_ceiling: 2 })
+  round.decisions = [Decision { proposal: 1, ruling: :fund }]
+  expect is_accepted(round, 3, trade)
+
+  round.decisions = [Decision { proposal: 0, ruling: each(Ruling.fund, :fund_version(0)) }]
+  expect not is_accepted(round, 3, trade)
+
+  round.decisions = [Decision { proposal: 3, ruling: :decline }]
+  expect not is_accepted(round, 3, :breaks_decisions)
 }

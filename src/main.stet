@@ -55,7 +55,7 @@ fn run(options: Options) {
   round = load_round(options)
   plan = planner.plan(round, options.effort * work_per_effort) catch reason {
     fail match reason {
-      :minimums_unmet(conflict) => Failure { exit_code: 1, message: report.unmet(round, conflict) }
+      :unmet(conflict) => Failure { exit_code: 1, message: report.unmet(round, conflict) }
       :out_of_effort => Failure {
         exit_code: 3,
         message: "the search stopped before it found a way to meet the minimums. Try a higher --effort",

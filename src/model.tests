@@ -89,6 +89,14 @@ pub fn with_decisions(seed: Int, take round: Round, most: Int) -> Round {
   round
 }
 
+// A round with decisions, and enough money that they can often be kept.
+pub fn decided_round(seed: Int, count: Int, scale: Scale) -> Round {
+  var round = crowded_round(seed, count, scale)
+  round.funds[0] = Fund { name: "General", cents: scale.max_cents * count / 2 }
+  round.minimums.truncate(seed % 4)
+  with_decisions(seed, round, 4)
+}
+
 pub fn may_pay(fund: Fund, installment: Installment) -> Bool {
   (fund.first_year else 0) <= installment.year <= (fund.last_year else 9999)
     and (fund.purposes is not some(allowed) or allowed.has(installment.purpose))

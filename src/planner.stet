@@ -5,19 +5,20 @@ import ./conflict { Conflict }
 import ./payments { Payments }
 import ./program { Program, Selection }
 import ./relaxation { Branch }
-import ./round { Portfolio, Round, Scope, scored }
+import ./round { Decision, Portfolio, Round, Scope, scored }
 import ./search
 import ./trades { Trade }
 
+// If the search finished, `score_ceiling` is the portfolio's own score.
 pub data Plan {
   portfolio: Portfolio,
   paid: Payments,        // There's a row for each of `audit.installments_of`.
-  score_ceiling: Int,    // No portfolio scores more. It's this one's score if the search finished.
+  score_ceiling: Int,    // None that keeps the decisions scores more.
   is_tie_settled: Bool,  // No portfolio that scores as much costs less.
-  trades: List<Trade?>,  // For each proposal, none if it's awarded.
+  trades: List<Trade?>,  // For each proposal, none unless it's a runner-up.
 }
 
-pub type NoPlan = minimums_unmet(Conflict) | out_of_effort
+pub type NoPlan = unmet(Conflict) | out_of_effort
 
 // There's a search for each runner-up, so each gets only a part of what the portfolio's does.
 const trades_per_portfolio = 20
@@ -25,21 +26,21 @@ const trades_per_portfolio = 20
 // All that's proved of a plan. The report won't take one that isn't known to meet this.
 pub spec fn is_sound(round: Round, plan: Plan) -> Bool {
   audit.is_funded(round, plan.portfolio, plan.paid)
+    and audit.keeps_decisions(round, plan.portfolio)
     and audit.is_full(round, plan.portfolio)
     and audit.are_real_trades(round, plan.portfolio, plan.trades)
-    and audit.is_ceiling(round, Scope {}, plan.score_ceiling)
+    and audit.is_ceiling(round, Scope { decisions: round.decisions }, plan.score_ceiling)
     and trades.are_bounded(round, plan.trades)
 }
 
 // `max_work` limits each search for the portfolio (see `search.maximize`).
 pub fn plan(round: Round, max_work: Int) -> Plan {
   claim if succeeds { is_sound(round, result) }
-  claim if fails NoPlan.minimums_unmet(named) { conflict.is_sound(round, named) }
-  claim if fails NoPlan.out_of_effort {
-    any minimum in round.minimums { minimum.cents > 0 }
-  }
+  claim if fails NoPlan.unmet(named) { conflict.is_sound(round, named) }
+  claim if fails NoPlan.out_of_effort { audit.has_obligation(round) }
 
   proposed = propose(round, max_work)
+  audit.confirm_within(proposed.portfolio, Scope { decisions: round.decisions })
   audit.confirm_full(round, proposed.portfolio)
   audit.confirm_trades(round, proposed.portfolio, proposed.trades)
   Plan {
@@ -55,7 +56,11 @@ pub fn plan(round: Round, max_work: Int) -> Plan {
 pub fn Plan.headroom(self, round: Round) -> Int {
   claim if is_sound(round, self) {
     result >= 0
-      and audit.is_ceiling(round, Scope {}, scored(round, @portfolio, @portfolio.size) + result)
+      and audit.is_ceiling(
+        round,
+        Scope { decisions: round.decisions },
+        scored(round, @portfolio, @portfolio.size) + result,
+      )
   }
 
   @score_ceiling - round.score(@portfolio)
@@ -68,7 +73,7 @@ pub fn Plan.trade_headroom(self, round: Round, p: Size) -> Int {
       and result >= 0
       and audit.is_ceiling(
         round,
-        Scope { required: p },
+        Scope { decisions: round.decisions, required: p },
         scored(round, trade.portfolio, trade.portfolio.size) + result,
       )
   }
@@ -85,35 +90,27 @@ data Proposed {
 }
 
 fn propose(round: Round, max_work: Int) -> Proposed {
-  claim if succeeds { audit.is_ceiling(round, Scope {}, result.score_ceiling) }
+  claim if succeeds {
+    audit.is_ceiling(round, Scope { decisions: round.decisions }, result.score_ceiling)
+  }
+
   claim if succeeds { trades.are_bounded(round, result.trades) }
-  claim if fails NoPlan.minimums_unmet(named) { conflict.is_sound(round, named) }
-  claim if fails NoPlan.out_of_effort {
-    any minimum in round.minimums { minimum.cents > 0 }
-  }
+  claim if fails NoPlan.unmet(named) { conflict.is_sound(round, named) }
+  claim if fails NoPlan.out_of_effort { audit.has_obligation(round) }
 
+  // The search with no decisions comes first, so that they aren't blamed for the minimums.
   var program = Program.new(round)
-  everything = program.all_choices()
-  var root = Branch.new(program, everything)
-  search.prepare(edit program, edit root)
-
-  known = search.frugal_selection(program, everything, max_work)
-  answer = search.maximize(edit program, root, known, max_work)
-  auditor = Auditor.new(round, program.choices, program.limits)
-  if answer.ceiling is none {
-    auditor.confirm_impossible(answer.ledger, Scope {})
-    fail NoPlan.minimums_unmet(conflict.narrow(round, [], max_work))
+  open = explore(round, edit program, [], none, max_work)
+  Explored { auditor, root, best: reached, score_ceiling } = if round.decisions.is_empty() {
+    open
+  } else {
+    explore_decided(edit program, open, max_work)
   }
 
-  best = answer.best else {
-    if round.minimums.all(minimum => minimum.cents == 0) {
-      panic("with no minimums, awarding nothing is a portfolio")
-    }
-
+  best = reached else {
+    if not round.has_obligation() { panic("awarding nothing is a portfolio") }
     fail NoPlan.out_of_effort
   }
-
-  score_ceiling = auditor.ceiling(answer.ledger, program.goal.unit, Scope {})
 
   costs = program.choices.map(choice => choice.cost)
   (cheapest, is_tie_settled) = search.break_tie(program, root, best, costs, max_work)
@@ -122,7 +119,7 @@ fn propose(round: Round, max_work: Int) -> Proposed {
   // short may leave either, and then the better portfolio takes its place.
   var chosen = copy cheapest
   loop {
-    chosen = program.topped_up(chosen)
+    chosen = program.topped_up(chosen, root.allowed())
     portfolio = program.portfolio(chosen)
     found = trades.find_all(auditor, program, root, chosen, max_work / trades_per_portfolio)
     if best_alternative(round, found) is some(rival)
@@ -138,6 +135,73 @@ fn propose(round: Round, max_work: Int) -> Proposed {
       trades: found,
     }
   }
+}
+
+// What came of a search for the best portfolio that keeps some decisions. `root` holds all that do.
+data Explored { auditor: Auditor, root: Branch, best: Selection?, score_ceiling: Int }
+
+// `start` is a valid selection to improve on.
+fn explore(
+  round: Round,
+  edit program: Program,
+  decisions: List<Decision>,
+  start: Selection?,
+  max_work: Int,
+) -> Explored {
+  proved require every decision in decisions { round.decisions.has(decision) }
+  claim if succeeds { result.auditor.round == round }
+  claim if succeeds {
+    audit.is_ceiling(round, Scope { decisions }, result.score_ceiling)
+  }
+
+  claim if fails {
+    fails NoPlan.unmet(named) and conflict.is_sound(round, named)
+  }
+
+  scope = Scope { decisions }
+  allowed = program.choices_in(scope)
+  var root = Branch.new(program, allowed)
+  search.prepare(edit program, edit root)
+
+  known = program.best_of([search.frugal_selection(program, allowed, max_work), start])
+  answer = search.maximize(edit program, root, known, max_work)
+  auditor = Auditor.new(round, program.choices, program.limits)
+  if answer.ceiling is none {
+    auditor.confirm_impossible(answer.ledger, scope)
+    fail NoPlan.unmet(conflict.narrow(round, decisions, max_work))
+  }
+
+  score_ceiling = auditor.ceiling(answer.ledger, program.goal.unit, scope)
+  Explored { auditor, root, best: answer.best, score_ceiling }
+}
+
+// Goes on from the search with no decisions to the one with all of them.
+fn explore_decided(edit program: Program, open: Explored, max_work: Int) -> Explored {
+  spec given = open.auditor.round
+  claim if succeeds { result.auditor.round == given }
+  claim if succeeds {
+    audit.is_ceiling(given, Scope { decisions: given.decisions }, result.score_ceiling)
+  }
+
+  claim if fails {
+    fails NoPlan.unmet(named) and conflict.is_sound(given, named)
+  }
+
+  round = open.auditor.round
+  scope = Scope { decisions: round.decisions }
+  first = match conflict.try_to_meet(open.auditor, program, scope, 0) {
+    :met(portfolio) => program.selection(portfolio)
+    :impossible => fail NoPlan.unmet(conflict.narrow(round, round.decisions, max_work))
+    :out_of_effort => none
+  }
+
+  start = if open.best is some(best) and scope.has(program.portfolio(best)) {
+    open.best
+  } else {
+    first
+  }
+
+  explore(round, edit program, round.decisions, start, max_work)
 }
 
 fn best_alternative(round: Round, found: [Trade?]) -> Portfolio? {

@@ -8,11 +8,10 @@ fn allowed_portfolios(round: Round) -> List<Portfolio> {
   model.all_portfolios(round).filter(portfolio => model.is_allowed(round, portfolio))
 }
 
-test "the plan has the best score, and of those the lowest cost" (seed: u32, scale: model.Scale) {
-  round = model.random_round(seed, 6, scale.max_cents, scale.max_score)
+fn check_portfolio(round: Round) {
   allowed = allowed_portfolios(round)
   best = allowed.max_by(portfolio => (round.score(portfolio), -round.cost(portfolio))) else {
-    expect plan(round, plenty) fails NoPlan.minimums_unmet(_)
+    expect plan(round, plenty) fails NoPlan.unmet(_)
     return
   }
 
@@ -23,26 +22,41 @@ test "the plan has the best score, and of those the lowest cost" (seed: u32, sca
   expect found.score_ceiling == round.score(best) and found.is_tie_settled
 }
 
+test "the plan has the best score, and of those the lowest cost" (seed: u32, scale: model.Scale) {
+  check_portfolio(model.random_round(seed, 6, scale.max_cents, scale.max_score))
+}
+
+test "the plan is the best of those that keep the decisions" (seed: u32, scale: model.Scale) {
+  check_portfolio(model.decided_round(seed, 6, scale))
+}
+
 fn changes(a: Portfolio, b: Portfolio) -> Int {
   List.filled_by(a.size, p => p).count(p => a[p] != b[p])
 }
 
-test "each trade has the best score, and of those the fewest changes" (
-  seed: u32,
-  scale: model.Scale,
-) {
-  round = model.random_round(seed, 6, scale.max_cents, scale.max_score)
+fn check_trades(round: Round) {
   allowed = allowed_portfolios(round)
   if allowed.is_empty() { return }
+  undecided = model.allowed_portfolios(Round { ..round, decisions: [] })
   found = plan(round, plenty)
   for p, proposal in round.proposals {
+    is_declined = round.decisions.has(Decision { proposal: p, ruling: :decline })
+    expect (found.trades[p] is none) == (found.portfolio[p] is not none or is_declined)
     trade = found.trades[p] else continue
     including = allowed.filter(portfolio => portfolio[p] is not none)
     best = including.max_by(each => (round.score(each), -changes(each, found.portfolio))) else {
       is_affordable = proposal.versions.any(
         version => model.missing_cents(round.funds, version.installments) == 0
       )
-      expect trade == if is_affordable { Trade.breaks_minimums } else { Trade.unaffordable }
+      expect trade
+        == if undecided.any(portfolio => portfolio[p] is not none) {
+          Trade.breaks_decisions
+        } else if is_affordable {
+          Trade.breaks_minimums
+        } else {
+          Trade.unaffordable
+        }
+
       continue
     }
 
@@ -52,6 +66,20 @@ test "each trade has the best score, and of those the fewest changes" (
     expect alternative.score_ceiling == round.score(best)
     expect changes(alternative.portfolio, found.portfolio) == changes(best, found.portfolio)
   }
+}
+
+test "each trade has the best score, and of those the fewest changes" (
+  seed: u32,
+  scale: model.Scale,
+) {
+  check_trades(model.random_round(seed, 6, scale.max_cents, scale.max_score))
+}
+
+test "each trade is the best that keeps the decisions, or says why there's none" (
+  seed: u32,
+  scale: model.Scale,
+) {
+  check_trades(model.decided_round(seed, 6, scale))
 }
 
 test "a search that's cut short still leaves no room for a rejected proposal" (seed: u32) {
@@ -123,7 +151,7 @@ test "40 proposals with three funds and a minimum agree with a table" (seed: u32
   set_time_limit(120s)
   round = three_pots(seed, 10 + seed % 28)
   best = best_of_three_pots(round, none) else {
-    expect plan(round, plenty) fails NoPlan.minimums_unmet(_)
+    expect plan(round, plenty) fails NoPlan.unmet(_)
     return
   }
 

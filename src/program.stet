@@ -131,6 +131,10 @@ pub fn Program.value(self, selection: Selection) -> Int {
   selection.sum(choice => @goal.values[choice])
 }
 
+pub fn Program.best_of(self, selections: [Selection?]) -> Selection? {
+  selections.filter_map(each => copy each).max_by(selection => @value(selection))
+}
+
 // What these choices cost in each slot.
 pub fn Program.demand(self, taken: [ChoiceId]) -> List<Int> {
   var demand = List.filled(@slots.size, 0)
@@ -178,10 +182,11 @@ pub fn Program.choices_in(self, scope: Scope) -> List<ChoiceId> {
   @all_choices().filter(choice => scope.allows(@choices[choice].proposal, @choices[choice].version))
 }
 
-// Adds each version that can be paid for, if its proposal is still rejected, taking those with
-// the most score for their cost first. Awards only use up room, so one pass leaves none that fits.
-pub fn Program.topped_up(self, take selection: Selection) -> Selection {
-  awards = @all_choices().filter(choice => @choices[choice].version is not none)
+// Adds each allowed version that can be paid for, if its proposal is still rejected, taking those
+// with the most score for their cost first. Awards only use up room, so one pass leaves none that
+// fits.
+pub fn Program.topped_up(self, take selection: Selection, allowed: [ChoiceId]) -> Selection {
+  awards = allowed.sorted().filter(choice => @choices[choice].version is not none)
   var demand = @demand(selection)
   for index in awards.sorted_by(each => F64(@choices[each].cost) / F64(@choices[each].score)) {
     choice = @choices[index]

@@ -154,6 +154,13 @@ fn runners_up(round: Round, plan: Plan) -> Text {
       :breaks_minimums => far.push(
         line("{proposal.name}: no trade helps. With it, the regional minimums can't be met.")
       )
+      :breaks_decisions =>
+        far.push(line("{proposal.name}: no trade helps. The decisions leave no room for it."))
+      :breaks_either => far.push(
+        line(
+          "{proposal.name}: no trade helps. The search stopped early, so the reason is unsettled. Try a higher --effort."
+        )
+      )
       :out_of_effort => far.push(
         line("{proposal.name}: the search stopped before it found a trade. Try a higher --effort.")
       )

@@ -89,6 +89,17 @@ pub fn Scope.has(self, portfolio: Portfolio) -> Bool {
   true
 }
 
+pub fn Round.has_minimum(self) -> Bool { @minimums.any(minimum => minimum.cents > 0) }
+
+// Whether anything has to be awarded.
+pub fn Round.has_obligation(self) -> Bool {
+  @has_minimum() or @decisions.any(decision => decision.ruling is not :decline)
+}
+
+pub fn Round.is_runner_up(self, portfolio: Portfolio, p: Size) -> Bool {
+  portfolio[p] is none and not @decisions.has(Decision { proposal: p, ruling: :decline })
+}
+
 pub fn Round.awarded_versions(self, portfolio: Portfolio) -> List<read Version> {
   var versions = List<read Version>()
   for index, proposal in @proposals {

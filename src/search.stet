@@ -77,10 +77,11 @@ pub fn any_selection(
   search.best
 }
 
-// Meets the minimums cheaply, and then spends what's left. With no minimums, this always succeeds.
+// Meets the minimums cheaply, and then spends what's left. This always succeeds if there are no
+// minimums, and one proposal at most has to be awarded.
 pub fn frugal_selection(program: Program, allowed: [ChoiceId], max_work: Int) -> Selection? {
   costs = program.choices.map(choice => choice.cost)
-  program.topped_up(try any_selection(program, allowed, costs, max_work))
+  program.topped_up(try any_selection(program, allowed, costs, max_work), allowed)
 }
 
 // Of the selections in `root` that are worth as much as `best`, looks for the one with the lowest

@@ -1,7 +1,8 @@
-// Works out what it would take to include each proposal that was rejected.
+// Works out what it would take to include each runner-up.
 import parallel
 import ./audit
 import ./ceilings { Auditor }
+import ./conflict
 import ./program { Program, Selection }
 import ./relaxation { Branch }
 import ./round { Portfolio, Round, Scope }
@@ -9,8 +10,10 @@ import ./search
 
 pub type Trade =
   | possible(Alternative)
-  | unaffordable     // No version can be paid for, even alone.
-  | breaks_minimums  // No portfolio that includes it meets the regional minimums.
+  | unaffordable      // No version can be paid for, even alone.
+  | breaks_minimums   // No portfolio that includes it meets the regional minimums.
+  | breaks_decisions  // Some do, but none of them keeps the decisions.
+  | breaks_either     // It's one of those two, but the search stopped before it could tell which.
   | out_of_effort
 
 // The best portfolio that was found with the proposal in it. None with it scores more than
@@ -19,10 +22,14 @@ pub data Alternative { portfolio: Portfolio, score_ceiling: Int }
 
 // What the trade says can't be done really can't.
 spec fn is_bounded(round: Round, p: Size, trade: Trade?) -> Bool {
+  decided = Scope { decisions: round.decisions, required: p }
+  undecided = Scope { required: p }
   match trade {
-    some(:possible(alternative)) =>
-      audit.is_ceiling(round, Scope { required: p }, alternative.score_ceiling)
-    some(:breaks_minimums) => audit.is_impossible(round, Scope { required: p })
+    some(:possible(alternative)) => audit.is_ceiling(round, decided, alternative.score_ceiling)
+    some(:breaks_minimums) => audit.is_impossible(round, undecided)
+    some(:breaks_decisions) =>
+      audit.is_impossible(round, decided) and not audit.is_impossible(round, undecided)
+    some(:breaks_either) => audit.is_impossible(round, decided)
 
     // `audit.are_real_trades` covers these.
     some(:unaffordable | :out_of_effort) | none => true
@@ -33,7 +40,8 @@ pub spec fn are_bounded(round: Round, trades: [Trade?]) -> Bool {
   every p, trade in trades { is_bounded(round, p, trade) }
 }
 
-// Returns a trade for each proposal that `chosen` rejects, and none for the others.
+// Returns a trade for each runner-up, and none for the other proposals. `root` holds the selections
+// that keep the decisions.
 pub fn find_all(
   auditor: Auditor,
   program: Program,
@@ -43,11 +51,12 @@ pub fn find_all(
 ) -> List<Trade?> {
   claim are_bounded(auditor.round, result)
 
+  portfolio = program.portfolio(chosen)
   parallel.filled_by(chosen.size, p => {
-    if program.choices[chosen[p]].version is not none {
-      none
-    } else {
+    if auditor.round.is_runner_up(portfolio, p) {
       some(find(auditor, program, root, chosen, p, max_work))
+    } else {
+      none
     }
   })
 }
@@ -64,20 +73,42 @@ fn find(
 
   if not root.ban(program, chosen[p]) { return :unaffordable }
 
+  scope = Scope { decisions: auditor.round.decisions, required: p }
   changes =
     program.all_choices().map(choice => Int(chosen[program.choices[choice].proposal] != choice))
   known = search.any_selection(program, root.allowed(), changes, max_work)
     else search.frugal_selection(program, root.allowed(), max_work)
   answer = search.maximize(edit program, root, known, max_work)
   if answer.ceiling is none {
-    auditor.confirm_impossible(answer.ledger, Scope { required: p })
-    return :breaks_minimums
+    auditor.confirm_impossible(answer.ledger, scope)
+    return blame(auditor, program, p, max_work)
   }
 
   best = answer.best else return :out_of_effort
-  score_ceiling = auditor.ceiling(answer.ledger, program.goal.unit, Scope { required: p })
+  score_ceiling = auditor.ceiling(answer.ledger, program.goal.unit, scope)
 
   // Among equal scores, the trade that disturbs the fewest proposals is the one worth reading.
   (simplest, _) = search.break_tie(program, root, best, changes, max_work)
   :possible(Alternative { portfolio: program.portfolio(simplest), score_ceiling })
+}
+
+// Works out why a runner-up that could be paid for alone has no trade.
+fn blame(auditor: Auditor, program: Program, p: Size, max_work: Int) -> Trade {
+  proved require audit.is_impossible(auditor.round, Scope {
+    decisions: auditor.round.decisions,
+    required: p,
+  })
+
+  claim is_bounded(auditor.round, p, result)
+
+  if auditor.round.decisions.is_empty() { return :breaks_minimums }
+  undecided = Scope { required: p }
+  match conflict.try_to_meet(auditor, program, undecided, max_work) {
+    :met(portfolio) => {
+      audit.confirm_possible(auditor.round, undecided, portfolio)
+      :breaks_decisions
+    }
+    :impossible => :breaks_minimums
+    :out_of_effort => :breaks_either
+  }
 }
