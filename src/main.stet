@@ -15,18 +15,23 @@ type Effort = Int where 0 <= it <= Int.max_value() / work_per_effort
 // Chooses the grants with the highest total score that the funds can pay for.
 //
 // Each file is CSV, with these columns:
-//   PROPOSALS   proposal, version, region, purpose, score, and one for each year, such as 2027
-//   FUNDS       fund, amount, purposes ("any", or a list such as "water; clinic"), first_year, last_year
-//   --minimums  region, minimum
+//   PROPOSALS    proposal, version, region, purpose, score, and one for each year, such as 2027
+//   FUNDS        fund, amount, purposes ("any", or a list such as "water; clinic"), first_year, last_year
+//   --minimums   region, minimum
+//   --decisions  proposal, decision ("fund" or "decline"), version
 data Options {
   proposals: cli.File,
   funds: cli.File,
-  minimums: cli.File?,  // the least that each region has to be awarded
-  effort: Effort = 10,  // how long to search before settling for the best so far
+  minimums: cli.File?,   // the least that each region has to be awarded
+  decisions: cli.File?,  // the proposals that have to be funded, or mustn't be
+  effort: Effort = 10,   // how long to search before settling for the best so far
 }
 
 Options is cli.Cli {
-  proposals as "PROPOSALS", funds as "FUNDS", minimums as "--minimums FILE"
+  proposals as "PROPOSALS",
+  funds as "FUNDS",
+  minimums as "--minimums FILE",
+  decisions as "--decisions FILE"
 }
 
 data Failure { exit_code: u8, message: Text }
@@ -43,12 +48,16 @@ fn load_round(options: Options) -> Round {
   var spellings = input.Spellings.new()
   proposals = load(options.proposals, bytes => input.read_proposals(bytes, edit spellings))
   funds = load(options.funds, bytes => input.read_funds(bytes, edit spellings))
-  file = options.minimums else return Round { proposals, funds }
-  Round {
-    proposals,
-    funds,
-    minimums: load(file, bytes => input.read_minimums(bytes, edit spellings)),
+  var round = Round { proposals, funds }
+  if options.minimums is some(file) {
+    round.minimums = load(file, bytes => input.read_minimums(bytes, edit spellings))
   }
+
+  if options.decisions is some(file) {
+    round.decisions = load(file, bytes => input.read_decisions(bytes, round.proposals))
+  }
+
+  round
 }
 
 fn run(options: Options) {
@@ -56,10 +65,7 @@ fn run(options: Options) {
   plan = planner.plan(round, options.effort * work_per_effort) catch reason {
     fail match reason {
       :unmet(conflict) => Failure { exit_code: 1, message: report.unmet(round, conflict) }
-      :out_of_effort => Failure {
-        exit_code: 3,
-        message: "the search stopped before it found a way to meet the minimums. Try a higher --effort",
-      }
+      :out_of_effort => Failure { exit_code: 3, message: report.unsettled(round) }
     }
   }
 

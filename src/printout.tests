@@ -60,6 +60,16 @@ pub fn minimum_sheet(round: Round) -> Text {
   "region,minimum\n" + round.minimums.map(each => "{each.region},{decimal(each.cents)}\n").join("")
 }
 
+pub fn decision_sheet(round: Round) -> Text {
+  rows = round.decisions.map(decision => {
+    proposal = round.proposals[decision.proposal]
+    version = if decision.ruling is :fund_version(v) { copy proposal.versions[v].name } else { "" }
+    "{proposal.name},{if decision.ruling is :decline { "decline" } else { "fund" }},{version}\n"
+  })
+
+  "proposal,decision,version\n" + rows.join("")
+}
+
 // The lines below a title, up to the next title.
 pub fn lines_under(report: Str, title: Str) -> List<Text> {
   below = report.cut_text("{title}\n").1 else panic("the report has {title}")

@@ -242,6 +242,19 @@ fn describe(round: Round, decision: Decision) -> Text {
   }
 }
 
+// Explains that the search stopped with no portfolio, though there may be one.
+pub fn unsettled(round: Round) -> Text {
+  aim = if round.decisions.is_empty() {
+    "meet the minimums"
+  } else if round.has_minimum() {
+    "keep the decisions and meet the minimums"
+  } else {
+    "keep the decisions"
+  }
+
+  "the search stopped before it found a way to {aim}. Try a higher --effort"
+}
+
 // Explains why there's no portfolio.
 pub fn unmet(round: Round, named: Conflict) -> Text {
   if named.decisions.is_empty() and named.minimums is [minimum] {

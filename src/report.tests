@@ -3,7 +3,7 @@ import server/scenarios { run_command }
 import ./main
 import ./model
 import ./printout { figure, figure_after, lines_under, rows }
-import ./round { Installment, Portfolio }
+import ./round { Decision, Installment, Portfolio }
 
 fn Round.index_of(self, name: Str) -> Int {
   @proposals.find_where(proposal => proposal.name == name) else panic("{name} is a proposal")
@@ -128,8 +128,11 @@ fn after_trade(round: Round, portfolio: Portfolio, table: [Text]) -> Portfolio {
   after
 }
 
-fn check_runners_up(round: Round, portfolio: Portfolio, allowed: [Portfolio], report: Str) {
+// `undecided` holds the portfolios that would be allowed with no decisions.
+fn check_runners_up(round: Round, portfolio: Portfolio, undecided: [Portfolio], report: Str) {
+  allowed = undecided.filter(other => model.is_allowed(round, other))
   var is_listed = portfolio.map(award => award is not none), last_loss = 0
+  for decision in round.decisions { is_listed[decision.proposal] = true }
   for entry in lines_under(report, "RUNNERS-UP").split_where(line => line == "") {
     heading = entry.first() else continue
     p = round.index_of(heading.cut(':').0.trim())
@@ -154,6 +157,12 @@ fn check_runners_up(round: Round, portfolio: Portfolio, allowed: [Portfolio], re
     if entry.size == 1 {
       expect heading.contains("stopped before it found")
         or (heading.contains("no trade helps") and best is none)
+      if not heading.contains("stopped") {
+        would_fit = undecided.any(other => other[p] is not none)
+        expect heading.ends_with("The decisions leave no room for it.") == would_fit
+        expect heading.ends_with("minimums can't be met.") == (not would_fit and missing == 0)
+      }
+
       last_loss = Int.max_value()
       continue
     }
@@ -174,19 +183,67 @@ fn check_runners_up(round: Round, portfolio: Portfolio, allowed: [Portfolio], re
   expect is_listed.all(each => each)
 }
 
+fn written(round: Round, decision: Decision) -> Text {
+  proposal = round.proposals[decision.proposal]
+  version = if decision.ruling is :fund_version(v) { " ({proposal.versions[v].name})" } else { "" }
+  "{if decision.ruling is :decline { "decline" } else { "fund" }} {proposal.name}{version}"
+}
+
+// Reads back the decisions and minimums that a refusal names.
+fn check_refusal(round: Round, message: Str) {
+  (listed, remark) = message.trim().cut_text(". The search stopped early")
+  names = (listed.strip_prefix("grants: no portfolio can keep: ") else return).split_text(", ")
+  var named = copy round
+  named.decisions.retain(each => names.has(written(round, each)))
+  named.minimums.retain(
+    each => figure_after(listed.trim_suffix(")").replace("),", ""), "minimum {each.region} (")
+      == each.cents
+  )
+  expect names.size == named.decisions.size + named.minimums.size
+  expect names.first_items(named.decisions.size).join(", ")
+    == named.decisions.map(each => written(round, each)).join(", ")
+  expect model.allowed_portfolios(named).is_empty()
+  if remark is not none { return }
+  for at in 0..names.size {
+    var fewer = copy named
+    if at < named.decisions.size {
+      _ = fewer.decisions.remove(at)
+    } else {
+      _ = fewer.minimums.remove(at - named.decisions.size)
+    }
+
+    expect not model.allowed_portfolios(fewer).is_empty()
+  }
+}
+
 fn check_run(round: Round, effort: Int) {
-  allowed = model.allowed_portfolios(round)
+  undecided = model.allowed_portfolios(Round { ..round, decisions: [] })
+  allowed = undecided.filter(portfolio => model.is_allowed(round, portfolio))
   scenarios.write_file("p.csv", printout.proposal_sheet(round))
   scenarios.write_file("f.csv", printout.fund_sheet(round))
   scenarios.write_file("m.csv", printout.minimum_sheet(round))
-  result = run_command("p.csv f.csv --minimums m.csv --effort {effort}")
+  scenarios.write_file("d.csv", printout.decision_sheet(round))
+  option = if round.decisions.is_empty() { "" } else { " --decisions d.csv" }
+  result = run_command("p.csv f.csv --minimums m.csv --effort {effort}{option}")
   if effort == 0 and result.exit_code == 3 {
-    expect result.stdout == "" and not round.minimums.is_empty()
+    expect result.stdout == ""
+      and (not round.minimums.is_empty() or round.decisions.any(each => each.ruling == :fund))
     return
   }
 
   expect result.exit_code == if allowed.is_empty() { 1 } else { 0 }
-  if allowed.is_empty() { return }
+  if allowed.is_empty() {
+    expect result.stdout == ""
+    expect effort == 0 or not result.stderr.contains("stopped")
+    if undecided.is_empty() and effort > 0 {
+      expect result == run_command("p.csv f.csv --minimums m.csv")
+    }
+
+    expect undecided.is_empty() or result.stderr.contains("no portfolio can keep")
+    check_refusal(round, result.stderr)
+    return
+  }
+
   report = result.stdout
   expect effort == 0 or not report.contains("stopped")
 
@@ -195,7 +252,7 @@ fn check_run(round: Round, effort: Int) {
   check_accounts(round, portfolio, report)
   check_restrictions(round, report)
   check_summary(round, portfolio, allowed, report)
-  check_runners_up(round, portfolio, allowed, report)
+  check_runners_up(round, portfolio, undecided, report)
 }
 
 test "every figure that's printed is true, whether or not the search finishes" (
@@ -205,6 +262,15 @@ test "every figure that's printed is true, whether or not the search finishes" (
   set_time_limit(120s)
   scenarios.run(main.main, autostart: false, () => {
     round = model.crowded_round(seed, 9, scale)
+    check_run(round, 0)
+    check_run(round, 10)
+  })
+}
+
+test "every figure is true with decisions too" (seed: u32, scale: model.Scale) with scenarios {
+  set_time_limit(120s)
+  scenarios.run(main.main, autostart: false, () => {
+    round = model.decided_round(seed, 7, scale)
     check_run(round, 0)
     check_run(round, 10)
   })
