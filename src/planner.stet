@@ -7,15 +7,16 @@ import ./program { Program, Selection }
 import ./relaxation { Branch }
 import ./round { Decision, Portfolio, Round, Scope, scored }
 import ./search
-import ./trades { Trade }
+import ./trades { Alternative, Trade }
 
 // If the search finished, `score_ceiling` is the portfolio's own score.
 pub data Plan {
   portfolio: Portfolio,
-  paid: Payments,        // There's a row for each of `audit.installments_of`.
-  score_ceiling: Int,    // None that keeps the decisions scores more.
-  is_tie_settled: Bool,  // No portfolio that scores as much costs less.
-  trades: List<Trade?>,  // For each proposal, none unless it's a runner-up.
+  paid: Payments,          // There's a row for each of `audit.installments_of`.
+  score_ceiling: Int,      // None that keeps the decisions scores more.
+  is_tie_settled: Bool,    // No portfolio that scores as much costs less.
+  trades: List<Trade?>,    // For each proposal, none unless it's a runner-up.
+  undecided: Alternative,  // The best portfolio with no decisions.
 }
 
 pub type NoPlan = unmet(Conflict) | out_of_effort
@@ -31,6 +32,8 @@ pub spec fn is_sound(round: Round, plan: Plan) -> Bool {
     and audit.are_real_trades(round, plan.portfolio, plan.trades)
     and audit.is_ceiling(round, Scope { decisions: round.decisions }, plan.score_ceiling)
     and trades.are_bounded(round, plan.trades)
+    and (any paid: Payments { audit.is_funded(round, plan.undecided.portfolio, paid) })
+    and audit.is_ceiling(round, Scope {}, plan.undecided.score_ceiling)
 }
 
 // `max_work` limits each search for the portfolio (see `search.maximize`).
@@ -43,12 +46,14 @@ pub fn plan(round: Round, max_work: Int) -> Plan {
   audit.confirm_within(proposed.portfolio, Scope { decisions: round.decisions })
   audit.confirm_full(round, proposed.portfolio)
   audit.confirm_trades(round, proposed.portfolio, proposed.trades)
+  _ = audit.settle(round, proposed.undecided.portfolio)
   Plan {
     portfolio: proposed.portfolio,
     paid: audit.settle(round, proposed.portfolio),
     score_ceiling: proposed.score_ceiling,
     is_tie_settled: proposed.is_tie_settled,
     trades: proposed.trades,
+    undecided: proposed.undecided,
   }
 }
 
@@ -82,11 +87,22 @@ pub fn Plan.trade_headroom(self, round: Round, p: Size) -> Int {
   min(trade.score_ceiling, @score_ceiling) - round.score(trade.portfolio)
 }
 
+// The same for the best portfolio with no decisions, among all portfolios.
+pub fn Plan.undecided_headroom(self, round: Round) -> Int {
+  spec best = @undecided.portfolio
+  claim if is_sound(round, self) {
+    result >= 0 and audit.is_ceiling(round, Scope {}, scored(round, best, best.size) + result)
+  }
+
+  @undecided.score_ceiling - round.score(@undecided.portfolio)
+}
+
 data Proposed {
   portfolio: Portfolio,
   score_ceiling: Int,
   is_tie_settled: Bool,
   trades: List<Trade?>,
+  undecided: Alternative,
 }
 
 fn propose(round: Round, max_work: Int) -> Proposed {
@@ -95,6 +111,10 @@ fn propose(round: Round, max_work: Int) -> Proposed {
   }
 
   claim if succeeds { trades.are_bounded(round, result.trades) }
+  claim if succeeds {
+    audit.is_ceiling(round, Scope {}, result.undecided.score_ceiling)
+  }
+
   claim if fails NoPlan.unmet(named) { conflict.is_sound(round, named) }
   claim if fails NoPlan.out_of_effort { audit.has_obligation(round) }
 
@@ -128,11 +148,17 @@ fn propose(round: Round, max_work: Int) -> Proposed {
       continue
     }
 
+    // If the first search was cut short, a later one may have done better.
+    highest = program.best_of([open.best, chosen]) else panic("there's a portfolio")
     return Proposed {
       portfolio,
-      score_ceiling,
+      score_ceiling: min(score_ceiling, open.score_ceiling),
       is_tie_settled: is_tie_settled and chosen == cheapest,
       trades: found,
+      undecided: Alternative {
+        portfolio: program.portfolio(highest),
+        score_ceiling: open.score_ceiling,
+      },
     }
   }
 }

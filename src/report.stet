@@ -60,6 +60,22 @@ fn summary(round: Round, plan: Plan, accounts: Statement) -> Text {
       This portfolio scores {points(score)}. {verdict}
 
     """
+    + cost_of_decisions(round, plan)
+}
+
+fn cost_of_decisions(round: Round, plan: Plan) -> Text {
+  if round.decisions.is_empty() { return "" }
+  score = round.score(plan.undecided.portfolio)
+  headroom = plan.undecided_headroom(round)
+  doubt = if headroom == 0 {
+    ""
+  } else {
+    " or more. The search stopped early, and one may score up to {points(score + headroom)}"
+  }
+
+  line(
+    "Only portfolios that keep the decisions are compared. With no decisions, the best scores {points(score)}{doubt}."
+  )
 }
 
 fn awards(round: Round, plan: Plan) -> Text {

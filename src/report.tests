@@ -88,7 +88,7 @@ fn check_restrictions(round: Round, report: Str) {
 }
 
 fn check_summary(round: Round, portfolio: Portfolio, allowed: [Portfolio], report: Str) {
-  summary = lines_under(report, "PORTFOLIO").join("")
+  summary = lines_under(report, "PORTFOLIO")[..2].join("")
   score = model.score(round, portfolio)
   ceiling = figure_after(summary, "may score up to ")
   count = portfolio.count(award => award is not none)
@@ -107,6 +107,18 @@ fn check_summary(round: Round, portfolio: Portfolio, allowed: [Portfolio], repor
       model.score(round, other) < score or model.cost(round, other) >= model.cost(round, portfolio)
     })
   }
+}
+
+fn check_undecided(round: Round, portfolio: Portfolio, undecided: [Portfolio], report: Str) {
+  lines = lines_under(report, "PORTFOLIO").filter(line => line != "")
+  expect lines.size == if round.decisions.is_empty() { 2 } else { 3 }
+  line = lines.get(2) else return
+  score = figure_after(line, "With no decisions, the best scores ") else panic("it has a score")
+  ceiling = figure_after(line, "may score up to ")
+  scores = undecided.map(other => model.score(round, other))
+  expect scores.has(score) and score >= model.score(round, portfolio)
+  expect scores.all(other => other <= (ceiling else score))
+  expect ceiling is not some(most) or most > score
 }
 
 // Makes the changes that a trade's table lists, and checks the figures beside them.
@@ -177,7 +189,9 @@ fn check_runners_up(round: Round, portfolio: Portfolio, undecided: [Portfolio], 
 
     room = figure_after(heading, "may score up to ") else 0
     expect best is some(top) and top <= score + room
-    expect score + room <= (figure_after(report, "one may score up to ") else score + loss)
+    expect score + room
+      <= (figure_after(lines_under(report, "PORTFOLIO")[1], "one may score up to ")
+        else score + loss)
   }
 
   expect is_listed.all(each => each)
@@ -252,6 +266,7 @@ fn check_run(round: Round, effort: Int) {
   check_accounts(round, portfolio, report)
   check_restrictions(round, report)
   check_summary(round, portfolio, allowed, report)
+  check_undecided(round, portfolio, undecided, report)
   check_runners_up(round, portfolio, undecided, report)
 }
 

@@ -16,8 +16,8 @@ pub type Trade =
   | breaks_either     // It's one of those two, but the search stopped before it could tell which.
   | out_of_effort
 
-// The best portfolio that was found with the proposal in it. None with it scores more than
-// `score_ceiling`, which is this one's score if the search finished.
+// The best portfolio that a search found, such as for one with a runner-up in it. None that it was
+// looking for scores more than `score_ceiling`, which is this one's score if the search finished.
 pub data Alternative { portfolio: Portfolio, score_ceiling: Int }
 
 // What the trade says can't be done really can't.
