@@ -3,7 +3,7 @@
 import ./payments { Payments }
 import ./round { Decision, Fund, Installment, Portfolio, Proposal, Round, Scope, scored }
 import ./rules
-import ./trades { Trade }
+import ./trades { Alternative, Trade }
 
 // Each award names a version that exists.
 pub spec fn is_portfolio(round: Round, portfolio: [Size?]) -> Bool {
@@ -145,6 +145,37 @@ pub spec fn are_real_trades(round: Round, portfolio: [Size?], trades: [Trade?]) 
     and every p in 0..trades.size { is_real_trade(round, portfolio, p, trades[p]) }
 }
 
+pub spec fn keeps_others(round: Round, portfolio: [Size?], lifted: Int) -> Bool {
+  every at, decision in round.decisions { at == lifted or keeps(portfolio, decision) }
+}
+
+// No portfolio that can be funded, and keeps all but the lifted decision, scores more.
+pub spec fn is_lifted_ceiling(round: Round, lifted: Int, ceiling: Int) -> Bool {
+  every portfolio: Portfolio {
+    every paid: Payments {
+      if is_funded(round, portfolio, paid) and keeps_others(round, portfolio, lifted) {
+        scored(round, portfolio, portfolio.size) <= ceiling
+      }
+    }
+  }
+}
+
+// Lifting a decision either changes nothing, or leads to a portfolio that breaks just that one, can
+// be funded and scores more.
+spec fn is_real_price(round: Round, portfolio: [Size?], at: Size, after: [Size?]) -> Bool {
+  decision = round.decisions.get(at) else return false
+  after == portfolio
+    or (not keeps(after, decision)
+      and keeps_others(round, after, at)
+      and scored(round, after, after.size) > scored(round, portfolio, portfolio.size)
+      and any paid: Payments { is_funded(round, after, paid) })
+}
+
+pub spec fn are_real_prices(round: Round, portfolio: [Size?], prices: [Alternative]) -> Bool {
+  prices.size == round.decisions.size
+    and every at, price in prices { is_real_price(round, portfolio, at, price.portfolio) }
+}
+
 pub fn installments_of(round: Round, portfolio: Portfolio) -> List<Installment> {
   require portfolio.size == round.proposals.size
   claim is_portfolio(round, portfolio)
@@ -257,6 +288,21 @@ fn confirm_trade(round: Round, portfolio: Portfolio, p: Size, trade: Trade?) {
       if not round.has_obligation() {
         panic("if nothing else has to be awarded, a proposal that can be paid for has a trade")
       }
+    }
+  }
+}
+
+pub fn confirm_prices(round: Round, portfolio: Portfolio, prices: [Alternative]) {
+  require portfolio.size == round.proposals.size, prices.size == round.decisions.size
+  claim are_real_prices(round, portfolio, prices)
+
+  var scope = Scope { decisions: round.decisions }
+  for at, price in prices {
+    if price.portfolio == portfolio { continue }
+    scope.overturned = at
+    confirm_possible(round, scope, price.portfolio)
+    if round.score(price.portfolio) <= round.score(portfolio) {
+      panic("a price's changes gain nothing")
     }
   }
 }

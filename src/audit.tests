@@ -67,7 +67,7 @@ test "a trade that breaks a decision is stopped, and so is one for a declined pr
   sim.allow_panics(2)
   var round = three_wells()
   round.proposals.push(well("D", "North", 6))
-  trade = Trade.possible(trades.Alternative { portfolio: [none, 0, none, 0], score_ceiling: 2 })
+  trade = Trade.possible(Alternative { portfolio: [none, 0, none, 0], score_ceiling: 2 })
   round.decisions = [Decision { proposal: 1, ruling: :fund }]
   expect is_accepted(round, 3, trade)
 
@@ -76,4 +76,23 @@ test "a trade that breaks a decision is stopped, and so is one for a declined pr
 
   round.decisions = [Decision { proposal: 3, ruling: :decline }]
   expect not is_accepted(round, 3, :breaks_decisions)
+}
+
+test "a price has to gain something, be paid for and keep the other decisions" {
+  sim.allow_panics(1)
+  var round = three_wells()
+  round.decisions = [
+    Decision { proposal: 0, ruling: :decline },
+    Decision { proposal: 1, ruling: :decline },
+  ]
+  before: Portfolio = [none, none, 0]
+  unchanged = Alternative { portfolio: before, score_ceiling: 2 }
+  confirm_prices(round, before, [unchanged, Alternative { ..unchanged, portfolio: [none, 0, 0] }])
+
+  wrong: List<Portfolio> = [[0, none, none], [0, none, 0], [0, 0, none]]
+  price = Alternative { ..unchanged, portfolio: wrong[each(0..3)] }
+  expect tasks.isolated(() => confirm_prices(round, before, [
+    price,
+    unchanged,
+  ])) fails tasks.StopReport { .. }
 }

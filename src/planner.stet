@@ -1,8 +1,10 @@
-// Chooses a round's portfolio, and the trade that would include each runner-up.
+// Chooses a round's portfolio, the trade that would include each runner-up, and the price of each
+// decision.
 import ./audit
 import ./ceilings { Auditor }
 import ./conflict { Conflict }
 import ./payments { Payments }
+import ./prices
 import ./program { Program, Selection }
 import ./relaxation { Branch }
 import ./round { Decision, Portfolio, Round, Scope, scored }
@@ -12,16 +14,18 @@ import ./trades { Alternative, Trade }
 // If the search finished, `score_ceiling` is the portfolio's own score.
 pub data Plan {
   portfolio: Portfolio,
-  paid: Payments,          // There's a row for each of `audit.installments_of`.
-  score_ceiling: Int,      // None that keeps the decisions scores more.
-  is_tie_settled: Bool,    // No portfolio that scores as much costs less.
-  trades: List<Trade?>,    // For each proposal, none unless it's a runner-up.
-  undecided: Alternative,  // The best portfolio with no decisions.
+  paid: Payments,             // There's a row for each of `audit.installments_of`.
+  score_ceiling: Int,         // None that keeps the decisions scores more.
+  is_tie_settled: Bool,       // No portfolio that scores as much costs less.
+  trades: List<Trade?>,       // For each proposal, none unless it's a runner-up.
+  prices: List<Alternative>,  // For each decision, the best portfolio if it's lifted.
+  undecided: Alternative,     // The best portfolio with no decisions.
 }
 
 pub type NoPlan = unmet(Conflict) | out_of_effort
 
-// There's a search for each runner-up, so each gets only a part of what the portfolio's does.
+// There's a search for each runner-up and each decision, so each gets only a part of what the
+// portfolio's does.
 const trades_per_portfolio = 20
 
 // All that's proved of a plan. The report won't take one that isn't known to meet this.
@@ -32,6 +36,8 @@ pub spec fn is_sound(round: Round, plan: Plan) -> Bool {
     and audit.are_real_trades(round, plan.portfolio, plan.trades)
     and audit.is_ceiling(round, Scope { decisions: round.decisions }, plan.score_ceiling)
     and trades.are_bounded(round, plan.trades)
+    and audit.are_real_prices(round, plan.portfolio, plan.prices)
+    and prices.are_bounded(round, plan.prices)
     and (any paid: Payments { audit.is_funded(round, plan.undecided.portfolio, paid) })
     and audit.is_ceiling(round, Scope {}, plan.undecided.score_ceiling)
 }
@@ -46,6 +52,7 @@ pub fn plan(round: Round, max_work: Int) -> Plan {
   audit.confirm_within(proposed.portfolio, Scope { decisions: round.decisions })
   audit.confirm_full(round, proposed.portfolio)
   audit.confirm_trades(round, proposed.portfolio, proposed.trades)
+  audit.confirm_prices(round, proposed.portfolio, proposed.prices)
   _ = audit.settle(round, proposed.undecided.portfolio)
   Plan {
     portfolio: proposed.portfolio,
@@ -53,6 +60,7 @@ pub fn plan(round: Round, max_work: Int) -> Plan {
     score_ceiling: proposed.score_ceiling,
     is_tie_settled: proposed.is_tie_settled,
     trades: proposed.trades,
+    prices: proposed.prices,
     undecided: proposed.undecided,
   }
 }
@@ -87,6 +95,23 @@ pub fn Plan.trade_headroom(self, round: Round, p: Size) -> Int {
   min(trade.score_ceiling, @score_ceiling) - round.score(trade.portfolio)
 }
 
+// The same for a decision's price, among the portfolios that keep the other decisions.
+pub fn Plan.price_headroom(self, round: Round, at: Size) -> Int {
+  claim if is_sound(round, self) {
+    at < @prices.size
+      and result >= 0
+      and audit.is_lifted_ceiling(
+        round,
+        at,
+        scored(round, @prices[at].portfolio, @prices[at].portfolio.size) + result,
+      )
+  }
+
+  // Each of them either breaks the decision or keeps it.
+  ceiling = max(@prices[at].score_ceiling, @score_ceiling)
+  min(ceiling, @undecided.score_ceiling) - round.score(@prices[at].portfolio)
+}
+
 // The same for the best portfolio with no decisions, among all portfolios.
 pub fn Plan.undecided_headroom(self, round: Round) -> Int {
   spec best = @undecided.portfolio
@@ -102,6 +127,7 @@ data Proposed {
   score_ceiling: Int,
   is_tie_settled: Bool,
   trades: List<Trade?>,
+  prices: List<Alternative>,
   undecided: Alternative,
 }
 
@@ -111,6 +137,7 @@ fn propose(round: Round, max_work: Int) -> Proposed {
   }
 
   claim if succeeds { trades.are_bounded(round, result.trades) }
+  claim if succeeds { prices.are_bounded(round, result.prices) }
   claim if succeeds {
     audit.is_ceiling(round, Scope {}, result.undecided.score_ceiling)
   }
@@ -148,13 +175,17 @@ fn propose(round: Round, max_work: Int) -> Proposed {
       continue
     }
 
+    lifted = prices.find_all(auditor, program, chosen, open.best, max_work / trades_per_portfolio)
+
     // If the first search was cut short, a later one may have done better.
-    highest = program.best_of([open.best, chosen]) else panic("there's a portfolio")
+    later = lifted.map(price => program.selection(price.portfolio))
+    highest = program.best_of(later + [open.best, chosen]) else panic("there's a portfolio")
     return Proposed {
       portfolio,
       score_ceiling: min(score_ceiling, open.score_ceiling),
       is_tie_settled: is_tie_settled and chosen == cheapest,
       trades: found,
+      prices: lifted,
       undecided: Alternative {
         portfolio: program.portfolio(highest),
         score_ceiling: open.score_ceiling,
@@ -221,12 +252,7 @@ fn explore_decided(edit program: Program, open: Explored, max_work: Int) -> Expl
     :out_of_effort => none
   }
 
-  start = if open.best is some(best) and scope.has(program.portfolio(best)) {
-    open.best
-  } else {
-    first
-  }
-
+  start = program.if_within(open.best, scope) else first
   explore(round, edit program, round.decisions, start, max_work)
 }
 

@@ -82,6 +82,25 @@ test "each trade is the best that keeps the decisions, or says why there's none"
   check_trades(model.decided_round(seed, 6, scale))
 }
 
+test "each price has the best score, and of those the fewest changes" (
+  seed: u32,
+  scale: model.Scale,
+) {
+  round = model.decided_round(seed, 6, scale)
+  if model.allowed_portfolios(round).is_empty() { return }
+  found = plan(round, plenty)
+  for at, price in found.prices {
+    var lifted = copy round
+    _ = lifted.decisions.remove(at)
+    allowed = model.allowed_portfolios(lifted)
+    best = allowed.max_by(each => (model.score(round, each), -changes(each, found.portfolio)))
+      else panic("the portfolio is still allowed")
+    expect allowed.has(price.portfolio) and found.price_headroom(round, at) == 0
+    expect model.score(round, price.portfolio) == model.score(round, best)
+    expect changes(price.portfolio, found.portfolio) == changes(best, found.portfolio)
+  }
+}
+
 test "a search that's cut short still leaves no room for a rejected proposal" (seed: u32) {
   round = Round { ..model.random_round(seed, 25, 40, 100), minimums: [] }
   found = plan(round, 0)

@@ -135,6 +135,15 @@ pub fn Program.best_of(self, selections: [Selection?]) -> Selection? {
   selections.filter_map(each => copy each).max_by(selection => @value(selection))
 }
 
+pub fn Program.if_within(self, selection: Selection?, scope: Scope) -> Selection? {
+  if scope.has(@portfolio(try selection)) { selection } else { none }
+}
+
+// For each choice, 1 if taking it would change the selection, and otherwise 0.
+pub fn Program.changes_from(self, selection: Selection) -> List<Int> {
+  @all_choices().map(choice => Int(selection[@choices[choice].proposal] != choice))
+}
+
 // What these choices cost in each slot.
 pub fn Program.demand(self, taken: [ChoiceId]) -> List<Int> {
   var demand = List.filled(@slots.size, 0)

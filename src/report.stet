@@ -19,8 +19,11 @@ pub fn write(round: Round, plan: Plan) -> Text {
     schedule(round, accounts),
     regions(round, plan),
     balances(round, accounts),
+    decisions(round, plan),
     runners_up(round, plan),
-  ].join("\n")
+  ]
+    .filter(text => text != "")
+    .join("\n")
 }
 
 // The last `numeric` columns are aligned right.
@@ -155,6 +158,31 @@ fn years(fund: Fund) -> Text {
   }
 }
 
+fn decisions(round: Round, plan: Plan) -> Text {
+  if round.decisions.is_empty() { return "" }
+  var entries = List<Text>()
+  for at, decision in round.decisions {
+    gain = round.score(plan.prices[at].portfolio) - round.score(plan.portfolio)
+    heading =
+      line("{describe(round, decision)}: {price_of_decision(gain, plan.price_headroom(round, at))}")
+    table = if gain == 0 { "" } else { changes(round, plan, decision.proposal, plan.prices[at]) }
+    entries.push(heading + table)
+  }
+
+  "DECISIONS\n" + entries.join("\n")
+}
+
+fn price_of_decision(gain: Int, headroom: Int) -> Text {
+  price = if gain == 0 {
+    "lifting it gains nothing."
+  } else {
+    "lifting it raises the score by {points(gain)}."
+  }
+
+  if headroom == 0 { return price }
+  "{price} The search stopped early, and another portfolio may score up to {points(headroom)} more."
+}
+
 // The nearest misses come first, and last those that have no trade.
 fn runners_up(round: Round, plan: Plan) -> Text {
   var near = List<(Int, Text)>(), far = List<Text>()
@@ -199,16 +227,15 @@ fn price_of_trade(loss: Int, headroom: Int) -> Text {
   "{price} The search stopped early, and another trade may score up to {points(headroom)} more."
 }
 
-// Lists the runner-up, then what it displaces, and then whatever else the freed money brings in.
-fn changes(round: Round, plan: Plan, runner_up: Int, alternative: Alternative) -> Text {
+// Lists the proposal in question, then what it displaces, and then whatever else the freed money
+// brings in.
+fn changes(round: Round, plan: Plan, subject: Int, alternative: Alternative) -> Text {
   var rows: List<(Int, List<Text>)> = [(0, ["Change", "Proposal", "Version", "Score", "Cost"])]
   for p, proposal in round.proposals {
     if plan.portfolio[p] == alternative.portfolio[p] { continue }
     before = plan.portfolio[p].map(version => copy proposal.versions[version])
     after = alternative.portfolio[p].map(version => copy proposal.versions[version])
-    (rank, verb) = if p == runner_up {
-      (0, "add")
-    } else if after is none {
+    (rank, verb) = if after is none {
       (1, "drop")
     } else if before is not none {
       (2, "resize")
@@ -220,7 +247,8 @@ fn changes(round: Round, plan: Plan, runner_up: Int, alternative: Alternative) -
       [before, after].filter_map(version => version.map(each => copy each.name)).join(" -> ")
     score = (after?.score else 0) - (before?.score else 0)
     cost = (after?.cost() else 0) - (before?.cost() else 0)
-    rows.push((rank, [verb, proposal.name, versions, signed(points(score)), signed(money(cost))]))
+    cells: List<Text> = [verb, proposal.name, versions, signed(points(score)), signed(money(cost))]
+    rows.push((if p == subject { 0 } else { rank }, cells))
   }
 
   score = round.score(alternative.portfolio) - round.score(plan.portfolio)

@@ -230,6 +230,33 @@ fn check_refusal(round: Round, message: Str) {
   }
 }
 
+fn check_prices(round: Round, portfolio: Portfolio, undecided: [Portfolio], report: Str) {
+  expect report.contains("DECISIONS") == not round.decisions.is_empty()
+  if round.decisions.is_empty() { return }
+  entries = lines_under(report, "DECISIONS")
+    .split_where(line => line == "")
+    .filter(entry => not entry.is_empty())
+  expect entries.size == round.decisions.size
+  for at, entry in entries {
+    var lifted = copy round
+    decision = lifted.decisions.remove(at)
+    expect entry[0].starts_with("  {written(round, decision)}: lifting it ")
+
+    after = after_trade(round, portfolio, entry[1..])
+    score = model.score(round, after)
+    gain = figure_after(entry[0], "raises the score by ") else 0
+    expect model.is_allowed(lifted, after) and gain == score - model.score(round, portfolio)
+    expect entry[0].contains("gains nothing.") == (gain == 0) and (entry.size == 1) == (gain == 0)
+    expect gain == 0 or rows(entry[1..])[0][1] == round.proposals[decision.proposal].name
+    expect figure_after(report, "the best scores ") is some(best) and best >= score
+
+    room = figure_after(entry[0], "may score up to ") else 0
+    expect undecided.all(other => {
+      model.score(round, other) <= score + room or not model.is_allowed(lifted, other)
+    })
+  }
+}
+
 fn check_run(round: Round, effort: Int) {
   undecided = model.allowed_portfolios(Round { ..round, decisions: [] })
   allowed = undecided.filter(portfolio => model.is_allowed(round, portfolio))
@@ -267,6 +294,7 @@ fn check_run(round: Round, effort: Int) {
   check_restrictions(round, report)
   check_summary(round, portfolio, allowed, report)
   check_undecided(round, portfolio, undecided, report)
+  check_prices(round, portfolio, undecided, report)
   check_runners_up(round, portfolio, undecided, report)
 }
 

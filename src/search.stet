@@ -39,8 +39,9 @@ pub fn prepare(edit program: Program, edit root: Branch) {
   }
 }
 
-// `known` is a valid selection to improve on. The search stops soon after it has done `max_work`,
-// which is counted and not timed, so that the same input always gives the same answer.
+// `known` is a valid selection to improve on, which needn't be in `root`. The search stops soon
+// after it has done `max_work`, which is counted and not timed, so that the same input always gives
+// the same answer.
 pub fn maximize(
   edit program: Program,
   take root: Branch,

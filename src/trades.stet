@@ -74,8 +74,7 @@ fn find(
   if not root.ban(program, chosen[p]) { return :unaffordable }
 
   scope = Scope { decisions: auditor.round.decisions, required: p }
-  changes =
-    program.all_choices().map(choice => Int(chosen[program.choices[choice].proposal] != choice))
+  changes = program.changes_from(chosen)
   known = search.any_selection(program, root.allowed(), changes, max_work)
     else search.frugal_selection(program, root.allowed(), max_work)
   answer = search.maximize(edit program, root, known, max_work)

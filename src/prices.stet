@@ -1,0 +1,74 @@
+// Works out what the portfolio would gain if one of the board's decisions were lifted.
+//
+// The portfolio's own search has covered those that keep the decision, so these searches only look
+// among those that break it.
+import parallel
+import ./audit
+import ./ceilings { Auditor }
+import ./program { Program, Selection }
+import ./relaxation { Branch }
+import ./round { Round, Scope }
+import ./search
+import ./trades { Alternative }
+
+// No portfolio that breaks just the one decision scores more than its price's ceiling.
+pub spec fn are_bounded(round: Round, prices: [Alternative]) -> Bool {
+  every at, price in prices {
+    audit.is_ceiling(
+      round,
+      Scope { decisions: round.decisions, overturned: at },
+      price.score_ceiling,
+    )
+  }
+}
+
+// Returns the best portfolio for each decision that's lifted, which is `chosen` if none beats it.
+// `undecided` is the best that was found with no decisions.
+pub fn find_all(
+  auditor: Auditor,
+  program: Program,
+  chosen: Selection,
+  undecided: Selection?,
+  max_work: Int,
+) -> List<Alternative> {
+  claim are_bounded(auditor.round, result)
+
+  parallel.filled_by(auditor.round.decisions.size, at => {
+    find(auditor, program, chosen, undecided, at, max_work)
+  })
+}
+
+fn find(
+  auditor: Auditor,
+  take program: Program,
+  chosen: Selection,
+  undecided: Selection?,
+  at: Size,
+  max_work: Int,
+) -> Alternative {
+  claim audit.is_ceiling(
+    auditor.round,
+    Scope { decisions: auditor.round.decisions, overturned: at },
+    result.score_ceiling,
+  )
+
+  scope = Scope { decisions: auditor.round.decisions, overturned: at }
+  portfolio = program.portfolio(chosen)
+  if auditor.leaves_no_choice(scope) {
+    return Alternative { portfolio, score_ceiling: auditor.round.score(portfolio) }
+  }
+
+  var root = Branch.new(program, program.choices_in(scope))
+  search.prepare(edit program, edit root)
+
+  known = program.best_of([chosen, program.if_within(undecided, scope)])
+  answer = search.maximize(edit program, root, known, max_work)
+  score_ceiling = auditor.ceiling(answer.ledger, program.goal.unit, scope)
+  best = answer.best else panic("the search began with a selection")
+  if program.value(best) == program.value(chosen) {
+    return Alternative { portfolio, score_ceiling }
+  }
+
+  (simplest, _) = search.break_tie(program, root, best, program.changes_from(chosen), max_work)
+  Alternative { portfolio: program.portfolio(simplest), score_ceiling }
+}
