@@ -14,11 +14,12 @@ const five_proposals = """
   Mesa Boreholes,full,East,water,66,,95000,85000
   """
 
-// Only the proposals have their header.
+// Of these sheets, only `proposals` includes its header.
 data Sheets {
   proposals: Text = five_proposals,
   funds: Text = "General,500000,any,,",
   minimums: Text = "",
+  decision_header: Text = "proposal,decision,version",
   decisions: Text,
 }
 
@@ -26,7 +27,7 @@ fn Sheets.run(self, options: Str = "--decisions d.csv") -> CommandResult {
   write_file("p.csv", @proposals)
   write_file("f.csv", "fund,amount,purposes,first_year,last_year\n{@funds}")
   write_file("m.csv", "region,minimum\n{@minimums}")
-  write_file("d.csv", "proposal,decision,version\n{@decisions}")
+  write_file("d.csv", "{@decision_header}\n{@decisions}")
   run_command("p.csv f.csv --minimums m.csv {options}".trim())
 }
 
@@ -112,5 +113,304 @@ test "a search that stops early neither refuses nor blames a decision without sa
     expect sheets.run(hurried).stderr.ends_with(
       ". The search stopped early, so some of them may not be at fault. Try a higher --effort\n"
     )
+  })
+}
+
+test "a proposal that has to be funded gets whichever version suits the portfolio" with scenarios {
+  with_main(() => {
+    sheets = Sheets { decision_header: "proposal,decision", decisions: "Lakeside Clinic,fund" }
+
+    report = """
+      PORTFOLIO
+        Funds 4 of 5 proposals, with 460,000.50 of the 500,000.00 available.
+        This portfolio scores 213. None scores more, or as much for less money.
+        Only portfolios that keep the decisions are compared. With no decisions, the best scores 219.
+
+      AWARDS
+        Proposal         Version       Region  Purpose  Score       Total
+        Hill Springs     two villages  North   water       61  120,000.00
+        Lakeside Clinic  one ward      South   clinic      64  180,000.50
+        River Pumps      full          South   water       57  105,000.00
+        Delta Maternity  repairs       East    clinic      31   55,000.00
+
+      PAYMENTS
+        Proposal         Year  Fund           Pays  Of installment
+        Hill Springs     2027  General   70,000.00       70,000.00
+        Hill Springs     2028  General   50,000.00       50,000.00
+        Lakeside Clinic  2027  General  110,000.00      110,000.00
+        Lakeside Clinic  2028  General   70,000.50       70,000.50
+        River Pumps      2027  General   60,000.00       60,000.00
+        River Pumps      2028  General   45,000.00       45,000.00
+        Delta Maternity  2027  General   55,000.00       55,000.00
+
+      REGIONS
+        Region  Minimum     Awarded
+        North         -  120,000.00
+        South         -  285,000.50
+        East          -   55,000.00
+
+      UNSPENT BALANCES
+        Fund     Purposes  Years      Amount        Paid    Unspent
+        General  any       any    500,000.00  460,000.50  39,999.50
+        Total                     500,000.00  460,000.50  39,999.50
+
+      DECISIONS
+        fund Lakeside Clinic: lifting it raises the score by 6.
+          Change  Proposal         Version               Score         Cost
+          drop    Lakeside Clinic  one ward                -64  -180,000.50
+          resize  Hill Springs     two villages -> full    +27   +80,000.00
+          resize  Delta Maternity  repairs -> full         +43  +125,000.00
+          net                                               +6   +24,999.50
+
+      RUNNERS-UP
+        Mesa Boreholes: including it lowers the score by 22.
+          Change  Proposal         Version  Score         Cost
+          add     Mesa Boreholes   full       +66  +180,000.00
+          drop    River Pumps      full       -57  -105,000.00
+          drop    Delta Maternity  repairs    -31   -55,000.00
+          net                                 -22   +20,000.00
+
+      """
+    expect sheets.run() == CommandResult { stdout: report }
+  })
+}
+
+test "decisions are listed in their file's order, and spelled as the proposals are" with scenarios {
+  with_main(() => {
+    sheets = Sheets {
+      minimums: "East,50000",
+      decision_header: "Proposal,Decision,Version,Notes",
+      decisions: "river pumps,FUND,,promised last year\nHILL  SPRINGS,Fund,Full,\nDelta Maternity,decline,,no permit",
+    }
+
+    report = """
+      PORTFOLIO
+        Funds 3 of 5 proposals, with 485,000.00 of the 500,000.00 available.
+        This portfolio scores 211. None scores more, or as much for less money.
+        Only portfolios that keep the decisions are compared. With no decisions, the best scores 219.
+
+      AWARDS
+        Proposal        Version  Region  Purpose  Score       Total
+        Hill Springs    full     North   water       88  200,000.00
+        River Pumps     full     South   water       57  105,000.00
+        Mesa Boreholes  full     East    water       66  180,000.00
+
+      PAYMENTS
+        Proposal        Year  Fund           Pays  Of installment
+        Hill Springs    2027  General  120,000.00      120,000.00
+        Hill Springs    2028  General   80,000.00       80,000.00
+        River Pumps     2027  General   60,000.00       60,000.00
+        River Pumps     2028  General   45,000.00       45,000.00
+        Mesa Boreholes  2028  General   95,000.00       95,000.00
+        Mesa Boreholes  2029  General   85,000.00       85,000.00
+
+      REGIONS
+        Region    Minimum     Awarded
+        East    50,000.00  180,000.00
+        North           -  200,000.00
+        South           -  105,000.00
+
+      UNSPENT BALANCES
+        Fund     Purposes  Years      Amount        Paid    Unspent
+        General  any       any    500,000.00  485,000.00  15,000.00
+        Total                     500,000.00  485,000.00  15,000.00
+
+      DECISIONS
+        fund River Pumps: lifting it gains nothing.
+
+        fund Hill Springs (full): lifting it gains nothing.
+
+        decline Delta Maternity: lifting it raises the score by 8.
+          Change  Proposal         Version  Score         Cost
+          add     Delta Maternity  full       +74  +180,000.00
+          drop    Mesa Boreholes   full       -66  -180,000.00
+          net                                  +8         0.00
+
+      RUNNERS-UP
+        Lakeside Clinic: no trade helps. The decisions leave no room for it.
+
+      """
+    expect sheets.run() == CommandResult { stdout: report }
+  })
+}
+
+test "a decided version isn't enlarged, and a declined proposal isn't a runner-up" with scenarios {
+  with_main(() => {
+    sheets = Sheets {
+      proposals: """
+        proposal,version,region,purpose,score,2027,2028
+        Hill Springs,full,North,water,88,120000,80000
+        Hill Springs,two villages,North,water,61,70000,50000
+        River Pumps,full,South,water,57,60000,45000
+        """,
+      funds: "General,400000,any,,",
+      decisions: "Hill Springs,fund,two villages\nRiver Pumps,decline,",
+    }
+
+    report = """
+      PORTFOLIO
+        Funds 1 of 2 proposals, with 120,000.00 of the 400,000.00 available.
+        This portfolio scores 61. None scores more, or as much for less money.
+        Only portfolios that keep the decisions are compared. With no decisions, the best scores 145.
+
+      AWARDS
+        Proposal      Version       Region  Purpose  Score       Total
+        Hill Springs  two villages  North   water       61  120,000.00
+
+      PAYMENTS
+        Proposal      Year  Fund          Pays  Of installment
+        Hill Springs  2027  General  70,000.00       70,000.00
+        Hill Springs  2028  General  50,000.00       50,000.00
+
+      REGIONS
+        Region  Minimum     Awarded
+        North         -  120,000.00
+        South         -        0.00
+
+      UNSPENT BALANCES
+        Fund     Purposes  Years      Amount        Paid     Unspent
+        General  any       any    400,000.00  120,000.00  280,000.00
+        Total                     400,000.00  120,000.00  280,000.00
+
+      DECISIONS
+        fund Hill Springs (two villages): lifting it raises the score by 27.
+          Change  Proposal      Version               Score        Cost
+          resize  Hill Springs  two villages -> full    +27  +80,000.00
+          net                                           +27  +80,000.00
+
+        decline River Pumps: lifting it raises the score by 57.
+          Change  Proposal     Version  Score         Cost
+          add     River Pumps  full       +57  +105,000.00
+          net                             +57  +105,000.00
+
+      RUNNERS-UP
+        None.
+
+      """
+    expect sheets.run() == CommandResult { stdout: report }
+  })
+}
+
+test "a runner-up is blamed on the decisions only if it would have a trade without them"
+    with scenarios {
+  with_main(() => {
+    sheets = Sheets {
+      proposals: """
+        proposal,version,region,purpose,score,2027,2028
+        Well A,full,North,water,20,40000,
+        Well B,full,North,water,15,30000,
+        Town Mains,full,North,water,90,100000,
+        Hospital Wing,full,South,clinic,97,,250000
+        City Clinic,full,South,clinic,80,,60000
+        Health Post,full,East,clinic,30,,25000
+        """,
+      funds: "Water Trust,100000,water,,\nHealth Appeal,70000,clinic,2028,2028",
+      minimums: "East,20000",
+      decisions: "Well A,fund,\nWell B,fund,full",
+    }
+
+    report = """
+      PORTFOLIO
+        Funds 3 of 6 proposals, with 95,000.00 of the 170,000.00 available.
+        This portfolio scores 65. None scores more, or as much for less money.
+        Only portfolios that keep the decisions are compared. With no decisions, the best scores 120.
+
+      AWARDS
+        Proposal     Version  Region  Purpose  Score      Total
+        Well A       full     North   water       20  40,000.00
+        Well B       full     North   water       15  30,000.00
+        Health Post  full     East    clinic      30  25,000.00
+
+      PAYMENTS
+        Proposal     Year  Fund                Pays  Of installment
+        Well A       2027  Water Trust    40,000.00       40,000.00
+        Well B       2027  Water Trust    30,000.00       30,000.00
+        Health Post  2028  Health Appeal  25,000.00       25,000.00
+
+      REGIONS
+        Region    Minimum    Awarded
+        East    20,000.00  25,000.00
+        North           -  70,000.00
+        South           -       0.00
+
+      UNSPENT BALANCES
+        Fund           Purposes  Years      Amount       Paid    Unspent
+        Water Trust    water     any    100,000.00  70,000.00  30,000.00
+        Health Appeal  clinic    2028    70,000.00  25,000.00  45,000.00
+        Total                           170,000.00  95,000.00  75,000.00
+
+      DECISIONS
+        fund Well A: lifting it gains nothing.
+
+        fund Well B (full): lifting it gains nothing.
+
+      RUNNERS-UP
+        Town Mains: no trade helps. The decisions leave no room for it.
+
+        Hospital Wing: no trade helps. Even alone, its "full" version is 180,000.00 short of money that may pay for it.
+
+        City Clinic: no trade helps. With it, the regional minimums can't be met.
+
+      """
+    expect sheets.run() == CommandResult { stdout: report }
+  })
+}
+
+test "a decided award is paid from whichever fund leaves the most room" with scenarios {
+  with_main(() => {
+    sheets = Sheets {
+      proposals: """
+        proposal,version,region,purpose,score,2027,2028
+        Old Promise,full,North,water,10,50000,
+        New Clinic,full,South,clinic,70,60000,
+        New Wells,full,South,water,40.50,,50000
+        """,
+      funds: "Bequest,60000,any,,2027\nWater Trust,50000,water,,",
+      decisions: "Old Promise,fund,full",
+    }
+
+    report = """
+      PORTFOLIO
+        Funds 2 of 3 proposals, with 110,000.00 of the 110,000.00 available.
+        This portfolio scores 80. None scores more, or as much for less money.
+        Only portfolios that keep the decisions are compared. With no decisions, the best scores 110.5.
+
+      AWARDS
+        Proposal     Version  Region  Purpose  Score      Total
+        Old Promise  full     North   water       10  50,000.00
+        New Clinic   full     South   clinic      70  60,000.00
+
+      PAYMENTS
+        Proposal     Year  Fund              Pays  Of installment
+        Old Promise  2027  Water Trust  50,000.00       50,000.00
+        New Clinic   2027  Bequest      60,000.00       60,000.00
+
+      REGIONS
+        Region  Minimum    Awarded
+        North         -  50,000.00
+        South         -  60,000.00
+
+      UNSPENT BALANCES
+        Fund         Purposes  Years             Amount        Paid  Unspent
+        Bequest      any       through 2027   60,000.00   60,000.00     0.00
+        Water Trust  water     any            50,000.00   50,000.00     0.00
+        Total                                110,000.00  110,000.00     0.00
+
+      DECISIONS
+        fund Old Promise (full): lifting it raises the score by 30.5.
+          Change  Proposal     Version  Score        Cost
+          drop    Old Promise  full       -10  -50,000.00
+          add     New Wells    full     +40.5  +50,000.00
+          net                           +30.5        0.00
+
+      RUNNERS-UP
+        New Wells: including it lowers the score by 29.5.
+          Change  Proposal    Version  Score        Cost
+          add     New Wells   full     +40.5  +50,000.00
+          drop    New Clinic  full       -70  -60,000.00
+          net                          -29.5  -10,000.00
+
+      """
+    expect sheets.run() == CommandResult { stdout: report }
   })
 }
