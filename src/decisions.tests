@@ -414,3 +414,17 @@ test "a decided award is paid from whichever fund leaves the most room" with sce
     expect sheets.run() == CommandResult { stdout: report }
   })
 }
+
+test "a runner-up that the decisions leave a cent short is settled, however many others there are"
+    with scenarios {
+  with_main(() => {
+    clinics = List.filled_by(30, n => "Clinic {n},N,clinic,{50 + n},{1000 + n}\n").join("")
+    report = Sheets {
+      proposals: "proposal,region,purpose,score,2027\nDam,N,water,9,3000000\nMains,N,water,9,2000000.01\n{clinics}",
+      funds: "Water,5000000,water,,\nHealth,90000,clinic,,",
+      decisions: "Dam,fund,",
+    }.run("--decisions d.csv --effort 1").stdout
+
+    expect report.ends_with("  Mains: no trade helps. The decisions leave no room for it.\n")
+  })
+}

@@ -246,6 +246,9 @@ fn explore_decided(edit program: Program, open: Explored, max_work: Int) -> Expl
 
   round = open.auditor.round
   scope = Scope { decisions: round.decisions }
+
+  // One dive finds most of the decisions that can't be kept, even by a cent. Those may include a
+  // proposal with no choice left, which `explore` can't search.
   first = match conflict.try_to_meet(open.auditor, program, scope, 0) {
     :met(portfolio) => program.selection(portfolio)
     :impossible => fail NoPlan.unmet(conflict.narrow(round, round.decisions, max_work))

@@ -74,6 +74,14 @@ fn find(
   if not root.ban(program, chosen[p]) { return :unaffordable }
 
   scope = Scope { decisions: auditor.round.decisions, required: p }
+
+  // Decisions often leave too little for a runner-up. If it's only just too little, a search for
+  // the best score takes far longer to see that.
+  if not scope.decisions.is_empty()
+      and conflict.try_to_meet(auditor, program, scope, 0) is :impossible {
+    return blame(auditor, program, p, max_work)
+  }
+
   changes = program.changes_from(chosen)
   known = search.any_selection(program, root.allowed(), changes, max_work)
     else search.frugal_selection(program, root.allowed(), max_work)
