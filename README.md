@@ -17,6 +17,20 @@ That prints [example/report.txt](example/report.txt), whose nearest miss is:
       drop    Lakeside Clinic  one ward        -64  -180,000.50
       net                                       -3   -60,000.50
 
+Once the board has ruled on some proposals, plan around its decisions:
+
+    out/grants example/proposals.csv example/funds.csv --minimums example/minimums.csv \
+      --decisions example/decisions.csv
+
+That prints [example/decided_report.txt](example/decided_report.txt). The portfolio and every trade
+keep all the decisions, and each decision has a price, which is what lifting it alone would gain:
+
+    fund Hill Springs: lifting it raises the score by 3.
+      Change  Proposal         Version       Score         Cost
+      drop    Hill Springs     two villages    -61  -120,000.00
+      add     Lakeside Clinic  one ward        +64  +180,000.50
+      net                                       +3   +60,000.50
+
 The inputs are CSV files in UTF-8, such as those in [example/](example).
 
 | File | A row is | Columns |
@@ -24,12 +38,13 @@ The inputs are CSV files in UTF-8, such as those in [example/](example).
 | Proposals | one version of a proposal | `proposal`, `version` (optional, "full" if blank), `region`, `purpose`, `score`, and a column of costs for each year, such as `2027` |
 | Funds | one pot of money | `fund`, `amount`, `purposes` (`any`, or a list such as `water; clinic`), `first_year` (optional), `last_year` (the last year that it may pay for, or blank if it never expires) |
 | `--minimums` | one region | `region`, `minimum` (the least that it's awarded over all years) |
+| `--decisions` | one proposal | `proposal`, `decision` (`fund` or `decline`), `version` (optional, for `fund` only, and if it's blank, whichever makes the best portfolio) |
 
 Any file may also have a `notes` column, which is ignored.
 
-The exit code is 0 for a report, 1 if the minimums can't be met (it names those at fault), 2 for a
-mistake in the input or a report that couldn't be written in full, and 3 if the search stopped
-before it could tell whether the minimums can be met.
+The exit code is 0 for a report, 1 if the minimums or the decisions can't be kept (it names those at
+fault), 2 for a mistake in the input or a report that couldn't be written in full, and 3 if the
+search stopped before it could tell whether they can be kept.
 
 ## How long it takes
 Most of the time goes on the trades, since each runner-up has searches of its own. These are

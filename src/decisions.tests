@@ -428,3 +428,19 @@ test "a runner-up that the decisions leave a cent short is settled, however many
     expect report.ends_with("  Mains: no trade helps. The decisions leave no room for it.\n")
   })
 }
+
+test "a runner-up's reason is left unsettled if the search can't tell which it is" with scenarios {
+  with_main(() => {
+    // With F, N would need exactly 22.
+    sheets = Sheets {
+      proposals: awkward_costs.replace("9,22", "9,23"),
+      funds: "General,23,any,,",
+      minimums: "N,22",
+      decisions: "E,fund,",
+    }
+
+    expect sheets.run().stdout.contains("F: no trade helps. With it, the regional minimums can't")
+    expect sheets.run("--decisions d.csv --effort 0").stdout
+      .contains("F: no trade helps. The search stopped early, so the reason is unsettled.")
+  })
+}

@@ -4,10 +4,17 @@ import server/scenarios { CommandResult, run_command, write_file }
 const proposals: [u8] = embed "../example/proposals.csv"
 const funds: [u8] = embed "../example/funds.csv"
 const minimums: [u8] = embed "../example/minimums.csv"
+const decisions: [u8] = embed "../example/decisions.csv"
+const decided_report: [u8] = embed "../example/decided_report.txt"
 const example_report: [u8] = embed "../example/report.txt"
 
 fn with_example(scene: fn()) {
-  files: List<(Str, [u8])> = [("p.csv", proposals), ("f.csv", funds), ("m.csv", minimums)]
+  files: List<(Str, [u8])> = [
+    ("p.csv", proposals),
+    ("f.csv", funds),
+    ("m.csv", minimums),
+    ("d.csv", decisions),
+  ]
   scenarios.run(main, autostart: false, files: files, scene)
 }
 
@@ -15,6 +22,8 @@ test "the example prints its report" with scenarios {
   with_example(() => {
     expect run_command("p.csv f.csv --minimums m.csv")
       == CommandResult { stdout: example_report.utf8_lossy() }
+    expect run_command("p.csv f.csv --minimums m.csv --decisions d.csv")
+      == CommandResult { stdout: decided_report.utf8_lossy() }
   })
 }
 
