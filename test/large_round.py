@@ -1,170 +1,8 @@
 #!/usr/bin/env python3
 """Plans a round of 1,000 proposals with $PROGRAM, and checks the printed report against the input."""
-import os
-import random
-import re
-import subprocess
-from collections import Counter
+from rounds import check_report, plan, write_round
 
-YEARS = range(2027, 2032)
-PURPOSES = ["water", "clinic", "sanitation", "training"]
-REGIONS = ["North", "South", "East", "West", "Coast", "Hills"]
-rng = random.Random(2027)
-
-
-def dollars(cents):
-    return f"{cents // 100}.{cents % 100:02}"
-
-
-def cents_in(cell):
-    return int(cell.replace(",", "").replace(".", ""))
-
-
-def write_sheet(name, header, rows):
-    with open(name, "w") as sheet:
-        for row in [header, *rows]:
-            print(*row, sep=",", file=sheet)
-
-
-proposals, versions = {}, {}
-for number in range(1000):
-    name, start, score = f"P{number}", rng.choice(YEARS[:3]), rng.randint(40, 100)
-    costs = {year: rng.randint(20_000_00, 200_000_00) for year in range(start, start + rng.randint(1, 3))}
-    proposals[name] = (rng.choice(REGIONS), rng.choice(PURPOSES))
-    for step in range(rng.randint(1, 3)):
-        smaller = {year: cost * (10 - 3 * step) // 10 for year, cost in costs.items()}
-        versions[name, f"v{step}"] = (score * (9 - 2 * step) // 9, smaller)
-
-funds = {}
-for number in range(30):
-    first = rng.choice(YEARS[:3])
-    purposes = PURPOSES if number < 5 else rng.sample(PURPOSES, rng.randint(1, 2))
-    funds[f"F{number}"] = (rng.randint(1_000_000_00, 4_000_000_00), purposes, first, rng.randint(first, 2031))
-
-minimums = {region: rng.randint(5_000_000_00, 14_000_000_00) for region in REGIONS}
-
-write_sheet("p.csv", ["proposal", "version", "region", "purpose", "score", *YEARS], [
-    [name, version, *proposals[name], score, *(dollars(costs.get(year, 0)) for year in YEARS)]
-    for (name, version), (score, costs) in versions.items()
-])
-write_sheet("f.csv", ["fund", "amount", "purposes", "first_year", "last_year"], [
-    [name, dollars(amount), ";".join(purposes), first, last]
-    for name, (amount, purposes, first, last) in funds.items()
-])
-write_sheet("m.csv", ["region", "minimum"], [[region, dollars(cents)] for region, cents in minimums.items()])
-
-
-def plan(*options):
-    """Returns the report's sections by title."""
-    command = [os.environ["PROGRAM"], "p.csv", "f.csv", "--minimums", "m.csv", *options]
-    report = subprocess.run(command, check=True, stdout=subprocess.PIPE, text=True).stdout
-    parts = re.split(r"^([A-Z][A-Z -]+)\n", report, flags=re.M)
-    return dict(zip(parts[1::2], parts[2::2]))
-
-
-def table(text):
-    """Returns the rows below the header."""
-    return [re.split(r" {2,}", line.strip()) for line in text.strip().splitlines()[1:]]
-
-
-def total_score(portfolio):
-    return sum(versions[award][0] for award in portfolio.items())
-
-
-def check_minimums(portfolio):
-    received = Counter()
-    for name, version in portfolio.items():
-        received[proposals[name][0]] += sum(versions[name, version][1].values())
-    assert all(received[region] >= cents for region, cents in minimums.items())
-
-
-def check_payable(portfolio):
-    """Pays for the portfolio by augmenting paths, and fails if some cost is left with no path."""
-    owed, left, paid = Counter(), {name: fund[0] for name, fund in funds.items()}, Counter()
-    for name, version in portfolio.items():
-        for year, cost in versions[name, version][1].items():
-            owed[proposals[name][1], year] += cost
-
-    def pay(slot, cents, seen):
-        seen.add(slot)
-        payers = [name for name, (_, purposes, first, last) in funds.items()
-                  if slot[0] in purposes and first <= slot[1] <= last]
-        for fund in payers:
-            if found := min(cents, left[fund]):
-                left[fund] -= found
-                paid[slot, fund] += found
-                return found
-
-        for fund in payers:
-            for other in owed.keys() - seen:
-                if paid[other, fund] and (found := pay(other, min(cents, paid[other, fund]), seen)):
-                    paid[other, fund] -= found
-                    paid[slot, fund] += found
-                    return found
-
-        return 0
-
-    for slot, cents in owed.items():
-        while cents:
-            found = pay(slot, cents, set())
-            assert found, f"{slot} is {cents} cents short"
-            cents -= found
-
-
-def check_accounts(sections, awards):
-    paid, spent = Counter(), Counter()
-    for name, year, fund, amount, _ in table(sections["PAYMENTS"]):
-        _, purposes, first, last = funds[fund]
-        assert proposals[name][1] in purposes and first <= int(year) <= last, (name, year, fund)
-        paid[name, int(year)] += cents_in(amount)
-        spent[fund] += cents_in(amount)
-
-    owed = {(award[0], year): cost for award in awards.items() for year, cost in versions[award][1].items()}
-    assert dict(paid) == owed
-
-    unspent = {row[0]: cents_in(row[-1]) for row in table(sections["UNSPENT BALANCES"])}
-    assert all(unspent[name] == fund[0] - spent[name] >= 0 for name, fund in funds.items())
-
-
-HEADING = re.compile(
-    r"  (\w+): including it (?:gives the same score|lowers the score by (\d+))\."
-    r"(?: The search stopped early, and another trade may score up to (\d+) more\.)?"
-)
-
-
-def check_report(sections):
-    """Returns the score and the ceiling that are printed for the best portfolio with each proposal."""
-    awards = {name: version for name, version, *_ in table(sections["AWARDS"])}
-    assert len(awards) == len(table(sections["AWARDS"])), "a proposal is awarded twice"
-    check_minimums(awards)
-    check_accounts(sections, awards)
-
-    score = total_score(awards)
-    verdict = rf"scores {score}\. (?:None scores more|The search stopped early, and one may score up to (\d+))"
-    ceiling = int(re.search(verdict, sections["PORTFOLIO"])[1] or score)
-    bounds, losses = {name: (score, ceiling) for name in awards}, []
-    for entry in sections["RUNNERS-UP"].split("\n\n"):
-        heading, changes = entry.split("\n", 1)
-        name, price, room = HEADING.fullmatch(heading).groups()
-        after = dict(awards)
-        for verb, changed, version, *_ in table(changes)[:-1]:
-            if verb == "drop":
-                assert after.pop(changed) == version
-            else:
-                after[changed] = version.split(" -> ")[-1]
-
-        loss = score - total_score(after)
-        assert name in after and name not in bounds and loss == int(price or 0), entry
-        check_minimums(after)
-        check_payable(after)
-        bounds[name] = (score - loss, score - loss + int(room or 0))
-        losses.append(loss)
-
-    assert sorted(bounds) == sorted(proposals)
-    assert losses == sorted(losses)
-    return bounds
-
-
+write_round(1000)
 finished = plan()
 assert "None scores more, or as much" in finished["PORTFOLIO"]
 assert "stopped early" not in finished["RUNNERS-UP"]
