@@ -107,11 +107,26 @@ pub fn Auditor.leaves_no_choice(self, scope: Scope) -> Bool {
   claim if result { audit.is_impossible(@round, scope) }
 
   var has_choice = List.filled(@round.proposals.size, false)
-  for choice in @choices {
-    if scope.allows(choice.proposal, choice.version) { has_choice[choice.proposal] = true }
+  for at, choice in @choices {
+    invariant has_choice.size == @round.proposals.size
+    invariant every seen in @choices[..at] {
+      is_ruled_out(scope, seen) or has_choice.get(seen.proposal) == true
+    }
+
+    if not rules_out(scope, choice) { has_choice[choice.proposal] = true }
   }
 
-  has_choice.has(false)
+  p = has_choice.find(false) else return false
+  prove every portfolio: Portfolio {
+    every paid: Payments {
+      if is_funded(@round, portfolio, paid) { not audit.is_within(portfolio, scope) }
+    }
+  } by {
+    is_selected(@round, @choices, portfolio, paid, portfolio.size)
+    prove is_ruled_out(scope, @choices[selection_for(@choices, portfolio, portfolio.size)[p]])
+  }
+
+  true
 }
 
 fn Auditor.confirm_ledger(self, ledger: Ledger, scope: Scope) {
@@ -140,9 +155,9 @@ fn Auditor.confirm_ledger(self, ledger: Ledger, scope: Scope) {
   }
 
   for at, choice in @choices {
-    if not is_allowed[at] and scope.allows(choice.proposal, choice.version) {
-      panic("the search left a choice out")
-    }
+    invariant every seen in 0..at { is_allowed[seen] or is_ruled_out(scope, @choices[seen]) }
+
+    if not is_allowed[at] and not rules_out(scope, choice) { panic("the search left a choice out") }
   }
 
   for at, limit in ledger.problem.limits {
@@ -165,6 +180,21 @@ fn Auditor.confirm_ledger(self, ledger: Ledger, scope: Scope) {
   } by {
     is_selected(@round, @choices, portfolio, paid, portfolio.size)
   }
+}
+
+// No portfolio in the scope takes this choice.
+spec fn is_ruled_out(scope: Scope, choice: Choice) -> Bool {
+  every portfolio: Portfolio {
+    if portfolio.get(choice.proposal) is some(award) and award == choice.version {
+      not audit.is_within(portfolio, scope)
+    }
+  }
+}
+
+fn rules_out(scope: Scope, choice: Choice) -> Bool {
+  claim if result { is_ruled_out(scope, choice) }
+
+  not scope.allows(choice.proposal, choice.version)
 }
 
 fn confirm_complete(round: Round, choices: [Choice]) {

@@ -65,6 +65,15 @@ pub fn draw_up(round: Round, portfolio: Portfolio, paid: Payments) -> Statement 
   claim result.total.paid == result.balances.sum(balance => balance.paid)
   claim result.total.unspent == result.balances.sum(balance => balance.unspent)
 
+  // No money goes to a proposal that the board declined.
+  claim if audit.keeps_decisions(round, portfolio) {
+    every payment in result.payments {
+      every decision in round.decisions {
+        decision.proposal != payment.proposal or decision.ruling is not :decline
+      }
+    }
+  }
+
   payments = itemize(round, portfolio, paid)
   var balances = List<Balance>(), total = Balance { held: 0, paid: 0, unspent: 0 }
   for f, fund in round.funds {
