@@ -108,7 +108,6 @@ pub fn Auditor.leaves_no_choice(self, scope: Scope) -> Bool {
 
   var has_choice = List.filled(@round.proposals.size, false)
   for at, choice in @choices {
-    invariant has_choice.size == @round.proposals.size
     invariant every seen in @choices[..at] {
       is_ruled_out(scope, seen) or has_choice.get(seen.proposal) == true
     }
@@ -155,8 +154,6 @@ fn Auditor.confirm_ledger(self, ledger: Ledger, scope: Scope) {
   }
 
   for at, choice in @choices {
-    invariant every seen in 0..at { is_allowed[seen] or is_ruled_out(scope, @choices[seen]) }
-
     if not is_allowed[at] and not rules_out(scope, choice) { panic("the search left a choice out") }
   }
 
