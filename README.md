@@ -47,12 +47,14 @@ fault), 2 for a mistake in the input or a report that couldn't be written in ful
 search stopped before it could tell whether they can be kept.
 
 ## How long it takes
-Most of the time goes on the trades, since each runner-up has searches of its own. These are
-generated rounds, on four cores, at the default effort:
+Most of the time goes on the trades, since each runner-up has searches of its own. So has each
+decision. These are generated rounds, on four cores, at the default effort:
 
 | Round | Time | Result |
 |-|-|-|
 | 1,000 proposals, 30 overlapping funds | 2 to 30 seconds, and up to 500 MB | The best portfolio, with up to 18 trades unsettled |
+| 400 proposals, 30 overlapping funds, 40 decisions | Mostly under 3 seconds. With minimums that can barely be met, up to 90, and such a round is slow without decisions too | The best portfolio and nearly every price, except in the slow rounds |
+| 1,000 proposals, 30 overlapping funds, 100 to 1,000 decisions | 9 to 28 seconds | The best portfolio, with up to 13 prices unsettled, or the decisions that are at fault |
 | 3,000 proposals, 30 overlapping funds | 42 seconds for one round. Another hadn't finished after 8 minutes | The first was solved exactly |
 | 150 proposals, 20 one-year funds that don't overlap | 36 seconds | Within 0.5% of the best score, with many trades far from settled |
 | 200 proposals, 50 regions with minimums | 3 minutes | Within 10% of the best score |
@@ -73,21 +75,31 @@ any effort, before anything is printed. An answer that failed a check would stop
 - A fund pays only in its years and for its purposes, and never more than it holds. The purpose is
   the proposal's own: that its installments have the same one is checked as it's read.
 - Every region gets its minimum.
-- No version of a rejected proposal could be added to the awards, under any arrangement of payments.
-- Each trade that's offered includes its runner-up, and can be funded within the first three rules.
-- "No trade helps" is true: no portfolio with that proposal keeps the first three rules. It blames
-  money exactly when no version can be paid for even alone. If there are no minimums, every other
-  runner-up is offered a trade.
-- No portfolio that keeps those rules scores more than one that's called the best, or than the
-  figure after "may score up to". The same goes for each trade, among the portfolios that have its
-  runner-up. These ceilings are worked out in whole numbers, and floating point only guides the
-  search.
-- A round with no minimums is never refused, whatever the effort.
-- When the minimums are refused, those that are named can't be met together. Dropping any one of
-  them would let the other named ones be met, unless the refusal says that the search stopped early.
+- The portfolio keeps every decision. The runners-up are the proposals that it rejects and that
+  weren't declined.
+- No version of a runner-up could be added to the awards, under any arrangement of payments.
+- Each trade that's offered includes its runner-up, keeps every decision, and can be funded within
+  the first three rules.
+- "No trade helps" is true: no portfolio with that proposal keeps the decisions and the first three
+  rules. It blames money exactly when no version can be paid for even alone. It blames the decisions
+  only if there would be a trade without them, and the minimums only if there wouldn't. If there are
+  no minimums and no decisions to fund, every runner-up that could be paid for alone has a trade.
+- No portfolio that keeps the decisions and those rules scores more than one that's called the best,
+  or than the figure after "may score up to". The same goes for each trade, among the portfolios
+  that have its runner-up. These ceilings are worked out in whole numbers, and floating point only
+  guides the search.
+- The changes under a decision raise the score, break that decision and no other, and can be funded
+  within the first three rules. No portfolio that keeps those rules and the other decisions scores
+  more than the entry allows.
+- The score with no decisions is that of a portfolio that keeps the first three rules, and none that
+  does scores more than that line allows.
+- A round with no minimums and no decisions to fund is never refused, whatever the effort.
+- The decisions and minimums that a refusal names can't be kept together. Dropping any one of them
+  would let the other named ones be kept, unless the refusal says that the search stopped early.
 
-It's also **proved** that the lines under PAYMENTS add up to each award's cost in each year, and that
-each fund's lines and its unspent balance add up to its amount.
+It's also **proved** that the lines under PAYMENTS add up to each award's cost in each year, that
+none is for a declined proposal, and that each fund's lines and its unspent balance add up to its
+amount.
 
 The proofs start from the round as it was read, and stop at the figures that the report is given.
 They don't say that the program finishes, or that it never stops with a panic. These jobs are **only
@@ -95,21 +107,22 @@ tested**:
 
 | Job | How it's tested |
 |-|-|
-| Finding a plan when there is one, and finishing the search, so that a ceiling is no higher than it needs to be | Against every portfolio of random rounds with up to 9 proposals, and against a table for 40 proposals with three funds and a minimum |
-| Breaking ties: "or as much for less money", and the trade with the fewest changes | Against every portfolio of random rounds, with up to 9 proposals for the cost and 6 for the changes |
+| Finding a plan when there is one, and finishing the search, so that a ceiling is no higher than it needs to be | Against every portfolio of random rounds with up to 9 proposals, or 7 with decisions, and against a table for 40 proposals with three funds and a minimum |
+| Breaking ties: "or as much for less money", and the trade or price with the fewest changes | Against every portfolio of random rounds, with up to 9 proposals for the cost and 6 for the changes |
 | The reason that's given when a single minimum can't be met | Examples only |
+| Refusing minimums that can't be met anyway without naming a decision, and listing what's named in file order | Examples, and random rounds against a model |
 | Which fund's money is spent first | Against a model, on random funds |
 | Reading amounts, and matching names | Every run of up to eight of `0`, `5`, `.` and `,` against the written rule, and names that are retyped at random in every column |
-| Reading the files, and turning the plan into text. That includes the wording, each trade's table of changes, and how far short an unaffordable proposal is | Random rounds go through the real command, hurried and not. The report is read back and held against a model, and each trade is made as printed and has to be payable. A script does the like for 1,000 proposals, where a hurried run's ceilings have to cover a finished run's scores |
+| Reading the files, and turning the plan into text. That includes the wording, each table of changes, and how far short an unaffordable proposal is | Random rounds go through the real command, hurried and not. The report is read back and held against a model, and each trade and price is made as printed and has to be payable. Scripts do the like for 1,000 proposals, and for 400 with 40 decisions, where a hurried run's ceilings have to cover a finished run's scores |
 
 ## The code
 | In src/ | |
 |-|-|
-| round | Proposals, funds and minimums |
+| round | Proposals, funds, minimums and decisions |
 | sheet, input, report, main | Reading, printing and the command line |
 | payments | Which fund pays what, by maximum flow |
 | program, relaxation, matrix, search | The choice of awards, by branch and bound |
-| planner, trades, conflict | The portfolio, its runners-up, and minimums that can't be met |
+| planner, trades, prices, conflict | The portfolio, its runners-up, each decision's price, and what can't be kept |
 | rules, audit | The rules, their checks and the proofs |
 | region, ledger, ceilings, proofs/ | The proved ceilings on the score, which the search is pruned by |
 | statement | The payments and balances, as they're printed |
