@@ -1,8 +1,12 @@
 # Notes
 
 ## Open questions about the spec
-- **Is a decisions file without even a header "a file with no rows"?** Taken to be no. It's refused
-  as empty, like any other file, since a failed export mustn't lift every decision without a word.
+- **Should a sponsor pay first even if another award then can't be paid?** The ticket has it pay
+  until its money runs out, but that money may be all that can pay for another award. Taken to be
+  no, since rules 1 and 4 come first. The sponsor holds back just what the other awards can't do
+  without, and the note shows what it does pay.
+- **Should a sponsor pay outside its own purposes or years?** Taken to be no, by rule 2. Naming such
+  a sponsor isn't refused. It pays the installments that it may, if any, and the award gets a note.
 
 ## Rules that must always hold
 1. A chosen proposal is funded in exactly one version, to the cent, for all its years.
@@ -23,6 +27,11 @@
 10. A decision's price is true: its changes can be paid for and keep the minimums and the other
     decisions, and no such portfolio scores more than the report allows.
 11. Decisions are only refused, or blamed for a runner-up, if they really can't be kept.
+12. A round in which no sponsored proposal is awarded gets the same report as it would without the
+    `sponsor` column. In any round, sponsors only change which fund pays what, and never the awards,
+    the trades or the prices.
+13. A sponsored award has a note exactly when its sponsor pays less than all of it, and the note's
+    figures agree with the payments.
 
 ## Other rules
 - The best portfolio has the highest sum of scores, where each version has its own score. So staff
@@ -49,9 +58,12 @@
 - If several sets of decisions and minimums can't be kept, a refusal names just one of them.
 - A fund's amount is one pot for all its years, and earns nothing. A yearly budget is a fund whose
   first and last years are the same. Today's date plays no part.
-- Money that expires soonest is spent first, then money with the fewest purposes, and then funds go
-  in the order of their file.
-- A proposal has one region and one purpose, which all its versions have to repeat.
+- Sponsors pay first. Sponsored awards take turns in the order of their proposals' first rows, each
+  from its earliest year. A turn never takes back what a sponsor paid in an earlier one.
+- For what's still owed, money that expires soonest is spent first, then money with the fewest
+  purposes, and then funds go in the order of their file.
+- A proposal has one region, one purpose, and one sponsor or none, which all its versions have to
+  repeat. A sponsor that isn't among the funds is refused, even if its proposal wouldn't be awarded.
 - A score is above 0, with two decimals at most. A version has to cost something.
 - An amount has two decimals at most, and is never rounded, so 12.500 is refused. It may begin with
   $, and have commas between thousands. A blank cost is 0. Years have four digits.
@@ -63,5 +75,6 @@
   so that a slip can't drop a cost or lift a restriction.
 - A decision is refused if its proposal, version or word is unknown, if it's the second for its
   proposal, or if it declines one version. A blank version means any version, and not "full". A file
-  with just a header changes nothing.
+  with just a header changes nothing. One without even a header is refused as empty, so that a
+  failed export can't lift every decision.
 - A fund's purpose that no proposal has is pointed out under the balances, in case it's misspelled.
