@@ -22,10 +22,13 @@ fn add_to_total(edit total: Int, amount: Int, row: Row, what: Str) {
   total += amount
 }
 
+// The proposals as they stand before the funds are read, which is without their sponsors.
+pub type ProposalSheet { proposals: List<Proposal>, rows: List<Row> }
+
 // Each row is one version of a proposal, with a column for each year.
-pub fn read_proposals(bytes: [u8], edit spellings: Spellings) -> List<Proposal> {
+pub fn read_proposals(bytes: [u8], edit spellings: Spellings) -> ProposalSheet {
   table = sheet.read(bytes, ["proposal", "region", "purpose", "score"], column => {
-    column == "version" or sheet.parse_year(column) is not none
+    column is "version" | "sponsor" or sheet.parse_year(column) is not none
   })
 
   years = table.columns.filter_map(column => sheet.parse_year(column)).sorted()
@@ -59,7 +62,28 @@ pub fn read_proposals(bytes: [u8], edit spellings: Spellings) -> List<Proposal> 
     proposal.versions.push(version)
   }
 
-  proposals.values()
+  ProposalSheet { proposals: proposals.values(), rows: table.rows }
+}
+
+pub fn ProposalSheet.with_sponsors(self, funds: [Fund]) -> List<Proposal> {
+  keys = funds.map(fund => name_key(fund.name))
+  var sponsors = Map<Text, Size?>()
+  for row in @rows {
+    name = row.text("proposal")
+    sponsor = read_sponsor(row, keys)
+    first = sponsors.get_or_insert(name_key(name), sponsor)
+    if sponsor != first {
+      earlier = if first is some(f) { "sponsored by {funds[f].name}" } else { "with no sponsor" }
+      fail row.mistake("an earlier row has \"{name}\" {earlier}")
+    }
+  }
+
+  @proposals.map(proposal => Proposal { ..proposal, sponsor: sponsors[name_key(proposal.name)] })
+}
+
+fn read_sponsor(row: Row, fund_keys: [Text]) -> Size? {
+  name = try row.optional("sponsor")
+  fund_keys.find(name_key(name)) else fail row.mistake("there's no fund called \"{name}\"")
 }
 
 fn read_version(row: Row, purpose: Str, years: [Year]) -> Version {

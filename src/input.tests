@@ -6,7 +6,7 @@ const fund_header = "fund,amount,purposes,first_year,last_year\n"
 test "versions are gathered, and names keep their first spelling across the sheets" {
   var spellings = Spellings {}
   rows = "Well,,North,Water,9.5,20,$10.01\nPump,,South,water,1,,1\nwell,small,north,WATER,5,0,7\n"
-  proposals = read_proposals(proposal_header + rows, edit spellings)
+  proposals = read_proposals(proposal_header + rows, edit spellings).proposals
   expect proposals.map(proposal => proposal.name) == ["Well", "Pump"]
   expect proposals[0].versions == [
     Version {
@@ -82,7 +82,7 @@ test "a damaged sheet is read or refused, without a panic" (position: u16, byte:
   var bytes = concat([proposal_header, "A,,N,w,1.5,\"1,000.25\",1\nA,b,N,w,1,,$2\n"])
   bytes[Int(position) % bytes.size] = byte
   var spellings = Spellings {}
-  proposals = read_proposals(bytes, edit spellings) catch Mistake(_) { return }
+  proposals = read_proposals(bytes, edit spellings).proposals catch Mistake(_) { return }
   expect proposals.all(proposal => proposal.versions.all(version => version.cost() > 0))
 }
 
@@ -115,7 +115,7 @@ test "a name is the same in every column of every sheet, however it's retyped" (
   other = List.filled_by(6, _ => disguised(name, edit rng))
 
   rows = "{name},big,{name},{name},1,1,1\n{other[0]},small,{other[1]},{other[2]},1,1,1\n"
-  proposals = read_proposals(proposal_header + rows, edit spellings)
+  proposals = read_proposals(proposal_header + rows, edit spellings).proposals
   expect proposals.map(each => each.name) == [name] and proposals[0].versions.size == 2
   expect read_funds(fund_header + "A,1,{other[3]},,", edit spellings)[0].purposes == [name]
   expect read_minimums("region,minimum\n{other[4]},1", edit spellings)[0].region == name
@@ -136,13 +136,16 @@ test "names that can be told apart stay apart" {
   var spellings = Spellings {}
   names = ["são joão 2", "sao joao 2", "sãojoão 2", "são-joão 2", "são joão ²", "são joão"]
   rows = names.map(name => "{name},,N,w,1,1,1\n").join("")
-  expect read_proposals(proposal_header + rows, edit spellings).size == names.size
+  expect read_proposals(proposal_header + rows, edit spellings).proposals.size == names.size
 }
 
 fn decisions_in(rows: Str, header: Str = "proposal,decision,version\n") -> List<Decision> {
   var spellings = Spellings {}
   versions = "são joão,,N,w,2,2,2\nsão joão,one well,N,w,1,1,1\nB,,N,w,1,1,1\nC,,N,w,1,1,1\n"
-  read_decisions(header + rows, read_proposals(proposal_header + versions, edit spellings))
+  read_decisions(
+    header + rows,
+    read_proposals(proposal_header + versions, edit spellings).proposals,
+  )
 }
 
 test "decisions keep their file's order, and a blank version is any version" {
@@ -179,4 +182,35 @@ test "a decision is the same however it's retyped" (seed: u32) {
     Decision { proposal: 1, ruling: :decline },
   ]
   expect decision_mistake("são joão,fund,\n{retyped[0]},fund,").ends_with("is listed twice")
+}
+
+fn sponsors_in(rows: Str) -> List<Size?> {
+  var spellings = Spellings {}
+  listed =
+    read_proposals("proposal,version,Sponsor,region,purpose,score,2027\n{rows}", edit spellings)
+  funds = read_funds(fund_header + "General,1,any,,\nsão joão,1,clinic,,", edit spellings)
+  listed.with_sponsors(funds).map(proposal => proposal.sponsor)
+}
+
+test "a sponsor is a fund, however it's retyped, or blank for none" (seed: u32) {
+  var rng = random.new(seed)
+  retyped = List.filled_by(2, _ => disguised("são joão", edit rng))
+  rows = "A,,{retyped[0]},N,w,1,1\nB,, ,N,w,1,1\nC,,general,N,w,1,1\na,b,{retyped[1]},N,w,1,1"
+  expect sponsors_in(rows) == [1, none, 0]
+}
+
+// The two sponsors are those of one proposal's versions, in rows 2 and 4.
+fn sponsor_mistake(first: Str, second: Str) -> Text {
+  rows = "A,big,{first},N,w,1,1\nB,,,N,w,1,1\nA,small,{second},N,w,1,1"
+  _ = sponsors_in(rows) catch e { return "{e.row else 0}: {e.message}" }
+  "accepted"
+}
+
+test "a sponsor that's unknown, or differs between versions, is refused at its first row" {
+  expect sponsor_mistake("sao joao", each("sao joao", "são joão", ""))
+    == `2: there's no fund called "sao joao"`
+  expect sponsor_mistake("General", "Genral") == `4: there's no fund called "Genral"`
+  expect sponsor_mistake("general", each("", "são joão"))
+    == `4: an earlier row has "A" sponsored by General`
+  expect sponsor_mistake("", "General") == `4: an earlier row has "A" with no sponsor`
 }

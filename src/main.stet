@@ -15,7 +15,7 @@ type Effort = Int where 0 <= it <= Int.max_value() / work_per_effort
 // Chooses the grants with the highest total score that the funds can pay for.
 //
 // Each file is CSV, with these columns:
-//   PROPOSALS    proposal, version, region, purpose, score, and one for each year, such as 2027
+//   PROPOSALS    proposal, version, region, purpose, score, sponsor, and one for each year, such as 2027
 //   FUNDS        fund, amount, purposes ("any", or a list such as "water; clinic"), first_year, last_year
 //   --minimums   region, minimum
 //   --decisions  proposal, decision ("fund" or "decline"), version
@@ -38,16 +38,19 @@ data Failure { exit_code: u8, message: Text }
 
 fn load<T: Owned>(file: cli.File, parse: fn([u8]) -> T fails Mistake) -> T {
   bytes = io.read(file.path()) catch e { fail Failure { exit_code: 2, message: "{e.unquoted()}" } }
-  parse(bytes) catch mistake {
-    place = if mistake.row is some(row) { ", row {row}" } else { "" }
-    fail Failure { exit_code: 2, message: "{file.path()}{place}: {mistake.message}" }
-  }
+  parse(bytes) catch mistake { fail mistake_in(file, mistake) }
+}
+
+fn mistake_in(file: cli.File, mistake: Mistake) -> Failure {
+  place = if mistake.row is some(row) { ", row {row}" } else { "" }
+  Failure { exit_code: 2, message: "{file.path()}{place}: {mistake.message}" }
 }
 
 fn load_round(options: Options) -> Round {
   var spellings = input.Spellings.new()
-  proposals = load(options.proposals, bytes => input.read_proposals(bytes, edit spellings))
+  listed = load(options.proposals, bytes => input.read_proposals(bytes, edit spellings))
   funds = load(options.funds, bytes => input.read_funds(bytes, edit spellings))
+  proposals = listed.with_sponsors(funds) catch e { fail mistake_in(options.proposals, e) }
   var round = Round { proposals, funds }
   if options.minimums is some(file) {
     round.minimums = load(file, bytes => input.read_minimums(bytes, edit spellings))

@@ -14,9 +14,14 @@ pub data Installment { purpose: Text, year: Year, cents: Cents }
 pub data Version { name: Text, score: Score, installments: List<Installment> }
 
 // Funds are matched to an installment's purpose, and the report shows the proposal's, so the two
-// have to be the same.
-pub data Proposal { name: Text, region: Text, purpose: Text, versions: List<Version> }
-  where every version in versions { version.is_for(purpose) }
+// have to be the same. The sponsor is a fund's index.
+pub data Proposal {
+  name: Text,
+  region: Text,
+  purpose: Text,
+  versions: List<Version>,
+  sponsor: Size? = none,
+} where every version in versions { version.is_for(purpose) }
 
 pub data Minimum { region: Text, cents: Cents }
 
