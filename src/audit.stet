@@ -209,17 +209,38 @@ pub fn region_total(round: Round, portfolio: Portfolio, region: Str) -> Int {
 pub fn settle(round: Round, portfolio: Portfolio) -> Payments {
   claim is_funded(round, portfolio, result)
 
-  installments = installments_of(round, portfolio)
-  :paid(paid) = payments.arrange(round.funds, installments)
+  :paid(paid) = payments.arrange(round.funds, installments_of(round, portfolio))
     else panic("the search only proposes what can be paid for")
+  confirm_funded(round, portfolio, paid)
+  paid
+}
+
+// The same, with sponsors paying first. That takes longer, and has no bearing on whether a
+// portfolio can be funded, so it's only for the one whose payments are printed.
+pub fn settle_sponsored(round: Round, portfolio: Portfolio) -> Payments {
+  claim is_funded(round, portfolio, result)
+
+  var sponsors = List<Size?>()
+  for p, proposal in round.proposals {
+    version = proposal.versions[portfolio[p] else continue]
+    sponsors.grow_by(version.installments.size, proposal.sponsor)
+  }
+
+  paid = payments.arrange_sponsored(round.funds, installments_of(round, portfolio), sponsors)
+  confirm_funded(round, portfolio, paid)
+  paid
+}
+
+fn confirm_funded(round: Round, portfolio: Portfolio, paid: Payments) {
+  claim is_funded(round, portfolio, paid)
+
+  installments = installments_of(round, portfolio)
   if not rules.check_payments(round.funds, installments, paid) { panic("the payments are wrong") }
   for minimum in round.minimums {
     if region_total(round, portfolio, minimum.region) < minimum.cents {
       panic("the search only proposes what meets the minimums")
     }
   }
-
-  paid
 }
 
 pub fn confirm_within(portfolio: Portfolio, scope: Scope) {

@@ -131,6 +131,34 @@ pub fn missing_cents(funds: [Fund], installments: [Installment]) -> Int {
   worst
 }
 
+// What each installment's sponsor pays, as they take their turns: the most that it may pay without
+// leaving anything unpayable, which is found by bisection.
+pub fn sponsor_shares(
+  take funds: List<Fund>,
+  take owed: List<Installment>,
+  sponsors: [Size?],
+) -> List<Int> {
+  var shares = List.filled(owed.size, 0)
+  for i, sponsor in sponsors {
+    f = sponsor else continue
+    if not may_pay(funds[f], owed[i]) { continue }
+    held = funds[f].cents
+    due = owed[i].cents
+    var most = min(held, due)
+    while shares[i] < most {
+      tried = most - (most - shares[i]) / 2
+      funds[f].cents = held - tried
+      owed[i].cents = due - tried
+      if missing_cents(funds, owed) == 0 { shares[i] = tried } else { most = tried - 1 }
+    }
+
+    funds[f].cents = held - shares[i]
+    owed[i].cents = due - shares[i]
+  }
+
+  shares
+}
+
 pub fn all_portfolios(round: Round) -> List<Portfolio> {
   var all: List<Portfolio> = [[]]
   for proposal in round.proposals {

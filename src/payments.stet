@@ -25,6 +25,56 @@ pub fn arrange(funds: [Fund], installments: [Installment]) -> Outcome {
   :paid(flow.paid)
 }
 
+// Pays installments that `arrange` can pay. First each in turn gets all that it can from its
+// sponsor, if it has one, and then `arrange` pays what's still owed from what's left.
+pub fn arrange_sponsored(
+  funds: [Fund],
+  installments: [Installment],
+  sponsors: [Size?],
+) -> Payments {
+  require sponsors.size == installments.size
+
+  var left = copy funds, owed = copy installments, pool = pooled(installments)
+  for i, installment in installments {
+    sponsor = sponsors[i] else continue
+    if left[sponsor].cents == 0 or not funds[sponsor].permits(installment) { continue }
+    slot = pool.find_where(
+      each => each.purpose == installment.purpose and each.year == installment.year
+    ) else panic("every installment is pooled")
+    owed[i].cents -= pay_share(edit left, edit pool, sponsor, slot, installment.cents)
+  }
+
+  var paid = if arrange(left, owed) is :paid(rest) { rest } else { panic("the rest can be paid") }
+  for i, sponsor in sponsors {
+    if sponsor is some(f) { paid[i][f] += installments[i].cents - owed[i].cents }
+  }
+
+  paid
+}
+
+// Has a sponsor pay as much of `due` toward `pool[slot]` as leaves the whole pool payable, and
+// returns how much that is.
+//
+// Its money may be all that can pay for something else. Once it has none to spare, each cent more
+// that it pays leaves exactly one more unpaid. So an offer is too much by just the shortage that it
+// causes.
+fn pay_share(
+  edit funds: List<Fund>,
+  edit pool: List<Installment>,
+  sponsor: Size,
+  slot: Size,
+  due: Cents,
+) -> Cents {
+  offer = min(funds[sponsor].cents, due)
+  funds[sponsor].cents -= offer
+  pool[slot].cents -= offer
+  :short(shortage) = arrange(funds, pool) else return offer
+
+  funds[sponsor].cents += shortage.cents
+  pool[slot].cents += shortage.cents
+  offer - shortage.cents
+}
+
 // Merges the installments that have the same purpose and year. That makes `arrange` quicker, and
 // doesn't change whether there's a shortage, or how large it is.
 pub fn pooled(installments: [Installment]) -> List<Installment> {

@@ -56,7 +56,7 @@ pub fn plan(round: Round, max_work: Int) -> Plan {
   _ = audit.settle(round, proposed.undecided.portfolio)
   Plan {
     portfolio: proposed.portfolio,
-    paid: audit.settle(round, proposed.portfolio),
+    paid: audit.settle_sponsored(round, proposed.portfolio),
     score_ceiling: proposed.score_ceiling,
     is_tie_settled: proposed.is_tie_settled,
     trades: proposed.trades,

@@ -11,6 +11,8 @@ pub type Year = Int where 1000 <= it <= 9999
 pub type Score = Int where it > 0
 
 pub data Installment { purpose: Text, year: Year, cents: Cents }
+
+// The installments are in the order of their years, which is the order that a sponsor pays them in.
 pub data Version { name: Text, score: Score, installments: List<Installment> }
 
 // Funds are matched to an installment's purpose, and the report shows the proposal's, so the two
