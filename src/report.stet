@@ -111,7 +111,14 @@ fn schedule(round: Round, accounts: Statement) -> Text {
     ])
   }
 
+  notes = accounts.notes.map(note => {
+    sponsor = round.funds[note.sponsor].name
+    award = round.proposals[note.proposal].name
+    line("Note: {sponsor} sponsors {award}, and pays {money(note.paid)} of its {money(note.cost)}.")
+  })
+
   section("PAYMENTS", ["Proposal", "Year", "Fund", "Pays", "Of installment"], 2, rows)
+    + notes.join("")
 }
 
 fn regions(round: Round, plan: Plan) -> Text {

@@ -1,6 +1,7 @@
 // These tests run the real main with sponsors.
 import server/scenarios { CommandResult, run_command, write_file }
 import ./main
+import ./printout
 
 fn with_main(scene: fn()) { scenarios.run(main.main, autostart: false, scene) }
 
@@ -178,5 +179,221 @@ test "a sponsor doesn't win its proposal an award" with scenarios {
 
       """
     expect run(proposals, funds) == CommandResult { stdout: report }
+  })
+}
+
+test "a sponsor that runs out pays the earliest year first, and gets a note" with scenarios {
+  with_main(() => {
+    proposals = """
+      proposal,version,region,purpose,score,2027,2028,sponsor
+      Hill Springs,full,North,water,61,70000,50000,Clean Water Trust
+      """
+    funds = "General,200000,any,,2028\nClean Water Trust,90000,water,,"
+
+    report = """
+      PORTFOLIO
+        Funds 1 of 1 proposal, with 120,000.00 of the 290,000.00 available.
+        This portfolio scores 61. None scores more, or as much for less money.
+
+      AWARDS
+        Proposal      Version  Region  Purpose  Score       Total
+        Hill Springs  full     North   water       61  120,000.00
+
+      PAYMENTS
+        Proposal      Year  Fund                    Pays  Of installment
+        Hill Springs  2027  Clean Water Trust  70,000.00       70,000.00
+        Hill Springs  2028  General            30,000.00       50,000.00
+        Hill Springs  2028  Clean Water Trust  20,000.00       50,000.00
+        Note: Clean Water Trust sponsors Hill Springs, and pays 90,000.00 of its 120,000.00.
+
+      REGIONS
+        Region  Minimum     Awarded
+        North         -  120,000.00
+
+      UNSPENT BALANCES
+        Fund               Purposes  Years             Amount        Paid     Unspent
+        General            any       through 2028  200,000.00   30,000.00  170,000.00
+        Clean Water Trust  water     any            90,000.00   90,000.00        0.00
+        Total                                      290,000.00  120,000.00  170,000.00
+
+      RUNNERS-UP
+        None.
+
+      """
+    expect run(proposals, funds) == CommandResult { stdout: report }
+  })
+}
+
+test "awards take turns at a sponsor in the order of their file" with scenarios {
+  with_main(() => {
+    proposals = """
+      proposal,version,region,purpose,score,2027,2028,sponsor
+      River Pumps,full,South,water,40,,45000,Reyes Gift
+      Ridge Health Post,full,North,clinic,70,20000.25,35000,Reyes Gift
+      Mesa Boreholes,full,East,water,66,30000,,Reyes Gift
+      """
+    funds = "Reyes Gift,60000,any,,\nGeneral,100000,any,,2028"
+
+    report = """
+      PORTFOLIO
+        Funds 3 of 3 proposals, with 130,000.25 of the 160,000.00 available.
+        This portfolio scores 176. None scores more, or as much for less money.
+
+      AWARDS
+        Proposal           Version  Region  Purpose  Score      Total
+        River Pumps        full     South   water       40  45,000.00
+        Ridge Health Post  full     North   clinic      70  55,000.25
+        Mesa Boreholes     full     East    water       66  30,000.00
+
+      PAYMENTS
+        Proposal           Year  Fund             Pays  Of installment
+        River Pumps        2028  Reyes Gift  45,000.00       45,000.00
+        Ridge Health Post  2027  Reyes Gift  15,000.00       20,000.25
+        Ridge Health Post  2027  General      5,000.25       20,000.25
+        Ridge Health Post  2028  General     35,000.00       35,000.00
+        Mesa Boreholes     2027  General     30,000.00       30,000.00
+        Note: Reyes Gift sponsors Ridge Health Post, and pays 15,000.00 of its 55,000.25.
+        Note: Reyes Gift sponsors Mesa Boreholes, and pays 0.00 of its 30,000.00.
+
+      REGIONS
+        Region  Minimum    Awarded
+        South         -  45,000.00
+        North         -  55,000.25
+        East          -  30,000.00
+
+      UNSPENT BALANCES
+        Fund        Purposes  Years             Amount        Paid    Unspent
+        Reyes Gift  any       any            60,000.00   60,000.00       0.00
+        General     any       through 2028  100,000.00   70,000.25  29,999.75
+        Total                               160,000.00  130,000.25  29,999.75
+
+      RUNNERS-UP
+        None.
+
+      """
+    expect run(proposals, funds) == CommandResult { stdout: report }
+  })
+}
+
+test "a sponsor pays first for the version that's awarded, with minimums and decisions"
+    with scenarios {
+  with_main(() => {
+    proposals = """
+      proposal,version,region,purpose,score,2027,2028,sponsor
+      Hill Springs,full,North,water,88,120000,80000,Reyes Gift
+      Hill Springs,two villages,North,water,61,70000,50000,Reyes Gift
+      Lakeside Clinic,full,South,clinic,92,130000,,
+      Delta Maternity,full,East,clinic,31,,55000,
+      """
+    funds = "General,100000,any,,2028\nReyes Gift,100000,any,,"
+    write_file("m.csv", "region,minimum\nEast,50000\n")
+    write_file("d.csv", "proposal,decision,version\nHill Springs,fund,\n")
+
+    report = """
+      PORTFOLIO
+        Funds 2 of 3 proposals, with 175,000.00 of the 200,000.00 available.
+        This portfolio scores 92. None scores more, or as much for less money.
+        Only portfolios that keep the decisions are compared. With no decisions, the best scores 123.
+
+      AWARDS
+        Proposal         Version       Region  Purpose  Score       Total
+        Hill Springs     two villages  North   water       61  120,000.00
+        Delta Maternity  full          East    clinic      31   55,000.00
+
+      PAYMENTS
+        Proposal         Year  Fund             Pays  Of installment
+        Hill Springs     2027  Reyes Gift  70,000.00       70,000.00
+        Hill Springs     2028  General     20,000.00       50,000.00
+        Hill Springs     2028  Reyes Gift  30,000.00       50,000.00
+        Delta Maternity  2028  General     55,000.00       55,000.00
+        Note: Reyes Gift sponsors Hill Springs, and pays 100,000.00 of its 120,000.00.
+
+      REGIONS
+        Region    Minimum     Awarded
+        East    50,000.00   55,000.00
+        North           -  120,000.00
+        South           -        0.00
+
+      UNSPENT BALANCES
+        Fund        Purposes  Years             Amount        Paid    Unspent
+        General     any       through 2028  100,000.00   75,000.00  25,000.00
+        Reyes Gift  any       any           100,000.00  100,000.00       0.00
+        Total                               200,000.00  175,000.00  25,000.00
+
+      DECISIONS
+        fund Hill Springs: lifting it raises the score by 31.
+          Change  Proposal         Version       Score         Cost
+          drop    Hill Springs     two villages    -61  -120,000.00
+          add     Lakeside Clinic  full            +92  +130,000.00
+          net                                      +31   +10,000.00
+
+      RUNNERS-UP
+        Lakeside Clinic: no trade helps. The decisions leave no room for it.
+
+      """
+    expect run(proposals, funds, "--minimums m.csv --decisions d.csv")
+      == CommandResult { stdout: report }
+  })
+}
+
+// The rows and notes under PAYMENTS, with one space between cells.
+fn payments_in(result: CommandResult) -> List<Text> {
+  expect result.exit_code == 0
+  printout.lines_under(result.stdout, "PAYMENTS")[1..]
+    .filter(line => line != "")
+    .map(line => line.words().list().join(" "))
+}
+
+test "a sponsor leaves another award the money that it can't do without" with scenarios {
+  with_main(() => {
+    proposals = """
+      proposal,region,purpose,score,2028,2027,sponsor
+      Well,N,water,5,40,40,Gift
+      Clinic,N,clinic,1,,50.01,
+      """
+    expect payments_in(run(proposals, "Gift,100,any,,\nWater,100,water,,")) == [
+      "Well 2027 Gift 40.00 40.00",
+      "Well 2028 Gift 9.99 40.00",
+      "Well 2028 Water 30.01 40.00",
+      "Clinic 2027 Gift 50.01 50.01",
+      "Note: Gift sponsors Well, and pays 49.99 of its 80.00.",
+    ]
+  })
+}
+
+test "a sponsor saves enough for a later year that only it may pay" with scenarios {
+  with_main(() => {
+    proposals = "proposal,region,purpose,score,2027,2028,sponsor\nWell,N,water,5,40,40,Gift"
+    expect payments_in(run(proposals, "Gift,50,any,,\nBequest,100,any,,2027")) == [
+      "Well 2027 Gift 10.00 40.00",
+      "Well 2027 Bequest 30.00 40.00",
+      "Well 2028 Gift 40.00 40.00",
+      "Note: Gift sponsors Well, and pays 50.00 of its 80.00.",
+    ]
+  })
+}
+
+test "a sponsor that may not pay is accepted, and its note says what it does pay" with scenarios {
+  with_main(() => {
+    proposals = """
+      proposal,region,purpose,score,2027,2028,sponsor
+      Clinic,N,clinic,1,5,,WELLS
+      Well,N,water,5,10,20,wells
+      """
+    expect payments_in(run(proposals, "General,100,any,,\nWells,100,water,2028,")) == [
+      "Clinic 2027 General 5.00 5.00",
+      "Well 2027 General 10.00 10.00",
+      "Well 2028 Wells 20.00 20.00",
+      "Note: Wells sponsors Clinic, and pays 0.00 of its 5.00.",
+      "Note: Wells sponsors Well, and pays 20.00 of its 30.00.",
+    ]
+  })
+}
+
+test "a note can't send commands to the terminal" with scenarios {
+  with_main(() => {
+    proposals = "proposal,region,purpose,score,2027,sponsor\nA\u{1b},N,w,1,2,F\u{1b}"
+    report = run(proposals, "F\u{1b},1,any,,\nG,1,any,,").stdout
+    expect report.contains("and pays 1.00 of its 2.00.") and not report.contains("\u{1b}")
   })
 }

@@ -9,8 +9,16 @@ pub data Payment { proposal: Size, year: Year, fund: Size, cents: Cents, due: Ce
 
 pub data Balance { held: Int, paid: Int, unspent: Int }
 
+// A sponsor pays only this much of what its award costs.
+pub data SponsorNote { proposal: Size, sponsor: Size, paid: Int, cost: Int }
+
 // There's a balance for each fund.
-pub data Statement { payments: List<Payment>, balances: List<Balance>, total: Balance }
+pub data Statement {
+  payments: List<Payment>,
+  notes: List<SponsorNote>,
+  balances: List<Balance>,
+  total: Balance,
+}
 
 // The payment is toward an awarded installment, from a fund that may pay for the proposal's own
 // purpose in that year.
@@ -56,10 +64,47 @@ spec fn is_balanced(funds: [Fund], payments: [Payment], balances: [Balance]) -> 
   }
 }
 
+spec fn paid_in_all(payments: [Payment], proposal: Int) -> Int {
+  payments.sum(each => if each.proposal == proposal { each.cents } else { 0 })
+}
+
+spec fn paid_from(payments: [Payment], proposal: Int, fund: Int) -> Int {
+  payments.sum(each => if each.proposal == proposal and each.fund == fund { each.cents } else { 0 })
+}
+
+// The proposal has a sponsor, and some other fund pays toward it.
+spec fn needs_note(round: Round, payments: [Payment], p: Int) -> Bool {
+  proposal = round.proposals.get(p) else return false
+  sponsor = proposal.sponsor else return false
+  paid_from(payments, p, sponsor) < paid_in_all(payments, p)
+}
+
+spec fn is_true_note(round: Round, payments: [Payment], note: SponsorNote) -> Bool {
+  needs_note(round, payments, note.proposal)
+    and round.proposals[note.proposal].sponsor == note.sponsor
+    and note.paid == paid_from(payments, note.proposal, note.sponsor)
+    and note.cost == paid_in_all(payments, note.proposal)
+}
+
+// Of the first `count` proposals, those that need a note have one each, in order, and no other
+// does.
+spec fn are_noted(round: Round, payments: [Payment], notes: [SponsorNote], count: Int) -> Bool {
+  (every note in notes {
+    note.proposal < count and is_true_note(round, payments, note)
+  })
+    and (every at in 1..notes.size { notes[at - 1].proposal < notes[at].proposal })
+    and every p in 0..count {
+      if needs_note(round, payments, p) {
+        any note in notes { note.proposal == p }
+      }
+    }
+}
+
 pub fn draw_up(round: Round, portfolio: Portfolio, paid: Payments) -> Statement {
   proved require audit.is_funded(round, portfolio, paid)
   claim every payment in result.payments { is_proper(round, portfolio, payment) }
   claim pays_awards(round, portfolio, result.payments, round.proposals.size)
+  claim are_noted(round, result.payments, result.notes, round.proposals.size)
   claim is_balanced(round.funds, result.payments, result.balances)
   claim result.total.held == result.balances.sum(balance => balance.held)
   claim result.total.paid == result.balances.sum(balance => balance.paid)
@@ -85,7 +130,24 @@ pub fn draw_up(round: Round, portfolio: Portfolio, paid: Payments) -> Statement 
     total.unspent += balance.unspent
   }
 
-  Statement { payments, balances, total }
+  Statement { payments, notes: sponsor_notes(round, payments), balances, total }
+}
+
+fn sponsor_notes(round: Round, payments: [Payment]) -> List<SponsorNote> {
+  claim are_noted(round, payments, result, round.proposals.size)
+
+  var notes = List<SponsorNote>()
+  for p, proposal in round.proposals {
+    invariant are_noted(round, payments, notes, p)
+
+    sponsor = proposal.sponsor else continue
+    cost = payments.sum(each => if each.proposal == p { each.cents } else { 0 })
+    paid =
+      payments.sum(each => if each.proposal == p and each.fund == sponsor { each.cents } else { 0 })
+    if paid < cost { notes.push(SponsorNote { proposal: p, sponsor, paid, cost }) }
+  }
+
+  notes
 }
 
 // The rows of `paid` are in the order of the awards' installments.
