@@ -97,6 +97,16 @@ pub fn decided_round(seed: Int, count: Int, scale: Scale) -> Round {
   with_decisions(seed, round, 4)
 }
 
+// Gives most proposals a sponsor, whether or not it may pay for them.
+pub fn with_sponsors(seed: Int, take round: Round) -> Round {
+  var rng = random.new(seed + 2)
+  for edit proposal in round.proposals {
+    if rng.chance(0.7) { proposal.sponsor = rng.below(round.funds.size) }
+  }
+
+  round
+}
+
 pub fn may_pay(fund: Fund, installment: Installment) -> Bool {
   (fund.first_year else 0) <= installment.year <= (fund.last_year else 9999)
     and (fund.purposes is not some(allowed) or allowed.has(installment.purpose))

@@ -25,8 +25,11 @@ pub fn years(text: Str) -> (Int?, Int?) {
   (first.to_int(), (last else first).to_int())
 }
 
+// The sponsor column is only there if some proposal has a sponsor.
 pub fn proposal_sheet(round: Round) -> Text {
-  var sheet = "proposal,version,region,purpose,score,2027,2028,2029\n"
+  has_sponsors = round.proposals.any(proposal => proposal.sponsor is not none)
+  var sheet = "proposal,version,region,purpose,score,2027,2028,2029"
+  sheet += if has_sponsors { ",sponsor\n" } else { "\n" }
   for proposal in round.proposals {
     for version in proposal.versions {
       sheet += "{proposal.name},{version.name},{proposal.region},{proposal.purpose},"
@@ -35,6 +38,8 @@ pub fn proposal_sheet(round: Round) -> Text {
         sheet += ",{decimal(version.installments.first_where(each => each.year == year)?.cents else 0)}"
       }
 
+      if has_sponsors { sheet += "," }
+      if proposal.sponsor is some(f) { sheet += round.funds[f].name }
       sheet += "\n"
     }
   }

@@ -1,5 +1,5 @@
 // Runs the real main on drawn rounds, and holds what it prints against the model.
-import server/scenarios { run_command }
+import server/scenarios { CommandResult, run_command }
 import ./main
 import ./model
 import ./printout { figure, figure_after, lines_under, rows }
@@ -70,6 +70,40 @@ fn check_accounts(round: Round, portfolio: Portfolio, report: Str) {
     expect minimum == if row[1] == "-" { none } else { some(figure(row[1])) }
     expect figure(row[2]) == model.cost(round, portfolio, row[0])
   }
+}
+
+// Each sponsor pays what the model says, and the notes below the table add up its lines.
+fn check_sponsors(round: Round, portfolio: Portfolio, report: Str) {
+  var owed = List<Installment>(), sponsors = List<Size?>(), printed = List<Int>()
+  var notes = List<(Text, Int?, Int?)>()
+  lines = lines_under(report, "PAYMENTS").filter(line => line != "")
+  for p, proposal in round.proposals {
+    installments = proposal.versions[portfolio[p] else continue].installments
+    sponsor = if proposal.sponsor is some(f) { copy round.funds[f].name } else { "" }
+    own = rows(lines).filter(row => row[0] == proposal.name)
+    sponsored = own.filter(row => row[2] == sponsor)
+    for each in installments {
+      owed.push(each)
+      sponsors.push(proposal.sponsor)
+      printed.push(sponsored.filter(row => row[1] == "{each.year}").sum(row => figure(row[3])))
+    }
+
+    if sponsor != "" and sponsored != own {
+      notes.push(
+        (
+          "  Note: {sponsor} sponsors {proposal.name}",
+          sponsored.sum(row => figure(row[3])),
+          own.sum(row => figure(row[3])),
+        )
+      )
+    }
+  }
+
+  expect printed == model.sponsor_shares(round.funds, owed, sponsors)
+  expect lines.count(line => line.contains("Note:")) == notes.size
+  expect notes == lines.last_items(notes.size).map(line => {
+    (copy line.cut(',').0, figure_after(line, ", and pays "), figure_after(line, " of its "))
+  })
 }
 
 // Staff decide how to use an unspent balance by the restrictions that are printed beside it.
@@ -257,15 +291,19 @@ fn check_prices(round: Round, portfolio: Portfolio, undecided: [Portfolio], repo
   }
 }
 
-fn check_run(round: Round, effort: Int) {
-  undecided = model.allowed_portfolios(Round { ..round, decisions: [] })
-  allowed = undecided.filter(portfolio => model.is_allowed(round, portfolio))
+fn run(round: Round, effort: Int) -> CommandResult {
   scenarios.write_file("p.csv", printout.proposal_sheet(round))
   scenarios.write_file("f.csv", printout.fund_sheet(round))
   scenarios.write_file("m.csv", printout.minimum_sheet(round))
   scenarios.write_file("d.csv", printout.decision_sheet(round))
   option = if round.decisions.is_empty() { "" } else { " --decisions d.csv" }
-  result = run_command("p.csv f.csv --minimums m.csv --effort {effort}{option}")
+  run_command("p.csv f.csv --minimums m.csv --effort {effort}{option}")
+}
+
+fn check_run(round: Round, effort: Int) {
+  undecided = model.allowed_portfolios(Round { ..round, decisions: [] })
+  allowed = undecided.filter(portfolio => model.is_allowed(round, portfolio))
+  result = run(round, effort)
   if effort == 0 and result.exit_code == 3 {
     expect result.stdout == ""
       and (not round.minimums.is_empty() or round.decisions.any(each => each.ruling == :fund))
@@ -291,6 +329,7 @@ fn check_run(round: Round, effort: Int) {
   portfolio = read_awards(round, report)
   expect model.is_allowed(round, portfolio)
   check_accounts(round, portfolio, report)
+  check_sponsors(round, portfolio, report)
   check_restrictions(round, report)
   check_summary(round, portfolio, allowed, report)
   check_undecided(round, portfolio, undecided, report)
@@ -316,5 +355,44 @@ test "every figure is true with decisions too" (seed: u32, scale: model.Scale) w
     round = model.decided_round(seed, 7, scale)
     check_run(round, 0)
     check_run(round, 10)
+  })
+}
+
+test "every figure is true with sponsors too" (seed: u32, scale: model.Scale) with scenarios {
+  set_time_limit(120s)
+  scenarios.run(main.main, autostart: false, () => {
+    round = model.with_sponsors(seed, model.decided_round(seed, 7, scale))
+    check_run(round, 0)
+    check_run(round, 10)
+  })
+}
+
+fn without_accounts(report: Str) -> List<Text> {
+  report.split_text("\n\n")
+    .filter(part => not part.starts_with("PAYMENTS") and not part.starts_with("UNSPENT BALANCES"))
+    .map(part => copy part)
+}
+
+test "sponsors only change who pays, and change nothing if none of their proposals is awarded" (
+  seed: u32,
+  scale: model.Scale,
+  is_hurried: Bool,
+) with scenarios {
+  set_time_limit(120s)
+  scenarios.run(main.main, autostart: false, () => {
+    effort = if is_hurried { 0 } else { 10 }
+    round = model.decided_round(seed, 9, scale)
+    plain = run(round, effort)
+    var sponsored = model.with_sponsors(seed, round)
+    result = run(sponsored, effort)
+    expect result.exit_code == plain.exit_code and result.stderr == plain.stderr
+    expect without_accounts(result.stdout) == without_accounts(plain.stdout)
+    if plain.exit_code != 0 { return }
+
+    for p, award in read_awards(round, plain.stdout) {
+      if award is not none { sponsored.proposals[p].sponsor = none }
+    }
+
+    expect run(sponsored, effort) == plain
   })
 }
