@@ -62,8 +62,9 @@ def plan(*options):
 
 
 def table(text):
-    """Returns the rows below the header."""
-    return [re.split(r" {2,}", line.strip()) for line in text.strip().splitlines()[1:]]
+    """Returns the rows between the header and any notes."""
+    lines = text.partition("\n  Note: ")[0].strip().splitlines()
+    return [re.split(r" {2,}", line.strip()) for line in lines[1:]]
 
 
 def total_score(portfolio):
@@ -77,12 +78,23 @@ def check_minimums(portfolio):
     assert all(received[region] >= cents for region, cents in minimums.items())
 
 
-def check_payable(portfolio):
-    """Pays for the portfolio by augmenting paths, and fails if some cost is left with no path."""
-    owed, left, paid = Counter(), {name: fund[0] for name, fund in funds.items()}, Counter()
+def pooled(portfolio):
+    """Returns what's owed for each purpose and year."""
+    owed = Counter()
     for name, version in portfolio.items():
         for year, cost in versions[name, version][1].items():
             owed[proposals[name][1], year] += cost
+
+    return owed
+
+
+def check_payable(portfolio):
+    assert is_payable(pooled(portfolio), {name: fund[0] for name, fund in funds.items()}), portfolio
+
+
+def is_payable(owed, held):
+    """Pays by augmenting paths, until nothing is owed or some cost is left with no path."""
+    left, paid = Counter(held), Counter()
 
     def pay(slot, cents, seen):
         seen.add(slot)
@@ -106,8 +118,11 @@ def check_payable(portfolio):
     for slot, cents in owed.items():
         while cents:
             found = pay(slot, cents, set())
-            assert found, f"{slot} is {cents} cents short"
+            if not found:
+                return False
             cents -= found
+
+    return True
 
 
 def check_accounts(sections, awards):
