@@ -139,6 +139,7 @@ fn Flow.new(funds: [Fund], installments: [Installment]) -> Flow {
 // Finds a shortest path by which more of this fund's money can be used.
 fn Flow.path_from(self, start: Int) -> List<Step>? {
   var freed_by = List<Step?>.filled(@left.size, none), queue: List<Int> = [start], next = 0
+  var is_visited = List.filled(@unpaid.size, false)
   while queue.get(next) is some(fund) {
     next += 1
     if @payable[fund].first_where(i => @unpaid[i] > 0) is some(installment) {
@@ -148,6 +149,8 @@ fn Flow.path_from(self, start: Int) -> List<Step>? {
     }
 
     for installment in @payable[fund] {
+      if is_visited[installment] { continue }
+      is_visited[installment] = true
       for other in @payers[installment] {
         if @paid[installment][other] > 0 and other != start and freed_by[other] is none {
           freed_by[other] = Step { fund, installment }
