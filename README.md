@@ -35,12 +35,24 @@ The inputs are CSV files in UTF-8, such as those in [example/](example).
 
 | File | A row is | Columns |
 |-|-|-|
-| Proposals | one version of a proposal | `proposal`, `version` (optional, "full" if blank), `region`, `purpose`, `score`, and a column of costs for each year, such as `2027` |
+| Proposals | one version of a proposal | `proposal`, `version` (optional, "full" if blank), `region`, `purpose`, `score`, `sponsor` (optional), and a column of costs for each year, such as `2027` |
 | Funds | one pot of money | `fund`, `amount`, `purposes` (`any`, or a list such as `water; clinic`), `first_year` (optional), `last_year` (the last year that it may pay for, or blank if it never expires) |
 | `--minimums` | one region | `region`, `minimum` (the least that it's awarded over all years) |
 | `--decisions` | one proposal | `proposal`, `decision` (`fund` or `decline`), `version` (optional, for `fund` only, and if it's blank, whichever makes the best portfolio) |
 
 Any file may also have a `notes` column, which is ignored.
+
+A proposal's `sponsor` is the fund whose donor was told that it would pay for it, or blank for none.
+It has to be in the funds file, and the same in all the proposal's versions. It doesn't raise a score
+or promise an award. But if the proposal is awarded, its sponsor pays before any other fund does,
+earliest year first, and sponsored awards take their turns in the order of the proposals file. What's
+still owed is then paid from what's left in all the funds, with the money that expires soonest first.
+
+A sponsor still pays only for its own purposes and years, and it holds back any money that the rest
+of the awards' installments can't be paid without. Whenever it pays less than the whole award, a line
+under PAYMENTS says what to tell the donor:
+
+    Note: Clean Water Trust sponsors Hill Springs, and pays 90,000.00 of its 120,000.00.
 
 The exit code is 0 for a report, 1 if the minimums or the decisions can't be kept (it names those at
 fault), 2 for a mistake in the input or a report that couldn't be written in full, and 3 if the
@@ -58,6 +70,8 @@ decision. These are generated rounds, on four cores, at the default effort:
 | 3,000 proposals, 30 overlapping funds | 42 seconds for one round. Another hadn't finished after 8 minutes | The first was solved exactly |
 | 150 proposals, 20 one-year funds that don't overlap | 36 seconds | Within 0.5% of the best score, with many trades far from settled |
 | 200 proposals, 50 regions with minimums | 3 minutes | Within 10% of the best score |
+
+With 1,000 proposals and up to 300 funds, giving every proposal a sponsor added under 2 seconds.
 
 Wherever the search for a score stops early, the report says so, and how much better an answer might
 be. `--effort 100` allows each search ten times as much work as the default. `--effort 0` gives a
@@ -99,7 +113,8 @@ any effort, before anything is printed. An answer that failed a check would stop
 
 It's also **proved** that the lines under PAYMENTS add up to each award's cost in each year, that
 none is for a declined proposal, and that each fund's lines and its unspent balance add up to its
-amount.
+amount. A sponsored award has one note if its sponsor's lines come to less than all of its lines,
+and otherwise none. The note's figures are those two sums, and the notes are in the awards' order.
 
 The proofs start from the round as it was read, and stop at the figures that the report is given.
 They don't say that the program finishes, or that it never stops with a panic. These jobs are **only
@@ -111,7 +126,8 @@ tested**:
 | Breaking ties: "or as much for less money", and the trade or price with the fewest changes | Against every portfolio of random rounds, with up to 9 proposals for the cost and 6 for the changes |
 | The reason that's given when a single minimum can't be met | Examples only |
 | Refusing minimums that can't be met anyway without naming a decision, and listing what's named in file order | Examples, and random rounds against a model |
-| Which fund's money is spent first | Against a model, on random funds |
+| Which fund's money is spent first, and that each sponsor pays all that it can in its turn | Against a model, on random funds. A script checks that no sponsor could pay a cent more, in a round of 1,000 proposals |
+| That sponsors only change who pays, and change nothing if none of their proposals is awarded | Random rounds go through the real command with and without the column |
 | Reading amounts, and matching names | Every run of up to eight of `0`, `5`, `.` and `,` against the written rule, and names that are retyped at random in every column |
 | Reading the files, and turning the plan into text. That includes the wording, each table of changes, and how far short an unaffordable proposal is | Random rounds go through the real command, hurried and not. The report is read back and held against a model, and each trade and price is made as printed and has to be payable. Scripts do the like for 1,000 proposals, and for 400 with 40 decisions, where a hurried run's ceilings have to cover a finished run's scores |
 
@@ -125,4 +141,4 @@ tested**:
 | planner, trades, prices, conflict | The portfolio, its runners-up, each decision's price, and what can't be kept |
 | rules, audit | The rules, their checks and the proofs |
 | region, ledger, ceilings, proofs/ | The proved ceilings on the score, which the search is pruned by |
-| statement | The payments and balances, as they're printed |
+| statement | The payments, sponsors' notes and balances, as they're printed |
