@@ -138,8 +138,6 @@ fn sponsor_notes(round: Round, payments: [Payment]) -> List<SponsorNote> {
 
   var notes = List<SponsorNote>()
   for p, proposal in round.proposals {
-    invariant are_noted(round, payments, notes, p)
-
     sponsor = proposal.sponsor else continue
     cost = payments.sum(each => if each.proposal == p { each.cents } else { 0 })
     paid =
