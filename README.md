@@ -81,55 +81,64 @@ takes its place, and all the trades are worked out again. The same input and eff
 same report.
 
 ## What's proved, and what's only tested
-The search and the flow aren't proved. They propose answers, which are **checked on every run**, at
-any effort, before anything is printed. An answer that failed a check would stop the program. It's
-**proved** that whatever passes the checks keeps these rules:
+The code that chooses the awards and the payments isn't proved. Its answers are **checked on every
+run**, at any effort, before anything is printed, and one that failed a check would stop the program.
+It's **proved** that whatever passes the checks keeps the rules below.
+
+A portfolio is *valid* if it keeps these three, and the one that's printed does:
 - Each award is one version of its proposal, and each of its installments is paid to the cent.
-  Which rows belong to one proposal is decided as they're read, which is only tested.
-- A fund pays only in its years and for its purposes, and never more than it holds. The purpose is
-  the proposal's own: that its installments have the same one is checked as it's read.
+- A fund pays only in its years and for its purposes, and never more than it holds.
 - Every region gets its minimum.
-- The portfolio keeps every decision. The runners-up are the proposals that it rejects and that
-  weren't declined.
-- No version of a runner-up could be added to the awards, under any arrangement of payments.
-- Each trade that's offered includes its runner-up, keeps every decision, and can be funded within
-  the first three rules.
-- "No trade helps" is true: no portfolio with that proposal keeps the decisions and the first three
-  rules. It blames money exactly when no version can be paid for even alone. It blames the decisions
-  only if there would be a trade without them, and the minimums only if there wouldn't. If there are
-  no minimums and no decisions to fund, every runner-up that could be paid for alone has a trade.
-- No portfolio that keeps the decisions and those rules scores more than one that's called the best,
-  or than the figure after "may score up to". The same goes for each trade, among the portfolios
-  that have its runner-up. These ceilings are worked out in whole numbers, and floating point only
-  guides the search.
-- The changes under a decision raise the score, break that decision and no other, and can be funded
-  within the first three rules. No portfolio that keeps those rules and the other decisions scores
-  more than the entry allows.
-- The score with no decisions is that of a portfolio that keeps the first three rules, and none that
-  does scores more than that line allows.
-- A round with no minimums and no decisions to fund is never refused, whatever the effort.
+
+The portfolio:
+- It keeps every decision.
+- No valid portfolio that keeps the decisions scores more, unless the report says that the search
+  stopped early. Then none scores more than the figure after "may score up to".
+- The score "with no decisions" is that of a valid portfolio. None scores more, or if the search
+  stopped early, more than the report says that one may.
+
+The payments:
+- The lines under PAYMENTS add up to each award's cost in each year, and none is for a proposal that
+  wasn't awarded. Each fund's lines and its unspent balance add up to its amount.
+- A sponsored award has one note if its sponsor pays less than all of it, and otherwise none. The
+  note's figures agree with those lines, and the notes are in the awards' order.
+
+The runners-up:
+- They are the proposals that were neither awarded nor declined. No version of one could be added to
+  the awards, however the payments were rearranged.
+- Each trade leads to a valid portfolio that has its runner-up and keeps the decisions. No other such
+  portfolio scores more, or if the search stopped early, more than the report says that one may.
+- "No trade helps" is true: no valid portfolio has that proposal and keeps the decisions. It blames
+  money exactly when no version can be paid for even alone. It blames the decisions only if there
+  would be a trade without them, and the minimums only if there wouldn't.
+- If there are no minimums and no `fund` decisions, every runner-up that could be paid for alone has
+  a trade.
+
+The decisions and refusals:
+- The changes under a decision raise the score, and lead to a valid portfolio that breaks that
+  decision and no other. Lifting that decision can't gain more than the report says that it does, or
+  if the search stopped early, that it may.
 - The decisions and minimums that a refusal names can't be kept together. Dropping any one of them
   would let the other named ones be kept, unless the refusal says that the search stopped early.
+- A round with no minimums and no `fund` decisions is never refused for want of a portfolio, whatever
+  the effort.
 
-It's also **proved** that the lines under PAYMENTS add up to each award's cost in each year, that
-none is for a declined proposal, and that each fund's lines and its unspent balance add up to its
-amount. A sponsored award has one note if its sponsor's lines come to less than all of its lines,
-and otherwise none. The note's figures are those two sums, and the notes are in the awards' order.
-
-The proofs start from the round as it was read, and stop at the figures that the report is given.
-They don't say that the program finishes, or that it never stops with a panic. These jobs are **only
+All of these proofs begin after the files are read, and end before the figures are written as text.
+So they take it on trust which names are the same: two rows whose names don't match count as two
+proposals, and both may be funded. [REVIEWS.md](REVIEWS.md) has cases of that. Nor do the proofs say
+that the program finishes, or that it never stops with an internal error. These jobs are **only
 tested**:
 
 | Job | How it's tested |
 |-|-|
-| Finding a plan when there is one, and finishing the search, so that a ceiling is no higher than it needs to be | Against every portfolio of random rounds with up to 9 proposals, or 7 with decisions, and against a table for 40 proposals with three funds and a minimum |
+| Finding a plan when there is one, and finishing the search, so that "may score up to" is no higher than it needs to be | Against every portfolio of random rounds with up to 9 proposals, or 7 with decisions, and against a table for 40 proposals with three funds and a minimum |
 | Breaking ties: "or as much for less money", and the trade or price with the fewest changes | Against every portfolio of random rounds, with up to 9 proposals for the cost and 6 for the changes |
 | The reason that's given when a single minimum can't be met | Examples only |
 | Refusing minimums that can't be met anyway without naming a decision, and listing what's named in file order | Examples, and random rounds against a model |
-| Which fund's money is spent first, and that each sponsor pays all that it can in its turn | Against a model, on random funds. A script checks that no sponsor could pay a cent more, in a round of 1,000 proposals |
+| That a sponsor pays first, and all that it can in its turn, and which fund's money is spent next | Against a model, on random funds. A script checks that no sponsor could pay a cent more, in a round of 1,000 proposals |
 | That sponsors only change who pays, and change nothing if none of their proposals is awarded | Random rounds go through the real command with and without the column |
 | Reading amounts, and matching names | Every run of up to eight of `0`, `5`, `.` and `,` against the written rule, and names that are retyped at random in every column |
-| Reading the files, and turning the plan into text. That includes the wording, each table of changes, and how far short an unaffordable proposal is | Random rounds go through the real command, hurried and not. The report is read back and held against a model, and each trade and price is made as printed and has to be payable. Scripts do the like for 1,000 proposals, and for 400 with 40 decisions, where a hurried run's ceilings have to cover a finished run's scores |
+| Reading the files, and turning the plan into text. That includes the wording, each table of changes, and how far short an unaffordable proposal is | Random rounds go through the real command, at low and normal effort. The report is read back and held against a model, and each trade and price is made as printed and has to be payable. Scripts do the like for 1,000 proposals, and for 400 with 40 decisions, where what a low-effort run says may be scored has to cover what a finished run scores |
 
 ## The code
 | In src/ | |
