@@ -1,6 +1,10 @@
 // Rounds with one fund and many regions, where any one award meets its region's minimum.
+import random
 import server/scenarios { CommandResult, run_command, write_file }
 import ./main
+import ./model
+import ./planner { NoPlan }
+import ./round { Fund, Minimum, Proposal, Round }
 
 // Runs the real main with a minimum of 10,000 for each of 25 regions.
 fn run(proposal_rows: [Text], dollars: Int) -> CommandResult {
@@ -56,4 +60,50 @@ test "too little for each region's cheapest proposal is refused" with scenarios 
       stderr: "grants: the funds can't meet these minimums together: {named}\n",
     }
   })
+}
+
+// A tenth of what the default effort allows.
+const modest_work = 500_000_000
+
+// Deals the proposals out among the regions. Each minimum is no more than its region's cheapest
+// version, and the fund is often near the sum of those.
+fn with_small_minimums(edit rng: random.Rng, take proposals: List<Proposal>) -> Round {
+  count = rng.between(1, 40)
+  var cheapest = Map<Text, Int>()
+  for p, edit proposal in proposals {
+    proposal.region = "R{p % count}"
+    for version in proposal.versions {
+      edit least = cheapest.get_or_insert(proposal.region, version.cost())
+      least = min(least, version.cost())
+    }
+  }
+
+  minimums = cheapest.map((region, cents) => Minimum { region, cents: rng.between(1, cents) })
+  needed = cheapest.values().sum()
+  spare = [-1, 0, rng.below(needed / 4 + 1), rng.below(4 * needed)][rng.below(4)]
+  Round { proposals, funds: [Fund { name: "General", cents: needed + spare }], minimums }
+}
+
+// Whatever is settled is proved to be right, so this only asks that no search stops early.
+fn check_settled(round: Round) {
+  plan = planner.plan(round, modest_work) catch reason {
+    expect reason is :unmet(named) and named.is_narrowest
+    return
+  }
+
+  expect plan.headroom(round) == 0 and plan.is_tie_settled
+  for p, trade in plan.trades {
+    match trade else continue {
+      :possible(_) => expect plan.trade_headroom(round, p) == 0
+      :unaffordable | :breaks_minimums | :breaks_decisions => {}
+      :breaks_either | :out_of_effort => panic("P{p} has no trade, and no reason")
+    }
+  }
+}
+
+test "a round of 75 proposals is settled, however many regions have a minimum" (seed: u32) {
+  set_time_limit(120s)
+  var rng = random.new(seed)
+  proposals = model.random_proposals(edit rng, 75, 70_000_00, 100)
+  check_settled(with_small_minimums(edit rng, proposals))
 }
