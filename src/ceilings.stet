@@ -5,7 +5,7 @@ part proofs/ceilings
 import ./audit { is_funded, owed, owed_to }
 import ./ledger { Ledger }
 import ./payments { Payments }
-import ./program { Choice, ChoiceId, Limit, Source }
+import ./program { Choice, ChoiceId, Limit, Selection, Source }
 import ./region { total }
 import ./round { Portfolio, Round, Scope, score_of, scored }
 import ./rules
@@ -264,7 +264,8 @@ fn confirm_fair(round: Round, choices: [Choice], limit: Limit) {
   claim is_fair(round, choices, limit.weights, limit.most)
 
   (measure, most) = bound_behind(round, limit.source)
-  amounts = measure_all(round, choices, measure)
+  measured = measure_all(round, choices, measure)
+  amounts = capped(measured, most)
 
   // The limit may count in a larger unit, as long as it rounds everything down.
   unit = i128(limit.unit)
@@ -285,9 +286,26 @@ fn confirm_fair(round: Round, choices: [Choice], limit: Limit) {
   } by {
     selection = selection_for(choices, portfolio, portfolio.size)
     is_selected(round, choices, portfolio, paid, portfolio.size)
-    total_is_measured(round, choices, measure, amounts, selection, portfolio)
+    total_is_measured(round, choices, measure, measured, selection, portfolio)
     total_scales(limit.weights, unit, amounts, selection)
   }
+}
+
+// An award that meets a minimum by itself needn't count for more than the minimum.
+fn capped(amounts: [Int], most: Int) -> List<Int> {
+  claim every selection: Selection {
+    if total(amounts, selection) <= most { total(result, selection) <= most }
+  }
+
+  if most > 0 or amounts.any(amount => amount > 0) { return amounts }
+  counted = amounts.map(amount => max(amount, most))
+  prove every selection: Selection {
+    total(counted, selection) <= max(total(amounts, selection), most)
+  } by {
+    total_is_capped(amounts, most, counted, selection)
+  }
+
+  counted
 }
 
 // The rule that a limit comes from, as a measure and the most that it can add up to.

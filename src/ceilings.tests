@@ -58,6 +58,12 @@ test "a limit that the round doesn't impose is stopped" {
   expect ceiling_from(ledger_of([limit])) is none
 }
 
+test "an award may count for just the minimum that it meets, and no less" {
+  sim.allow_panics(1)
+  expect ceiling_from(ledger_of([Limit.new([0, -5, 0, 0], -5, :minimum(0))])) == 100
+  expect ceiling_from(ledger_of([Limit.new([0, -4, 0, 0], -5, :minimum(0))])) is none
+}
+
 test "a search of too few choices, or for the wrong goal, is stopped" {
   sim.allow_panics(5)
   expect ceiling_from(ledger_of([], [0, 1, 2])) is none

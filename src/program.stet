@@ -105,8 +105,12 @@ pub fn Program.new(round: Round) -> Program {
 
   limits = List.filled_by(round.minimums.size, at => {
     minimum = round.minimums[at]
+
+    // An award counts for no more than the minimum. The same selections keep the limit either way,
+    // but the relaxation would otherwise meet it with a sliver of one large award.
     weights = choices.map(choice => {
-      if round.proposals[choice.proposal].region == minimum.region { -choice.cost } else { 0 }
+      is_in_region = round.proposals[choice.proposal].region == minimum.region
+      if is_in_region { -min(choice.cost, minimum.cents) } else { 0 }
     })
 
     Limit.new(weights, -minimum.cents, :minimum(at))
