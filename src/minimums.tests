@@ -52,6 +52,15 @@ test "money for just each region's cheapest proposal leaves no trade" with scena
   })
 }
 
+test "regions whose proposals are all alike get their best portfolio, and every trade"
+    with scenarios {
+  scenarios.run(main.main, autostart: false, () => {
+    printed = run(small_and_large_in_each_region(), 890_000).stdout
+    expect printed.contains("This portfolio scores 1760. None scores more, or as much")
+    expect printed.count("including it") == 18 and not printed.contains("stopped")
+  })
+}
+
 test "too little for each region's cheapest proposal is refused" with scenarios {
   scenarios.run(main.main, autostart: false, () => {
     named = List.filled_by(25, r => "R{r} (10,000.00)").join(", ")
