@@ -4,7 +4,7 @@ import server/scenarios { CommandResult, run_command, write_file }
 import ./main
 import ./model
 import ./planner { NoPlan }
-import ./round { Fund, Minimum, Proposal, Round }
+import ./round { Fund, Installment, Minimum, Proposal, Round, Version }
 
 // Runs the real main with a minimum of 10,000 for each of 25 regions.
 fn run(proposal_rows: [Text], dollars: Int) -> CommandResult {
@@ -114,5 +114,31 @@ test "a round of 75 proposals is settled, however many regions have a minimum" (
   set_time_limit(120s)
   var rng = random.new(seed)
   proposals = model.random_proposals(edit rng, 75, 70_000_00, 100)
+  check_settled(with_small_minimums(edit rng, proposals))
+}
+
+// Ways for proposals to be so alike that a great many portfolios come close to the best.
+type Likeness = few_kinds | nearly_one_cost | score_follows_cost
+
+test "a round of 75 proposals is settled, however alike they are" (seed: u32, likeness: Likeness) {
+  set_time_limit(120s)
+  var rng = random.new(seed)
+  kinds =
+    List.filled_by(rng.between(2, 4), _ => (rng.between(40, 99), rng.between(20, 200) * 1000_00))
+  proposals = List.filled_by(75, p => {
+    (score, cents) = match likeness {
+      :few_kinds => kinds[rng.below(kinds.size)]
+      :nearly_one_cost => (rng.between(40, 99), rng.between(95_000_00, 105_000_00))
+      :score_follows_cost => {
+        thousands = rng.between(5, 40)
+        (thousands + 10, thousands * 1000_00)
+      }
+    }
+
+    installments: List<Installment> = [Installment { purpose: "water", year: 2027, cents }]
+    versions: List<Version> = [Version { name: "full", score, installments }]
+    Proposal { name: "P{p}", region: "", purpose: "water", versions }
+  })
+
   check_settled(with_small_minimums(edit rng, proposals))
 }
