@@ -1,5 +1,6 @@
 // Accounts for every selection during a search, so that its ceiling holds however the search
 // behaves. A region can be split, tightened or closed, but there's no way to forget one.
+import ./frontier { Peak }
 import ./program { ChoiceId, Limit, Selection }
 import ./region { Prices, Problem, Region, Tightened, is_selection, keeps, total }
 
@@ -94,6 +95,16 @@ pub fn Ledger.tighten(
   edit region = @regions[at] else panic("the region is open")
   region.follow(@problem, keys)
   region.tighten(@problem, prices, wanted)
+}
+
+// Closes a region with the ceiling from `frontier.peak`, or leaves it open if that returns none.
+pub fn Ledger.close_by_frontier(edit self, at: Int, penalties: [Int], max_entries: Int) -> Peak? {
+  region = @regions[at] else panic("the region is open")
+  peak = try frontier.peak(@problem, region.keys, region.others, penalties, max_entries)
+  @closed_ceiling = max(@closed_ceiling, peak.ceiling)
+  @regions[at] = none
+  @vacant.push(at)
+  peak
 }
 
 // Moves these choices of one proposal to a new region, and returns it.

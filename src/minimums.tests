@@ -57,7 +57,10 @@ test "regions whose proposals are all alike get their best portfolio, and every 
   scenarios.run(main.main, autostart: false, () => {
     printed = run(small_and_large_in_each_region(), 890_000).stdout
     expect printed.contains("This portfolio scores 1760. None scores more, or as much")
-    expect printed.count("including it") == 18 and not printed.contains("stopped")
+    expect printed.count("including it gives the same score.\n") == 18
+
+    // Each runner-up takes the place of just one that's like it.
+    expect printed.count("  add  ") == 18 and printed.count("  drop  ") == 18
   })
 }
 

@@ -112,7 +112,7 @@ fn most_valuable(problem: Problem, count: Size, allowed: [ChoiceId]) -> Selectio
   best.map(place => place else panic("every proposal has a choice"))
 }
 
-fn add_up(weights: [Int], selection: Selection) -> Int {
+pub fn add_up(weights: [Int], selection: Selection) -> Int {
   claim result == total(weights, selection)
 
   selection.sum(choice => weights[choice])

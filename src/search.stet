@@ -1,5 +1,6 @@
 // Branch and bound: finds the selection of greatest value that keeps the limits and can be paid
-// for.
+// for. A search that drags on is handed to a frontier, if the limits are simple enough.
+import ./frontier { Peak }
 import ./ledger { Ledger, first_region }
 import ./program { ChoiceId, Goal, Limit, Program, Selection }
 import ./relaxation { Branch }
@@ -26,6 +27,14 @@ type Search {
 // more memory.
 const max_waiting_choices = 20_000_000
 
+// A search uses one share of its work for each proposal, before it tries a frontier.
+const shares_of_work = 2000
+
+// A frontier's entry takes about as long as this much of a search's work, and the cap on their
+// number is for memory.
+const work_per_entry = 25
+const max_frontier_entries = 20_000_000
+
 // Solves a branch that holds every selection, and adds the fund limits that its shares break.
 pub fn prepare(edit program: Program, edit root: Branch) {
   loop {
@@ -49,16 +58,15 @@ pub fn maximize(
   max_work: Int,
 ) -> Answer {
   var search = Search.start(edit program, root, known, max_work)
-  while search.dive_again(edit program) {}
-
-  search.ledger.close_all()
-  ceiling = search.ledger.ceiling()
-  is_empty = search.best is none and ceiling < search.wanted
-  Answer {
-    best: search.best,
-    ceiling: if is_empty { none } else { ceiling },
-    ledger: search.ledger,
+  if search.drags_on(edit program) and frontier.budget_in(program.limits) is not none {
+    var ledger = narrow(program, edit root, search.wanted)
+    no_penalties = List.filled(program.choices.size, 0)
+    if try_frontier(program, edit ledger, no_penalties, max_work) is some(peak) {
+      return Answer.new(program.best_of([search.best, peak.best]), search.wanted, ledger)
+    }
   }
+
+  search.finish(edit program)
 }
 
 // Returns the first valid selection that turns up in a search for a low total penalty.
@@ -95,15 +103,45 @@ pub fn break_tie(
   max_work: Int,
 ) -> (Selection, Bool) {
   value = program.value(best)
-  _ = root.solve(program, value)
-  var ledger = root.open_ledger(program)
-  _ = root.tighten(program, edit ledger, first_region, value)
+  var ledger = narrow(program, edit root, value)
 
   program.limits.push(Limit.new(program.goal.values.map(each => -each), -value))
   program.goal = Goal.new(penalties.map(penalty => -penalty))
-  answer = maximize(edit program, Branch.new(program, root.allowed()), best, max_work)
+  var search = Search.start(edit program, Branch.new(program, root.allowed()), best, max_work)
+  if search.drags_on(edit program)
+      and try_frontier(program, edit ledger, penalties, max_work)?.best is some(winner) {
+    return (winner, true)
+  }
+
+  answer = search.finish(edit program)
   winner = answer.best else panic("the search began with a selection")
   (winner, answer.ceiling == program.value(winner))
+}
+
+// Rules out the choices that can't be part of a selection that's worth `wanted`. Returns a ledger
+// whose first region holds the rest.
+fn narrow(program: Program, edit root: Branch, wanted: Int) -> Ledger {
+  _ = root.solve(program, wanted)
+  var ledger = root.open_ledger(program)
+  _ = root.tighten(program, edit ledger, first_region, wanted)
+  ledger
+}
+
+// Returns none if the frontier can't settle the ledger's first region.
+fn try_frontier(program: Program, edit ledger: Ledger, penalties: [Int], max_work: Int) -> Peak? {
+  max_entries = min(max_work / work_per_entry, max_frontier_entries)
+  peak = try ledger.close_by_frontier(first_region, penalties, max_entries)
+
+  // With several funds, the ledger may not have all their limits yet.
+  is_payable = peak.best is not some(best) or program.broken_limit(program.demand(best)) is none
+  if is_payable { peak } else { none }
+}
+
+fn Answer.new(take best: Selection?, wanted: Int, take ledger: Ledger) -> Answer {
+  ledger.close_all()
+  ceiling = ledger.ceiling()
+  is_empty = best is none and ceiling < wanted
+  Answer { best, ceiling: if is_empty { none } else { ceiling }, ledger }
 }
 
 fn is_more_promising(a: Waiting, b: Waiting) -> Bool { a.promise > b.promise }
@@ -132,6 +170,23 @@ fn Search.start(
 
   search.dive(edit program, Waiting { branch: root, region: first_region, promise: F64.infinity() })
   search
+}
+
+// Searches with a part of the work that's left, and returns true if that isn't enough. Most
+// searches end sooner than a frontier would, and the more proposals there are, the longer a
+// frontier takes.
+fn Search.drags_on(edit self, edit program: Program) -> Bool {
+  mark = @work_left - @work_left / shares_of_work * min(program.proposal_count, shares_of_work)
+  while @dive_again(edit program) {
+    if @work_left < mark { return true }
+  }
+
+  false
+}
+
+fn Search.finish(take self, edit program: Program) -> Answer {
+  while @dive_again(edit program) {}
+  Answer.new(@best, @wanted, @ledger)
 }
 
 // Returns false if there's no branch left to try, or no work left to try it with.

@@ -20,7 +20,7 @@ spec fn extra_price(limits: [Limit], prices: [Price], choice: ChoiceId, key: Cho
   extra_price(limits, prices[..prices.size - 1], choice, key) + last.price * used
 }
 
-spec fn extra(weights: [Int], choice: ChoiceId, key: ChoiceId) -> Int {
+pub spec fn extra(weights: [Int], choice: ChoiceId, key: ChoiceId) -> Int {
   (weights.get(choice) else 0) - (weights.get(key) else 0)
 }
 
