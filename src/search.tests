@@ -1,5 +1,6 @@
+import random
 import ./model
-import ./round { Fund, Round }
+import ./round { Fund, Minimum, Round }
 
 const plenty = 1_000_000_000
 
@@ -53,4 +54,16 @@ test "a larger round agrees with a table, even if memory forces the search depth
   if is_depth_first { search.max_waiting = 0 }
   while search.dive_again(edit program) {}
   expect search.best.map(best => round.score(program.portfolio(best))) == best_by_table(round, 700)
+}
+
+test "with money to spare, a first selection takes little work, whatever the minimums" (seed: u32) {
+  var rng = random.new(seed), proposals = model.random_proposals(edit rng, 72, 70_000_00, 100)
+  for p, edit proposal in proposals { proposal.region = "R{p % 6}" }
+  program = Program.new(Round {
+    proposals,
+    funds: [Fund { name: "General", cents: 5_000_000_00 }],
+    minimums: List.filled_by(6, r => Minimum { region: "R{r}", cents: rng.between(1, 200_000_00) }),
+  })
+
+  expect frugal_selection(program, program.all_choices(), 1_000_000) is not none
 }
