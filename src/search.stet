@@ -204,7 +204,7 @@ fn Search.dive_again(edit self, edit program: Program) -> Bool {
 
 // Follows the likelier side of each split to its end, and leaves the other sides waiting.
 fn Search.dive(edit self, edit program: Program, take start: Waiting) {
-  var branch = take start.branch, promise = start.promise
+  var branch = take start.branch, promise = start.promise, latest: Waiting? = none
   loop {
     @work_left -= branch.solve(program, @wanted) + program.proposal_count
     if branch.value >= @wanted and branch.keys_keep_limits() {
@@ -223,12 +223,22 @@ fn Search.dive(edit self, edit program: Program, take start: Waiting) {
 
     (rest, moved) = branch.split(program) else break
     other = Waiting { branch: rest, region: @ledger.split(start.region, moved), promise }
-    if @waiting.size < @max_waiting {
-      @waiting.push(other, is_more_promising)
-    } else {
-      @stack.push(other)
-    }
+    if replace(edit latest, other) is some(earlier) { @postpone(earlier) }
+  }
+
+  // A dive can turn down a small share of one award after another, until a minimum is out of reach.
+  // Its last split is then the one to undo, however unpromising the other side looks.
+  if take latest is some(last) {
+    if @best is none { @stack.push(last) } else { @postpone(last) }
   }
 
   @ledger.close(start.region)
+}
+
+fn Search.postpone(edit self, take other: Waiting) {
+  if @waiting.size < @max_waiting {
+    @waiting.push(other, is_more_promising)
+  } else {
+    @stack.push(other)
+  }
 }
