@@ -1,4 +1,5 @@
 import random
+import ./typist { disguised }
 
 const proposal_header = "proposal,version,region,purpose,score,2028,2027\n"
 const fund_header = "fund,amount,purposes,first_year,last_year\n"
@@ -92,26 +93,9 @@ test "a point between thousands isn't taken for a decimal point" {
   expect fund_mistake("A,250.000,any,,").starts_with(`"250.000" under amount should be`)
 }
 
-// Retypes a name in another case, with other spaces, and with marks that take no room.
-fn disguised(name: Str, edit rng: random.Rng) -> Text {
-  spaces = [" ", "  ", "\t", "\u{a0}", "\u{202f}", " \u{3000}"]
-  marks = ["\u{ad}", "\u{200b}", "\u{200e}", "\u{2060}", "\u{feff}"]
-  var text = ""
-  for letter in (if rng.chance(0.5) { unicode.nfd(name) } else { copy name }).chars {
-    if rng.chance(0.1) { text += marks[rng.below(marks.size)] }
-    if letter == ' ' {
-      text += spaces[rng.below(spaces.size)]
-    } else {
-      text.push_char(if rng.chance(0.5) { unicode.upper_char(letter) } else { letter })
-    }
-  }
-
-  text
-}
-
 test "a name is the same in every column of every sheet, however it's retyped" (seed: u32) {
   var rng = random.new(seed), spellings = Spellings {}
-  name = "são joão 2"
+  name = "são joão d'el-rei 2"
   other = List.filled_by(6, _ => disguised(name, edit rng))
 
   rows = "{name},big,{name},{name},1,1,1\n{other[0]},small,{other[1]},{other[2]},1,1,1\n"
@@ -134,7 +118,10 @@ test "a name is the same in every column of every sheet, however it's retyped" (
 
 test "names that can be told apart stay apart" {
   var spellings = Spellings {}
-  names = ["são joão 2", "sao joao 2", "sãojoão 2", "são-joão 2", "são joão ²", "são joão"]
+  names = each<List<Text>>(
+    ["são joão 2", "sao joao 2", "sãojoão 2", "são-joão 2", "são joão ²", "são joão"],
+    ["Marys", "Mary's", "Mary”s", "Mary`s", "Mary´s", "Mary‚s", "Mary-s", "Mary−s", "Mary‖s"],
+  )
   rows = names.map(name => "{name},,N,w,1,1,1\n").join("")
   expect read_proposals(proposal_header + rows, edit spellings).proposals.size == names.size
 }

@@ -1,7 +1,12 @@
 // These tests run the real main on names that are typed in more than one way.
+import csv
+import random
 import server/scenarios { CommandResult, run_command, write_file }
 import ./main
+import ./model
 import ./printout { lines_under, rows }
+import ./round { Round }
+import ./typist { disguised, unspelled }
 
 fn with_main(scene: fn()) { scenarios.run(main.main, autostart: false, scene) }
 
@@ -39,5 +44,53 @@ test "the kind of apostrophe, quotation mark or hyphen doesn't make another name
     ]
     expect table_in(result, "REGIONS")[0] == "North-East | 50,000.00 | 90,000.00"
     expect result.stdout.contains("decline The “Hope” Well: lifting it raises the score by 60.")
+  })
+}
+
+// The model's names are plain, so each gets an ending with more to retype.
+fn lengthened(column: Str, cell: Str) -> Text {
+  is_name =
+    column is "proposal" | "version" | "region" | "purpose" | "sponsor" | "fund" | "purposes"
+  if not is_name or cell is "" | "any" { return cell }
+  cell.split(';').map(name => "{name} d'el-rei \"são joão\"").join(";")
+}
+
+// Writes the round's four sheets and plans it. Every cell but a number goes through `retype`.
+fn run_retyped(round: Round, retype: fn(Str) -> Text) -> CommandResult {
+  sheets = [
+    ("p.csv", printout.proposal_sheet(round)),
+    ("f.csv", printout.fund_sheet(round)),
+    ("m.csv", printout.minimum_sheet(round)),
+    ("d.csv", printout.decision_sheet(round)),
+  ]
+
+  for (file, sheet) in sheets {
+    table = csv.rows(sheet, ',')
+    var text = ""
+    for number, row in table {
+      cells = List.filled_by(row.size, at => {
+        cell = if number == 0 { copy row[at] } else { lengthened(table[0][at], row[at]) }
+        if cell == "" or cell.to_float() is not none { cell } else { retype(cell) }
+      })
+
+      csv.add_exact_row(edit text, cells, ',')
+    }
+
+    write_file(file, text)
+  }
+
+  run_command("p.csv f.csv --minimums m.csv --decisions d.csv")
+}
+
+test "retyping the names in all four files changes nothing but their spelling" (seed: u32)
+    with scenarios {
+  set_time_limit(120s)
+  with_main(() => {
+    var rng = random.new(seed)
+    round = model.with_sponsors(seed, model.decided_round(seed, 6, :many_ties))
+    plain = run_retyped(round, cell => copy cell)
+    retyped = run_retyped(round, cell => disguised(cell, edit rng))
+    expect plain.exit_code is 0 | 1 and retyped.exit_code == plain.exit_code
+    expect unspelled(retyped.stdout) == unspelled(plain.stdout)
   })
 }
