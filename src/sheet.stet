@@ -65,11 +65,26 @@ fn parse(text: Str) -> List<(Int, List<Text>)> {
   records
 }
 
-// Names have the same key if they differ only in case, in the spaces between their words, or in
-// characters that can't be seen. Text that's pasted from a form or a letter often has those.
+// Names have the same key if they differ only in case, in the spaces between their words, in
+// characters that can't be seen, or in ones that look alike. Text that's pasted from a form or a
+// letter often has those.
 pub fn name_key(name: Str) -> Text {
   visible = unicode.split_where(name, char => unicode.is_default_ignorable(char)).join("")
-  unicode.name_key(unicode.words(visible).join(" "))
+  var key = ""
+  for char in unicode.name_key(unicode.words(visible).join(" ")).chars {
+    key.push_char(plain_form(char))
+  }
+
+  key
+}
+
+fn plain_form(char: Char) -> Char {
+  match char {
+    '‘' | '’' => '\''
+    '“' | '”' => '"'
+    '\u{2010}'..='\u{2015}' => '-'
+    else => char
+  }
 }
 
 pub fn Row.mistake(self, message: Str) -> Mistake { Mistake { row: @number, message } }
