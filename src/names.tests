@@ -47,6 +47,14 @@ test "the kind of apostrophe, quotation mark or hyphen doesn't make another name
   })
 }
 
+test "a version's capitals don't decide which one is said to come nearest" with scenarios {
+  with_main(() => {
+    late = each("late", "Late")
+    proposals = "proposal,version,region,purpose,score,2027\nA,{late},N,w,1,15\nA,early,N,w,2,15"
+    expect run(proposals, "General,10,any,").stdout.contains(`its "early" version is 5.00 short`)
+  })
+}
+
 // The model's names are plain, so each gets an ending with more to retype.
 fn lengthened(column: Str, cell: Str) -> Text {
   is_name =
