@@ -90,12 +90,19 @@ fn run_retyped(round: Round, retype: fn(Str) -> Text) -> CommandResult {
   run_command("p.csv f.csv --minimums m.csv --decisions d.csv")
 }
 
-test "retyping the names in all four files changes nothing but their spelling" (seed: u32)
-    with scenarios {
+test "retyping the names in all four files changes nothing but their spelling" (
+  seed: u32,
+  is_poor: Bool,
+) with scenarios {
   set_time_limit(120s)
   with_main(() => {
     var rng = random.new(seed)
-    round = model.with_sponsors(seed, model.decided_round(seed, 6, :many_ties))
+    round = if is_poor {
+      model.random_round(seed, 6, 2, 3)
+    } else {
+      model.with_sponsors(seed, model.decided_round(seed, 6, :many_ties))
+    }
+
     plain = run_retyped(round, cell => copy cell)
     retyped = run_retyped(round, cell => disguised(cell, edit rng))
     expect plain.exit_code is 0 | 1 and retyped.exit_code == plain.exit_code
