@@ -5,7 +5,7 @@ import ./conflict { Conflict }
 import ./planner { Plan }
 import ./payments
 import ./round { Decision, Fund, Minimum, Proposal, Round }
-import ./sheet { money, points }
+import ./sheet { money, name_key, points }
 import ./statement { Balance, Statement }
 import ./trades { Alternative }
 
@@ -280,7 +280,8 @@ fn shortfall(round: Round, proposal: Proposal) -> Text {
     (shortage.cents, copy version.name)
   })
 
-  (cents, name) = gaps.min() else panic("a proposal has a version")
+  (cents, name) =
+    gaps.min_by(gap => (gap.0, name_key(gap.1))) else panic("a proposal has a version")
   "Even alone, its \"{name}\" version is {money(cents)} short of money that may pay for it."
 }
 
