@@ -47,6 +47,27 @@ test "the kind of apostrophe, quotation mark or hyphen doesn't make another name
   })
 }
 
+test "a Turkish name is the same in capitals" with scenarios {
+  with_main(() => {
+    proposals = """
+      proposal,version,region,purpose,score,2027,sponsor
+      Işık Clinic,full,North,clinic,80,100000,IŞIK TRUST
+      IŞIK CLINIC,small,North,clinic,50,60000,Işık Trust
+      İzmir Clinic,full,South,clinic,70,90000,
+      izmir clinic,small,South,clinic,45,50000,
+      """
+    funds = "General,250000,any,2027\nIşık Trust,100000,clinic,\n"
+    expect table_in(run(proposals, funds), "PAYMENTS") == [
+      "Işık Clinic | 2027 | Işık Trust | 100,000.00 | 100,000.00",
+      "İzmir Clinic | 2027 | General | 90,000.00 | 90,000.00",
+    ]
+    expect run(proposals, funds + "IŞIK TRUST,100000,clinic,") == CommandResult {
+      exit_code: 2,
+      stderr: "grants: f.csv, row 4: \"IŞIK TRUST\" is listed twice\n",
+    }
+  })
+}
+
 test "a version's capitals don't decide which one is said to come nearest" with scenarios {
   with_main(() => {
     late = each("late", "Late")
