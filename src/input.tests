@@ -121,6 +121,7 @@ test "names that can be told apart stay apart" {
   names = each<List<Text>>(
     ["são joão 2", "sao joao 2", "sãojoão 2", "são-joão 2", "são joão ²", "são joão"],
     ["Marys", "Mary's", "Mary”s", "Mary`s", "Mary´s", "Mary‚s", "Mary-s", "Mary−s", "Mary‖s"],
+    ["iz", "íz", "îz", "ïz", "ịz", "iż", "lz"],
   )
   rows = names.map(name => "{name},,N,w,1,1,1\n").join("")
   expect read_proposals(proposal_header + rows, edit spellings).proposals.size == names.size

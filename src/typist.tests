@@ -3,7 +3,7 @@ import random
 import unicode
 
 // Each of these holds the ways to type one character, with the plain one first.
-const alike = ["'‘’", "\"“”", "-\u{2010}\u{2011}\u{2012}\u{2013}\u{2014}\u{2015}"]
+const alike = ["iIİı", "'‘’", "\"“”", "-\u{2010}\u{2011}\u{2012}\u{2013}\u{2014}\u{2015}"]
 
 const spaces = [" ", "  ", "\t", "\u{a0}", "\u{202f}", " \u{3000}"]
 const marks = ["\u{ad}", "\u{200b}", "\u{200e}", "\u{2060}", "\u{feff}"]
