@@ -70,9 +70,14 @@ fn parse(text: Str) -> List<(Int, List<Text>)> {
 // letter often has those.
 pub fn name_key(name: Str) -> Text {
   visible = unicode.split_where(name, char => unicode.is_default_ignorable(char)).join("")
-  var key = ""
-  for char in unicode.name_key(unicode.words(visible).join(" ")).chars {
-    key.push_char(plain_form(char))
+  folded = unicode.nfd(unicode.name_key(unicode.words(visible).join(" ")))
+  var key = "", base = ' '
+  for char in folded.chars {
+    plain = plain_form(char)
+    if unicode.category(plain) is not :nonspacing_mark | :spacing_mark { base = plain }
+
+    // İ has been folded to an i and a dot above, and other marks may have come between them.
+    if base != 'i' or plain != '\u{307}' { key.push_char(plain) }
   }
 
   key
@@ -80,6 +85,7 @@ pub fn name_key(name: Str) -> Text {
 
 fn plain_form(char: Char) -> Char {
   match char {
+    'ı' => 'i'  // A file doesn't say whether it's Turkish, where the capital of this is I.
     '‘' | '’' => '\''
     '“' | '”' => '"'
     '\u{2010}'..='\u{2015}' => '-'
