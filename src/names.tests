@@ -68,6 +68,24 @@ test "a Turkish name is the same in capitals" with scenarios {
   })
 }
 
+test "a control character doesn't make another name" with scenarios {
+  with_main(() => {
+    control = each("\u{0}", "\u{2}", "\u{1f}", "\u{7f}", "\u{9d}")
+    proposals = """
+      proposal,version,region,purpose,score,2027
+      Hill Springs,full,North,water,80,300
+      Hill Spr{control}ings,small,North,water,50,60
+      """
+    expect table_in(run(proposals, "Water Trust,400,any,"), "AWARDS")
+      == ["Hill Springs | full | North | water | 80 | 300.00"]
+
+    twice = run(proposals, "Water Trust,200,any,\nWater Trust{control},200,any,")
+    expect twice.exit_code == 2
+      and twice.stdout == ""
+      and twice.stderr.ends_with("is listed twice\n")
+  })
+}
+
 test "a version's capitals don't decide which one is said to come nearest" with scenarios {
   with_main(() => {
     late = each("late", "Late")
