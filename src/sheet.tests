@@ -95,3 +95,11 @@ test "the four kinds of i match under any marks, and so do names that Unicode ma
     }
   }
 }
+
+test "whatever a terminal can't show counts as a space, or as nothing" {
+  strays = all_chars().filter(char => {
+    char.is_unsafe_to_print() and name_key("a{char}b") != if char.is_space() { "a b" } else { "ab" }
+  })
+
+  expect strays == []
+}

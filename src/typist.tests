@@ -6,7 +6,18 @@ import unicode
 const alike = ["iIİı", "'‘’", "\"“”", "-\u{2010}\u{2011}\u{2012}\u{2013}\u{2014}\u{2015}"]
 
 const spaces = [" ", "  ", "\t", "\u{a0}", "\u{202f}", " \u{3000}"]
-const marks = ["\u{ad}", "\u{200b}", "\u{200e}", "\u{2060}", "\u{feff}"]
+
+const marks = [
+  "\u{ad}",
+  "\u{200b}",
+  "\u{200e}",
+  "\u{2060}",
+  "\u{feff}",
+  "\u{0}",
+  "\u{1f}",
+  "\u{7f}",
+  "\u{9d}",
+]
 
 fn ways_to_type(char: Char) -> List<Char> {
   alike.map(each => each.char_list()).first_where(ways => ways.has(char)) else [char]
