@@ -69,7 +69,7 @@ fn parse(text: Str) -> List<(Int, List<Text>)> {
 // characters that can't be seen, or in ones that look alike. Text that's pasted from a form or a
 // letter often has those.
 pub fn name_key(name: Str) -> Text {
-  visible = unicode.split_where(name, char => unicode.is_default_ignorable(char)).join("")
+  visible = unicode.split_where(name, is_invisible).join("")
   folded = unicode.nfd(unicode.name_key(unicode.words(visible).join(" ")))
   var key = "", base = ' '
   for char in folded.chars {
@@ -81,6 +81,11 @@ pub fn name_key(name: Str) -> Text {
   }
 
   key
+}
+
+// Some control characters, such as a tab, are spaces.
+fn is_invisible(char: Char) -> Bool {
+  unicode.is_default_ignorable(char) or (unicode.category(char) is :control and not char.is_space())
 }
 
 fn plain_form(char: Char) -> Char {
