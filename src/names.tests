@@ -86,6 +86,24 @@ test "a control character doesn't make another name" with scenarios {
   })
 }
 
+test "a cell or a row that looks blank is blank" with scenarios {
+  with_main(() => {
+    proposals = """
+      proposal,version,region,purpose,score,2027,2028,sponsor
+      Hill Springs,\u{200b},North,water,80,100000,\u{200b},\u{200b}
+      \u{200b},,,,,,,
+      Hill Spr\u{1f}ings,small,North,water,50,60000,,
+      """
+    funds = "General,200000,any,\u{200b}"
+    result = run(proposals, funds)
+    expect table_in(result, "AWARDS") == ["Hill Springs | full | North | water | 80 | 100,000.00"]
+    expect table_in(result, "UNSPENT BALANCES")[0].starts_with("General | any | any | 200,000.00")
+
+    expect run("proposal,region,purpose,score,2027\n\u{200b},North,water,80,100000", funds)
+      == CommandResult { exit_code: 2, stderr: "grants: p.csv, row 2: the proposal is blank\n" }
+  })
+}
+
 test "a version's capitals don't decide which one is said to come nearest" with scenarios {
   with_main(() => {
     late = each("late", "Late")
