@@ -6,7 +6,7 @@ import ./main
 import ./model
 import ./printout { lines_under, rows }
 import ./round { Round }
-import ./typist { disguised, unspelled }
+import ./typist { blank_looking, disguised, unspelled }
 
 fn with_main(scene: fn()) { scenarios.run(main.main, autostart: false, scene) }
 
@@ -120,7 +120,8 @@ fn lengthened(column: Str, cell: Str) -> Text {
   cell.split(';').map(name => "{name} d'el-rei \"são joão\"").join(";")
 }
 
-// Writes the round's four sheets and plans it. Every cell but a number goes through `retype`.
+// Writes the round's four sheets, with a blank row above each row, and plans it. Every cell goes
+// through `retype`.
 fn run_retyped(round: Round, retype: fn(Str) -> Text) -> CommandResult {
   sheets = [
     ("p.csv", printout.proposal_sheet(round)),
@@ -134,10 +135,10 @@ fn run_retyped(round: Round, retype: fn(Str) -> Text) -> CommandResult {
     var text = ""
     for number, row in table {
       cells = List.filled_by(row.size, at => {
-        cell = if number == 0 { copy row[at] } else { lengthened(table[0][at], row[at]) }
-        if cell == "" or cell.to_float() is not none { cell } else { retype(cell) }
+        retype(if number == 0 { copy row[at] } else { lengthened(table[0][at], row[at]) })
       })
 
+      csv.add_exact_row(edit text, row.map(_ => retype("")), ',')
       csv.add_exact_row(edit text, cells, ',')
     }
 
@@ -161,8 +162,29 @@ test "retyping the names in all four files changes nothing but their spelling" (
     }
 
     plain = run_retyped(round, cell => copy cell)
-    retyped = run_retyped(round, cell => disguised(cell, edit rng))
+    retyped = run_retyped(round, cell => {
+      if cell.to_float() is none { disguised(cell, edit rng) } else { copy cell }
+    })
+
     expect plain.exit_code is 0 | 1 and retyped.exit_code == plain.exit_code
     expect unspelled(retyped.stdout) == unspelled(plain.stdout)
+  })
+}
+
+test "in any column of any file, what looks blank acts just as a blank does" (seed: u32)
+    with scenarios {
+  set_time_limit(120s)
+  with_main(() => {
+    round = model.with_sponsors(seed, model.decided_round(seed, 3, :many_ties))
+    results = [false, true].map(is_hidden => {
+      // A few more cells are wiped, the same ones each time, which is often a mistake.
+      var wiper = random.new(seed), rng = random.new(seed + 1)
+      run_retyped(round, cell => {
+        if cell != "" and not wiper.chance(0.01) { return copy cell }
+        if is_hidden { blank_looking(edit rng) } else { "" }
+      })
+    })
+
+    expect results[1] == results[0]
   })
 }
