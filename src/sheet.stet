@@ -6,7 +6,8 @@ import ./round { Cents, Score, Year }
 // `row` is the number that a spreadsheet shows, or none if the whole file is at fault.
 pub data Mistake { row: Int?, message: Text }
 
-// Column names are in lower case, with underscores for spaces. Cells are trimmed.
+// Column names are in lower case, with underscores for spaces. Cells are trimmed, and one that
+// looks blank is empty.
 pub type Sheet { pub readonly columns: List<Text>, pub readonly rows: List<Row> }
 pub type Row { pub readonly number: Int, cells: Map<Text, Text> }
 
@@ -58,11 +59,16 @@ pub fn read(bytes: [u8], required: [Str], is_optional: fn(Str) -> Bool) -> Sheet
 fn parse(text: Str) -> List<(Int, List<Text>)> {
   var reader = csv.reader(text, ','), records = List<(Int, List<Text>)>()
   while reader.next() {
-    cells: List<Text> = reader.row.map(cell => copy unicode.trim(cell))
+    cells: List<Text> =
+      reader.row.map(cell => if looks_blank(cell) { "" } else { copy unicode.trim(cell) })
     if cells.any(cell => cell != "") { records.push((reader.row_number, cells)) }
   }
 
   records
+}
+
+fn looks_blank(cell: Str) -> Bool {
+  cell.chars.all(char => char.is_space() or is_invisible(char))
 }
 
 // Names have the same key if they differ only in case, in the spaces between their words, in

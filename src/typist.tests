@@ -47,9 +47,11 @@ pub fn disguised(name: Str, edit rng: random.Rng) -> Text {
 
 // A cell in which there's nothing to see.
 pub fn blank_looking(edit rng: random.Rng) -> Text {
-  List.filled_by(rng.below(4), _ => {
-    if rng.chance(0.5) { spaces[rng.below(spaces.size)] } else { marks[rng.below(marks.size)] }
-  }).join("")
+  List
+    .filled_by(rng.below(4), _ => {
+      if rng.chance(0.5) { spaces[rng.below(spaces.size)] } else { marks[rng.below(marks.size)] }
+    })
+    .join("")
 }
 
 // What's left of a report without its names' spelling, or the spaces that line them up.
