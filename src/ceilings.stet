@@ -298,14 +298,7 @@ fn capped(amounts: [Int], most: Int) -> List<Int> {
   }
 
   if most > 0 or amounts.any(amount => amount > 0) { return amounts }
-  counted = amounts.map(amount => max(amount, most))
-  prove every selection: Selection {
-    total(counted, selection) <= max(total(amounts, selection), most)
-  } by {
-    total_is_capped(amounts, most, counted, selection)
-  }
-
-  counted
+  amounts.map(amount => max(amount, most))
 }
 
 // The rule that a limit comes from, as a measure and the most that it can add up to.

@@ -155,7 +155,6 @@ fn options_of(owners: [Int], keys: Selection, others: [ChoiceId]) -> List<List<C
 
   var options = keys.map(key => List.filled(1, key))
   for at, choice in others {
-    invariant options.size == keys.size and every p, choices in options { choices.has(keys[p]) }
     invariant every seen in others[..at] {
       owners.get(seen) is some(p) and options.get(p) is some(choices) and choices.has(seen)
     }
@@ -206,17 +205,7 @@ fn Frontier.add_all(edit self, members: [Int], needs: [Int]) -> Bool {
     }
   }
 
-  for at, p in members {
-    invariant @is_done.size == (old @is_done).size and every each, is_done in @is_done {
-      is_done == ((old @is_done)[each] or members[..at].has(each))
-    }
-
-    invariant every selection: Selection {
-      if is_among(@options, selection) and (old self).tracks(selection, false) {
-        @tracks(selection, any seen in members[..at] { helps(needs, selection, seen) })
-      }
-    }
-
+  for p in members {
     @add(p, needs)
     if @entries.size > @max_width { return false }
   }

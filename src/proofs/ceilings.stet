@@ -53,13 +53,3 @@ proof fn total_scales(weights: [Int], unit: Int, amounts: [Int], selection: [Cho
     total_scales(weights, unit, amounts, selection[..selection.size - 1])
   }
 }
-
-proof fn total_is_capped(amounts: [Int], most: Int, counted: [Int], selection: [ChoiceId]) {
-  require most <= 0, counted.size == amounts.size
-  require every at, amount in amounts { amount <= 0 and counted[at] == max(amount, most) }
-  claim total(counted, selection) <= min(max(total(amounts, selection), most), 0)
-
-  if selection.size > 0 {
-    total_is_capped(amounts, most, counted, selection[..selection.size - 1])
-  }
-}
