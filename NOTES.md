@@ -1,12 +1,9 @@
 # Notes
 
 ## Open questions about the spec
-- **Should a sponsor pay first even if another award then can't be paid?** The ticket has it pay
-  until its money runs out, but that money may be all that can pay for another award. Taken to be
-  no, since rules 1 and 4 come first. The sponsor holds back just what the other awards can't do
-  without, and the note shows what it does pay.
-- **Should a sponsor pay outside its own purposes or years?** Taken to be no, by rule 2. Naming such
-  a sponsor isn't refused. It pays the installments that it may, if any, and the award gets a note.
+- **Do the ten seconds for small minimums have to cover scores that follow the costs to two decimals?**
+  Such a round is a search for the sum nearest the fund, and is hard with or without minimums. Taken
+  to be one of the harder rounds, which may leave a few trades unsettled and say so.
 
 ## Rules that must always hold
 1. A chosen proposal is funded in exactly one version, to the cent, for all its years.
@@ -32,6 +29,8 @@
     the trades or the prices.
 13. A sponsored award has a note exactly when its sponsor pays less than all of it, and the note's
     figures agree with the payments.
+14. Retyping a name in a way that README.md says is ignored changes nothing in the report but its
+    spelling.
 
 ## Other rules
 - The best portfolio has the highest sum of scores, where each version has its own score. So staff
@@ -64,13 +63,15 @@
   purposes, and then funds go in the order of their file.
 - A proposal has one region, one purpose, and one sponsor or none, which all its versions have to
   repeat. A sponsor that isn't among the funds is refused, even if its proposal wouldn't be awarded.
+  One that may not pay for its proposal isn't refused, and the award gets a note.
 - A score is above 0, with two decimals at most. A version has to cost something.
 - An amount has two decimals at most, and is never rounded, so 12.500 is refused. It may begin with
   $, and have commas between thousands. A blank cost is 0. Years have four digits.
 - The costs, the scores and the funds each have to add up to less than 92,233,720,368,547,758.07.
-- Names, column titles, `fund` and `decline` match whatever their case, the kind and number of
-  spaces between their words, and any invisible characters. Accents and punctuation count. Names are
-  shown as first spelled.
+- Column titles, `any`, `fund` and `decline` are matched as names are. An amount, a score or a year
+  with an invisible character in it is refused.
+- If several versions of an unaffordable proposal are equally short, the report names the first in
+  alphabetical order, whatever their capitals.
 - An unknown column, a blank `purposes`, or a repeated version, fund, minimum or option is refused,
   so that a slip can't drop a cost or lift a restriction.
 - A decision is refused if its proposal, version or word is unknown, if it's the second for its

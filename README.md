@@ -40,7 +40,20 @@ The inputs are CSV files in UTF-8, such as those in [example/](example).
 | `--minimums` | one region | `region`, `minimum` (the least that it's awarded over all years) |
 | `--decisions` | one proposal | `proposal`, `decision` (`fund` or `decline`), `version` (optional, for `fund` only, and if it's blank, whichever makes the best portfolio) |
 
-Any file may also have a `notes` column, which is ignored.
+Any file may also have a `notes` column, which is ignored. A cell with only spaces and invisible
+characters is blank, and a row of such cells is skipped.
+
+Names are shown as first spelled. In all four files, these differences between names are ignored:
+- Capitals, where `I`, `i`, `İ` and `ı` all count as one letter.
+- The kind and number of spaces between words, and any at either end. A tab or a line break is a space.
+- Invisible characters, which are the other control characters, and those that Unicode says to ignore,
+  such as a zero-width space or an optional hyphen.
+- The kind of apostrophe (`'`, `‘`, `’`), quotation mark (`"`, `“`, `”`) or hyphen (`-`, and U+2010 to
+  U+2015, which include the dashes).
+- Whether an accented letter was typed as one character or two.
+
+Any other difference makes two names, and so two proposals that may both be funded. `St Marys` isn't
+`St Mary's`, and the Greek capitals `ΚΛΙΝΙΚΗ`, without their accent, aren't `Κλινική`.
 
 A proposal's `sponsor` is the fund whose donor was told that it would pay for it, or blank for none.
 It has to be in the funds file, and the same in all the proposal's versions. It doesn't raise a score
@@ -59,17 +72,26 @@ fault), 2 for a mistake in the input or a report that couldn't be written in ful
 search stopped before it could tell whether they can be kept.
 
 ## How long it takes
+A round of up to about 75 proposals with one fund, in which any one award meets its region's minimum,
+gets its best portfolio and every trade, or its refusal, within ten seconds at the default effort.
+The one exception that's known is when scores have decimals and follow the costs almost exactly, which
+can leave a few trades unsettled. Harder rounds may stop early, and say so.
+
 Most of the time goes on the trades, since each runner-up has searches of its own. So has each
 decision. These are generated rounds, on four cores, at the default effort:
 
 | Round | Time | Result |
 |-|-|-|
-| 1,000 proposals, 30 overlapping funds | 2 to 30 seconds, and up to 500 MB | The best portfolio, with up to 18 trades unsettled |
+| 75 proposals, one fund, up to 75 regions whose minimums any one award meets | Under a second in each of 440 rounds | The best portfolio and every trade, or the refusal |
+| The same, with scores that follow the costs to two decimals | Up to 9 seconds | The best portfolio. 4 of 28 rounds had up to 9 trades unsettled |
+| 200 proposals, one fund or four, 50 regions whose minimums any one award meets | Under a second | The best portfolio and every trade |
+| 1,000 proposals, one fund, 100 such regions | 6 seconds | The best portfolio and every trade |
+| 1,000 proposals, 30 overlapping funds | Often 2 to 30 seconds, and up to 500 MB. Two rounds hadn't finished after 110 | The best portfolio, with up to 18 trades unsettled |
 | 400 proposals, 30 overlapping funds, 40 decisions | Mostly under 3 seconds. With minimums that can barely be met, up to 90, and such a round is slow without decisions too | The best portfolio and nearly every price, except in the slow rounds |
 | 1,000 proposals, 30 overlapping funds, 100 to 1,000 decisions | 9 to 28 seconds | The best portfolio, with up to 13 prices unsettled, or the decisions that are at fault |
 | 3,000 proposals, 30 overlapping funds | 42 seconds for one round. Another hadn't finished after 8 minutes | The first was solved exactly |
 | 150 proposals, 20 one-year funds that don't overlap | 36 seconds | Within 0.5% of the best score, with many trades far from settled |
-| 200 proposals, 50 regions with minimums | 3 minutes | Within 10% of the best score |
+| 200 proposals, one fund, 50 regions whose minimums often take two awards | 7 minutes | Within 7% of the best score, with many trades unsettled |
 
 With 1,000 proposals and up to 300 funds, giving every proposal a sponsor added under 2 seconds.
 
@@ -125,19 +147,20 @@ The decisions and refusals:
 
 All of these proofs begin after the files are read, and end before the figures are written as text.
 So they take it on trust which names are the same: two rows whose names don't match count as two
-proposals, and both may be funded. [REVIEWS.md](REVIEWS.md) has cases of that. Nor do the proofs say
-that the program finishes, or that it never stops with an internal error. These jobs are **only
-tested**:
+proposals, and both may be funded. Nor do the proofs say that the program finishes, or that it never
+stops with an internal error. These jobs are **only tested**:
 
 | Job | How it's tested |
 |-|-|
 | Finding a plan when there is one, and finishing the search, so that "may score up to" is no higher than it needs to be | Against every portfolio of random rounds with up to 9 proposals, or 7 with decisions, and against a table for 40 proposals with three funds and a minimum |
+| Settling a round with one fund and small minimums, and the time that it takes | Random rounds of 75 proposals in up to 40 regions, whose proposals are varied or alike. A script gives the built program ten seconds for each of 18 rounds, and holds their scores against a table |
 | Breaking ties: "or as much for less money", and the trade or price with the fewest changes | Against every portfolio of random rounds, with up to 9 proposals for the cost and 6 for the changes |
 | The reason that's given when a single minimum can't be met | Examples only |
 | Refusing minimums that can't be met anyway without naming a decision, and listing what's named in file order | Examples, and random rounds against a model |
 | That a sponsor pays first, and all that it can in its turn, and which fund's money is spent next | Against a model, on random funds. A script checks that no sponsor could pay a cent more, in a round of 1,000 proposals |
 | That sponsors only change who pays, and change nothing if none of their proposals is awarded | Random rounds go through the real command with and without the column |
-| Reading amounts, and matching names | Every run of up to eight of `0`, `5`, `.` and `,` against the written rule, and names that are retyped at random in every column |
+| Reading amounts | Every run of up to eight of `0`, `5`, `.` and `,` against the written rule |
+| Matching names, and what counts as blank | Every letter against its other cases, and every control character. Random rounds go through the real command again with all their names retyped, and with invisible characters in their blanks |
 | Reading the files, and turning the plan into text. That includes the wording, each table of changes, and how far short an unaffordable proposal is | Random rounds go through the real command, at low and normal effort. The report is read back and held against a model, and each trade and price is made as printed and has to be payable. Scripts do the like for 1,000 proposals, and for 400 with 40 decisions, where what a low-effort run says may be scored has to cover what a finished run scores |
 
 ## The code
@@ -150,4 +173,5 @@ tested**:
 | planner, trades, prices, conflict | The portfolio, its runners-up, each decision's price, and what can't be kept |
 | rules, audit | The rules, their checks and the proofs |
 | region, ledger, ceilings, proofs/ | The proved ceilings on the score, which the search is pruned by |
+| frontier | Dynamic programming with a proved ceiling, which finishes a slow search if there's one fund and the minimums are small |
 | statement | The payments, sponsors' notes and balances, as they're printed |
