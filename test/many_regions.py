@@ -30,7 +30,11 @@ for proposals in VARIED, ALIKE:
     for dollars in range(490_000, 4_000_000, 400_000):
         write_sheet("f.csv", ["fund", "amount", "purposes", "last_year"], [["General", dollars, "any", ""]])
         command = [os.environ["PROGRAM"], "p.csv", "f.csv", "--minimums", "m.csv"]
-        run = subprocess.run(command, capture_output=True, text=True, timeout=10)
+
+        # The other scripts run at the same time, so this counts the program's own time, on all cores.
+        before = os.times().children_user
+        run = subprocess.run(command, capture_output=True, text=True)
+        assert os.times().children_user - before < 10, dollars
         assert "stopped" not in run.stdout + run.stderr, dollars
         if best := best_score(proposals, dollars):
             assert f"This portfolio scores {best}. None scores more, or as much" in run.stdout, dollars
