@@ -93,33 +93,41 @@ def check_payable(portfolio):
 
 
 def is_payable(owed, held):
-    """Pays by augmenting paths, until nothing is owed or some cost is left with no path."""
+    """Pays by shortest augmenting paths, until nothing is owed or some cost is left with no path."""
     left, paid = Counter(held), Counter()
+    payers = {
+        (purpose, year): [name for name, (_, purposes, first, last) in funds.items()
+                          if purpose in purposes and first <= year <= last]
+        for purpose, year in owed
+    }
 
-    def pay(slot, cents, seen):
-        seen.add(slot)
-        payers = [name for name, (_, purposes, first, last) in funds.items()
-                  if slot[0] in purposes and first <= slot[1] <= last]
-        for fund in payers:
-            if found := min(cents, left[fund]):
-                left[fund] -= found
-                paid[slot, fund] += found
-                return found
+    def shortest_path(start):
+        """In each step a fund pays a slot, and pays the next step's slot that much less."""
+        queue, seen = [(start, [])], {start}
+        for slot, path in queue:
+            for fund in payers[slot]:
+                if left[fund]:
+                    return [*path, (slot, fund)]
+                for other in owed:
+                    if other not in seen and paid[other, fund]:
+                        seen.add(other)
+                        queue.append((other, [*path, (slot, fund)]))
 
-        for fund in payers:
-            for other in owed.keys() - seen:
-                if paid[other, fund] and (found := pay(other, min(cents, paid[other, fund]), seen)):
-                    paid[other, fund] -= found
-                    paid[slot, fund] += found
-                    return found
-
-        return 0
+        return None
 
     for slot, cents in owed.items():
         while cents:
-            found = pay(slot, cents, set())
-            if not found:
+            path = shortest_path(slot)
+            if not path:
                 return False
+            undone = [(other, fund) for (_, fund), (other, _) in zip(path, path[1:])]
+            last_fund = path[-1][1]
+            found = min(cents, left[last_fund], *(paid[step] for step in undone))
+            for step in path:
+                paid[step] += found
+            for step in undone:
+                paid[step] -= found
+            left[last_fund] -= found
             cents -= found
 
     return True
