@@ -1,6 +1,6 @@
 // These tests run the real main with the board's decisions.
-import server/scenarios { CommandResult, run_command, write_file }
-import ./main
+import server/scenarios { CommandResult }
+import ./command { Sheets, decision_header, fund_header, minimum_header, with_main }
 
 const five_proposals = """
   proposal,version,region,purpose,score,2027,2028,2029
@@ -14,24 +14,11 @@ const five_proposals = """
   Mesa Boreholes,full,East,water,66,,95000,85000
   """
 
-// Of these sheets, only `proposals` includes its header.
-data Sheets {
-  proposals: Text = five_proposals,
-  funds: Text = "General,500000,any,,",
-  minimums: Text = "",
-  decision_header: Text = "proposal,decision,version",
-  decisions: Text,
+const undecided = Sheets {
+  proposals: five_proposals,
+  funds: fund_header + "General,500000,any,,",
+  minimums: minimum_header,
 }
-
-fn Sheets.run(self, options: Str = "--decisions d.csv") -> CommandResult {
-  write_file("p.csv", @proposals)
-  write_file("f.csv", "fund,amount,purposes,first_year,last_year\n{@funds}")
-  write_file("m.csv", "region,minimum\n{@minimums}")
-  write_file("d.csv", "{@decision_header}\n{@decisions}")
-  run_command("p.csv f.csv --minimums m.csv {options}".trim())
-}
-
-fn with_main(scene: fn()) { scenarios.run(main.main, autostart: false, scene) }
 
 fn refusal(message: Str) -> CommandResult {
   CommandResult { exit_code: 1, stderr: "grants: {message}\n" }
@@ -39,10 +26,13 @@ fn refusal(message: Str) -> CommandResult {
 
 test "a file with no rows changes nothing, and a mistake is refused with its row" with scenarios {
   with_main(() => {
-    empty = Sheets { decisions: "" }
-    expect empty.run().exit_code == 0 and empty.run() == empty.run("")
-    expect empty.run("--decisions d.csv --decisions d.csv").exit_code == 2
-    expect Sheets { decisions: "Hill Springs,fund,full\nRiver Pumps,fund,two villages" }.run()
+    empty = Sheets { ..undecided, decisions: decision_header }
+    expect empty.run().exit_code == 0 and empty.run() == undecided.run()
+    expect empty.run("--decisions d.csv").exit_code == 2
+    expect Sheets {
+      ..undecided,
+      decisions: decision_header + "Hill Springs,fund,full\nRiver Pumps,fund,two villages",
+    }.run()
       == CommandResult {
         exit_code: 2,
         stderr: "grants: d.csv, row 3: \"River Pumps\" has no version called \"two villages\"\n",
@@ -53,31 +43,39 @@ test "a file with no rows changes nothing, and a mistake is refused with its row
 test "a refusal names just the decisions and minimums that are at fault" with scenarios {
   with_main(() => {
     expect Sheets {
-      funds: "General,499999.99,any,,",
-      minimums: "South,100000",
-      decisions: "Lakeside Clinic,fund,full\nMesa Boreholes,decline,\nHill Springs,fund,full",
+      ..undecided,
+      funds: fund_header + "General,499999.99,any,,",
+      minimums: minimum_header + "South,100000",
+      decisions: decision_header
+        + "Lakeside Clinic,fund,full\nMesa Boreholes,decline,\nHill Springs,fund,full",
     }.run()
       == refusal("no portfolio can keep: fund Lakeside Clinic (full), fund Hill Springs (full)")
 
     expect Sheets {
-      minimums: "North,100000\nEast,150000",
-      decisions: "River Pumps,fund,\nMesa Boreholes,decline,\nDelta Maternity,fund,repairs",
+      ..undecided,
+      minimums: minimum_header + "North,100000\nEast,150000",
+      decisions: decision_header
+        + "River Pumps,fund,\nMesa Boreholes,decline,\nDelta Maternity,fund,repairs",
     }.run()
       == refusal(
         "no portfolio can keep: decline Mesa Boreholes, fund Delta Maternity (repairs), minimum East (150,000.00)"
       )
 
     expect Sheets {
-      funds: "Wells,500000,water,,",
-      decisions: "River Pumps,fund,\nlakeside clinic,fund,",
+      ..undecided,
+      funds: fund_header + "Wells,500000,water,,",
+      decisions: decision_header + "River Pumps,fund,\nlakeside clinic,fund,",
     }.run() == refusal("no portfolio can keep: fund Lakeside Clinic")
   })
 }
 
 test "minimums that can't be met anyway aren't blamed on a decision" with scenarios {
   with_main(() => {
-    expect Sheets { minimums: "North,1\nWest,1", decisions: "Hill Springs,decline," }.run()
-      == refusal("the minimum of 1.00 for West can't be met: no proposal is in that region")
+    expect Sheets {
+      ..undecided,
+      minimums: minimum_header + "North,1\nWest,1",
+      decisions: decision_header + "Hill Springs,decline,",
+    }.run() == refusal("the minimum of 1.00 for West can't be met: no proposal is in that region")
   })
 }
 
@@ -95,12 +93,12 @@ const awkward_costs = """
 test "a search that stops early neither refuses nor blames a decision without saying so"
     with scenarios {
   with_main(() => {
-    hurried = "--decisions d.csv --effort 0"
+    hurried = "--effort 0"
     var sheets = Sheets {
       proposals: awkward_costs,
-      funds: "General,22,any,,",
-      minimums: "N,22",
-      decisions: "E,decline,",
+      funds: fund_header + "General,22,any,,",
+      minimums: minimum_header + "N,22",
+      decisions: decision_header + "E,decline,",
     }
 
     expect sheets.run() == refusal("no portfolio can keep: decline E, minimum N (22.00)")
@@ -109,7 +107,7 @@ test "a search that stops early neither refuses nor blames a decision without sa
       stderr: "grants: the search stopped before it found a way to keep the decisions and meet the minimums. Try a higher --effort\n",
     }
 
-    sheets.decisions += "\nF,fund,"
+    sheets.decisions = decision_header + "E,decline,\nF,fund,"
     expect sheets.run(hurried).stderr.ends_with(
       ". The search stopped early, so some of them may not be at fault. Try a higher --effort\n"
     )
@@ -118,7 +116,7 @@ test "a search that stops early neither refuses nor blames a decision without sa
 
 test "a proposal that has to be funded gets whichever version suits the portfolio" with scenarios {
   with_main(() => {
-    sheets = Sheets { decision_header: "proposal,decision", decisions: "Lakeside Clinic,fund" }
+    sheets = Sheets { ..undecided, decisions: "proposal,decision\nLakeside Clinic,fund" }
 
     report = """
       PORTFOLIO
@@ -178,9 +176,9 @@ test "a proposal that has to be funded gets whichever version suits the portfoli
 test "decisions are listed in their file's order, and spelled as the proposals are" with scenarios {
   with_main(() => {
     sheets = Sheets {
-      minimums: "East,50000",
-      decision_header: "Proposal,Decision,Version,Notes",
-      decisions: "river pumps,FUND,,promised last year\nHILL  SPRINGS,Fund,Full,\nDelta Maternity,decline,,no permit",
+      ..undecided,
+      minimums: minimum_header + "East,50000",
+      decisions: "Proposal,Decision,Version,Notes\nriver pumps,FUND,,promised last year\nHILL  SPRINGS,Fund,Full,\nDelta Maternity,decline,,no permit",
     }
 
     report = """
@@ -237,14 +235,15 @@ test "decisions are listed in their file's order, and spelled as the proposals a
 test "a decided version isn't enlarged, and a declined proposal isn't a runner-up" with scenarios {
   with_main(() => {
     sheets = Sheets {
+      ..undecided,
       proposals: """
         proposal,version,region,purpose,score,2027,2028
         Hill Springs,full,North,water,88,120000,80000
         Hill Springs,two villages,North,water,61,70000,50000
         River Pumps,full,South,water,57,60000,45000
         """,
-      funds: "General,400000,any,,",
-      decisions: "Hill Springs,fund,two villages\nRiver Pumps,decline,",
+      funds: fund_header + "General,400000,any,,",
+      decisions: decision_header + "Hill Springs,fund,two villages\nRiver Pumps,decline,",
     }
 
     report = """
@@ -304,9 +303,9 @@ test "a runner-up is blamed on the decisions only if it would have a trade witho
         City Clinic,full,South,clinic,80,,60000
         Health Post,full,East,clinic,30,,25000
         """,
-      funds: "Water Trust,100000,water,,\nHealth Appeal,70000,clinic,2028,2028",
-      minimums: "East,20000",
-      decisions: "Well A,fund,\nWell B,fund,full",
+      funds: fund_header + "Water Trust,100000,water,,\nHealth Appeal,70000,clinic,2028,2028",
+      minimums: minimum_header + "East,20000",
+      decisions: decision_header + "Well A,fund,\nWell B,fund,full",
     }
 
     report = """
@@ -359,14 +358,15 @@ test "a runner-up is blamed on the decisions only if it would have a trade witho
 test "a decided award is paid from whichever fund leaves the most room" with scenarios {
   with_main(() => {
     sheets = Sheets {
+      ..undecided,
       proposals: """
         proposal,version,region,purpose,score,2027,2028
         Old Promise,full,North,water,10,50000,
         New Clinic,full,South,clinic,70,60000,
         New Wells,full,South,water,40.50,,50000
         """,
-      funds: "Bequest,60000,any,,2027\nWater Trust,50000,water,,",
-      decisions: "Old Promise,fund,full",
+      funds: fund_header + "Bequest,60000,any,,2027\nWater Trust,50000,water,,",
+      decisions: decision_header + "Old Promise,fund,full",
     }
 
     report = """
@@ -420,10 +420,11 @@ test "a runner-up that the decisions leave a cent short is settled, however many
   with_main(() => {
     clinics = List.filled_by(30, n => "Clinic {n},N,clinic,{50 + n},{1000 + n}\n").join("")
     report = Sheets {
+      ..undecided,
       proposals: "proposal,region,purpose,score,2027\nDam,N,water,9,3000000\nMains,N,water,9,2000000.01\n{clinics}",
-      funds: "Water,5000000,water,,\nHealth,90000,clinic,,",
-      decisions: "Dam,fund,",
-    }.run("--decisions d.csv --effort 1").stdout
+      funds: fund_header + "Water,5000000,water,,\nHealth,90000,clinic,,",
+      decisions: decision_header + "Dam,fund,",
+    }.run("--effort 1").stdout
 
     expect report.ends_with("  Mains: no trade helps. The decisions leave no room for it.\n")
   })
@@ -434,13 +435,13 @@ test "a runner-up's reason is left unsettled if the search can't tell which it i
     // With F, N would need exactly 22.
     sheets = Sheets {
       proposals: awkward_costs.replace("9,22", "9,23"),
-      funds: "General,23,any,,",
-      minimums: "N,22",
-      decisions: "E,fund,",
+      funds: fund_header + "General,23,any,,",
+      minimums: minimum_header + "N,22",
+      decisions: decision_header + "E,fund,",
     }
 
     expect sheets.run().stdout.contains("F: no trade helps. With it, the regional minimums can't")
-    expect sheets.run("--decisions d.csv --effort 0").stdout
+    expect sheets.run("--effort 0").stdout
       .contains("F: no trade helps. The search stopped early, so the reason is unsettled.")
   })
 }

@@ -1,17 +1,18 @@
 // Rounds with one fund and many regions, where any one award meets its region's minimum.
 import random
-import server/scenarios { CommandResult, run_command, write_file }
-import ./main
+import server/scenarios { CommandResult }
+import ./command { Sheets, fund_header, minimum_header, with_main }
 import ./model
 import ./planner { NoPlan }
 import ./round { Fund, Installment, Minimum, Proposal, Round, Version }
 
-// Runs the real main with a minimum of 10,000 for each of 25 regions.
-fn run(proposal_rows: [Text], dollars: Int) -> CommandResult {
-  write_file("p.csv", "proposal,region,purpose,score,2027\n" + proposal_rows.join(""))
-  write_file("f.csv", "fund,amount,purposes,last_year\nGeneral,{dollars},any,\n")
-  write_file("m.csv", "region,minimum\n" + List.filled_by(25, r => "R{r},10000\n").join(""))
-  run_command("p.csv f.csv --minimums m.csv")
+// There's a minimum of 10,000 for each of 25 regions.
+fn in_25_regions(proposal_rows: [Text], dollars: Int) -> Sheets {
+  Sheets {
+    proposals: "proposal,region,purpose,score,2027\n" + proposal_rows.join(""),
+    funds: fund_header + "General,{dollars},any,,\n",
+    minimums: minimum_header + List.filled_by(25, r => "R{r},10000\n").join(""),
+  }
 }
 
 fn three_in_each_region() -> List<Text> {
@@ -25,8 +26,8 @@ fn small_and_large_in_each_region() -> List<Text> {
 const shut_out = "no trade helps. With it, the regional minimums can't be met.\n"
 
 test "75 proposals in 25 regions get their best portfolio, and every trade" with scenarios {
-  scenarios.run(main.main, autostart: false, () => {
-    tight = run(three_in_each_region(), 1_690_000).stdout
+  with_main(() => {
+    tight = in_25_regions(three_in_each_region(), 1_690_000).run().stdout
     expect tight.starts_with("""
       PORTFOLIO
         Funds 28 of 75 proposals, with 1,690,000.00 of the 1,690,000.00 available.
@@ -35,15 +36,15 @@ test "75 proposals in 25 regions get their best portfolio, and every trade" with
     expect tight.count("including it") == 45 and not tight.contains("stopped")
     expect tight.ends_with("  P30: {shut_out}\n  P52: {shut_out}")
 
-    looser = run(three_in_each_region(), 1_850_000).stdout
+    looser = in_25_regions(three_in_each_region(), 1_850_000).run().stdout
     expect looser.contains("This portfolio scores 2087. None scores more, or as much")
     expect not looser.contains("stopped")
   })
 }
 
 test "money for just each region's cheapest proposal leaves no trade" with scenarios {
-  scenarios.run(main.main, autostart: false, () => {
-    printed = run(small_and_large_in_each_region(), 500_000).stdout
+  with_main(() => {
+    printed = in_25_regions(small_and_large_in_each_region(), 500_000).run().stdout
     expect printed.contains("Funds 25 of 50 proposals, with 500,000.00 of the 500,000.00")
     expect printed.contains("This portfolio scores 1250. None scores more, or as much")
     expect printed.ends_with(
@@ -54,8 +55,8 @@ test "money for just each region's cheapest proposal leaves no trade" with scena
 
 test "regions whose proposals are all alike get their best portfolio, and every trade"
     with scenarios {
-  scenarios.run(main.main, autostart: false, () => {
-    printed = run(small_and_large_in_each_region(), 890_000).stdout
+  with_main(() => {
+    printed = in_25_regions(small_and_large_in_each_region(), 890_000).run().stdout
     expect printed.contains("This portfolio scores 1760. None scores more, or as much")
     expect printed.count("including it gives the same score.\n") == 18
 
@@ -65,9 +66,9 @@ test "regions whose proposals are all alike get their best portfolio, and every 
 }
 
 test "too little for each region's cheapest proposal is refused" with scenarios {
-  scenarios.run(main.main, autostart: false, () => {
+  with_main(() => {
     named = List.filled_by(25, r => "R{r} (10,000.00)").join(", ")
-    expect run(small_and_large_in_each_region(), 490_000) == CommandResult {
+    expect in_25_regions(small_and_large_in_each_region(), 490_000).run() == CommandResult {
       exit_code: 1,
       stderr: "grants: the funds can't meet these minimums together: {named}\n",
     }

@@ -1,27 +1,12 @@
 // These tests run the real main on names that are typed in more than one way.
 import csv
 import random
-import server/scenarios { CommandResult, run_command, write_file }
-import ./main
+import server/scenarios { CommandResult }
+import ./command { Sheets, fund_header, minimum_header, table_in, with_main }
 import ./model
-import ./printout { lines_under, rows }
+import ./printout
 import ./round { Round }
 import ./typist { blank_looking, disguised, unspelled }
-
-fn with_main(scene: fn()) { scenarios.run(main.main, autostart: false, scene) }
-
-// Of the two sheets, only `proposals` includes its header.
-fn run(proposals: Str, funds: Str, options: Str = "") -> CommandResult {
-  write_file("p.csv", proposals)
-  write_file("f.csv", "fund,amount,purposes,last_year\n{funds}")
-  run_command("p.csv f.csv {options}".trim())
-}
-
-// The rows of one of the report's tables, with " | " between their cells.
-fn table_in(result: CommandResult, title: Str) -> List<Text> {
-  expect result.stderr == ""
-  rows(lines_under(result.stdout, title)).map(cells => cells.join(" | "))
-}
 
 test "the kind of apostrophe, quotation mark or hyphen doesn't make another name" with scenarios {
   with_main(() => {
@@ -34,9 +19,13 @@ test "the kind of apostrophe, quotation mark or hyphen doesn't make another name
       St Marys,full,North,clinic,30,20000
       The “Hope” Well,full,North,water,60,10000
       """
-    write_file("m.csv", "region,minimum\nNorth\u{2013}East,50000\n")
-    write_file("d.csv", "proposal,decision\n\"The \"\"Hope\"\" Well\",decline\n")
-    result = run(proposals, "General,400000,any,", "--minimums m.csv --decisions d.csv")
+    result = Sheets {
+      proposals,
+      funds: fund_header + "General,400000,any,,",
+      minimums: minimum_header + "North\u{2013}East,50000\n",
+      decisions: "proposal,decision\n\"The \"\"Hope\"\" Well\",decline\n",
+    }.run()
+
     expect table_in(result, "AWARDS") == [
       "St Mary's | full | North | clinic | 80 | 100,000.00",
       "Al-Noor | full | North-East | water | 70 | 90,000.00",
@@ -56,15 +45,16 @@ test "a Turkish name is the same in capitals" with scenarios {
       İzmir Clinic,full,South,clinic,70,90000,
       izmir clinic,small,South,clinic,45,50000,
       """
-    funds = "General,250000,any,2027\nIşık Trust,100000,clinic,\n"
-    expect table_in(run(proposals, funds), "PAYMENTS") == [
+    funds = fund_header + "General,250000,any,,2027\nIşık Trust,100000,clinic,,\n"
+    expect table_in(Sheets { proposals, funds }.run(), "PAYMENTS") == [
       "Işık Clinic | 2027 | Işık Trust | 100,000.00 | 100,000.00",
       "İzmir Clinic | 2027 | General | 90,000.00 | 90,000.00",
     ]
-    expect run(proposals, funds + "IŞIK TRUST,100000,clinic,") == CommandResult {
-      exit_code: 2,
-      stderr: "grants: f.csv, row 4: \"IŞIK TRUST\" is listed twice\n",
-    }
+    expect Sheets { proposals, funds: funds + "IŞIK TRUST,100000,clinic,," }.run()
+      == CommandResult {
+        exit_code: 2,
+        stderr: "grants: f.csv, row 4: \"IŞIK TRUST\" is listed twice\n",
+      }
   })
 }
 
@@ -76,10 +66,11 @@ test "a control character doesn't make another name" with scenarios {
       Hill Springs,full,North,water,80,300
       Hill Spr{control}ings,small,North,water,50,60
       """
-    expect table_in(run(proposals, "Water Trust,400,any,"), "AWARDS")
-      == ["Hill Springs | full | North | water | 80 | 300.00"]
+    once = Sheets { proposals, funds: fund_header + "Water Trust,400,any,," }.run()
+    expect table_in(once, "AWARDS") == ["Hill Springs | full | North | water | 80 | 300.00"]
 
-    twice = run(proposals, "Water Trust,200,any,\nWater Trust{control},200,any,")
+    funds = fund_header + "Water Trust,200,any,,\nWater Trust{control},200,any,,"
+    twice = Sheets { proposals, funds }.run()
     expect twice.exit_code == 2
       and twice.stdout == ""
       and twice.stderr.ends_with("is listed twice\n")
@@ -94,12 +85,13 @@ test "a cell or a row that looks blank is blank" with scenarios {
       \u{200b},,,,,,,
       Hill Spr\u{1f}ings,small,North,water,50,60000,,
       """
-    funds = "General,200000,any,\u{200b}"
-    result = run(proposals, funds)
+    funds = fund_header + "General,200000,any,,\u{200b}"
+    result = Sheets { proposals, funds }.run()
     expect table_in(result, "AWARDS") == ["Hill Springs | full | North | water | 80 | 100,000.00"]
     expect table_in(result, "UNSPENT BALANCES")[0].starts_with("General | any | any | 200,000.00")
 
-    expect run("proposal,region,purpose,score,2027\n\u{200b},North,water,80,100000", funds)
+    nameless = "proposal,region,purpose,score,2027\n\u{200b},North,water,80,100000"
+    expect Sheets { proposals: nameless, funds }.run()
       == CommandResult { exit_code: 2, stderr: "grants: p.csv, row 2: the proposal is blank\n" }
   })
 }
@@ -108,7 +100,8 @@ test "a version's capitals don't decide which one is said to come nearest" with 
   with_main(() => {
     late = each("late", "Late")
     proposals = "proposal,version,region,purpose,score,2027\nA,{late},N,w,1,15\nA,early,N,w,2,15"
-    expect run(proposals, "General,10,any,").stdout.contains(`its "early" version is 5.00 short`)
+    report = Sheets { proposals, funds: fund_header + "General,10,any,," }.run().stdout
+    expect report.contains(`its "early" version is 5.00 short`)
   })
 }
 
@@ -120,32 +113,30 @@ fn lengthened(column: Str, cell: Str) -> Text {
   cell.split(';').map(name => "{name} d'el-rei \"são joão\"").join(";")
 }
 
-// Writes the round's four sheets, with a blank row above each row, and plans it. Every cell goes
-// through `retype`.
-fn run_retyped(round: Round, retype: fn(Str) -> Text) -> CommandResult {
-  sheets = [
-    ("p.csv", printout.proposal_sheet(round)),
-    ("f.csv", printout.fund_sheet(round)),
-    ("m.csv", printout.minimum_sheet(round)),
-    ("d.csv", printout.decision_sheet(round)),
-  ]
+// Puts every cell through `retype`, and a blank row above each row.
+fn retyped_sheet(sheet: Str, retype: fn(Str) -> Text) -> Text {
+  table = csv.rows(sheet, ',')
+  var text = ""
+  for number, row in table {
+    cells = List.filled_by(row.size, at => {
+      retype(if number == 0 { copy row[at] } else { lengthened(table[0][at], row[at]) })
+    })
 
-  for (file, sheet) in sheets {
-    table = csv.rows(sheet, ',')
-    var text = ""
-    for number, row in table {
-      cells = List.filled_by(row.size, at => {
-        retype(if number == 0 { copy row[at] } else { lengthened(table[0][at], row[at]) })
-      })
-
-      csv.add_exact_row(edit text, row.map(_ => retype("")), ',')
-      csv.add_exact_row(edit text, cells, ',')
-    }
-
-    write_file(file, text)
+    csv.add_exact_row(edit text, row.map(_ => retype("")), ',')
+    csv.add_exact_row(edit text, cells, ',')
   }
 
-  run_command("p.csv f.csv --minimums m.csv --decisions d.csv")
+  text
+}
+
+// There are always four sheets, even if the last has only its header.
+fn retyped_sheets(round: Round, retype: fn(Str) -> Text) -> Sheets {
+  Sheets {
+    proposals: retyped_sheet(printout.proposal_sheet(round), retype),
+    funds: retyped_sheet(printout.fund_sheet(round), retype),
+    minimums: retyped_sheet(printout.minimum_sheet(round), retype),
+    decisions: retyped_sheet(printout.decision_sheet(round), retype),
+  }
 }
 
 test "retyping the names in all four files changes nothing but their spelling" (
@@ -161,10 +152,10 @@ test "retyping the names in all four files changes nothing but their spelling" (
       model.with_sponsors(seed, model.decided_round(seed, 6, :many_ties))
     }
 
-    plain = run_retyped(round, cell => copy cell)
-    retyped = run_retyped(round, cell => {
+    plain = retyped_sheets(round, cell => copy cell).run()
+    retyped = retyped_sheets(round, cell => {
       if cell.to_float() is none { disguised(cell, edit rng) } else { copy cell }
-    })
+    }).run()
 
     expect plain.exit_code is 0 | 1 and retyped.exit_code == plain.exit_code
     expect unspelled(retyped.stdout) == unspelled(plain.stdout)
@@ -179,10 +170,10 @@ test "in any column of any file, what looks blank acts just as a blank does" (se
     results = [false, true].map(is_hidden => {
       // A few more cells are wiped, the same ones each time, which is often a mistake.
       var wiper = random.new(seed), rng = random.new(seed + 1)
-      run_retyped(round, cell => {
+      retyped_sheets(round, cell => {
         if cell != "" and not wiper.chance(0.01) { return copy cell }
         if is_hidden { blank_looking(edit rng) } else { "" }
-      })
+      }).run()
     })
 
     expect results[1] == results[0]

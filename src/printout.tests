@@ -87,12 +87,17 @@ pub fn lines_under(report: Str, title: Str) -> List<Text> {
   lines
 }
 
-// The cells that aren't blank, in each row below a table's header.
+// The cells that aren't blank.
+pub fn cells(line: Str) -> List<Text> {
+  line.split_text("  ").filter(cell => cell != "").map(cell => copy cell.trim())
+}
+
+// The cells in each row below a table's header.
 pub fn rows(lines: [Text]) -> List<List<Text>> {
   var found = List<List<Text>>()
   for at, line in lines {
     if at == 0 or line == "" or line.starts_with("  Note:") { continue }
-    found.push(line.split_text("  ").filter(cell => cell != "").map(cell => copy cell.trim()))
+    found.push(cells(line))
   }
 
   found

@@ -1,6 +1,6 @@
 // Runs the real main on drawn rounds, and holds what it prints against the model.
-import server/scenarios { CommandResult, run_command }
-import ./main
+import server/scenarios
+import ./command { Sheets, with_main }
 import ./model
 import ./printout { figure, figure_after, lines_under, rows }
 import ./round { Decision, Installment, Portfolio }
@@ -291,19 +291,11 @@ fn check_prices(round: Round, portfolio: Portfolio, undecided: [Portfolio], repo
   }
 }
 
-fn run(round: Round, effort: Int) -> CommandResult {
-  scenarios.write_file("p.csv", printout.proposal_sheet(round))
-  scenarios.write_file("f.csv", printout.fund_sheet(round))
-  scenarios.write_file("m.csv", printout.minimum_sheet(round))
-  scenarios.write_file("d.csv", printout.decision_sheet(round))
-  option = if round.decisions.is_empty() { "" } else { " --decisions d.csv" }
-  run_command("p.csv f.csv --minimums m.csv --effort {effort}{option}")
-}
-
 fn check_run(round: Round, effort: Int) {
   undecided = model.allowed_portfolios(Round { ..round, decisions: [] })
   allowed = undecided.filter(portfolio => model.is_allowed(round, portfolio))
-  result = run(round, effort)
+  sheets = Sheets.of(round)
+  result = sheets.run("--effort {effort}")
   if effort == 0 and result.exit_code == 3 {
     expect result.stdout == ""
       and (not round.minimums.is_empty() or round.decisions.any(each => each.ruling == :fund))
@@ -315,7 +307,7 @@ fn check_run(round: Round, effort: Int) {
     expect result.stdout == ""
     expect effort == 0 or not result.stderr.contains("stopped")
     if undecided.is_empty() and effort > 0 {
-      expect result == run_command("p.csv f.csv --minimums m.csv")
+      expect result == Sheets { ..sheets, decisions: none }.run()
     }
 
     expect undecided.is_empty() or result.stderr.contains("no portfolio can keep")
@@ -342,7 +334,7 @@ test "every figure that's printed is true, whether or not the search finishes" (
   scale: model.Scale,
 ) with scenarios {
   set_time_limit(120s)
-  scenarios.run(main.main, autostart: false, () => {
+  with_main(() => {
     round = model.crowded_round(seed, 9, scale)
     check_run(round, 0)
     check_run(round, 10)
@@ -351,7 +343,7 @@ test "every figure that's printed is true, whether or not the search finishes" (
 
 test "every figure is true with decisions too" (seed: u32, scale: model.Scale) with scenarios {
   set_time_limit(120s)
-  scenarios.run(main.main, autostart: false, () => {
+  with_main(() => {
     round = model.decided_round(seed, 7, scale)
     check_run(round, 0)
     check_run(round, 10)
@@ -360,7 +352,7 @@ test "every figure is true with decisions too" (seed: u32, scale: model.Scale) w
 
 test "every figure is true with sponsors too" (seed: u32, scale: model.Scale) with scenarios {
   set_time_limit(120s)
-  scenarios.run(main.main, autostart: false, () => {
+  with_main(() => {
     round = model.with_sponsors(seed, model.decided_round(seed, 7, scale))
     check_run(round, 0)
     check_run(round, 10)
@@ -379,12 +371,12 @@ test "sponsors only change who pays, and change nothing if none of their proposa
   is_hurried: Bool,
 ) with scenarios {
   set_time_limit(120s)
-  scenarios.run(main.main, autostart: false, () => {
-    effort = if is_hurried { 0 } else { 10 }
+  with_main(() => {
+    effort = if is_hurried { "--effort 0" } else { "--effort 10" }
     round = model.decided_round(seed, 9, scale)
-    plain = run(round, effort)
+    plain = Sheets.of(round).run(effort)
     var sponsored = model.with_sponsors(seed, round)
-    result = run(sponsored, effort)
+    result = Sheets.of(sponsored).run(effort)
     expect result.exit_code == plain.exit_code and result.stderr == plain.stderr
     expect without_accounts(result.stdout) == without_accounts(plain.stdout)
     if plain.exit_code != 0 { return }
@@ -393,6 +385,6 @@ test "sponsors only change who pays, and change nothing if none of their proposa
       if award is not none { sponsored.proposals[p].sponsor = none }
     }
 
-    expect run(sponsored, effort) == plain
+    expect Sheets.of(sponsored).run(effort) == plain
   })
 }

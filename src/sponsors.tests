@@ -1,16 +1,6 @@
 // These tests run the real main with sponsors.
-import server/scenarios { CommandResult, run_command, write_file }
-import ./main
-import ./printout
-
-fn with_main(scene: fn()) { scenarios.run(main.main, autostart: false, scene) }
-
-// Of the two sheets, only `proposals` includes its header.
-fn run(proposals: Str, funds: Str, options: Str = "") -> CommandResult {
-  write_file("p.csv", proposals)
-  write_file("f.csv", "fund,amount,purposes,first_year,last_year\n{funds}")
-  run_command("p.csv f.csv {options}".trim())
-}
+import server/scenarios { CommandResult }
+import ./command { Sheets, decision_header, fund_header, minimum_header, table_in, with_main }
 
 test "a sponsor that isn't among the funds is refused with its row" with scenarios {
   with_main(() => {
@@ -19,11 +9,11 @@ test "a sponsor that isn't among the funds is refused with its row" with scenari
       River Pumps,full,South,water,57,60000,
       Hill Springs,full,North,water,61,70000,Clean Water Fund
       """
-    expect run(proposals, "General,200000,any,,\nClean Water Trust,90000,water,,")
-      == CommandResult {
-        exit_code: 2,
-        stderr: "grants: p.csv, row 3: there's no fund called \"Clean Water Fund\"\n",
-      }
+    funds = fund_header + "General,200000,any,,\nClean Water Trust,90000,water,,"
+    expect Sheets { proposals, funds }.run() == CommandResult {
+      exit_code: 2,
+      stderr: "grants: p.csv, row 3: there's no fund called \"Clean Water Fund\"\n",
+    }
   })
 }
 
@@ -35,11 +25,11 @@ test "a version that leaves out its proposal's sponsor is refused with its row" 
       Hill Springs,full,North,water,88,120000,Clean Water Trust
       Hill Springs,two villages,North,water,61,70000,
       """
-    expect run(proposals, "General,200000,any,,\nClean Water Trust,90000,water,,")
-      == CommandResult {
-        exit_code: 2,
-        stderr: "grants: p.csv, row 4: an earlier row has \"Hill Springs\" sponsored by Clean Water Trust\n",
-      }
+    funds = fund_header + "General,200000,any,,\nClean Water Trust,90000,water,,"
+    expect Sheets { proposals, funds }.run() == CommandResult {
+      exit_code: 2,
+      stderr: "grants: p.csv, row 4: an earlier row has \"Hill Springs\" sponsored by Clean Water Trust\n",
+    }
   })
 }
 
@@ -50,7 +40,7 @@ test "a sponsor pays before money that expires sooner" with scenarios {
       Hill Springs,full,North,water,61,70000,50000,Clean Water Trust
       River Pumps,full,South,water,57,60000,,
       """
-    funds = "Okafor Bequest,100000,any,,2027\nClean Water Trust,150000,water,,"
+    funds = fund_header + "Okafor Bequest,100000,any,,2027\nClean Water Trust,150000,water,,"
 
     report = """
       PORTFOLIO
@@ -83,7 +73,7 @@ test "a sponsor pays before money that expires sooner" with scenarios {
         None.
 
       """
-    expect run(proposals, funds) == CommandResult { stdout: report }
+    expect Sheets { proposals, funds }.run() == CommandResult { stdout: report }
   })
 }
 
@@ -95,8 +85,8 @@ test "what a sponsor has left pays for other awards in the usual order" with sce
       Well B,full,North,water,45,30000,, clean  WATER trust
       Health Post,full,South,clinic,55,,25000,General
       """
-    funds =
-      "General,80000,any,,\nClean Water Trust,50000,water,,\nHealth Appeal,25000,clinic,2028,2028"
+    funds = fund_header
+      + "General,80000,any,,\nClean Water Trust,50000,water,,\nHealth Appeal,25000,clinic,2028,2028"
 
     report = """
       PORTFOLIO
@@ -132,7 +122,7 @@ test "what a sponsor has left pays for other awards in the usual order" with sce
         None.
 
       """
-    expect run(proposals, funds) == CommandResult { stdout: report }
+    expect Sheets { proposals, funds }.run() == CommandResult { stdout: report }
   })
 }
 
@@ -143,7 +133,7 @@ test "a sponsor doesn't win its proposal an award" with scenarios {
       Hill Springs,full,North,water,40,90000,Clean Water Trust
       River Pumps,full,South,water,57,80000,
       """
-    funds = "Okafor Bequest,50000,any,,2027\nClean Water Trust,60000,water,,"
+    funds = fund_header + "Okafor Bequest,50000,any,,2027\nClean Water Trust,60000,water,,"
 
     report = """
       PORTFOLIO
@@ -178,7 +168,7 @@ test "a sponsor doesn't win its proposal an award" with scenarios {
           net                              -17  +10,000.00
 
       """
-    expect run(proposals, funds) == CommandResult { stdout: report }
+    expect Sheets { proposals, funds }.run() == CommandResult { stdout: report }
   })
 }
 
@@ -188,7 +178,7 @@ test "a sponsor that runs out pays the earliest year first, and gets a note" wit
       proposal,version,region,purpose,score,2027,2028,sponsor
       Hill Springs,full,North,water,61,70000,50000,Clean Water Trust
       """
-    funds = "General,200000,any,,2028\nClean Water Trust,90000,water,,"
+    funds = fund_header + "General,200000,any,,2028\nClean Water Trust,90000,water,,"
 
     report = """
       PORTFOLIO
@@ -220,7 +210,7 @@ test "a sponsor that runs out pays the earliest year first, and gets a note" wit
         None.
 
       """
-    expect run(proposals, funds) == CommandResult { stdout: report }
+    expect Sheets { proposals, funds }.run() == CommandResult { stdout: report }
   })
 }
 
@@ -232,7 +222,7 @@ test "awards take turns at a sponsor in the order of their file" with scenarios 
       Ridge Health Post,full,North,clinic,70,20000.25,35000,Reyes Gift
       Mesa Boreholes,full,East,water,66,30000,,Reyes Gift
       """
-    funds = "Reyes Gift,60000,any,,\nGeneral,100000,any,,2028"
+    funds = fund_header + "Reyes Gift,60000,any,,\nGeneral,100000,any,,2028"
 
     report = """
       PORTFOLIO
@@ -271,7 +261,7 @@ test "awards take turns at a sponsor in the order of their file" with scenarios 
         None.
 
       """
-    expect run(proposals, funds) == CommandResult { stdout: report }
+    expect Sheets { proposals, funds }.run() == CommandResult { stdout: report }
   })
 }
 
@@ -285,9 +275,9 @@ test "a sponsor pays first for the version that's awarded, with minimums and dec
       Lakeside Clinic,full,South,clinic,92,130000,,
       Delta Maternity,full,East,clinic,31,,55000,
       """
-    funds = "General,100000,any,,2028\nReyes Gift,100000,any,,"
-    write_file("m.csv", "region,minimum\nEast,50000\n")
-    write_file("d.csv", "proposal,decision,version\nHill Springs,fund,\n")
+    funds = fund_header + "General,100000,any,,2028\nReyes Gift,100000,any,,"
+    minimums = minimum_header + "East,50000\n"
+    decisions = decision_header + "Hill Springs,fund,\n"
 
     report = """
       PORTFOLIO
@@ -331,17 +321,9 @@ test "a sponsor pays first for the version that's awarded, with minimums and dec
         Lakeside Clinic: no trade helps. The decisions leave no room for it.
 
       """
-    expect run(proposals, funds, "--minimums m.csv --decisions d.csv")
+    expect Sheets { proposals, funds, minimums, decisions }.run()
       == CommandResult { stdout: report }
   })
-}
-
-// The rows and notes under PAYMENTS, with one space between cells.
-fn payments_in(result: CommandResult) -> List<Text> {
-  expect result.exit_code == 0
-  printout.lines_under(result.stdout, "PAYMENTS")[1..]
-    .filter(line => line != "")
-    .map(line => line.words().list().join(" "))
 }
 
 test "a sponsor leaves another award the money that it can't do without" with scenarios {
@@ -351,11 +333,12 @@ test "a sponsor leaves another award the money that it can't do without" with sc
       Well,N,water,5,40,40,Gift
       Clinic,N,clinic,1,,50.01,
       """
-    expect payments_in(run(proposals, "Gift,100,any,,\nWater,100,water,,")) == [
-      "Well 2027 Gift 40.00 40.00",
-      "Well 2028 Gift 9.99 40.00",
-      "Well 2028 Water 30.01 40.00",
-      "Clinic 2027 Gift 50.01 50.01",
+    funds = fund_header + "Gift,100,any,,\nWater,100,water,,"
+    expect table_in(Sheets { proposals, funds }.run(), "PAYMENTS") == [
+      "Well | 2027 | Gift | 40.00 | 40.00",
+      "Well | 2028 | Gift | 9.99 | 40.00",
+      "Well | 2028 | Water | 30.01 | 40.00",
+      "Clinic | 2027 | Gift | 50.01 | 50.01",
       "Note: Gift sponsors Well, and pays 49.99 of its 80.00.",
     ]
   })
@@ -364,10 +347,11 @@ test "a sponsor leaves another award the money that it can't do without" with sc
 test "a sponsor saves enough for a later year that only it may pay" with scenarios {
   with_main(() => {
     proposals = "proposal,region,purpose,score,2027,2028,sponsor\nWell,N,water,5,40,40,Gift"
-    expect payments_in(run(proposals, "Gift,50,any,,\nBequest,100,any,,2027")) == [
-      "Well 2027 Gift 10.00 40.00",
-      "Well 2027 Bequest 30.00 40.00",
-      "Well 2028 Gift 40.00 40.00",
+    funds = fund_header + "Gift,50,any,,\nBequest,100,any,,2027"
+    expect table_in(Sheets { proposals, funds }.run(), "PAYMENTS") == [
+      "Well | 2027 | Gift | 10.00 | 40.00",
+      "Well | 2027 | Bequest | 30.00 | 40.00",
+      "Well | 2028 | Gift | 40.00 | 40.00",
       "Note: Gift sponsors Well, and pays 50.00 of its 80.00.",
     ]
   })
@@ -380,10 +364,11 @@ test "a sponsor that may not pay is accepted, and its note says what it does pay
       Clinic,N,clinic,1,5,,WELLS
       Well,N,water,5,10,20,wells
       """
-    expect payments_in(run(proposals, "General,100,any,,\nWells,100,water,2028,")) == [
-      "Clinic 2027 General 5.00 5.00",
-      "Well 2027 General 10.00 10.00",
-      "Well 2028 Wells 20.00 20.00",
+    funds = fund_header + "General,100,any,,\nWells,100,water,2028,"
+    expect table_in(Sheets { proposals, funds }.run(), "PAYMENTS") == [
+      "Clinic | 2027 | General | 5.00 | 5.00",
+      "Well | 2027 | General | 10.00 | 10.00",
+      "Well | 2028 | Wells | 20.00 | 20.00",
       "Note: Wells sponsors Clinic, and pays 0.00 of its 5.00.",
       "Note: Wells sponsors Well, and pays 20.00 of its 30.00.",
     ]
@@ -393,7 +378,8 @@ test "a sponsor that may not pay is accepted, and its note says what it does pay
 test "a note can't send commands to the terminal" with scenarios {
   with_main(() => {
     proposals = "proposal,region,purpose,score,2027,sponsor\nA\u{1b},N,w,1,2,F\u{1b}"
-    report = run(proposals, "F\u{1b},1,any,,\nG,1,any,,").stdout
+    funds = fund_header + "F\u{1b},1,any,,\nG,1,any,,"
+    report = Sheets { proposals, funds }.run().stdout
     expect report.contains("and pays 1.00 of its 2.00.") and not report.contains("\u{1b}")
   })
 }
