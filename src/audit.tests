@@ -1,20 +1,11 @@
 import sim
 import tasks
-import ./round { Minimum, Ruling, Version }
-
-fn well(name: Str, region: Str, cents: Int) -> Proposal {
-  installments: List<Installment> = [Installment { purpose: "water", year: 2027, cents }]
-  Proposal {
-    name,
-    region,
-    purpose: "water",
-    versions: [Version { name: "full", score: 1, installments }],
-  }
-}
+import ./round { Minimum, Ruling }
+import ./samples { well }
 
 fn three_wells() -> Round {
   Round {
-    proposals: [well("A", "North", 6), well("B", "South", 4), well("C", "North", 5)],
+    proposals: [well(6), well(4, region: "South"), well(5)],
     funds: [Fund { name: "General", cents: 10 }],
     minimums: [Minimum { region: "North", cents: 5 }],
   }
@@ -35,7 +26,7 @@ test "an overdraft, a missed minimum and a needless rejection are each stopped" 
 
 test "a proposal can't have an installment for another purpose" {
   sim.allow_panics(1)
-  versions = well("A", "North", 6).versions
+  versions = well(6).versions
   expect tasks.isolated(() => Proposal {
     name: "A",
     region: "North",
@@ -53,10 +44,10 @@ test "the reason for having no trade has to fit the money and the minimums" {
   sim.allow_panics(3)
   vague = each(Trade.breaks_minimums, :out_of_effort)
   var round = three_wells()
-  round.proposals.push(well("D", "South", 11))
+  round.proposals.push(well(11, region: "South"))
   expect is_accepted(round, 3, :unaffordable) and not is_accepted(round, 3, vague)
 
-  round.proposals[3] = well("D", "South", 10)
+  round.proposals[3] = well(10, region: "South")
   expect is_accepted(round, 3, vague) and not is_accepted(round, 3, :unaffordable)
 
   round.minimums = []
@@ -66,7 +57,7 @@ test "the reason for having no trade has to fit the money and the minimums" {
 test "a trade that breaks a decision is stopped, and so is one for a declined proposal" {
   sim.allow_panics(2)
   var round = three_wells()
-  round.proposals.push(well("D", "North", 6))
+  round.proposals.push(well(6))
   trade = Trade.possible(Alternative { portfolio: [none, 0, none, 0], score_ceiling: 2 })
   round.decisions = [Decision { proposal: 1, ruling: :fund }]
   expect is_accepted(round, 3, trade)

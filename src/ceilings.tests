@@ -3,18 +3,13 @@ import tasks
 import ./ledger { first_region }
 import ./program { Program }
 import ./region { Price, Prices, Problem }
-import ./round { Decision, Fund, Installment, Minimum, Proposal, Ruling, Version }
-
-fn well(region: Str, score: Int, cents: Int) -> Proposal {
-  installments: List<Installment> = [Installment { purpose: "water", year: 2027, cents }]
-  versions: List<Version> = [Version { name: "full", score, installments }]
-  Proposal { name: "P", region, purpose: "water", versions }
-}
+import ./round { Decision, Fund, Minimum, Ruling }
+import ./samples { well }
 
 // The best portfolio has just the first well. The even choices are rejections.
 fn two_wells() -> Round {
   Round {
-    proposals: [well("North", 60, 6), well("South", 40, 8)],
+    proposals: [well(6, score: 60), well(8, score: 40, region: "South")],
     funds: [Fund { name: "General", cents: 11 }],
     minimums: [Minimum { region: "North", cents: 5 }],
   }

@@ -4,7 +4,8 @@ import server/scenarios { CommandResult }
 import ./command { Sheets, fund_header, minimum_header, with_main }
 import ./model
 import ./planner { NoPlan }
-import ./round { Fund, Installment, Minimum, Proposal, Round, Version }
+import ./round { Fund, Minimum, Proposal, Round }
+import ./samples { well }
 
 // There's a minimum of 10,000 for each of 25 regions.
 fn in_25_regions(proposal_rows: [Text], dollars: Int) -> Sheets {
@@ -129,7 +130,7 @@ test "a round of 75 proposals is settled, however alike they are" (seed: u32, li
   var rng = random.new(seed)
   kinds =
     List.filled_by(rng.between(2, 4), _ => (rng.between(40, 99), rng.between(20, 200) * 1000_00))
-  proposals = List.filled_by(75, p => {
+  proposals = List.filled_by(75, _ => {
     (score, cents) = match likeness {
       :few_kinds => kinds[rng.below(kinds.size)]
       :nearly_one_cost => (rng.between(40, 99), rng.between(95_000_00, 105_000_00))
@@ -139,9 +140,7 @@ test "a round of 75 proposals is settled, however alike they are" (seed: u32, li
       }
     }
 
-    installments: List<Installment> = [Installment { purpose: "water", year: 2027, cents }]
-    versions: List<Version> = [Version { name: "full", score, installments }]
-    Proposal { name: "P{p}", region: "", purpose: "water", versions }
+    well(cents, score)
   })
 
   check_settled(with_small_minimums(edit rng, proposals))

@@ -244,3 +244,10 @@ pub fn allowed_portfolios(round: Round) -> List<Portfolio> {
 
   payable.filter(portfolio => is_allowed(round, portfolio))
 }
+
+test "listing only what can be paid for misses no allowed portfolio" (seed: u32, scale: Scale) {
+  round =
+    each(random_round(seed, 6, scale.max_cents, scale.max_score), decided_round(seed, 6, scale))
+  allowed = all_portfolios(round).filter(portfolio => is_allowed(round, portfolio))
+  expect Set.of(allowed_portfolios(round)) == Set.of(allowed)
+}

@@ -4,12 +4,8 @@ import ./round { Fund, Minimum, Proposal }
 
 const plenty = 1_000_000_000
 
-fn allowed_portfolios(round: Round) -> List<Portfolio> {
-  model.all_portfolios(round).filter(portfolio => model.is_allowed(round, portfolio))
-}
-
 fn check_portfolio(round: Round) {
-  allowed = allowed_portfolios(round)
+  allowed = model.allowed_portfolios(round)
   best = allowed.max_by(portfolio => (round.score(portfolio), -round.cost(portfolio))) else {
     expect plan(round, plenty) fails NoPlan.unmet(_)
     return
@@ -35,7 +31,7 @@ fn changes(a: Portfolio, b: Portfolio) -> Int {
 }
 
 fn check_trades(round: Round) {
-  allowed = allowed_portfolios(round)
+  allowed = model.allowed_portfolios(round)
   if allowed.is_empty() { return }
   undecided = model.allowed_portfolios(Round { ..round, decisions: [] })
   found = plan(round, plenty)

@@ -1,6 +1,7 @@
 import ./model
 import ./program { Limit }
-import ./round { Fund, Installment, Proposal, Round, Version }
+import ./round { Fund, Round }
+import ./samples { well }
 
 // The ceiling that the simplex method's prices give, without a split.
 fn ceiling(program: Program) -> Int {
@@ -13,12 +14,7 @@ fn ceiling(program: Program) -> Int {
 
 // Each request is a score and a cost.
 fn knapsack(requests: [(Int, Int)], cents: Int) -> Program {
-  proposals = requests.map(((score, cost)) => {
-    installments: List<Installment> = [Installment { purpose: "water", year: 2027, cents: cost }]
-    versions: List<Version> = [Version { name: "full", score, installments }]
-    Proposal { name: "P", region: "North", purpose: "water", versions }
-  })
-
+  proposals = requests.map(((score, cost)) => well(cost, score))
   var program = Program.new(Round { proposals, funds: [Fund { name: "General", cents }] })
   program.limits.push(Limit.new(program.choices.map(choice => choice.cost), cents))
   program

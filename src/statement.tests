@@ -1,17 +1,11 @@
-import ./round { Proposal, Version }
-
-fn proposal(purpose: Str, costs: [(Year, Cents)]) -> Proposal {
-  installments = costs.map(((year, cents)) => Installment { purpose, year, cents })
-  versions: List<Version> = [Version { name: "full", score: 1, installments }]
-  Proposal { name: "P", region: "North", purpose, versions }
-}
+import ./samples { one_version }
 
 test "payments keep their proposals past a rejection, and the balances add up" {
   round = Round {
     proposals: [
-      proposal("water", [(2027, 4), (2028, 3)]),
-      proposal("water", [(2027, 50)]),
-      proposal("clinic", [(2029, 2)]),
+      one_version("water", [(2027, 4), (2028, 3)]),
+      one_version("water", [(2027, 50)]),
+      one_version("clinic", [(2029, 2)]),
     ],
     funds: [
       Fund { name: "General", cents: 10 },
