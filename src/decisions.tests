@@ -40,6 +40,13 @@ test "a file with no rows changes nothing, and a mistake is refused with its row
   })
 }
 
+test "a file without even a header is refused" with scenarios {
+  with_main(() => {
+    expect Sheets { ..undecided, decisions: "" }.run()
+      == CommandResult { exit_code: 2, stderr: "grants: d.csv: it's empty\n" }
+  })
+}
+
 test "a refusal names just the decisions and minimums that are at fault" with scenarios {
   with_main(() => {
     expect Sheets {

@@ -1,19 +1,20 @@
 // These tests run the real main on a simulated machine.
 import server/scenarios { CommandResult, run_command, write_file }
+import ./command { Sheets, fund_header, minimum_header, with_main }
 
-const proposals: [u8] = embed "../example/proposals.csv"
-const funds: [u8] = embed "../example/funds.csv"
-const minimums: [u8] = embed "../example/minimums.csv"
-const decisions: [u8] = embed "../example/decisions.csv"
+const example_proposals: [u8] = embed "../example/proposals.csv"
+const example_funds: [u8] = embed "../example/funds.csv"
+const example_minimums: [u8] = embed "../example/minimums.csv"
+const example_decisions: [u8] = embed "../example/decisions.csv"
 const decided_report: [u8] = embed "../example/decided_report.txt"
 const example_report: [u8] = embed "../example/report.txt"
 
 fn with_example(scene: fn()) {
   files: List<(Str, [u8])> = [
-    ("p.csv", proposals),
-    ("f.csv", funds),
-    ("m.csv", minimums),
-    ("d.csv", decisions),
+    ("p.csv", example_proposals),
+    ("f.csv", example_funds),
+    ("m.csv", example_minimums),
+    ("d.csv", example_decisions),
   ]
   scenarios.run(main, autostart: false, files: files, scene)
 }
@@ -183,5 +184,177 @@ test "a proposal that can't be paid for is told which version comes nearest" wit
     write_file("f.csv", "fund,amount,purposes,last_year\nF,10,any,2027\n")
     expect run_command("p.csv f.csv").stdout
       .contains(`A: no trade helps. Even alone, its "slow" version is 3.00 short`)
+  })
+}
+
+test "files are read as a spreadsheet saves them, with their years in any order" with scenarios {
+  with_main(() => {
+    proposals = "\u{feff}Proposal,Region,Purpose,Score,2028,2027,Notes\r\n"
+      + "Hill Springs,North,water,61.25,\"$1,200.50\",\"$70,000\",site visited\r\n"
+      + "Lakeside Clinic,South,clinic,64,0,70000.00,\r\n"
+    funds = "Fund,Amount,Purposes,First Year,Last Year\r\n"
+      + "Okafor Bequest,70000,Any,,2027\r\n"
+      + "Clean Water Trust,70000,Water; sanitation,2026,2027\r\n"
+      + "Reyes Gift,5000,any,2028,\r\n"
+
+    report = """
+      PORTFOLIO
+        Funds 2 of 2 proposals, with 141,200.50 of the 145,000.00 available.
+        This portfolio scores 125.25. None scores more, or as much for less money.
+
+      AWARDS
+        Proposal         Version  Region  Purpose  Score      Total
+        Hill Springs     full     North   water    61.25  71,200.50
+        Lakeside Clinic  full     South   clinic      64  70,000.00
+
+      PAYMENTS
+        Proposal         Year  Fund                    Pays  Of installment
+        Hill Springs     2027  Clean Water Trust  70,000.00       70,000.00
+        Hill Springs     2028  Reyes Gift          1,200.50        1,200.50
+        Lakeside Clinic  2027  Okafor Bequest     70,000.00       70,000.00
+
+      REGIONS
+        Region  Minimum    Awarded
+        North         -  71,200.50
+        South         -  70,000.00
+
+      UNSPENT BALANCES
+        Fund               Purposes           Years             Amount        Paid   Unspent
+        Okafor Bequest     any                through 2027   70,000.00   70,000.00      0.00
+        Clean Water Trust  water; sanitation  2026-2027      70,000.00   70,000.00      0.00
+        Reyes Gift         any                from 2028       5,000.00    1,200.50  3,799.50
+        Total                                               145,000.00  141,200.50  3,799.50
+        Note: Clean Water Trust may pay for "sanitation", but no proposal has that purpose.
+
+      RUNNERS-UP
+        None.
+
+      """
+    expect Sheets { proposals, funds }.run() == CommandResult { stdout: report }
+  })
+}
+
+test "a cent settles a tie in score, and the alphabet one between short versions" with scenarios {
+  with_main(() => {
+    proposals = """
+      proposal,version,region,purpose,score,2027
+      Well A,,North,water,50,40000
+      Well B,,North,water,50,39999.99
+      Town Mains,West side,South,water,90,65000
+      Town Mains,east side,South,water,80,65000
+      """
+    funds = fund_header + "General,60000,any,,"
+
+    report = """
+      PORTFOLIO
+        Funds 1 of 3 proposals, with 39,999.99 of the 60,000.00 available.
+        This portfolio scores 50. None scores more, or as much for less money.
+
+      AWARDS
+        Proposal  Version  Region  Purpose  Score      Total
+        Well B    full     North   water       50  39,999.99
+
+      PAYMENTS
+        Proposal  Year  Fund          Pays  Of installment
+        Well B    2027  General  39,999.99       39,999.99
+
+      REGIONS
+        Region  Minimum    Awarded
+        North         -  39,999.99
+        South         -       0.00
+
+      UNSPENT BALANCES
+        Fund     Purposes  Years     Amount       Paid    Unspent
+        General  any       any    60,000.00  39,999.99  20,000.01
+        Total                     60,000.00  39,999.99  20,000.01
+
+      RUNNERS-UP
+        Well A: including it gives the same score.
+          Change  Proposal  Version  Score        Cost
+          add     Well A    full       +50  +40,000.00
+          drop    Well B    full       -50  -39,999.99
+          net                            0       +0.01
+
+        Town Mains: no trade helps. Even alone, its "east side" version is 5,000.00 short of money that may pay for it.
+
+      """
+    expect Sheets { proposals, funds }.run() == CommandResult { stdout: report }
+  })
+}
+
+test "a trade lists its runner-up, then the drops, the resizes and the other additions"
+    with scenarios {
+  with_main(() => {
+    proposals = """
+      proposal,version,region,purpose,score,2027
+      Village Taps,full,North,water,12,10000
+      Lakeside Clinic,full,South,clinic,70,60000
+      Lakeside Clinic,one ward,South,clinic,45,30000
+      River Pumps,full,South,water,50,40000
+      Mesa Boreholes,full,East,water,58,60000
+      """
+    funds = fund_header + "General,100000,any,,"
+
+    report = """
+      PORTFOLIO
+        Funds 2 of 4 proposals, with 100,000.00 of the 100,000.00 available.
+        This portfolio scores 120. None scores more, or as much for less money.
+
+      AWARDS
+        Proposal         Version  Region  Purpose  Score      Total
+        Lakeside Clinic  full     South   clinic      70  60,000.00
+        River Pumps      full     South   water       50  40,000.00
+
+      PAYMENTS
+        Proposal         Year  Fund          Pays  Of installment
+        Lakeside Clinic  2027  General  60,000.00       60,000.00
+        River Pumps      2027  General  40,000.00       40,000.00
+
+      REGIONS
+        Region  Minimum     Awarded
+        North         -        0.00
+        South         -  100,000.00
+        East          -        0.00
+
+      UNSPENT BALANCES
+        Fund     Purposes  Years      Amount        Paid  Unspent
+        General  any       any    100,000.00  100,000.00     0.00
+        Total                     100,000.00  100,000.00     0.00
+
+      RUNNERS-UP
+        Village Taps: including it lowers the score by 5.
+          Change  Proposal         Version           Score        Cost
+          add     Village Taps     full                +12  +10,000.00
+          drop    River Pumps      full                -50  -40,000.00
+          resize  Lakeside Clinic  full -> one ward    -25  -30,000.00
+          add     Mesa Boreholes   full                +58  +60,000.00
+          net                                           -5        0.00
+
+        Mesa Boreholes: including it lowers the score by 5.
+          Change  Proposal         Version           Score        Cost
+          add     Mesa Boreholes   full                +58  +60,000.00
+          drop    River Pumps      full                -50  -40,000.00
+          resize  Lakeside Clinic  full -> one ward    -25  -30,000.00
+          add     Village Taps     full                +12  +10,000.00
+          net                                           -5        0.00
+
+      """
+    expect Sheets { proposals, funds }.run() == CommandResult { stdout: report }
+  })
+}
+
+test "a region can be awarded no more than each of its proposals' largest versions" with scenarios {
+  with_main(() => {
+    proposals = """
+      proposal,version,region,purpose,score,2027,2028
+      Hill Springs,full,North,water,88,120000,80000
+      Hill Springs,two villages,North,water,61,70000,50000
+      """
+    funds = fund_header + "General,500000,any,,"
+    expect Sheets { proposals, funds, minimums: minimum_header + "North,200000.01" }.run()
+      == CommandResult {
+        exit_code: 1,
+        stderr: "grants: the minimum of 200,000.01 for North can't be met: its proposals ask for 200,000.00 at most\n",
+      }
   })
 }

@@ -383,3 +383,61 @@ test "a note can't send commands to the terminal" with scenarios {
     expect report.contains("and pays 1.00 of its 2.00.") and not report.contains("\u{1b}")
   })
 }
+
+test "a sponsor holds back what an award needs that its own sponsor may not pay" with scenarios {
+  with_main(() => {
+    proposals = """
+      proposal,region,purpose,score,2027,sponsor
+      Hill Springs,North,water,61,70000,Reyes Gift
+      Health Post,East,clinic,43,50000.01,Clean Water Trust
+      """
+    funds = fund_header + "Reyes Gift,100000,any,,\nClean Water Trust,90000,water,,"
+
+    report = """
+      PORTFOLIO
+        Funds 2 of 2 proposals, with 120,000.01 of the 190,000.00 available.
+        This portfolio scores 104. None scores more, or as much for less money.
+
+      AWARDS
+        Proposal      Version  Region  Purpose  Score      Total
+        Hill Springs  full     North   water       61  70,000.00
+        Health Post   full     East    clinic      43  50,000.01
+
+      PAYMENTS
+        Proposal      Year  Fund                    Pays  Of installment
+        Hill Springs  2027  Reyes Gift         49,999.99       70,000.00
+        Hill Springs  2027  Clean Water Trust  20,000.01       70,000.00
+        Health Post   2027  Reyes Gift         50,000.01       50,000.01
+        Note: Reyes Gift sponsors Hill Springs, and pays 49,999.99 of its 70,000.00.
+        Note: Clean Water Trust sponsors Health Post, and pays 0.00 of its 50,000.01.
+
+      REGIONS
+        Region  Minimum    Awarded
+        North         -  70,000.00
+        East          -  50,000.01
+
+      UNSPENT BALANCES
+        Fund               Purposes  Years      Amount        Paid    Unspent
+        Reyes Gift         any       any    100,000.00  100,000.00       0.00
+        Clean Water Trust  water     any     90,000.00   20,000.01  69,999.99
+        Total                               190,000.00  120,000.01  69,999.99
+
+      RUNNERS-UP
+        None.
+
+      """
+    expect Sheets { proposals, funds }.run() == CommandResult { stdout: report }
+  })
+}
+
+test "a mistake in the funds is reported before an unknown sponsor" with scenarios {
+  with_main(() => {
+    proposals =
+      "proposal,region,purpose,score,2027,sponsor\nHill Springs,North,water,61,70000,Genral"
+    expect Sheets { proposals, funds: fund_header + "General,250.000,any,," }.run()
+      == CommandResult {
+        exit_code: 2,
+        stderr: "grants: f.csv, row 2: \"250.000\" under amount should be an amount such as 12500 or 12,500.75\n",
+      }
+  })
+}
