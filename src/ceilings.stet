@@ -1,12 +1,12 @@
-// Turns what a ledger shows about an integer program into a fact about the round. Nothing here
+// Turns what a certificate shows about an integer program into a fact about the round. Nothing here
 // trusts the program: its choices, values and limits are each checked against the round.
 part proofs/ceilings
 
 import ./audit { is_funded, owed, owed_to }
-import ./ledger { Ledger }
+import ./certificate { Certificate }
 import ./payments { Payments }
 import ./program { Choice, ChoiceId, Limit, Selection, Source }
-import ./region { total }
+import ./subproblem { total }
 import ./round { Portfolio, Round, Scope, score_of, scored }
 import ./rules
 
@@ -62,19 +62,19 @@ pub fn Auditor.new(round: Round, choices: List<Choice>, limits: List<Limit>) -> 
   Auditor { round, choices, checked: limits }
 }
 
-// Returns a score that no portfolio in the scope beats. The ledger counts scores in `unit`s.
-pub fn Auditor.ceiling(self, ledger: Ledger, unit: Int, scope: Scope) -> Int {
+// Returns a score that no portfolio in the scope beats. The certificate counts scores in `unit`s.
+pub fn Auditor.ceiling(self, certificate: Certificate, unit: Int, scope: Scope) -> Int {
   claim audit.is_ceiling(@round, scope, result)
 
-  @confirm_ledger(ledger, scope)
+  @confirm_certificate(certificate, scope)
   scores = measure_all(@round, @choices, :score)
-  values = ledger.problem.values[..]
+  values = certificate.problem.values[..]
   if unit <= 0 or values.size != scores.size { panic("the goal isn't the score") }
   for at, score in scores {
     if values[at] * unit != score { panic("the goal isn't the score") }
   }
 
-  most = ledger.ceiling()
+  most = certificate.ceiling()
   prove every portfolio: Portfolio {
     every paid: Payments {
       if is_funded(@round, portfolio, paid) and audit.is_within(portfolio, scope) {
@@ -92,11 +92,11 @@ pub fn Auditor.ceiling(self, ledger: Ledger, unit: Int, scope: Scope) -> Int {
 }
 
 // Confirms that no portfolio in the scope can be funded.
-pub fn Auditor.confirm_impossible(self, ledger: Ledger, scope: Scope) {
+pub fn Auditor.confirm_impossible(self, certificate: Certificate, scope: Scope) {
   claim audit.is_impossible(@round, scope)
 
-  @confirm_ledger(ledger, scope)
-  if ledger.ceiling() >= 0 or ledger.problem.values.any(value => value < 0) {
+  @confirm_certificate(certificate, scope)
+  if certificate.ceiling() >= 0 or certificate.problem.values.any(value => value < 0) {
     panic("the search hasn't ruled every portfolio out")
   }
 }
@@ -128,25 +128,25 @@ pub fn Auditor.leaves_no_choice(self, scope: Scope) -> Bool {
   true
 }
 
-fn Auditor.confirm_ledger(self, ledger: Ledger, scope: Scope) {
+fn Auditor.confirm_certificate(self, certificate: Certificate, scope: Scope) {
   claim every portfolio: Portfolio {
     every paid: Payments {
       if is_funded(@round, portfolio, paid) and audit.is_within(portfolio, scope) {
-        ledger.has(selection_for(@choices, portfolio, portfolio.size))
+        certificate.has(selection_for(@choices, portfolio, portfolio.size))
       }
     }
   }
 
-  if ledger.proposal_count != @round.proposals.size
-      or ledger.problem.owners != @choices.map(choice => choice.proposal) {
+  if certificate.proposal_count != @round.proposals.size
+      or certificate.problem.owners != @choices.map(choice => choice.proposal) {
     panic("the search was of another round")
   }
 
   var is_allowed = List.filled(@choices.size, false)
-  for choice in ledger.allowed {
+  for choice in certificate.allowed {
     invariant every at in 0..is_allowed.size {
       if is_allowed[at] {
-        any each in ledger.allowed { each == at }
+        any each in certificate.allowed { each == at }
       }
     }
 
@@ -157,8 +157,8 @@ fn Auditor.confirm_ledger(self, ledger: Ledger, scope: Scope) {
     if not is_allowed[at] and not rules_out(scope, choice) { panic("the search left a choice out") }
   }
 
-  for at, limit in ledger.problem.limits {
-    invariant every seen in ledger.problem.limits[..at] {
+  for at, limit in certificate.problem.limits {
+    invariant every seen in certificate.problem.limits[..at] {
       is_fair(@round, @choices, seen.weights, seen.most)
     }
 
@@ -171,7 +171,7 @@ fn Auditor.confirm_ledger(self, ledger: Ledger, scope: Scope) {
   prove every portfolio: Portfolio {
     every paid: Payments {
       if is_funded(@round, portfolio, paid) and audit.is_within(portfolio, scope) {
-        ledger.has(selection_for(@choices, portfolio, portfolio.size))
+        certificate.has(selection_for(@choices, portfolio, portfolio.size))
       }
     }
   } by {

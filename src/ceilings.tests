@@ -1,8 +1,8 @@
 import sim
 import tasks
-import ./ledger { first_region }
+import ./certificate { first_subproblem }
 import ./program { Program }
-import ./region { Price, Prices, Problem }
+import ./subproblem { Price, Prices, Problem }
 import ./round { Decision, Fund, Minimum, Ruling }
 import ./samples { well }
 
@@ -24,21 +24,21 @@ const funds_limit = Limit.new([0, 6, 0, 8], 11, :funds([true]))
 const north_limit = Limit.new([0, -6, 0, 0], -5, :minimum(0))
 
 // The scores are in units of 20.
-fn ledger_of(limits: List<Limit>, allowed: List<ChoiceId> = [0, 1, 2, 3]) -> Ledger {
-  Ledger.new(Problem { owners: [0, 0, 1, 1], values: [0, 3, 0, 2], limits }, 2, allowed)
+fn certificate_of(limits: List<Limit>, allowed: List<ChoiceId> = [0, 1, 2, 3]) -> Certificate {
+  Certificate.new(Problem { owners: [0, 0, 1, 1], values: [0, 3, 0, 2], limits }, 2, allowed)
 }
 
-fn ceiling_from(ledger: Ledger, unit: Int = 20, scope: Scope = Scope {}) -> Int? {
-  tasks.isolated(() => auditor().ceiling(ledger, unit, scope)) catch _ { return none }
+fn ceiling_from(certificate: Certificate, unit: Int = 20, scope: Scope = Scope {}) -> Int? {
+  tasks.isolated(() => auditor().ceiling(certificate, unit, scope)) catch _ { return none }
 }
 
-test "a sound ledger gives its ceiling as a score" {
-  var ledger = ledger_of([north_limit, funds_limit])
-  expect ceiling_from(ledger) == 100
+test "a sound certificate gives its ceiling as a score" {
+  var certificate = certificate_of([north_limit, funds_limit])
+  expect ceiling_from(certificate) == 100
 
   prices = Prices { per_value: 2, limits: [Price { limit: 1, price: 1 }] }
-  _ = ledger.tighten(first_region, [1, 2], prices, 0)
-  expect ceiling_from(ledger) == 80
+  _ = certificate.tighten(first_subproblem, [1, 2], prices, 0)
+  expect ceiling_from(certificate) == 80
 }
 
 test "a limit that the round doesn't impose is stopped" {
@@ -50,22 +50,22 @@ test "a limit that the round doesn't impose is stopped" {
     Limit.new([0, 0, 0, -8], -5, :minimum(0)),
     Limit.new([0, 6, 0, 8], 11),
   )
-  expect ceiling_from(ledger_of([limit])) is none
+  expect ceiling_from(certificate_of([limit])) is none
 }
 
 test "an award may count for just the minimum that it meets, and no less" {
   sim.allow_panics(1)
-  expect ceiling_from(ledger_of([Limit.new([0, -5, 0, 0], -5, :minimum(0))])) == 100
-  expect ceiling_from(ledger_of([Limit.new([0, -4, 0, 0], -5, :minimum(0))])) is none
+  expect ceiling_from(certificate_of([Limit.new([0, -5, 0, 0], -5, :minimum(0))])) == 100
+  expect ceiling_from(certificate_of([Limit.new([0, -4, 0, 0], -5, :minimum(0))])) is none
 }
 
 test "a search of too few choices, or for the wrong goal, is stopped" {
   sim.allow_panics(5)
-  expect ceiling_from(ledger_of([], [0, 1, 2])) is none
-  expect ceiling_from(ledger_of([], [0, 1, 3])) is none
-  expect ceiling_from(ledger_of([], [0, 1, 3]), scope: Scope { required: 0 }) is none
-  expect ceiling_from(ledger_of([], [0, 1, 3]), scope: Scope { required: 1 }) == 100
-  expect ceiling_from(ledger_of([]), unit: 10) is none
+  expect ceiling_from(certificate_of([], [0, 1, 2])) is none
+  expect ceiling_from(certificate_of([], [0, 1, 3])) is none
+  expect ceiling_from(certificate_of([], [0, 1, 3]), scope: Scope { required: 0 }) is none
+  expect ceiling_from(certificate_of([], [0, 1, 3]), scope: Scope { required: 1 }) == 100
+  expect ceiling_from(certificate_of([]), unit: 10) is none
 
   choices = Program.new(two_wells()).choices
   expect tasks.isolated(() => Auditor.new(two_wells(), choices[..3], [])) fails tasks.StopReport {
@@ -75,17 +75,17 @@ test "a search of too few choices, or for the wrong goal, is stopped" {
 
 test "a proposal is only shut out once every portfolio with it has been ruled out" {
   sim.allow_panics(1)
-  var ledger = ledger_of([north_limit, funds_limit], [0, 1, 3])
+  var certificate = certificate_of([north_limit, funds_limit], [0, 1, 3])
   no_prices = Prices { per_value: 1, limits: [] }
-  alone = ledger.split(first_region, [0])
-  _ = ledger.tighten(first_region, [1, 3], no_prices, 0)
+  alone = certificate.split(first_subproblem, [0])
+  _ = certificate.tighten(first_subproblem, [1, 3], no_prices, 0)
   scope = Scope { required: 1 }
-  expect tasks.isolated(() => auditor().confirm_impossible(ledger, scope)) fails tasks.StopReport {
-    ..,
-  }
+  expect tasks.isolated(
+    () => auditor().confirm_impossible(certificate, scope)
+  ) fails tasks.StopReport { .. }
 
-  _ = ledger.tighten(alone, [0, 3], no_prices, 0)
-  auditor().confirm_impossible(ledger, scope)
+  _ = certificate.tighten(alone, [0, 3], no_prices, 0)
+  auditor().confirm_impossible(certificate, scope)
 }
 
 test "a search may only leave out what a decision rules out, or the rest if it's overturned" {
@@ -96,12 +96,12 @@ test "a search may only leave out what a decision rules out, or the rest if it's
     (Ruling.decline, ChoiceId(2), ChoiceId(3)),
   )
   kept = Scope { decisions: [Decision { proposal: 1, ruling }] }
-  expect ceiling_from(ledger_of([], [0, 1, if_kept]), scope: kept) is not none
-  expect ceiling_from(ledger_of([], [0, 1, if_overturned]), scope: kept) is none
+  expect ceiling_from(certificate_of([], [0, 1, if_kept]), scope: kept) is not none
+  expect ceiling_from(certificate_of([], [0, 1, if_overturned]), scope: kept) is none
 
   overturned = Scope { ..kept, overturned: 0 }
-  expect ceiling_from(ledger_of([], [0, 1, if_overturned]), scope: overturned) is not none
-  expect ceiling_from(ledger_of([], [0, 1, if_kept]), scope: overturned) is none
+  expect ceiling_from(certificate_of([], [0, 1, if_overturned]), scope: overturned) is not none
+  expect ceiling_from(certificate_of([], [0, 1, if_kept]), scope: overturned) is none
 }
 
 test "funding what can't be paid for even alone leaves no choice" {

@@ -109,7 +109,7 @@ pub fn try_to_meet(
   answer = search.maximize(edit program, root, none, max_work)
   if answer.best is some(best) { return :met(program.portfolio(best)) }
   if answer.ceiling is not none { return :out_of_effort }
-  auditor.confirm_impossible(answer.ledger, scope)
+  auditor.confirm_impossible(answer.certificate, scope)
   :impossible
 }
 

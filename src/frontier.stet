@@ -5,7 +5,7 @@
 // beats on both value and weight. So proposals that are alike add little to it, though they
 // multiply a search's branches.
 import ./program { ChoiceId, Limit, Selection }
-import ./region { Problem, extra, is_drawn, keeps, total }
+import ./subproblem { Problem, extra, is_drawn, keeps, total }
 
 // What a selection adds up to, or what a choice adds in place of its key. The weight is toward the
 // budget, and `is_met` says whether there's an award for the limit that's being worked on.
@@ -92,8 +92,8 @@ pub fn peak(
   budget = problem.limits[try budget_in(problem.limits)]
   options = options_of(problem.owners, keys, others)
   start = Totals {
-    value: region.add_up(problem.values, keys),
-    weight: region.add_up(budget.weights, keys),
+    value: subproblem.add_up(problem.values, keys),
+    weight: subproblem.add_up(budget.weights, keys),
   }
 
   var frontier = Frontier {

@@ -224,11 +224,11 @@ fn explore(
   answer = search.maximize(edit program, root, known, max_work)
   auditor = Auditor.new(round, program.choices, program.limits)
   if answer.ceiling is none {
-    auditor.confirm_impossible(answer.ledger, scope)
+    auditor.confirm_impossible(answer.certificate, scope)
     fail NoPlan.unmet(conflict.narrow(round, decisions, max_work))
   }
 
-  score_ceiling = auditor.ceiling(answer.ledger, program.goal.unit, scope)
+  score_ceiling = auditor.ceiling(answer.certificate, program.goal.unit, scope)
   Explored { auditor, root, best: answer.best, score_ceiling }
 }
 

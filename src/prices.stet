@@ -63,7 +63,7 @@ fn find(
 
   known = program.best_of([chosen, program.if_within(undecided, scope)])
   answer = search.maximize(edit program, root, known, max_work)
-  score_ceiling = auditor.ceiling(answer.ledger, program.goal.unit, scope)
+  score_ceiling = auditor.ceiling(answer.certificate, program.goal.unit, scope)
   best = answer.best else panic("the search began with a selection")
   if program.value(best) == program.value(chosen) {
     return Alternative { portfolio, score_ceiling }

@@ -4,12 +4,12 @@
 // the dual simplex method only needs a matrix as large as the number of limits that are tight, and
 // that's factored afresh at each step, which keeps errors from building up.
 //
-// The simplex method only proposes a price for each limit. The ledger's ceiling holds for any
+// The simplex method only proposes a price for each limit. The certificate's ceiling holds for any
 // prices at all, so a poor step can slow the search, but can't make it miss a better selection.
-import ./ledger { Ledger }
+import ./certificate { Certificate }
 import ./matrix { Matrix }
 import ./program { ChoiceId, Program, Selection }
-import ./region { Prices, Problem }
+import ./subproblem { Prices, Problem }
 
 // A share or a scaled slack within this much of zero is taken as zero.
 const tolerance = 1e-9
@@ -60,10 +60,10 @@ pub fn Branch.new(program: Program, allowed: [ChoiceId]) -> Branch {
   branch
 }
 
-// A ledger whose first region holds this branch's choices.
-pub fn Branch.open_ledger(self, program: Program) -> Ledger {
+// A certificate whose first subproblem holds this branch's choices.
+pub fn Branch.open_certificate(self, program: Program) -> Certificate {
   owners = program.choices.map(choice => choice.proposal)
-  Ledger.new(Problem { owners, values: program.goal.values }, @keys.size, @allowed())
+  Certificate.new(Problem { owners, values: program.goal.values }, @keys.size, @allowed())
 }
 
 fn Branch.add_new_limits(edit self, program: Program) {
@@ -315,24 +315,24 @@ fn Branch.whole_prices(self, program: Program) -> Prices {
   factor = F64(price_budget) / (program.goal.scale + unscaled.sum())
   Prices {
     per_value: (program.goal.scale * factor).to_int_clamped(1, price_budget),
-    limits: List.filled_by(@prices.size, at => region.Price {
+    limits: List.filled_by(@prices.size, at => subproblem.Price {
       limit: @prices[at].limit,
       price: (unscaled[at] * factor).to_int_clamped(0, price_budget),
     }),
   }
 }
 
-// Puts the prices to the ledger, for the region that holds this branch's choices, and gives up the
-// choices that it rules out. Returns how promising the branch is.
+// Puts the prices to the certificate, for the subproblem that holds this branch's choices, and
+// gives up the choices that it rules out. Returns how promising the branch is.
 pub fn Branch.tighten(
   edit self,
   program: Program,
-  edit ledger: Ledger,
+  edit certificate: Certificate,
   at: Int,
   wanted: Int,
 ) -> F64 {
-  for limit in program.limits[ledger.problem.limits.size..] { ledger.add_limit(limit) }
-  tightened = ledger.tighten(at, @keys, @whole_prices(program), wanted)
+  for limit in program.limits[certificate.problem.limits.size..] { certificate.add_limit(limit) }
+  tightened = certificate.tighten(at, @keys, @whole_prices(program), wanted)
   if not tightened.dropped.is_empty() {
     var is_dropped = List.filled(program.choices.size, false)
     for choice in tightened.dropped { is_dropped[choice] = true }

@@ -7,9 +7,9 @@ import ./samples { well }
 fn ceiling(program: Program) -> Int {
   var branch = Branch.new(program, program.all_choices())
   _ = branch.solve(program, 0)
-  var book = branch.open_ledger(program)
-  _ = branch.tighten(program, edit book, ledger.first_region, 0)
-  book.ceiling()
+  var evidence = branch.open_certificate(program)
+  _ = branch.tighten(program, edit evidence, certificate.first_subproblem, 0)
+  evidence.ceiling()
 }
 
 // Each request is a score and a cost.

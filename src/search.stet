@@ -1,20 +1,20 @@
 // Branch and bound: finds the selection of greatest value that keeps the limits and can be paid
 // for. A search that drags on is handed to a frontier, if the limits are simple enough.
 import ./frontier { Peak }
-import ./ledger { Ledger, first_region }
+import ./certificate { Certificate, first_subproblem }
 import ./program { ChoiceId, Goal, Limit, Program, Selection }
 import ./relaxation { Branch }
 
 // No selection is worth more than `ceiling`, which is none if there's no selection at all. So the
-// answer is exact if `ceiling` is the value of `best`, or if both are none. The ledger is the
+// answer is exact if `ceiling` is the value of `best`, or if both are none. The certificate is the
 // evidence.
-pub data Answer { best: Selection?, ceiling: Int?, ledger: Ledger }
+pub data Answer { best: Selection?, ceiling: Int?, certificate: Certificate }
 
-// `region` is where the ledger keeps the branch's selections.
-data Waiting { branch: Branch, region: Int, promise: F64 }
+// `subproblem` is where the certificate keeps the branch's selections.
+data Waiting { branch: Branch, subproblem: Int, promise: F64 }
 
 type Search {
-  ledger: Ledger,
+  certificate: Certificate,
   best: Selection?,
   wanted: Int,  // The least value that would be an improvement.
   work_left: Int,
@@ -59,10 +59,10 @@ pub fn maximize(
 ) -> Answer {
   var search = Search.start(edit program, root, known, max_work)
   if search.drags_on(edit program) and frontier.budget_in(program.limits) is not none {
-    var ledger = narrow(program, edit root, search.wanted)
+    var certificate = narrow(program, edit root, search.wanted)
     no_penalties = List.filled(program.choices.size, 0)
-    if try_frontier(program, edit ledger, no_penalties, max_work) is some(peak) {
-      return Answer.new(program.best_of([search.best, peak.best]), search.wanted, ledger)
+    if try_frontier(program, edit certificate, no_penalties, max_work) is some(peak) {
+      return Answer.new(program.best_of([search.best, peak.best]), search.wanted, certificate)
     }
   }
 
@@ -103,13 +103,13 @@ pub fn break_tie(
   max_work: Int,
 ) -> (Selection, Bool) {
   value = program.value(best)
-  var ledger = narrow(program, edit root, value)
+  var certificate = narrow(program, edit root, value)
 
   program.limits.push(Limit.new(program.goal.values.map(each => -each), -value))
   program.goal = Goal.new(penalties.map(penalty => -penalty))
   var search = Search.start(edit program, Branch.new(program, root.allowed()), best, max_work)
   if search.drags_on(edit program)
-      and try_frontier(program, edit ledger, penalties, max_work)?.best is some(winner) {
+      and try_frontier(program, edit certificate, penalties, max_work)?.best is some(winner) {
     return (winner, true)
   }
 
@@ -118,30 +118,35 @@ pub fn break_tie(
   (winner, answer.ceiling == program.value(winner))
 }
 
-// Rules out the choices that can't be part of a selection that's worth `wanted`. Returns a ledger
-// whose first region holds the rest.
-fn narrow(program: Program, edit root: Branch, wanted: Int) -> Ledger {
+// Rules out the choices that can't be part of a selection that's worth `wanted`. Returns a
+// certificate whose first subproblem holds the rest.
+fn narrow(program: Program, edit root: Branch, wanted: Int) -> Certificate {
   _ = root.solve(program, wanted)
-  var ledger = root.open_ledger(program)
-  _ = root.tighten(program, edit ledger, first_region, wanted)
-  ledger
+  var certificate = root.open_certificate(program)
+  _ = root.tighten(program, edit certificate, first_subproblem, wanted)
+  certificate
 }
 
-// Returns none if the frontier can't settle the ledger's first region.
-fn try_frontier(program: Program, edit ledger: Ledger, penalties: [Int], max_work: Int) -> Peak? {
+// Returns none if the frontier can't settle the certificate's first subproblem.
+fn try_frontier(
+  program: Program,
+  edit certificate: Certificate,
+  penalties: [Int],
+  max_work: Int,
+) -> Peak? {
   max_entries = min(max_work / work_per_entry, max_frontier_entries)
-  peak = try ledger.close_by_frontier(first_region, penalties, max_entries)
+  peak = try certificate.close_by_frontier(first_subproblem, penalties, max_entries)
 
-  // With several funds, the ledger may not have all their limits yet.
+  // With several funds, the certificate may not have all their limits yet.
   is_payable = peak.best is not some(best) or program.broken_limit(program.demand(best)) is none
   if is_payable { peak } else { none }
 }
 
-fn Answer.new(take best: Selection?, wanted: Int, take ledger: Ledger) -> Answer {
-  ledger.close_all()
-  ceiling = ledger.ceiling()
+fn Answer.new(take best: Selection?, wanted: Int, take certificate: Certificate) -> Answer {
+  certificate.close_all()
+  ceiling = certificate.ceiling()
   is_empty = best is none and ceiling < wanted
-  Answer { best, ceiling: if is_empty { none } else { ceiling }, ledger }
+  Answer { best, ceiling: if is_empty { none } else { ceiling }, certificate }
 }
 
 fn is_more_promising(a: Waiting, b: Waiting) -> Bool { a.promise > b.promise }
@@ -161,14 +166,19 @@ fn Search.start(
   }
 
   var search = Search {
-    ledger: root.open_ledger(program),
+    certificate: root.open_certificate(program),
     best: known,
     wanted,
     work_left: max_work,
     max_waiting: max_waiting_choices / (program.choices.size + 1),
   }
 
-  search.dive(edit program, Waiting { branch: root, region: first_region, promise: F64.infinity() })
+  search.dive(edit program, Waiting {
+    branch: root,
+    subproblem: first_subproblem,
+    promise: F64.infinity(),
+  })
+
   search
 }
 
@@ -186,17 +196,17 @@ fn Search.drags_on(edit self, edit program: Program) -> Bool {
 
 fn Search.finish(take self, edit program: Program) -> Answer {
   while @dive_again(edit program) {}
-  Answer.new(@best, @wanted, @ledger)
+  Answer.new(@best, @wanted, @certificate)
 }
 
 // Returns false if there's no branch left to try, or no work left to try it with.
 fn Search.dive_again(edit self, edit program: Program) -> Bool {
   if @work_left <= 0 { return false }
   next = @stack.pop() else @waiting.pop(is_more_promising) else return false
-  if @ledger.ceiling_of(next.region) >= @wanted {
+  if @certificate.ceiling_of(next.subproblem) >= @wanted {
     @dive(edit program, next)
   } else {
-    @ledger.close(next.region)
+    @certificate.close(next.subproblem)
   }
 
   true
@@ -218,11 +228,16 @@ fn Search.dive(edit self, edit program: Program, take start: Waiting) {
     }
 
     // If the simplex method stopped early, the promise from before the split may be the lower one.
-    promise = min(promise, branch.tighten(program, edit @ledger, start.region, @wanted))
-    if @ledger.ceiling_of(start.region) < @wanted { break }
+    promise = min(promise, branch.tighten(program, edit @certificate, start.subproblem, @wanted))
+    if @certificate.ceiling_of(start.subproblem) < @wanted { break }
 
     (rest, moved) = branch.split(program) else break
-    other = Waiting { branch: rest, region: @ledger.split(start.region, moved), promise }
+    other = Waiting {
+      branch: rest,
+      subproblem: @certificate.split(start.subproblem, moved),
+      promise,
+    }
+
     if replace(edit latest, other) is some(earlier) { @postpone(earlier) }
   }
 
@@ -232,7 +247,7 @@ fn Search.dive(edit self, edit program: Program, take start: Waiting) {
     if @best is none { @stack.push(last) } else { @postpone(last) }
   }
 
-  @ledger.close(start.region)
+  @certificate.close(start.subproblem)
 }
 
 fn Search.postpone(edit self, take other: Waiting) {

@@ -87,12 +87,12 @@ fn find(
     else search.frugal_selection(program, root.allowed(), max_work)
   answer = search.maximize(edit program, root, known, max_work)
   if answer.ceiling is none {
-    auditor.confirm_impossible(answer.ledger, scope)
+    auditor.confirm_impossible(answer.certificate, scope)
     return blame(auditor, program, p, max_work)
   }
 
   best = answer.best else return :out_of_effort
-  score_ceiling = auditor.ceiling(answer.ledger, program.goal.unit, scope)
+  score_ceiling = auditor.ceiling(answer.certificate, program.goal.unit, scope)
 
   // Among equal scores, the trade that disturbs the fewest proposals is the one worth reading.
   (simplest, _) = search.break_tie(program, root, best, changes, max_work)

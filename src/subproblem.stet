@@ -2,7 +2,7 @@
 //
 // The search proposes a price for each limit. The ceiling is proved for any prices at all, so
 // rounding in the search can only make it less tight.
-part proofs/region
+part proofs/subproblem
 
 import ./program { ChoiceId, Limit, Selection }
 
@@ -14,7 +14,7 @@ pub data Problem {
 }
 
 // Each proposal takes its key, or one of its choices in `others`.
-pub type Region {
+pub type Subproblem {
   pub readonly keys: Selection,
   pub readonly others: List<ChoiceId>,
   pub readonly ceiling: Int,
@@ -51,14 +51,14 @@ pub spec fn is_drawn(
     and every p, choice in selection { choice == keys[p] or others.has(choice) }
 }
 
-// The selection is in this region, and isn't above its ceiling.
-pub spec fn Region.covers(self, problem: Problem, selection: [ChoiceId]) -> Bool {
+// The selection is in this subproblem, and isn't above its ceiling.
+pub spec fn Subproblem.covers(self, problem: Problem, selection: [ChoiceId]) -> Bool {
   is_drawn(problem.owners, @keys, @others, selection)
     and total(problem.values, selection) <= @ceiling
 }
 
-// The totals that the region keeps are up to date.
-pub spec fn Region.fits(self, problem: Problem) -> Bool {
+// The totals that the subproblem keeps are up to date.
+pub spec fn Subproblem.fits(self, problem: Problem) -> Bool {
   is_selection(problem.owners, @keys)
     and @value == total(problem.values, @keys)
     and @slacks.size <= problem.limits.size
@@ -68,7 +68,7 @@ pub spec fn Region.fits(self, problem: Problem) -> Bool {
 }
 
 // `allowed` has to have a choice for each of the `count` proposals.
-pub fn Region.new(problem: Problem, count: Size, allowed: [ChoiceId]) -> Region {
+pub fn Subproblem.new(problem: Problem, count: Size, allowed: [ChoiceId]) -> Subproblem {
   claim result.fits(problem)
   claim every selection: Selection {
     if selection.size == count
@@ -82,7 +82,7 @@ pub fn Region.new(problem: Problem, count: Size, allowed: [ChoiceId]) -> Region 
   others = allowed.filter(choice => keys[problem.owners[choice]] != choice)
   value = add_up(problem.values, keys)
 
-  Region { keys, others, ceiling: value, value, slacks: [] }
+  Subproblem { keys, others, ceiling: value, value, slacks: [] }
 }
 
 fn most_valuable(problem: Problem, count: Size, allowed: [ChoiceId]) -> Selection {
@@ -119,7 +119,7 @@ pub fn add_up(weights: [Int], selection: Selection) -> Int {
 }
 
 // Makes `others[at]` its proposal's key.
-fn Region.swap_key(edit self, problem: Problem, at: Int) {
+fn Subproblem.swap_key(edit self, problem: Problem, at: Int) {
   proved require @fits(problem)
   claim @fits(problem) and @others.size == (old @others).size and @slacks.size == (old @slacks).size
   claim @keys.size == (old @keys).size
@@ -139,7 +139,7 @@ fn Region.swap_key(edit self, problem: Problem, at: Int) {
 }
 
 // Takes up the keys that the prices were made for, since those give the lowest ceiling.
-pub fn Region.follow(edit self, problem: Problem, keys: Selection) {
+pub fn Subproblem.follow(edit self, problem: Problem, keys: Selection) {
   proved require @fits(problem)
   claim @fits(problem)
   claim every selection: Selection {
@@ -157,7 +157,7 @@ pub fn Region.follow(edit self, problem: Problem, keys: Selection) {
 }
 
 // Keeps only one proposal's choices that are in `group`, or only those that aren't.
-pub fn Region.restrict(
+pub fn Subproblem.restrict(
   edit self,
   problem: Problem,
   proposal: Int,
@@ -191,7 +191,7 @@ pub data Tightened { dropped: List<ChoiceId>, promise: F64 }
 // A selection that keeps the limits is worth no more than its value plus the price of the slack
 // that it leaves. That is the same sum for the keys, plus the gain of each choice that replaces
 // one.
-pub fn Region.tighten(edit self, problem: Problem, prices: Prices, wanted: Int) -> Tightened {
+pub fn Subproblem.tighten(edit self, problem: Problem, prices: Prices, wanted: Int) -> Tightened {
   proved require @fits(problem)
   claim @fits(problem)
   claim every selection: Selection {
@@ -244,7 +244,7 @@ pub fn Region.tighten(edit self, problem: Problem, prices: Prices, wanted: Int) 
 }
 
 // What taking each of `others` in place of its key would gain, after paying for the limits.
-fn Region.gains(self, problem: Problem, prices: Prices) -> List<i128> {
+fn Subproblem.gains(self, problem: Problem, prices: Prices) -> List<i128> {
   claim are_gains(problem, prices, @keys, @others, result)
 
   keys = @others.map(choice => @keys[problem.owners[choice]])
@@ -279,7 +279,7 @@ fn add_extras(
 inline fn product(a: Int, b: Int) -> i128 { i128(a) * i128(b) }
 
 // The most that a selection here can be worth, with the price of its slack, times `per_value`.
-fn Region.most_worth(self, problem: Problem, prices: Prices, gains: [i128]) -> i128 {
+fn Subproblem.most_worth(self, problem: Problem, prices: Prices, gains: [i128]) -> i128 {
   proved require @fits(problem)
   claim result == worth(problem, prices, @keys) + gains.sum(each => max(each, 0))
 

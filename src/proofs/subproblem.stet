@@ -1,5 +1,5 @@
-// Why prices bound a region's value: this is weak duality, argued one proposal at a time.
-part of region
+// Why prices bound a subproblem's value: this is weak duality, argued one proposal at a time.
+part of subproblem
 
 // The price of the slack that a selection leaves.
 spec fn slack_price(limits: [Limit], prices: [Price], selection: [ChoiceId]) -> Int {

@@ -1,43 +1,0 @@
-// The claims say that a ceiling is never too low. These tests show that it's low enough to be
-// useful.
-
-// The even choices are rejections. The others score 61, 100 and 120, and cost 11, 20 and 30.
-fn knapsack(cents: Int) -> Problem {
-  Problem {
-    owners: [0, 0, 1, 1, 2, 2],
-    values: [0, 61, 0, 100, 0, 120],
-    limits: [Limit.new([0, 11, 0, 20, 0, 30], cents)],
-  }
-}
-
-fn whole(problem: Problem) -> Region {
-  var region = Region.new(problem, 3, [0, 1, 2, 3, 4, 5])
-  region.follow(problem, [1, 3, 4])
-  region
-}
-
-const four_a_cent = Prices { per_value: 10, limits: [Price { limit: 0, price: 40 }] }
-
-test "a price lowers the ceiling, and rules out a choice that loses too much" {
-  problem = knapsack(46)
-  var region = whole(problem)
-  expect region.ceiling == 281
-  expect region.tighten(problem, four_a_cent, 204).dropped == [2] and region.ceiling == 221
-  expect region.tighten(problem, four_a_cent, 205).dropped == [0]
-}
-
-test "a single selection is worth its own value, unless it breaks a limit" {
-  cents = each(30, 31)
-  problem = knapsack(cents)
-  var region = whole(problem)
-  for p, key in [1, 3, 4] { region.restrict(problem, p, [ChoiceId(key)], true) }
-  _ = region.tighten(problem, Prices { per_value: 1, limits: [] }, 0)
-  expect region.ceiling == if cents == 31 { 161 } else { Int.min_value() }
-}
-
-test "a split gives each side its own choices" {
-  problem = knapsack(46)
-  var region = whole(problem)
-  region.restrict(problem, 0, [1], false)
-  expect region.keys == [0, 3, 4] and region.others == [2, 5]
-}
