@@ -2,7 +2,7 @@ import sim
 import tasks
 import ./certificate { first_subproblem }
 import ./program { Program }
-import ./subproblem { Price, Prices, Problem }
+import ./subproblem { ExactMultiplier, ExactMultipliers, Problem }
 import ./round { Decision, Fund, Minimum, Ruling }
 import ./samples { well }
 
@@ -36,8 +36,8 @@ test "a sound certificate gives its ceiling as a score" {
   var certificate = certificate_of([north_limit, funds_limit])
   expect ceiling_from(certificate) == 100
 
-  prices = Prices { per_value: 2, limits: [Price { limit: 1, price: 1 }] }
-  _ = certificate.tighten(first_subproblem, [1, 2], prices, 0)
+  multipliers = ExactMultipliers { per_value: 2, limits: [ExactMultiplier { limit: 1, factor: 1 }] }
+  _ = certificate.tighten(first_subproblem, [1, 2], multipliers, 0)
   expect ceiling_from(certificate) == 80
 }
 
@@ -76,15 +76,15 @@ test "a search of too few choices, or for the wrong goal, is stopped" {
 test "a proposal is only shut out once every portfolio with it has been ruled out" {
   sim.allow_panics(1)
   var certificate = certificate_of([north_limit, funds_limit], [0, 1, 3])
-  no_prices = Prices { per_value: 1, limits: [] }
+  no_multipliers = ExactMultipliers { per_value: 1, limits: [] }
   alone = certificate.split(first_subproblem, [0])
-  _ = certificate.tighten(first_subproblem, [1, 3], no_prices, 0)
+  _ = certificate.tighten(first_subproblem, [1, 3], no_multipliers, 0)
   scope = Scope { required: 1 }
   expect tasks.isolated(
     () => auditor().confirm_impossible(certificate, scope)
   ) fails tasks.StopReport { .. }
 
-  _ = certificate.tighten(alone, [0, 3], no_prices, 0)
+  _ = certificate.tighten(alone, [0, 3], no_multipliers, 0)
   auditor().confirm_impossible(certificate, scope)
 }
 

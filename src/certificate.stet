@@ -2,7 +2,7 @@
 // behaves. A subproblem can be split, tightened or closed, but there's no way to forget one.
 import ./frontier { Peak }
 import ./program { ChoiceId, Limit, Selection }
-import ./subproblem { Prices, Problem, Subproblem, Tightened, is_selection, keeps, total }
+import ./subproblem { ExactMultipliers, Problem, Subproblem, Tightened, is_selection, keeps, total }
 
 pub type Certificate {
   pub readonly problem: Problem,
@@ -89,13 +89,13 @@ pub fn Certificate.tighten(
   edit self,
   at: Int,
   keys: Selection,
-  prices: Prices,
+  multipliers: ExactMultipliers,
   wanted: Int,
 ) -> Tightened {
   @closed_ceiling = max(@closed_ceiling, wanted - 1)
   edit subproblem = @subproblems[at] else panic("the subproblem is open")
   subproblem.follow(@problem, keys)
-  subproblem.tighten(@problem, prices, wanted)
+  subproblem.tighten(@problem, multipliers, wanted)
 }
 
 // Closes a subproblem with the ceiling from `frontier.peak`, or leaves it open if that returns

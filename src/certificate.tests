@@ -1,4 +1,4 @@
-import ./subproblem { Price }
+import ./subproblem { ExactMultiplier }
 
 // The even choices are rejections. The others score 61 and 100, and cost 11 and 20.
 fn knapsack() -> Certificate {
@@ -8,18 +8,18 @@ fn knapsack() -> Certificate {
   certificate
 }
 
-fn price(cents: Int) -> Prices {
-  Prices { per_value: 1, limits: [Price { limit: 0, price: cents }] }
+fn each_cent_worth(value: Int) -> ExactMultipliers {
+  ExactMultipliers { per_value: 1, limits: [ExactMultiplier { limit: 0, factor: value }] }
 }
 
 test "the ceiling only falls as far as every subproblem's does, even one that's closed" {
   var certificate = knapsack()
   without = certificate.split(first_subproblem, [0])
-  _ = certificate.tighten(first_subproblem, [1, 2], price(5), 0)
+  _ = certificate.tighten(first_subproblem, [1, 2], each_cent_worth(5), 0)
   expect certificate.ceiling_of(first_subproblem) == 106 and certificate.ceiling() == 161
 
   if each(true, false) {
-    _ = certificate.tighten(without, [0, 3], price(0), 0)
+    _ = certificate.tighten(without, [0, 3], each_cent_worth(0), 0)
     certificate.close(without)
     expect certificate.ceiling() == 106
   } else {
@@ -30,6 +30,6 @@ test "the ceiling only falls as far as every subproblem's does, even one that's 
 
 test "asking for more than there is doesn't lower the ceiling" {
   var certificate = knapsack()
-  _ = certificate.tighten(first_subproblem, [1, 2], price(5), 106)
+  _ = certificate.tighten(first_subproblem, [1, 2], each_cent_worth(5), 106)
   expect certificate.ceiling() >= 105
 }

@@ -24,7 +24,7 @@ pub fn random_funds(edit rng: random.Rng, max_cents: Int) -> List<Fund> {
 }
 
 // The largest amounts are ones that floats can't tell apart to the cent. Beside small scores they
-// make prices round to almost nothing, and the other way round they make prices enormous.
+// make multipliers round to almost nothing, and the other way round they make multipliers enormous.
 pub table Scale | max_cents: Int          | max_score: Int {
   many_ties     | 4                       | 3
   ordinary      | 50_000_00               | 100

@@ -4,28 +4,30 @@
 // the dual simplex method only needs a matrix as large as the number of limits that are tight, and
 // that's factored afresh at each step, which keeps errors from building up.
 //
-// The simplex method only proposes a price for each limit. The certificate's ceiling holds for any
-// prices at all, so a poor step can slow the search, but can't make it miss a better selection.
+// The simplex method only proposes a multiplier for each limit. The certificate's ceiling holds for
+// any multipliers at all, so a poor step can slow the search, but can't make it miss a better
+// selection.
 import ./certificate { Certificate }
 import ./matrix { Matrix }
 import ./program { ChoiceId, Program, Selection }
-import ./subproblem { Prices, Problem }
+import ./subproblem { ExactMultipliers, Problem }
 
 // A share or a scaled slack within this much of zero is taken as zero.
 const tolerance = 1e-9
 
-// How far to move the prices when nothing stops them, which means that the branch is empty.
+// How far to move the multipliers when nothing stops them, which means that the branch is empty.
 const unbounded_step = 1e9
 
-// What the whole-number prices add up to. It's as fine as leaves room in an i128 to add their
+// What the whole-number multipliers add up to. It's as fine as leaves room in an i128 to add their
 // products with any weights.
-const price_budget = 1 << 58
+const multiplier_total = 1 << 58
 
 // A choice that's taken in part, in place of its proposal's key. One that's banned stays here until
 // the simplex method takes its share away.
 data Partial { choice: ChoiceId, share: F64 = 0.0, is_banned: Bool = false }
 
-data Price { limit: Int, price: F64 }
+// The value that a unit of a limit is taken to be worth, on the scale of the floats.
+data Multiplier { limit: Int, factor: F64 }
 
 pub type Branch {
   pub readonly keys: Selection,
@@ -34,7 +36,7 @@ pub type Branch {
   partials: List<Partial> = [],  // There's one for each tight limit.
   tight: List<Int> = [],
   idle: List<ChoiceId>,  // The other choices that are still allowed.
-  prices: List<Price> = [],
+  multipliers: List<Multiplier> = [],
 }
 
 // What's wrong with the current shares. `exceeded` holds a limit, and the others an index into
@@ -93,48 +95,54 @@ inline fn Branch.extra(self, program: Program, scaled: [F64], choice: ChoiceId) 
   scaled[choice] - scaled[@key_beside(program, choice)]
 }
 
-inline fn Branch.extra_price(self, program: Program, prices: [Price], choice: ChoiceId) -> F64 {
+// What a choice uses beyond its key, weighted by the multipliers.
+inline fn Branch.weighted_extra(
+  self,
+  program: Program,
+  multipliers: [Multiplier],
+  choice: ChoiceId,
+) -> F64 {
   key = @key_beside(program, choice)
   var total = 0.0
-  for each in prices {
+  for each in multipliers {
     scaled = program.limits[each.limit].scaled[..]
-    total += each.price * (scaled[choice] - scaled[key])
+    total += each.factor * (scaled[choice] - scaled[key])
   }
 
   total
 }
 
-// This is `extra_price` for many choices, which is quicker a limit at a time.
-fn extra_prices(
+// This is `weighted_extra` for many choices, which is quicker a limit at a time.
+fn weighted_extras(
   program: Program,
-  prices: [Price],
+  multipliers: [Multiplier],
   choices: [ChoiceId],
   keys: [ChoiceId],
 ) -> List<F64> {
   require keys.size == choices.size
 
   var totals = List.filled(choices.size, 0.0)
-  for each in prices {
+  for each in multipliers {
     scaled = program.limits[each.limit].scaled[..]
     for at, edit total in totals {
-      total += each.price * (scaled[choices[at]] - scaled[keys[at]])
+      total += each.factor * (scaled[choices[at]] - scaled[keys[at]])
     }
   }
 
   totals
 }
 
-// What taking a choice in place of its key would gain, after paying for the limits that it uses.
+// What taking a choice in place of its key would gain, less the weighted limits that it uses.
 inline fn Branch.gain(self, program: Program, choice: ChoiceId) -> F64 {
-  @extra(program, program.goal.scaled, choice) - @extra_price(program, @prices, choice)
+  @extra(program, program.goal.scaled, choice) - @weighted_extra(program, @multipliers, choice)
 }
 
 fn Branch.scaled_slack(self, program: Program, limit: Int) -> F64 {
   F64(@slacks[limit]) * program.limits[limit].scale
 }
 
-// Improves the prices until they're the best, or show that the branch can't reach `wanted`. Returns
-// a measure of the work that it took.
+// Improves the multipliers until they're the best, or show that the branch can't reach `wanted`.
+// Returns a measure of the work that it took.
 pub fn Branch.solve(edit self, program: Program, wanted: Int) -> Int {
   @add_new_limits(program)
   var work = 0
@@ -148,7 +156,7 @@ pub fn Branch.solve(edit self, program: Program, wanted: Int) -> Int {
       break
     }
 
-    estimate = @set_shares_and_prices(program, basis)
+    estimate = @set_shares_and_multipliers(program, basis)
     if estimate < F64(wanted) * program.goal.scale - 1000.0 * tolerance { break }
     fault = @worst_fault(program) else break
     if not @mend(program, basis, fault) { break }
@@ -165,22 +173,22 @@ fn Branch.basis(self, program: Program) -> Matrix? {
 }
 
 // Returns the scaled value of the shares.
-fn Branch.set_shares_and_prices(edit self, program: Program, basis: Matrix) -> F64 {
+fn Branch.set_shares_and_multipliers(edit self, program: Program, basis: Matrix) -> F64 {
   shares = basis.solve_column(@tight.map(limit => @scaled_slack(program, limit)))
   extras = @partials.map(partial => @extra(program, program.goal.scaled, partial.choice))
   var value = F64(@value) * program.goal.scale
-  @prices.clear()
-  for at, price in basis.solve_row(extras) {
+  @multipliers.clear()
+  for at, factor in basis.solve_row(extras) {
     @partials[at].share = shares[at]
-    @prices.push(Price { limit: @tight[at], price: non_negative(price) })
+    @multipliers.push(Multiplier { limit: @tight[at], factor: non_negative(factor) })
     value += shares[at] * extras[at]
   }
 
   value
 }
 
-fn non_negative(price: F64) -> F64 {
-  if price > 0.0 { price } else { 0.0 }
+fn non_negative(number: F64) -> F64 {
+  if number > 0.0 { number } else { 0.0 }
 }
 
 fn Branch.key_share(self, program: Program, proposal: Int) -> F64 {
@@ -219,14 +227,17 @@ fn Branch.worst_fault(self, program: Program) -> Fault? {
 
 // Takes one step of the dual simplex method. Returns false if nothing can mend the fault.
 fn Branch.mend(edit self, program: Program, basis: Matrix, fault: Fault) -> Bool {
-  direction = @price_direction(program, basis, fault)
+  direction = @multiplier_direction(program, basis, fault)
   if fault is :overfilled(at) {
     @partials[at].choice = @swap_key(program, @partials[at].choice)
   }
 
   remedy = @cheapest_remedy(program, direction) else {
     for each in direction {
-      @prices.push(Price { limit: each.limit, price: non_negative(each.price * unbounded_step) })
+      @multipliers.push(Multiplier {
+        limit: each.limit,
+        factor: non_negative(each.factor * unbounded_step),
+      })
     }
 
     return false
@@ -248,8 +259,14 @@ fn Branch.mend(edit self, program: Program, basis: Matrix, fault: Fault) -> Bool
   true
 }
 
-// How the prices have to change to press on the fault, while the other partial choices break even.
-fn Branch.price_direction(self, program: Program, basis: Matrix, fault: Fault) -> List<Price> {
+// How the multipliers have to change to press on the fault, while the other partial choices break
+// even.
+fn Branch.multiplier_direction(
+  self,
+  program: Program,
+  basis: Matrix,
+  fault: Fault,
+) -> List<Multiplier> {
   pressure = List.filled_by(@partials.size, index => {
     choice = @partials[index].choice
     match fault {
@@ -263,29 +280,32 @@ fn Branch.price_direction(self, program: Program, basis: Matrix, fault: Fault) -
     }
   })
 
-  var direction = List<Price>()
-  for at, price in basis.solve_row(pressure) { direction.push(Price { limit: @tight[at], price }) }
+  var direction = List<Multiplier>()
+  for at, factor in basis.solve_row(pressure) {
+    direction.push(Multiplier { limit: @tight[at], factor })
+  }
 
-  if fault is :exceeded(limit) { direction.push(Price { limit, price: 1.0 }) }
+  if fault is :exceeded(limit) { direction.push(Multiplier { limit, factor: 1.0 }) }
   direction
 }
 
-// As the prices move, finds the first idle choice to break even, or the first price to reach zero.
-// Adding the tolerance settles a tie in favor of the larger rate, which is the steadier step.
-fn Branch.cheapest_remedy(self, program: Program, direction: [Price]) -> Remedy? {
+// As the multipliers move, finds the first idle choice to break even, or the first multiplier to
+// reach zero. Adding the tolerance settles a tie in favor of the larger rate, which is the steadier
+// step.
+fn Branch.cheapest_remedy(self, program: Program, direction: [Multiplier]) -> Remedy? {
   var remedy: Remedy? = none, shortest = F64.infinity()
   keys = @idle.map(choice => @key_beside(program, choice))
-  for at, change in extra_prices(program, direction, @idle, keys) {
+  for at, change in weighted_extras(program, direction, @idle, keys) {
     rate = -change
     if rate <= tolerance { continue }
     step = (non_negative(-@gain(program, @idle[at])) + tolerance) / rate
     if step < shortest { (remedy, shortest) = (:take_up(at), step) }
   }
 
-  for at, each in @prices {
-    rate = -direction[at].price
+  for at, each in @multipliers {
+    rate = -direction[at].factor
     if rate <= tolerance { continue }
-    step = (each.price + tolerance) / rate
+    step = (each.factor + tolerance) / rate
     if step < shortest { (remedy, shortest) = (:loosen(at), step) }
   }
 
@@ -309,20 +329,20 @@ fn Branch.alternatives(self, program: Program, proposal: Int) -> List<ChoiceId> 
   found
 }
 
-// The prices in the goal's and the limits' own units, rounded to whole numbers.
-fn Branch.whole_prices(self, program: Program) -> Prices {
-  unscaled = @prices.map(each => each.price * program.limits[each.limit].scale)
-  factor = F64(price_budget) / (program.goal.scale + unscaled.sum())
-  Prices {
-    per_value: (program.goal.scale * factor).to_int_clamped(1, price_budget),
-    limits: List.filled_by(@prices.size, at => subproblem.Price {
-      limit: @prices[at].limit,
-      price: (unscaled[at] * factor).to_int_clamped(0, price_budget),
+// The multipliers in the goal's and the limits' own units, rounded to whole numbers.
+fn Branch.exact_multipliers(self, program: Program) -> ExactMultipliers {
+  unscaled = @multipliers.map(each => each.factor * program.limits[each.limit].scale)
+  stretch = F64(multiplier_total) / (program.goal.scale + unscaled.sum())
+  ExactMultipliers {
+    per_value: (program.goal.scale * stretch).to_int_clamped(1, multiplier_total),
+    limits: List.filled_by(@multipliers.size, at => subproblem.ExactMultiplier {
+      limit: @multipliers[at].limit,
+      factor: (unscaled[at] * stretch).to_int_clamped(0, multiplier_total),
     }),
   }
 }
 
-// Puts the prices to the certificate, for the subproblem that holds this branch's choices, and
+// Puts the multipliers to the certificate, for the subproblem that holds this branch's choices, and
 // gives up the choices that it rules out. Returns how promising the branch is.
 pub fn Branch.tighten(
   edit self,
@@ -332,7 +352,7 @@ pub fn Branch.tighten(
   wanted: Int,
 ) -> F64 {
   for limit in program.limits[certificate.problem.limits.size..] { certificate.add_limit(limit) }
-  tightened = certificate.tighten(at, @keys, @whole_prices(program), wanted)
+  tightened = certificate.tighten(at, @keys, @exact_multipliers(program), wanted)
   if not tightened.dropped.is_empty() {
     var is_dropped = List.filled(program.choices.size, false)
     for choice in tightened.dropped { is_dropped[choice] = true }
@@ -396,13 +416,13 @@ pub fn Branch.split(edit self, program: Program) -> (Branch, List<ChoiceId>)? {
   proposal = program.choices[rival.choice].proposal
   key = @keys[proposal]
 
-  // The other choices each go with whichever of the two is nearer in price.
-  rival_price = @extra_price(program, @prices, rival.choice)
+  // The other choices each go with whichever of the two is nearer in what it uses of the limits.
+  rival_use = @weighted_extra(program, @multipliers, rival.choice)
   var with_key: List<ChoiceId> = [key], with_rival: List<ChoiceId> = [rival.choice]
   for choice in @alternatives(program, proposal) {
     if choice == rival.choice { continue }
-    price = @extra_price(program, @prices, choice)
-    if price.abs() <= (price - rival_price).abs() {
+    use = @weighted_extra(program, @multipliers, choice)
+    if use.abs() <= (use - rival_use).abs() {
       with_key.push(choice)
     } else {
       with_rival.push(choice)

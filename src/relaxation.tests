@@ -3,7 +3,7 @@ import ./program { Limit }
 import ./round { Fund, Round }
 import ./samples { well }
 
-// The ceiling that the simplex method's prices give, without a split.
+// The ceiling that the simplex method's multipliers give, without a split.
 fn ceiling(program: Program) -> Int {
   var branch = Branch.new(program, program.all_choices())
   _ = branch.solve(program, 0)

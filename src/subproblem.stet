@@ -1,7 +1,8 @@
 // A set of selections, with a ceiling on their value that's worked out in exact arithmetic.
 //
-// The search proposes a price for each limit. The ceiling is proved for any prices at all, so
-// rounding in the search can only make it less tight.
+// The search proposes a multiplier for each limit, which is the value that a unit of it is taken
+// to be worth. The ceiling is proved for any multipliers at all, so rounding in the search can
+// only make it less tight.
 part proofs/subproblem
 
 import ./program { ChoiceId, Limit, Selection }
@@ -22,11 +23,11 @@ pub type Subproblem {
   slacks: List<Int>,  // What the keys leave of each limit, as far as that's been worked out.
 }
 
-// A unit of a limit is worth `price / per_value` units of value.
-pub data Prices { per_value: Divisor, limits: List<Price> }
-pub data Price { limit: Int, price: Multiplier }
+// A unit of a limit is worth `factor / per_value` units of value.
+pub data ExactMultipliers { per_value: Divisor, limits: List<ExactMultiplier> }
+pub data ExactMultiplier { limit: Int, factor: Factor }
 pub type Divisor = Int where it > 0
-pub type Multiplier = Int where it >= 0
+pub type Factor = Int where it >= 0
 
 pub spec fn total(weights: [Int], selection: [ChoiceId]) -> Int {
   selection.sum(choice => weights.get(choice) else 0)
@@ -138,7 +139,7 @@ fn Subproblem.swap_key(edit self, problem: Problem, at: Int) {
   }
 }
 
-// Takes up the keys that the prices were made for, since those give the lowest ceiling.
+// Takes up the keys that the multipliers were made for, since those give the lowest ceiling.
 pub fn Subproblem.follow(edit self, problem: Problem, keys: Selection) {
   proved require @fits(problem)
   claim @fits(problem)
@@ -185,13 +186,18 @@ pub fn Subproblem.restrict(
 // `dropped` holds the choices that were ruled out. `promise` is the ceiling before it's rounded.
 pub data Tightened { dropped: List<ChoiceId>, promise: F64 }
 
-// Lowers the ceiling as far as these prices allow, and rules out each choice that can't be part of
-// a selection that's worth `wanted`.
+// Lowers the ceiling as far as these multipliers allow, and rules out each choice that can't be
+// part of a selection that's worth `wanted`.
 //
-// A selection that keeps the limits is worth no more than its value plus the price of the slack
-// that it leaves. That is the same sum for the keys, plus the gain of each choice that replaces
-// one.
-pub fn Subproblem.tighten(edit self, problem: Problem, prices: Prices, wanted: Int) -> Tightened {
+// A selection that keeps the limits is worth no more than its value plus the slack that it
+// leaves, weighted by the multipliers. That is the same sum for the keys, plus the gain of each
+// choice that replaces one.
+pub fn Subproblem.tighten(
+  edit self,
+  problem: Problem,
+  multipliers: ExactMultipliers,
+  wanted: Int,
+) -> Tightened {
   proved require @fits(problem)
   claim @fits(problem)
   claim every selection: Selection {
@@ -200,25 +206,26 @@ pub fn Subproblem.tighten(edit self, problem: Problem, prices: Prices, wanted: I
     }
   }
 
-  gains = @gains(problem, prices)
-  most = @most_worth(problem, prices, gains)
+  gains = @gains(problem, multipliers)
+  most = @most_worth(problem, multipliers, gains)
   prove every selection: Selection {
     if @covers(problem, selection) and keeps(problem.limits, selection) {
-      prices.per_value * total(problem.values, selection) <= most and every at, choice in @others {
-        if selection.has(choice) and gains[at] < 0 {
-          prices.per_value * total(problem.values, selection) <= most + gains[at]
+      multipliers.per_value * total(problem.values, selection) <= most
+        and every at, choice in @others {
+          if selection.has(choice) and gains[at] < 0 {
+            multipliers.per_value * total(problem.values, selection) <= most + gains[at]
+          }
         }
-      }
     }
   } by {
-    value_is_bounded(problem, prices, @keys, @others, gains, selection)
+    value_is_bounded(problem, multipliers, @keys, @others, gains, selection)
   }
 
-  bound = most.floor_div(prices.per_value)
+  bound = most.floor_div(multipliers.per_value)
   if bound < @ceiling { @ceiling = Int(max(bound, i128(Int.min_value()))) }
 
   var dropped = List<ChoiceId>()
-  margin = most - product(prices.per_value, wanted)
+  margin = most - product(multipliers.per_value, wanted)
   if margin >= 0 {
     var kept = List<ChoiceId>()
     kept.reserve(@others.size)
@@ -231,7 +238,7 @@ pub fn Subproblem.tighten(edit self, problem: Problem, prices: Prices, wanted: I
     @others = kept
   }
 
-  // With only the keys left, no prices are needed.
+  // With only the keys left, no multipliers are needed.
   if @others.is_empty() {
     prove every selection: Selection {
       if @covers(problem, selection) { selection == @keys }
@@ -240,18 +247,19 @@ pub fn Subproblem.tighten(edit self, problem: Problem, prices: Prices, wanted: I
     @ceiling = if @slacks.any(slack => slack < 0) { Int.min_value() } else { min(@ceiling, @value) }
   }
 
-  Tightened { dropped, promise: F64(most) / F64(prices.per_value) }
+  Tightened { dropped, promise: F64(most) / F64(multipliers.per_value) }
 }
 
-// What taking each of `others` in place of its key would gain, after paying for the limits.
-fn Subproblem.gains(self, problem: Problem, prices: Prices) -> List<i128> {
-  claim are_gains(problem, prices, @keys, @others, result)
+// What taking each of `others` in place of its key would gain, less the weighted limits that it
+// uses.
+fn Subproblem.gains(self, problem: Problem, multipliers: ExactMultipliers) -> List<i128> {
+  claim are_gains(problem, multipliers, @keys, @others, result)
 
   keys = @others.map(choice => @keys[problem.owners[choice]])
   var gains = List.filled(@others.size, i128(0))
-  add_extras(edit gains, prices.per_value, problem.values, @others, keys)
-  for each in prices.limits {
-    add_extras(edit gains, -each.price, problem.limits[each.limit].weights, @others, keys)
+  add_extras(edit gains, multipliers.per_value, problem.values, @others, keys)
+  for each in multipliers.limits {
+    add_extras(edit gains, -each.factor, problem.limits[each.limit].weights, @others, keys)
   }
 
   gains
@@ -278,17 +286,23 @@ fn add_extras(
 // Taking Ints keeps this to one multiplication.
 inline fn product(a: Int, b: Int) -> i128 { i128(a) * i128(b) }
 
-// The most that a selection here can be worth, with the price of its slack, times `per_value`.
-fn Subproblem.most_worth(self, problem: Problem, prices: Prices, gains: [i128]) -> i128 {
+// The most that a selection here can be worth, with its weighted slack, times `per_value`.
+fn Subproblem.most_worth(
+  self,
+  problem: Problem,
+  multipliers: ExactMultipliers,
+  gains: [i128],
+) -> i128 {
   proved require @fits(problem)
-  claim result == worth(problem, prices, @keys) + gains.sum(each => max(each, 0))
+  claim result == worth(problem, multipliers, @keys) + gains.sum(each => max(each, 0))
 
-  var most = product(prices.per_value, @value)
-  for at, each in prices.limits {
+  var most = product(multipliers.per_value, @value)
+  for at, each in multipliers.limits {
     invariant most
-      == prices.per_value * @value + slack_price(problem.limits, prices.limits[..at], @keys)
+      == multipliers.per_value * @value
+        + weighted_slack(problem.limits, multipliers.limits[..at], @keys)
 
-    most += product(each.price, @slacks[each.limit])
+    most += product(each.factor, @slacks[each.limit])
   }
 
   most + gains.sum(each => max(each, 0))

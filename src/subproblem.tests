@@ -16,9 +16,12 @@ fn whole(problem: Problem) -> Subproblem {
   subproblem
 }
 
-const four_a_cent = Prices { per_value: 10, limits: [Price { limit: 0, price: 40 }] }
+const four_a_cent = ExactMultipliers {
+  per_value: 10,
+  limits: [ExactMultiplier { limit: 0, factor: 40 }],
+}
 
-test "a price lowers the ceiling, and rules out a choice that loses too much" {
+test "a multiplier lowers the ceiling, and rules out a choice that loses too much" {
   problem = knapsack(46)
   var subproblem = whole(problem)
   expect subproblem.ceiling == 281
@@ -31,7 +34,7 @@ test "a single selection is worth its own value, unless it breaks a limit" {
   problem = knapsack(cents)
   var subproblem = whole(problem)
   for p, key in [1, 3, 4] { subproblem.restrict(problem, p, [ChoiceId(key)], true) }
-  _ = subproblem.tighten(problem, Prices { per_value: 1, limits: [] }, 0)
+  _ = subproblem.tighten(problem, ExactMultipliers { per_value: 1, limits: [] }, 0)
   expect subproblem.ceiling == if cents == 31 { 161 } else { Int.min_value() }
 }
 

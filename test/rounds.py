@@ -184,10 +184,10 @@ def check_report(sections, decisions=()):
     bounds, losses = {name: (score, ceiling) for name in awards}, []
     for entry in sections["RUNNERS-UP"].split("\n\n"):
         heading, changes = entry.split("\n", 1)
-        name, price, room = HEADING.fullmatch(heading).groups()
+        name, printed_loss, room = HEADING.fullmatch(heading).groups()
         after = after_changes(awards, changes)
         loss = score - total_score(after)
-        assert name in after and name not in bounds and loss == int(price or 0), entry
+        assert name in after and name not in bounds and loss == int(printed_loss or 0), entry
         check_minimums(after)
         check_decisions(after, decisions)
         check_payable(after)
