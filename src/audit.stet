@@ -2,7 +2,7 @@
 // shown, and a panic means that the search or the flow has a bug.
 import ./payments { Payments }
 import ./round { Decision, Fund, Installment, Portfolio, Proposal, Round, Scope, scored }
-import ./rules
+import ./payment_rules
 import ./trades { Alternative, Trade }
 
 // Each award names a version that exists.
@@ -40,7 +40,7 @@ pub spec fn received(round: Round, portfolio: [Size?], region: Str, count: Int) 
 // These payments fund the awards in full, within every restriction, and no region is left short.
 pub spec fn is_funded(round: Round, portfolio: [Size?], paid: Payments) -> Bool {
   is_portfolio(round, portfolio)
-    and rules.pays_all(round.funds, owed(round, portfolio, portfolio.size), paid)
+    and payment_rules.pays_all(round.funds, owed(round, portfolio, portfolio.size), paid)
     and every minimum in round.minimums {
       received(round, portfolio, minimum.region, portfolio.size) >= minimum.cents
     }
@@ -49,7 +49,7 @@ pub spec fn is_funded(round: Round, portfolio: [Size?], paid: Payments) -> Bool 
 // No arrangement of payments at all covers the awards together with these installments.
 pub spec fn has_no_room_for(round: Round, portfolio: [Size?], extra: [Installment]) -> Bool {
   every paid: Payments {
-    not rules.pays_all(round.funds, owed(round, portfolio, portfolio.size) + extra, paid)
+    not payment_rules.pays_all(round.funds, owed(round, portfolio, portfolio.size) + extra, paid)
   }
 }
 
@@ -70,7 +70,7 @@ pub spec fn is_full(round: Round, portfolio: [Size?]) -> Bool {
 
 // Some version of the proposal could be paid for if it had all the funds to itself.
 pub spec fn is_affordable(funds: [Fund], proposal: Proposal) -> Bool {
-  any version in proposal.versions { rules.is_payable(funds, version.installments) }
+  any version in proposal.versions { payment_rules.is_payable(funds, version.installments) }
 }
 
 // This restates `Ruling.allows` on purpose, so that one slip can't change both.
@@ -235,7 +235,10 @@ fn confirm_funded(round: Round, portfolio: Portfolio, paid: Payments) {
   claim is_funded(round, portfolio, paid)
 
   installments = installments_of(round, portfolio)
-  if not rules.check_payments(round.funds, installments, paid) { panic("the payments are wrong") }
+  if not payment_rules.check_payments(round.funds, installments, paid) {
+    panic("the payments are wrong")
+  }
+
   for minimum in round.minimums {
     if region_total(round, portfolio, minimum.region) < minimum.cents {
       panic("the search only proposes what meets the minimums")
@@ -269,7 +272,7 @@ pub fn confirm_full(round: Round, portfolio: Portfolio) {
       :short(shortage) = payments.arrange(round.funds, copy pool + version.installments)
         else panic("a proposal that can be paid for was rejected")
       enlarged = copy awarded + version.installments
-      if not rules.check_shortage(round.funds, enlarged, shortage.is_drained) {
+      if not payment_rules.check_shortage(round.funds, enlarged, shortage.is_drained) {
         panic("the shortage is wrong")
       }
     }
@@ -332,7 +335,7 @@ fn can_afford(funds: [Fund], proposal: Proposal) -> Bool {
   claim result == is_affordable(funds, proposal)
 
   for version in proposal.versions {
-    if rules.can_pay(funds, version.installments) { return true }
+    if payment_rules.can_pay(funds, version.installments) { return true }
   }
 
   false
@@ -360,12 +363,12 @@ pub proof fn award_is_payable(
   count: Int,
 ) {
   require is_portfolio(round, portfolio), 0 <= p < count <= portfolio.size
-  require rules.pays_all(round.funds, owed(round, portfolio, count), paid)
-  claim rules.is_payable(round.funds, owed_to(round.proposals[p], portfolio[p]))
+  require payment_rules.pays_all(round.funds, owed(round, portfolio, count), paid)
+  claim payment_rules.is_payable(round.funds, owed_to(round.proposals[p], portfolio[p]))
   decreases count
 
   earlier = owed(round, portfolio, count - 1)
-  rules.parts_are_paid(
+  payment_rules.parts_are_paid(
     round.funds,
     earlier,
     owed_to(round.proposals[count - 1], portfolio[count - 1]),

@@ -8,10 +8,11 @@ import ./payments { Payments }
 import ./program { Choice, ChoiceId, Limit, Selection, Source }
 import ./subproblem { total }
 import ./round { Portfolio, Round, Scope, score_of, scored }
-import ./rules
+import ./payment_rules
 
-// The searches of one round share most of their limits, so those are only checked once.
-pub type Auditor { pub readonly round: Round, choices: List<Choice>, checked: List<Limit> }
+// Checks the certificates from one round's searches. They share most of their limits, so those are
+// only checked once.
+pub type Checker { pub readonly round: Round, choices: List<Choice>, checked: List<Limit> }
   claim is_complete(@round, @choices)
   claim every limit in @checked { is_fair(@round, @choices, limit.weights, limit.most) }
 
@@ -23,7 +24,7 @@ spec fn offers(choices: [Choice], p: Int, award: Size?) -> Bool {
 spec fn is_complete(round: Round, choices: [Choice]) -> Bool {
   choices.size <= ChoiceId.max_value() and every p, proposal in round.proposals {
     offers(choices, p, none) and every v, version in proposal.versions {
-      offers(choices, p, v) or not rules.is_payable(round.funds, version.installments)
+      offers(choices, p, v) or not payment_rules.is_payable(round.funds, version.installments)
     }
   }
 }
@@ -54,16 +55,16 @@ spec fn is_fair(round: Round, choices: [Choice], weights: [Int], most: Int) -> B
   }
 }
 
-pub fn Auditor.new(round: Round, choices: List<Choice>, limits: List<Limit>) -> Auditor {
+pub fn Checker.new(round: Round, choices: List<Choice>, limits: List<Limit>) -> Checker {
   claim result.round == round
 
   confirm_complete(round, choices)
   for limit in limits { confirm_fair(round, choices, limit) }
-  Auditor { round, choices, checked: limits }
+  Checker { round, choices, checked: limits }
 }
 
 // Returns a score that no portfolio in the scope beats. The certificate counts scores in `unit`s.
-pub fn Auditor.ceiling(self, certificate: Certificate, unit: Int, scope: Scope) -> Int {
+pub fn Checker.ceiling(self, certificate: Certificate, unit: Int, scope: Scope) -> Int {
   claim audit.is_ceiling(@round, scope, result)
 
   @confirm_certificate(certificate, scope)
@@ -92,7 +93,7 @@ pub fn Auditor.ceiling(self, certificate: Certificate, unit: Int, scope: Scope) 
 }
 
 // Confirms that no portfolio in the scope can be funded.
-pub fn Auditor.confirm_impossible(self, certificate: Certificate, scope: Scope) {
+pub fn Checker.confirm_impossible(self, certificate: Certificate, scope: Scope) {
   claim audit.is_impossible(@round, scope)
 
   @confirm_certificate(certificate, scope)
@@ -103,7 +104,7 @@ pub fn Auditor.confirm_impossible(self, certificate: Certificate, scope: Scope) 
 
 // Whether the scope leaves some proposal no choice at all, as when it has to be awarded a version
 // that can't be paid for. Such a scope can't be searched.
-pub fn Auditor.leaves_no_choice(self, scope: Scope) -> Bool {
+pub fn Checker.leaves_no_choice(self, scope: Scope) -> Bool {
   claim if result { audit.is_impossible(@round, scope) }
 
   var has_choice = List.filled(@round.proposals.size, false)
@@ -128,7 +129,7 @@ pub fn Auditor.leaves_no_choice(self, scope: Scope) -> Bool {
   true
 }
 
-fn Auditor.confirm_certificate(self, certificate: Certificate, scope: Scope) {
+fn Checker.confirm_certificate(self, certificate: Certificate, scope: Scope) {
   claim every portfolio: Portfolio {
     every paid: Payments {
       if is_funded(@round, portfolio, paid) and audit.is_within(portfolio, scope) {
@@ -205,7 +206,9 @@ fn confirm_complete(round: Round, choices: [Choice]) {
 
     for v, version in proposal.versions {
       if choices.any(choice => choice.proposal == p and choice.version == v) { continue }
-      if rules.can_pay(round.funds, version.installments) { panic("a version was left out") }
+      if payment_rules.can_pay(round.funds, version.installments) {
+        panic("a version was left out")
+      }
     }
   }
 }
@@ -218,7 +221,7 @@ spec fn measure_one(round: Round, measure: Measure, p: Int, award: Size?) -> Int
   proposal = round.proposals.get(p) else return 0
   match measure {
     :score => score_of(proposal, award)
-    :owed_by(marked) => rules.dependent_cost(round.funds, marked, owed_to(proposal, award))
+    :owed_by(marked) => payment_rules.dependent_cost(round.funds, marked, owed_to(proposal, award))
     :withheld_from(region) => if proposal.region == region {
       -owed_to(proposal, award).sum(each => each.cents)
     } else {
@@ -230,7 +233,8 @@ spec fn measure_one(round: Round, measure: Measure, p: Int, award: Size?) -> Int
 spec fn measure_first(round: Round, measure: Measure, portfolio: [Size?], count: Int) -> Int {
   match measure {
     :score => scored(round, portfolio, count)
-    :owed_by(marked) => rules.dependent_cost(round.funds, marked, owed(round, portfolio, count))
+    :owed_by(marked) =>
+      payment_rules.dependent_cost(round.funds, marked, owed(round, portfolio, count))
     :withheld_from(region) => -audit.received(round, portfolio, region, count)
   }
 }
@@ -254,7 +258,7 @@ fn measure_choice(round: Round, measure: Measure, choice: Choice) -> Int {
   version = proposal.versions[choice.version else return 0]
   match measure {
     :score => version.score
-    :owed_by(marked) => rules.add_dependent_cost(round.funds, marked, version.installments)
+    :owed_by(marked) => payment_rules.add_dependent_cost(round.funds, marked, version.installments)
     :withheld_from(region) => if proposal.region == region { -version.cost() } else { 0 }
   }
 }
@@ -314,16 +318,24 @@ fn bound_behind(round: Round, source: Source) -> (Measure, Int) {
   match source {
     :minimum(at) => (:withheld_from(round.minimums[at].region), -round.minimums[at].cents)
     :funds(marked) => {
-      held = rules.add_held(round.funds, marked)
+      held = payment_rules.add_held(round.funds, marked)
       prove every portfolio: Portfolio {
         every paid: Payments {
           if is_funded(round, portfolio, paid) {
-            rules.dependent_cost(round.funds, marked, owed(round, portfolio, portfolio.size))
-              <= held
+            payment_rules.dependent_cost(
+              round.funds,
+              marked,
+              owed(round, portfolio, portfolio.size),
+            ) <= held
           }
         }
       } by {
-        rules.payments_fit(round.funds, marked, owed(round, portfolio, portfolio.size), paid)
+        payment_rules.payments_fit(
+          round.funds,
+          marked,
+          owed(round, portfolio, portfolio.size),
+          paid,
+        )
       }
 
       (:owed_by(marked), held)

@@ -15,9 +15,9 @@ fn two_wells() -> Round {
   }
 }
 
-fn auditor() -> Auditor {
+fn checker() -> Checker {
   program = Program.new(two_wells())
-  Auditor.new(two_wells(), program.choices, program.limits)
+  Checker.new(two_wells(), program.choices, program.limits)
 }
 
 const funds_limit = Limit.new([0, 6, 0, 8], 11, :funds([true]))
@@ -29,7 +29,7 @@ fn certificate_of(limits: List<Limit>, allowed: List<ChoiceId> = [0, 1, 2, 3]) -
 }
 
 fn ceiling_from(certificate: Certificate, unit: Int = 20, scope: Scope = Scope {}) -> Int? {
-  tasks.isolated(() => auditor().ceiling(certificate, unit, scope)) catch _ { return none }
+  tasks.isolated(() => checker().ceiling(certificate, unit, scope)) catch _ { return none }
 }
 
 test "a sound certificate gives its ceiling as a score" {
@@ -68,7 +68,7 @@ test "a search of too few choices, or for the wrong goal, is stopped" {
   expect ceiling_from(certificate_of([]), unit: 10) is none
 
   choices = Program.new(two_wells()).choices
-  expect tasks.isolated(() => Auditor.new(two_wells(), choices[..3], [])) fails tasks.StopReport {
+  expect tasks.isolated(() => Checker.new(two_wells(), choices[..3], [])) fails tasks.StopReport {
     ..,
   }
 }
@@ -81,11 +81,11 @@ test "a proposal is only shut out once every portfolio with it has been ruled ou
   _ = certificate.tighten(first_subproblem, [1, 3], no_multipliers, 0)
   scope = Scope { required: 1 }
   expect tasks.isolated(
-    () => auditor().confirm_impossible(certificate, scope)
+    () => checker().confirm_impossible(certificate, scope)
   ) fails tasks.StopReport { .. }
 
   _ = certificate.tighten(alone, [0, 3], no_multipliers, 0)
-  auditor().confirm_impossible(certificate, scope)
+  checker().confirm_impossible(certificate, scope)
 }
 
 test "a search may only leave out what a decision rules out, or the rest if it's overturned" {
@@ -107,8 +107,8 @@ test "a search may only leave out what a decision rules out, or the rest if it's
 test "funding what can't be paid for even alone leaves no choice" {
   cents = each(7, 8)
   round = Round { ..two_wells(), funds: [Fund { name: "General", cents }] }
-  checker = Auditor.new(round, Program.new(round).choices, [])
+  strict = Checker.new(round, Program.new(round).choices, [])
   funded = Scope { decisions: [Decision { proposal: 1, ruling: :fund }] }
-  expect checker.leaves_no_choice(funded) == (cents == 7)
-  expect not checker.leaves_no_choice(Scope { ..funded, overturned: 0 })
+  expect strict.leaves_no_choice(funded) == (cents == 7)
+  expect not strict.leaves_no_choice(Scope { ..funded, overturned: 0 })
 }

@@ -1,6 +1,6 @@
 // Narrows decisions and minimums that can't all be kept down to the ones that are at fault.
 import ./audit
-import ./ceilings { Auditor }
+import ./ceilings { Checker }
 import ./program { Goal, Program }
 import ./relaxation { Branch }
 import ./round { Decision, Minimum, Portfolio, Round, Scope }
@@ -89,19 +89,19 @@ fn try_to_keep(round: Round, decisions: List<Decision>, max_work: Int) -> Attemp
   claim if result is :impossible { audit.is_impossible(round, Scope { decisions }) }
 
   program = Program.new(round)
-  try_to_meet(Auditor.new(round, program.choices, []), program, Scope { decisions }, max_work)
+  try_to_meet(Checker.new(round, program.choices, []), program, Scope { decisions }, max_work)
 }
 
 // Looks for any portfolio in the scope that can be funded.
 pub fn try_to_meet(
-  auditor: Auditor,
+  checker: Checker,
   take program: Program,
   scope: Scope,
   max_work: Int,
 ) -> Attempt {
-  claim if result is :impossible { audit.is_impossible(auditor.round, scope) }
+  claim if result is :impossible { audit.is_impossible(checker.round, scope) }
 
-  if auditor.leaves_no_choice(scope) { return :impossible }
+  if checker.leaves_no_choice(scope) { return :impossible }
 
   // With nothing to gain, the search ends at the first selection that it finds.
   program.goal = Goal.new(List.filled(program.choices.size, 0))
@@ -109,7 +109,7 @@ pub fn try_to_meet(
   answer = search.maximize(edit program, root, none, max_work)
   if answer.best is some(best) { return :met(program.portfolio(best)) }
   if answer.ceiling is not none { return :out_of_effort }
-  auditor.confirm_impossible(answer.certificate, scope)
+  checker.confirm_impossible(answer.certificate, scope)
   :impossible
 }
 

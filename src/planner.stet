@@ -1,7 +1,7 @@
 // Chooses a round's portfolio, the trade that would include each runner-up, and the price of each
 // decision.
 import ./audit
-import ./ceilings { Auditor }
+import ./ceilings { Checker }
 import ./conflict { Conflict }
 import ./payments { Payments }
 import ./prices
@@ -148,7 +148,7 @@ fn propose(round: Round, max_work: Int) -> Proposed {
   // The search with no decisions comes first, so that they aren't blamed for the minimums.
   var program = Program.new(round)
   open = explore(round, edit program, [], none, max_work)
-  Explored { auditor, root, best: reached, score_ceiling } = if round.decisions.is_empty() {
+  Explored { checker, root, best: reached, score_ceiling } = if round.decisions.is_empty() {
     open
   } else {
     explore_decided(edit program, open, max_work)
@@ -168,14 +168,14 @@ fn propose(round: Round, max_work: Int) -> Proposed {
   loop {
     chosen = program.topped_up(chosen, root.allowed())
     portfolio = program.portfolio(chosen)
-    found = trades.find_all(auditor, program, root, chosen, max_work / trades_per_portfolio)
+    found = trades.find_all(checker, program, root, chosen, max_work / trades_per_portfolio)
     if best_alternative(round, found) is some(rival)
         and round.score(rival) > round.score(portfolio) {
       chosen = program.selection(rival) else panic("a trade is made of the program's choices")
       continue
     }
 
-    lifted = prices.find_all(auditor, program, chosen, open.best, max_work / trades_per_portfolio)
+    lifted = prices.find_all(checker, program, chosen, open.best, max_work / trades_per_portfolio)
 
     // If the first search was cut short, a later one may have done better.
     later = lifted.map(price => program.selection(price.portfolio))
@@ -195,7 +195,7 @@ fn propose(round: Round, max_work: Int) -> Proposed {
 }
 
 // What came of a search for the best portfolio that keeps some decisions. `root` holds all that do.
-data Explored { auditor: Auditor, root: Branch, best: Selection?, score_ceiling: Int }
+data Explored { checker: Checker, root: Branch, best: Selection?, score_ceiling: Int }
 
 // `start` is a valid selection to improve on.
 fn explore(
@@ -206,7 +206,7 @@ fn explore(
   max_work: Int,
 ) -> Explored {
   proved require every decision in decisions { round.decisions.has(decision) }
-  claim if succeeds { result.auditor.round == round }
+  claim if succeeds { result.checker.round == round }
   claim if succeeds {
     audit.is_ceiling(round, Scope { decisions }, result.score_ceiling)
   }
@@ -222,20 +222,20 @@ fn explore(
 
   known = program.best_of([search.frugal_selection(program, allowed, max_work), start])
   answer = search.maximize(edit program, root, known, max_work)
-  auditor = Auditor.new(round, program.choices, program.limits)
+  checker = Checker.new(round, program.choices, program.limits)
   if answer.ceiling is none {
-    auditor.confirm_impossible(answer.certificate, scope)
+    checker.confirm_impossible(answer.certificate, scope)
     fail NoPlan.unmet(conflict.narrow(round, decisions, max_work))
   }
 
-  score_ceiling = auditor.ceiling(answer.certificate, program.goal.unit, scope)
-  Explored { auditor, root, best: answer.best, score_ceiling }
+  score_ceiling = checker.ceiling(answer.certificate, program.goal.unit, scope)
+  Explored { checker, root, best: answer.best, score_ceiling }
 }
 
 // Goes on from the search with no decisions to the one with all of them.
 fn explore_decided(edit program: Program, open: Explored, max_work: Int) -> Explored {
-  spec given = open.auditor.round
-  claim if succeeds { result.auditor.round == given }
+  spec given = open.checker.round
+  claim if succeeds { result.checker.round == given }
   claim if succeeds {
     audit.is_ceiling(given, Scope { decisions: given.decisions }, result.score_ceiling)
   }
@@ -244,12 +244,12 @@ fn explore_decided(edit program: Program, open: Explored, max_work: Int) -> Expl
     fails NoPlan.unmet(named) and conflict.is_sound(given, named)
   }
 
-  round = open.auditor.round
+  round = open.checker.round
   scope = Scope { decisions: round.decisions }
 
   // One dive finds most of the decisions that can't be kept, even by a cent. Those may include a
   // proposal with no choice left, which `explore` can't search.
-  first = match conflict.try_to_meet(open.auditor, program, scope, 0) {
+  first = match conflict.try_to_meet(open.checker, program, scope, 0) {
     :met(portfolio) => program.selection(portfolio)
     :impossible => fail NoPlan.unmet(conflict.narrow(round, round.decisions, max_work))
     :out_of_effort => none

@@ -4,7 +4,7 @@
 // among those that break it.
 import parallel
 import ./audit
-import ./ceilings { Auditor }
+import ./ceilings { Checker }
 import ./program { Program, Selection }
 import ./relaxation { Branch }
 import ./round { Round, Scope }
@@ -25,21 +25,21 @@ pub spec fn are_bounded(round: Round, prices: [Alternative]) -> Bool {
 // Returns the best portfolio for each decision that's lifted, which is `chosen` if none beats it.
 // `undecided` is the best that was found with no decisions.
 pub fn find_all(
-  auditor: Auditor,
+  checker: Checker,
   program: Program,
   chosen: Selection,
   undecided: Selection?,
   max_work: Int,
 ) -> List<Alternative> {
-  claim are_bounded(auditor.round, result)
+  claim are_bounded(checker.round, result)
 
-  parallel.filled_by(auditor.round.decisions.size, at => {
-    find(auditor, program, chosen, undecided, at, max_work)
+  parallel.filled_by(checker.round.decisions.size, at => {
+    find(checker, program, chosen, undecided, at, max_work)
   })
 }
 
 fn find(
-  auditor: Auditor,
+  checker: Checker,
   take program: Program,
   chosen: Selection,
   undecided: Selection?,
@@ -47,15 +47,15 @@ fn find(
   max_work: Int,
 ) -> Alternative {
   claim audit.is_ceiling(
-    auditor.round,
-    Scope { decisions: auditor.round.decisions, overturned: at },
+    checker.round,
+    Scope { decisions: checker.round.decisions, overturned: at },
     result.score_ceiling,
   )
 
-  scope = Scope { decisions: auditor.round.decisions, overturned: at }
+  scope = Scope { decisions: checker.round.decisions, overturned: at }
   portfolio = program.portfolio(chosen)
-  if auditor.leaves_no_choice(scope) {
-    return Alternative { portfolio, score_ceiling: auditor.round.score(portfolio) }
+  if checker.leaves_no_choice(scope) {
+    return Alternative { portfolio, score_ceiling: checker.round.score(portfolio) }
   }
 
   var root = Branch.new(program, program.choices_in(scope))
@@ -63,7 +63,7 @@ fn find(
 
   known = program.best_of([chosen, program.if_within(undecided, scope)])
   answer = search.maximize(edit program, root, known, max_work)
-  score_ceiling = auditor.ceiling(answer.certificate, program.goal.unit, scope)
+  score_ceiling = checker.ceiling(answer.certificate, program.goal.unit, scope)
   best = answer.best else panic("the search began with a selection")
   if program.value(best) == program.value(chosen) {
     return Alternative { portfolio, score_ceiling }

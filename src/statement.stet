@@ -2,7 +2,7 @@
 import ./audit
 import ./payments { Payments }
 import ./round { Cents, Fund, Installment, Portfolio, Round, Year }
-import ./rules
+import ./payment_rules
 
 // What one fund pays toward one installment, which comes to `due` in all.
 pub data Payment { proposal: Size, year: Year, fund: Size, cents: Cents, due: Cents }
@@ -29,7 +29,7 @@ spec fn is_proper(round: Round, portfolio: [Size?], payment: Payment) -> Bool {
   installment = Installment { purpose: proposal.purpose, year: payment.year, cents: payment.due }
   payment.cents > 0
     and audit.owed_to(proposal, award).has(installment)
-    and rules.is_permitted(fund, installment)
+    and payment_rules.is_permitted(fund, installment)
 }
 
 spec fn paid_to(payments: [Payment], proposal: Int, year: Int) -> Int {
@@ -153,7 +153,7 @@ fn itemize(round: Round, portfolio: Portfolio, paid: Payments) -> List<Payment> 
   proved require audit.is_funded(round, portfolio, paid)
   claim every payment in result { is_proper(round, portfolio, payment) }
   claim pays_awards(round, portfolio, result, round.proposals.size)
-  claim every f in 0..round.funds.size { paid_by(result, f) == rules.spent(paid, f) }
+  claim every f in 0..round.funds.size { paid_by(result, f) == payment_rules.spent(paid, f) }
 
   var payments = List<Payment>(), next = 0
   for p, proposal in round.proposals {
@@ -164,13 +164,16 @@ fn itemize(round: Round, portfolio: Portfolio, paid: Payments) -> List<Payment> 
 
     invariant pays_awards(round, portfolio, payments, p)
     invariant every f in 0..round.funds.size {
-      paid_by(payments, f) == rules.spent(paid[..next], f)
+      paid_by(payments, f) == payment_rules.spent(paid[..next], f)
     }
 
     installments = proposal.versions[portfolio[p] else continue].installments[..]
     proof audit.owed_grows(round, portfolio, p + 1, portfolio.size)
     rows = paid[next..next + installments.size]
-    prove every i in 0..rows.size { rules.pays_one(round.funds, installments[i], rows[i]) }
+    prove every i in 0..rows.size {
+      payment_rules.pays_one(round.funds, installments[i], rows[i])
+    }
+
     payments.append(itemize_award(round, portfolio, p, installments, rows))
     next += installments.size
   }
@@ -188,13 +191,16 @@ fn itemize_award(
   proved require p < round.proposals.size and p < portfolio.size
   proved require installments == audit.owed_to(round.proposals[p], portfolio[p])
   proved require rows.size == installments.size
-  proved require every i in 0..rows.size { rules.pays_one(round.funds, installments[i], rows[i]) }
+  proved require every i in 0..rows.size {
+    payment_rules.pays_one(round.funds, installments[i], rows[i])
+  }
+
   claim every payment in result {
     payment.proposal == p and is_proper(round, portfolio, payment)
   }
 
   claim every year: Year { paid_to(result, p, year) == due_in(installments, year) }
-  claim every f in 0..round.funds.size { paid_by(result, f) == rules.spent(rows, f) }
+  claim every f in 0..round.funds.size { paid_by(result, f) == payment_rules.spent(rows, f) }
 
   var payments = List<Payment>()
   for i, installment in installments {

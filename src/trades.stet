@@ -1,7 +1,7 @@
 // Works out what it would take to include each runner-up.
 import parallel
 import ./audit
-import ./ceilings { Auditor }
+import ./ceilings { Checker }
 import ./conflict
 import ./program { Program, Selection }
 import ./relaxation { Branch }
@@ -43,18 +43,18 @@ pub spec fn are_bounded(round: Round, trades: [Trade?]) -> Bool {
 // Returns a trade for each runner-up, and none for the other proposals. `root` holds the selections
 // that keep the decisions.
 pub fn find_all(
-  auditor: Auditor,
+  checker: Checker,
   program: Program,
   root: Branch,
   chosen: Selection,
   max_work: Int,
 ) -> List<Trade?> {
-  claim are_bounded(auditor.round, result)
+  claim are_bounded(checker.round, result)
 
   portfolio = program.portfolio(chosen)
   parallel.filled_by(chosen.size, p => {
-    if auditor.round.is_runner_up(portfolio, p) {
-      some(find(auditor, program, root, chosen, p, max_work))
+    if checker.round.is_runner_up(portfolio, p) {
+      some(find(checker, program, root, chosen, p, max_work))
     } else {
       none
     }
@@ -62,24 +62,24 @@ pub fn find_all(
 }
 
 fn find(
-  auditor: Auditor,
+  checker: Checker,
   take program: Program,
   take root: Branch,
   chosen: Selection,
   p: Size,
   max_work: Int,
 ) -> Trade {
-  claim is_bounded(auditor.round, p, result)
+  claim is_bounded(checker.round, p, result)
 
   if not root.ban(program, chosen[p]) { return :unaffordable }
 
-  scope = Scope { decisions: auditor.round.decisions, required: p }
+  scope = Scope { decisions: checker.round.decisions, required: p }
 
   // Decisions often leave too little for a runner-up. If it's only just too little, a search for
   // the best score takes far longer to see that.
   if not scope.decisions.is_empty()
-      and conflict.try_to_meet(auditor, program, scope, 0) is :impossible {
-    return blame(auditor, program, p, max_work)
+      and conflict.try_to_meet(checker, program, scope, 0) is :impossible {
+    return blame(checker, program, p, max_work)
   }
 
   changes = program.changes_from(chosen)
@@ -87,12 +87,12 @@ fn find(
     else search.frugal_selection(program, root.allowed(), max_work)
   answer = search.maximize(edit program, root, known, max_work)
   if answer.ceiling is none {
-    auditor.confirm_impossible(answer.certificate, scope)
-    return blame(auditor, program, p, max_work)
+    checker.confirm_impossible(answer.certificate, scope)
+    return blame(checker, program, p, max_work)
   }
 
   best = answer.best else return :out_of_effort
-  score_ceiling = auditor.ceiling(answer.certificate, program.goal.unit, scope)
+  score_ceiling = checker.ceiling(answer.certificate, program.goal.unit, scope)
 
   // Among equal scores, the trade that disturbs the fewest proposals is the one worth reading.
   (simplest, _) = search.break_tie(program, root, best, changes, max_work)
@@ -100,19 +100,19 @@ fn find(
 }
 
 // Works out why a runner-up that could be paid for alone has no trade.
-fn blame(auditor: Auditor, program: Program, p: Size, max_work: Int) -> Trade {
-  proved require audit.is_impossible(auditor.round, Scope {
-    decisions: auditor.round.decisions,
+fn blame(checker: Checker, program: Program, p: Size, max_work: Int) -> Trade {
+  proved require audit.is_impossible(checker.round, Scope {
+    decisions: checker.round.decisions,
     required: p,
   })
 
-  claim is_bounded(auditor.round, p, result)
+  claim is_bounded(checker.round, p, result)
 
-  if auditor.round.decisions.is_empty() { return :breaks_minimums }
+  if checker.round.decisions.is_empty() { return :breaks_minimums }
   undecided = Scope { required: p }
-  match conflict.try_to_meet(auditor, program, undecided, max_work) {
+  match conflict.try_to_meet(checker, program, undecided, max_work) {
     :met(portfolio) => {
-      audit.confirm_possible(auditor.round, undecided, portfolio)
+      audit.confirm_possible(checker.round, undecided, portfolio)
       :breaks_decisions
     }
     :impossible => :breaks_minimums

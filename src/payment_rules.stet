@@ -1,5 +1,6 @@
-// The spec's rules, stated for the prover, and the checks that are proved to enforce them. Nothing
-// here trusts the search or the flow: they propose, and these checks decide.
+// The rules on which fund may pay what, stated for the prover, and the checks that are proved to
+// enforce them. Nothing here trusts the flow: it proposes, and these checks decide. The rules about
+// a whole portfolio are in audit.stet.
 import ./payments { Payments }
 import ./round { Cents, Fund, Installment }
 
