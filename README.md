@@ -171,6 +171,7 @@ stops with an internal error. These jobs are **only tested**:
 | payments | Which fund pays what, by maximum flow |
 | program, relaxation, matrix, search | The choice of awards, by branch and bound |
 | planner, trades, prices, conflict | The portfolio, its runners-up, each decision's price, and what can't be kept |
+| feasibility | Whether any portfolio at all keeps some decisions and the minimums |
 | payment_rules, audit | The rules, their checks and the proofs |
 | subproblem, certificate, ceilings, proofs/ | The proved ceilings on the score, which the search is pruned by |
 | frontier | Dynamic programming with a proved ceiling, which finishes a slow search if there's one fund and the minimums are small |

@@ -1,9 +1,11 @@
 // The rules about a whole portfolio. Whatever the search proposes comes through here before it's
 // shown, and a panic means that the search or the flow has a bug.
 import ./payments { Payments }
-import ./round { Decision, Fund, Installment, Portfolio, Proposal, Round, Scope, scored }
+import ./round {
+  Alternative, Decision, Fund, Installment, Portfolio, Proposal, Round, Scope, scored,
+}
 import ./payment_rules
-import ./trades { Alternative, Trade }
+import ./trades { Trade }
 
 // Each award names a version that exists.
 pub spec fn is_portfolio(round: Round, portfolio: [Size?]) -> Bool {

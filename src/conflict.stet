@@ -1,10 +1,9 @@
 // Narrows decisions and minimums that can't all be kept down to the ones that are at fault.
 import ./audit
 import ./ceilings { Checker }
-import ./program { Goal, Program }
-import ./relaxation { Branch }
+import ./feasibility { Attempt, try_to_meet }
+import ./program { Program }
 import ./round { Decision, Minimum, Portfolio, Round, Scope }
-import ./search
 
 // Decisions and minimums that can't be kept together. `is_narrowest` is false if a search stopped
 // before it could tell whether one of them is at fault.
@@ -83,34 +82,11 @@ pub fn narrow(take round: Round, take decisions: List<Decision>, max_work: Int) 
   Conflict { decisions, minimums: round.minimums, is_narrowest }
 }
 
-pub type Attempt = met(Portfolio) | impossible | out_of_effort
-
 fn try_to_keep(round: Round, decisions: List<Decision>, max_work: Int) -> Attempt {
   claim if result is :impossible { audit.is_impossible(round, Scope { decisions }) }
 
   program = Program.new(round)
   try_to_meet(Checker.new(round, program.choices, []), program, Scope { decisions }, max_work)
-}
-
-// Looks for any portfolio in the scope that can be funded.
-pub fn try_to_meet(
-  checker: Checker,
-  take program: Program,
-  scope: Scope,
-  max_work: Int,
-) -> Attempt {
-  claim if result is :impossible { audit.is_impossible(checker.round, scope) }
-
-  if checker.leaves_no_choice(scope) { return :impossible }
-
-  // With nothing to gain, the search ends at the first selection that it finds.
-  program.goal = Goal.new(List.filled(program.choices.size, 0))
-  root = Branch.new(program, program.choices_in(scope))
-  answer = search.maximize(edit program, root, none, max_work)
-  if answer.best is some(best) { return :met(program.portfolio(best)) }
-  if answer.ceiling is not none { return :out_of_effort }
-  checker.confirm_impossible(answer.certificate, scope)
-  :impossible
 }
 
 // The decisions' examples come first.

@@ -3,23 +3,28 @@
 import ./audit
 import ./ceilings { Checker }
 import ./conflict { Conflict }
+import ./feasibility
 import ./payments { Payments }
 import ./prices
 import ./program { Program, Selection }
 import ./relaxation { Branch }
-import ./round { Decision, Portfolio, Round, Scope, scored }
+import ./round { Alternative, Decision, Portfolio, Round, Scope, scored }
 import ./search
-import ./trades { Alternative, Trade }
+import ./trades { Trade }
 
 // If the search finished, `score_ceiling` is the portfolio's own score.
 pub data Plan {
   portfolio: Portfolio,
-  paid: Payments,             // There's a row for each of `audit.installments_of`.
-  score_ceiling: Int,         // None that keeps the decisions scores more.
-  is_tie_settled: Bool,       // No portfolio that scores as much costs less.
-  trades: List<Trade?>,       // For each proposal, none unless it's a runner-up.
-  prices: List<Alternative>,  // For each decision, the best portfolio if it's lifted.
-  undecided: Alternative,     // The best portfolio with no decisions.
+  paid: Payments,          // There's a row for each of `audit.installments_of`.
+  score_ceiling: Int,      // None that keeps the decisions scores more.
+  is_tie_settled: Bool,    // No portfolio that scores as much costs less.
+  trades: List<Trade?>,    // For each proposal, none unless it's a runner-up.
+  undecided: Alternative,  // The best portfolio with no decisions. Its ceiling covers every one.
+
+  // For each decision, the best portfolio if it's lifted. Each ceiling covers only the portfolios
+  // that break that decision and no other, so it may be below the score of the one beside it. Use
+  // `price_headroom` for how much more lifting the decision may gain.
+  prices: List<Alternative>,
 }
 
 pub type NoPlan = unmet(Conflict) | out_of_effort
@@ -249,7 +254,7 @@ fn explore_decided(edit program: Program, open: Explored, max_work: Int) -> Expl
 
   // One dive finds most of the decisions that can't be kept, even by a cent. Those may include a
   // proposal with no choice left, which `explore` can't search.
-  first = match conflict.try_to_meet(open.checker, program, scope, 0) {
+  first = match feasibility.try_to_meet(open.checker, program, scope, search.one_dive) {
     :met(portfolio) => program.selection(portfolio)
     :impossible => fail NoPlan.unmet(conflict.narrow(round, round.decisions, max_work))
     :out_of_effort => none

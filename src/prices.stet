@@ -7,9 +7,8 @@ import ./audit
 import ./ceilings { Checker }
 import ./program { Program, Selection }
 import ./relaxation { Branch }
-import ./round { Round, Scope }
+import ./round { Alternative, Round, Scope }
 import ./search
-import ./trades { Alternative }
 
 // No portfolio that breaks just the one decision scores more than its price's ceiling.
 pub spec fn are_bounded(round: Round, prices: [Alternative]) -> Bool {

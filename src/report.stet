@@ -4,10 +4,9 @@ import ./audit
 import ./conflict { Conflict }
 import ./planner { Plan }
 import ./payments
-import ./round { Decision, Fund, Minimum, Proposal, Round }
+import ./round { Alternative, Decision, Fund, Minimum, Proposal, Round }
 import ./sheet { money, name_key, points }
 import ./statement { Balance, Statement }
-import ./trades { Alternative }
 
 pub fn write(round: Round, plan: Plan) -> Text {
   proved require planner.is_sound(round, plan)

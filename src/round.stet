@@ -68,6 +68,10 @@ pub type Portfolio = List<Size?>
 // `overturned` one, and they have the `required` proposal.
 pub data Scope { decisions: List<Decision> = [], overturned: Size? = none, required: Size? = none }
 
+// A portfolio to compare with the chosen one, and what a search showed about some scope: that none
+// in it scores more than `score_ceiling`.
+pub data Alternative { portfolio: Portfolio, score_ceiling: Int }
+
 fn Ruling.allows(self, award: Size?) -> Bool {
   match self {
     :fund => award is not none

@@ -23,6 +23,9 @@ type Search {
   max_waiting: Int,  // Past this many, branches go on the stack.
 }
 
+// A search makes its first dive however little work it's allowed, so with this much it stops there.
+pub const one_dive = 0
+
 // Once the waiting branches hold this many choices, the search goes depth first, which takes no
 // more memory.
 const max_waiting_choices = 20_000_000

@@ -2,12 +2,14 @@
 import parallel
 import ./audit
 import ./ceilings { Checker }
-import ./conflict
+import ./feasibility
 import ./program { Program, Selection }
 import ./relaxation { Branch }
-import ./round { Portfolio, Round, Scope }
+import ./round { Alternative, Round, Scope }
 import ./search
 
+// An alternative has the runner-up in it, and its ceiling covers the portfolios that do so and keep
+// the decisions. That's its own score if the search finished.
 pub type Trade =
   | possible(Alternative)
   | unaffordable      // No version can be paid for, even alone.
@@ -15,10 +17,6 @@ pub type Trade =
   | breaks_decisions  // Some do, but none of them keeps the decisions.
   | breaks_either     // It's one of those two, but the search stopped before it could tell which.
   | out_of_effort
-
-// The best portfolio that a search found, such as for one with a runner-up in it. None that it was
-// looking for scores more than `score_ceiling`, which is this one's score if the search finished.
-pub data Alternative { portfolio: Portfolio, score_ceiling: Int }
 
 // What the trade says can't be done really can't.
 spec fn is_bounded(round: Round, p: Size, trade: Trade?) -> Bool {
@@ -78,7 +76,7 @@ fn find(
   // Decisions often leave too little for a runner-up. If it's only just too little, a search for
   // the best score takes far longer to see that.
   if not scope.decisions.is_empty()
-      and conflict.try_to_meet(checker, program, scope, 0) is :impossible {
+      and feasibility.try_to_meet(checker, program, scope, search.one_dive) is :impossible {
     return blame(checker, program, p, max_work)
   }
 
@@ -110,7 +108,7 @@ fn blame(checker: Checker, program: Program, p: Size, max_work: Int) -> Trade {
 
   if checker.round.decisions.is_empty() { return :breaks_minimums }
   undecided = Scope { required: p }
-  match conflict.try_to_meet(checker, program, undecided, max_work) {
+  match feasibility.try_to_meet(checker, program, undecided, max_work) {
     :met(portfolio) => {
       audit.confirm_possible(checker.round, undecided, portfolio)
       :breaks_decisions
