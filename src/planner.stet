@@ -53,21 +53,48 @@ pub fn plan(round: Round, max_work: Int) -> Plan {
   claim if fails NoPlan.unmet(named) { conflict.is_sound(round, named) }
   claim if fails NoPlan.out_of_effort { audit.has_obligation(round) }
 
-  proposed = propose(round, max_work)
+  // The search with no decisions comes first, so that they aren't blamed for the minimums.
+  var program = Program.new(round)
+  open = explore(round, edit program, [], none, max_work)
+  decided = if round.decisions.is_empty() {
+    copy open
+  } else {
+    explore_decided(edit program, open, max_work)
+  }
+
+  (cheapest, is_tie_settled) = cheapest_of_best(program, decided, max_work)
+  work_for_each = max_work / trades_per_portfolio
+  (chosen, found) = improve_by_trades(program, decided, cheapest, work_for_each)
+  lifted = prices.find_all(decided.checker, program, chosen, open.best, work_for_each)
+
+  portfolio = program.portfolio(chosen)
+  proposed = Plan {
+    portfolio,
+    paid: audit.settle_sponsored(round, portfolio),
+    score_ceiling: min(decided.score_ceiling, open.score_ceiling),
+    is_tie_settled: is_tie_settled and chosen == cheapest,
+    trades: found,
+    undecided: best_undecided(program, open, chosen, lifted),
+    prices: lifted,
+  }
+
+  confirm(round, proposed)
+  proposed
+}
+
+// Checks the parts of `is_sound` that aren't already proved of the payments and the ceilings.
+fn confirm(round: Round, proposed: Plan) {
+  claim audit.keeps_decisions(round, proposed.portfolio)
+  claim audit.is_full(round, proposed.portfolio)
+  claim audit.are_real_trades(round, proposed.portfolio, proposed.trades)
+  claim audit.are_real_prices(round, proposed.portfolio, proposed.prices)
+  claim any paid: Payments { audit.is_funded(round, proposed.undecided.portfolio, paid) }
+
   audit.confirm_within(proposed.portfolio, Scope { decisions: round.decisions })
   audit.confirm_full(round, proposed.portfolio)
   audit.confirm_trades(round, proposed.portfolio, proposed.trades)
   audit.confirm_prices(round, proposed.portfolio, proposed.prices)
   _ = audit.settle(round, proposed.undecided.portfolio)
-  Plan {
-    portfolio: proposed.portfolio,
-    paid: audit.settle_sponsored(round, proposed.portfolio),
-    score_ceiling: proposed.score_ceiling,
-    is_tie_settled: proposed.is_tie_settled,
-    trades: proposed.trades,
-    prices: proposed.prices,
-    undecided: proposed.undecided,
-  }
 }
 
 // How much more than the plan's portfolio another might score. The report calls it the best at 0.
@@ -125,78 +152,6 @@ pub fn Plan.undecided_headroom(self, round: Round) -> Int {
   }
 
   @undecided.score_ceiling - round.score(@undecided.portfolio)
-}
-
-data Proposed {
-  portfolio: Portfolio,
-  score_ceiling: Int,
-  is_tie_settled: Bool,
-  trades: List<Trade?>,
-  prices: List<Alternative>,
-  undecided: Alternative,
-}
-
-fn propose(round: Round, max_work: Int) -> Proposed {
-  claim if succeeds {
-    audit.is_ceiling(round, Scope { decisions: round.decisions }, result.score_ceiling)
-  }
-
-  claim if succeeds { trades.are_bounded(round, result.trades) }
-  claim if succeeds { prices.are_bounded(round, result.prices) }
-  claim if succeeds {
-    audit.is_ceiling(round, Scope {}, result.undecided.score_ceiling)
-  }
-
-  claim if fails NoPlan.unmet(named) { conflict.is_sound(round, named) }
-  claim if fails NoPlan.out_of_effort { audit.has_obligation(round) }
-
-  // The search with no decisions comes first, so that they aren't blamed for the minimums.
-  var program = Program.new(round)
-  open = explore(round, edit program, [], none, max_work)
-  Explored { checker, root, best: reached, score_ceiling } = if round.decisions.is_empty() {
-    open
-  } else {
-    explore_decided(edit program, open, max_work)
-  }
-
-  best = reached else {
-    if not round.has_obligation() { panic("awarding nothing is a portfolio") }
-    fail NoPlan.out_of_effort
-  }
-
-  costs = program.choices.map(choice => choice.cost)
-  (cheapest, is_tie_settled) = search.break_tie(program, root, best, costs, max_work)
-
-  // A finished search leaves no room to top up, and no trade that scores more. One that was cut
-  // short may leave either, and then the better portfolio takes its place.
-  var chosen = copy cheapest
-  loop {
-    chosen = program.topped_up(chosen, root.allowed())
-    portfolio = program.portfolio(chosen)
-    found = trades.find_all(checker, program, root, chosen, max_work / trades_per_portfolio)
-    if best_alternative(round, found) is some(rival)
-        and round.score(rival) > round.score(portfolio) {
-      chosen = program.selection(rival) else panic("a trade is made of the program's choices")
-      continue
-    }
-
-    lifted = prices.find_all(checker, program, chosen, open.best, max_work / trades_per_portfolio)
-
-    // If the first search was cut short, a later one may have done better.
-    later = lifted.map(price => program.selection(price.portfolio))
-    highest = program.best_of(later + [open.best, chosen]) else panic("there's a portfolio")
-    return Proposed {
-      portfolio,
-      score_ceiling: min(score_ceiling, open.score_ceiling),
-      is_tie_settled: is_tie_settled and chosen == cheapest,
-      trades: found,
-      prices: lifted,
-      undecided: Alternative {
-        portfolio: program.portfolio(highest),
-        score_ceiling: open.score_ceiling,
-      },
-    }
-  }
 }
 
 // What came of a search for the best portfolio that keeps some decisions. `root` holds all that do.
@@ -264,6 +219,44 @@ fn explore_decided(edit program: Program, open: Explored, max_work: Int) -> Expl
   explore(round, edit program, round.decisions, start, max_work)
 }
 
+// Of the selections that score as much as the best that was found, looks for the cheapest. Also
+// returns whether that search finished.
+fn cheapest_of_best(program: Program, decided: Explored, max_work: Int) -> (Selection, Bool) {
+  claim if fails {
+    fails NoPlan.out_of_effort and audit.has_obligation(decided.checker.round)
+  }
+
+  best = decided.best else {
+    if not decided.checker.round.has_obligation() { panic("awarding nothing is a portfolio") }
+    fail NoPlan.out_of_effort
+  }
+
+  costs = program.choices.map(choice => choice.cost)
+  search.break_tie(program, decided.root, best, costs, max_work)
+}
+
+// Returns the selection to print, and its trades.
+//
+// A finished search leaves no room to top up, and no trade that scores more. One that was cut short
+// may leave either, and then the better portfolio takes its place.
+fn improve_by_trades(
+  program: Program,
+  decided: Explored,
+  take chosen: Selection,
+  max_work: Int,
+) -> (Selection, List<Trade?>) {
+  claim trades.are_bounded(decided.checker.round, result.1)
+
+  round = decided.checker.round
+  loop {
+    chosen = program.topped_up(chosen, decided.root.allowed())
+    found = trades.find_all(decided.checker, program, decided.root, chosen, max_work)
+    rival = best_alternative(round, found) else return (chosen, found)
+    if round.score(rival) <= round.score(program.portfolio(chosen)) { return (chosen, found) }
+    chosen = program.selection(rival) else panic("a trade is made of the program's choices")
+  }
+}
+
 fn best_alternative(round: Round, found: [Trade?]) -> Portfolio? {
   found
     .filter_map(trade => if trade is some(:possible(each)) {
@@ -272,4 +265,18 @@ fn best_alternative(round: Round, found: [Trade?]) -> Portfolio? {
       none
     })
     .max_by(portfolio => round.score(portfolio))
+}
+
+// If the search with no decisions was cut short, a later one may have done better.
+fn best_undecided(
+  program: Program,
+  open: Explored,
+  chosen: Selection,
+  lifted: [Alternative],
+) -> Alternative {
+  claim result.score_ceiling == open.score_ceiling
+
+  later = lifted.map(price => program.selection(price.portfolio))
+  highest = program.best_of(later + [open.best, chosen]) else panic("there's a portfolio")
+  Alternative { portfolio: program.portfolio(highest), score_ceiling: open.score_ceiling }
 }
