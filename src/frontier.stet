@@ -26,7 +26,7 @@ data Frontier {
   is_done: List<Bool>,
   entries: List<Entry>,
   history: List<List<Link>> = [],  // The entries' links before each proposal was added.
-  max_width: Int,
+  max_width: Int,                  // The most entries that it may have at a time.
 }
 
 // `best` is none if no selection keeps the limits.
@@ -104,7 +104,7 @@ pub fn peak(
     options,
     is_done: options.map(choices => choices.size == 1),
     entries: [Entry { totals: start }],
-    max_width: max_entries / (2 * others.size + 1),
+    max_width: width_within(max_entries, others.size),
   }
 
   prove every selection: Selection {
@@ -146,6 +146,13 @@ pub fn peak(
 
   Peak { ceiling: top.totals.value, best }
 }
+
+// The width at which a frontier makes no more than `max_entries` from start to end.
+//
+// Adding a proposal extends each entry once by its key, and once by each of its other choices. Only
+// a proposal with another choice is added, so in all that's at most two extensions for each of the
+// `other_count`. The first entry is the one more, which also keeps this from dividing by 0.
+fn width_within(max_entries: Int, other_count: Size) -> Int { max_entries / (2 * other_count + 1) }
 
 fn options_of(owners: [Int], keys: Selection, others: [ChoiceId]) -> List<List<ChoiceId>> {
   claim result.size == keys.size and every p, choices in result { choices.has(keys[p]) }

@@ -1,7 +1,11 @@
 // Branch and bound: finds the selection of greatest value that keeps the limits and can be paid
-// for. A search that drags on is handed to a frontier, if the limits are simple enough.
-import ./frontier { Peak }
+// for.
+//
+// Most searches end sooner than a frontier would, so each first runs for a trial. One that outlasts
+// it is handed over to a frontier, if the limits are simple enough. Otherwise, or if the frontier
+// can't settle it either, the search goes on from where it was.
 import ./certificate { Certificate, first_subproblem }
+import ./frontier
 import ./program { ChoiceId, Goal, Limit, Program, Selection }
 import ./relaxation { Branch }
 
@@ -18,10 +22,17 @@ type Search {
   best: Selection?,
   wanted: Int,  // The least value that would be an improvement.
   work_left: Int,
-  waiting: Heap<Waiting> = Heap(),
-  stack: List<Waiting> = [],
-  max_waiting: Int,  // Past this many, branches go on the stack.
+  has_outlasted_trial: Bool = false,
+  waiting: Heap<Waiting> = Heap(),  // The most promising is taken first.
+  max_waiting: Int,
+
+  // Branches to take before any in `waiting`, newest first. They are the last splits of dives that
+  // ended with no selection known, and the branches that `waiting` had no room for.
+  urgent: List<Waiting> = [],
 }
+
+// What a frontier found. `best` is none if its subproblem has no selection that keeps the limits.
+data Handover { best: Selection?, certificate: Certificate }
 
 // A search makes its first dive however little work it's allowed, so with this much it stops there.
 pub const one_dive = 0
@@ -30,8 +41,9 @@ pub const one_dive = 0
 // more memory.
 const max_waiting_choices = 20_000_000
 
-// A search uses one share of its work for each proposal, before it tries a frontier.
-const shares_of_work = 2000
+// The more proposals there are, the longer a frontier takes, and so the longer a trial is. With
+// this many it gets all the search's work, and with fewer a part in proportion, such as 5% for 100.
+const proposals_for_longest_trial = 2000
 
 // A frontier's entry takes about as long as this much of a search's work, and the cap on their
 // number is for memory.
@@ -61,11 +73,16 @@ pub fn maximize(
   max_work: Int,
 ) -> Answer {
   var search = Search.start(edit program, root, known, max_work)
-  if search.drags_on(edit program) and frontier.budget_in(program.limits) is not none {
-    var certificate = narrow(program, edit root, search.wanted)
+  search.run_trial(edit program)
+  if search.suits_frontier(program.limits) {
+    certificate = narrow(program, edit root, search.wanted)
     no_penalties = List.filled(program.choices.size, 0)
-    if try_frontier(program, edit certificate, no_penalties, max_work) is some(peak) {
-      return Answer.new(program.best_of([search.best, peak.best]), search.wanted, certificate)
+    if hand_over(program, certificate, no_penalties, max_work) is some(found) {
+      return Answer.new(
+        program.best_of([search.best, found.best]),
+        search.wanted,
+        found.certificate,
+      )
     }
   }
 
@@ -106,13 +123,16 @@ pub fn break_tie(
   max_work: Int,
 ) -> (Selection, Bool) {
   value = program.value(best)
-  var certificate = narrow(program, edit root, value)
+  certificate = narrow(program, edit root, value)
 
   program.limits.push(Limit.new(program.goal.values.map(each => -each), -value))
   program.goal = Goal.new(penalties.map(penalty => -penalty))
   var search = Search.start(edit program, Branch.new(program, root.allowed()), best, max_work)
-  if search.drags_on(edit program)
-      and try_frontier(program, edit certificate, penalties, max_work)?.best is some(winner) {
+  search.run_trial(edit program)
+
+  // A frontier breaks ties by itself, so its certificate has the goal and limits as they were.
+  if search.suits_frontier(certificate.problem.limits)
+      and hand_over(program, certificate, penalties, max_work)?.best is some(winner) {
     return (winner, true)
   }
 
@@ -130,19 +150,19 @@ fn narrow(program: Program, edit root: Branch, wanted: Int) -> Certificate {
   certificate
 }
 
-// Returns none if the frontier can't settle the certificate's first subproblem.
-fn try_frontier(
+// Has a frontier settle the certificate's first subproblem. Returns none if it can't.
+fn hand_over(
   program: Program,
-  edit certificate: Certificate,
+  take certificate: Certificate,
   penalties: [Int],
   max_work: Int,
-) -> Peak? {
+) -> Handover? {
   max_entries = min(max_work / work_per_entry, max_frontier_entries)
   peak = try certificate.close_by_frontier(first_subproblem, penalties, max_entries)
 
   // With several funds, the certificate may not have all their limits yet.
   is_payable = peak.best is not some(best) or program.broken_limit(program.demand(best)) is none
-  if is_payable { peak } else { none }
+  if is_payable { Handover { best: peak.best, certificate } } else { none }
 }
 
 fn Answer.new(take best: Selection?, wanted: Int, take certificate: Certificate) -> Answer {
@@ -185,16 +205,19 @@ fn Search.start(
   search
 }
 
-// Searches with a part of the work that's left, and returns true if that isn't enough. Most
-// searches end sooner than a frontier would, and the more proposals there are, the longer a
-// frontier takes.
-fn Search.drags_on(edit self, edit program: Program) -> Bool {
-  mark = @work_left - @work_left / shares_of_work * min(program.proposal_count, shares_of_work)
-  while @dive_again(edit program) {
-    if @work_left < mark { return true }
+// Goes on until the search ends, or has used up its trial's part of the work.
+fn Search.run_trial(edit self, edit program: Program) {
+  proposals = min(program.proposal_count, proposals_for_longest_trial)
+  work_after_trial = @work_left - @work_left / proposals_for_longest_trial * proposals
+  while not @has_outlasted_trial and @dive_again(edit program) {
+    @has_outlasted_trial = @work_left < work_after_trial
   }
+}
 
-  false
+// A frontier would itself turn down limits that have no budget. Asking first saves narrowing a
+// problem for it in vain, which takes a solve.
+fn Search.suits_frontier(self, limits: [Limit]) -> Bool {
+  @has_outlasted_trial and frontier.budget_in(limits) is not none
 }
 
 fn Search.finish(take self, edit program: Program) -> Answer {
@@ -205,7 +228,7 @@ fn Search.finish(take self, edit program: Program) -> Answer {
 // Returns false if there's no branch left to try, or no work left to try it with.
 fn Search.dive_again(edit self, edit program: Program) -> Bool {
   if @work_left <= 0 { return false }
-  next = @stack.pop() else @waiting.pop(is_more_promising) else return false
+  next = @urgent.pop() else @waiting.pop(is_more_promising) else return false
   if @certificate.ceiling_of(next.subproblem) >= @wanted {
     @dive(edit program, next)
   } else {
@@ -247,7 +270,7 @@ fn Search.dive(edit self, edit program: Program, take start: Waiting) {
   // A dive can turn down a small share of one award after another, until a minimum is out of reach.
   // Its last split is then the one to undo, however unpromising the other side looks.
   if take latest is some(last) {
-    if @best is none { @stack.push(last) } else { @postpone(last) }
+    if @best is none { @urgent.push(last) } else { @postpone(last) }
   }
 
   @certificate.close(start.subproblem)
@@ -257,6 +280,6 @@ fn Search.postpone(edit self, take other: Waiting) {
   if @waiting.size < @max_waiting {
     @waiting.push(other, is_more_promising)
   } else {
-    @stack.push(other)
+    @urgent.push(other)
   }
 }
