@@ -7,6 +7,10 @@ import ./payments
 import ./round { Alternative, Decision, Fund, Minimum, Proposal, Round }
 import ./sheet { money, name_key, points }
 import ./statement { Balance, Statement }
+import ./trades { Trade }
+
+const stopped_early = "The search stopped early"
+const try_harder = "Try a higher --effort"
 
 pub fn write(round: Round, plan: Plan) -> Text {
   proved require planner.is_sound(round, plan)
@@ -44,16 +48,20 @@ fn indented(text: Str, margin: Str) -> Text {
 // Like a table's cell, this can't hold control characters, which a name from the input might have.
 fn line(text: Str) -> Text { indented(unicode.format_table([[text]], []), "  ") }
 
+fn might_score(rival: Str, score: Int) -> Text {
+  "{stopped_early}, and {rival} may score up to {points(score)}"
+}
+
 fn summary(round: Round, plan: Plan, accounts: Statement) -> Text {
   count = plan.portfolio.count(award => award is not none)
   score = round.score(plan.portfolio)
   headroom = plan.headroom(round)
   verdict = if headroom > 0 {
-    "The search stopped early, and one may score up to {points(score + headroom)}. Try a higher --effort."
+    "{might_score("one", score + headroom)}. {try_harder}."
   } else if plan.is_tie_settled {
     "None scores more, or as much for less money."
   } else {
-    "None scores more, but one may score as much for less money. Try a higher --effort."
+    "None scores more, but one may score as much for less money. {try_harder}."
   }
 
   """
@@ -69,11 +77,7 @@ fn cost_of_decisions(round: Round, plan: Plan) -> Text {
   if round.decisions.is_empty() { return "" }
   score = round.score(plan.undecided.portfolio)
   headroom = plan.undecided_headroom(round)
-  doubt = if headroom == 0 {
-    ""
-  } else {
-    " or more. The search stopped early, and one may score up to {points(score + headroom)}"
-  }
+  doubt = if headroom == 0 { "" } else { " or more. {might_score("one", score + headroom)}" }
 
   line(
     "Only portfolios that keep the decisions are compared. With no decisions, the best scores {points(score)}{doubt}."
@@ -164,56 +168,46 @@ fn years(fund: Fund) -> Text {
   }
 }
 
+// The two ways to depart from the plan: lifting a decision, and including a runner-up.
+table Departure | action: Str    | if_level: Str          | verb: Str | rival: Str {
+  lifting       | "lifting it"   | "gains nothing"        | "raises"  | "another portfolio"
+  including     | "including it" | "gives the same score" | "lowers"  | "another trade"
+}
+
+// `difference` is how far the score moves, in the direction of the verb.
+fn Departure.effect(self, difference: Int, headroom: Int) -> Text {
+  effect = if difference == 0 {
+    "{@action} {@if_level}."
+  } else {
+    "{@action} {@verb} the score by {points(difference)}."
+  }
+
+  if headroom == 0 { effect } else { "{effect} {might_score(@rival, headroom)} more." }
+}
+
 fn decisions(round: Round, plan: Plan) -> Text {
   if round.decisions.is_empty() { return "" }
   var entries = List<Text>()
   for at, decision in round.decisions {
     gain = round.score(plan.prices[at].portfolio) - round.score(plan.portfolio)
-    heading =
-      line("{describe(round, decision)}: {price_of_decision(gain, plan.price_headroom(round, at))}")
+    effect = Departure.lifting.effect(gain, plan.price_headroom(round, at))
     table = if gain == 0 { "" } else { changes(round, plan, decision.proposal, plan.prices[at]) }
-    entries.push(heading + table)
+    entries.push(line("{describe(round, decision)}: {effect}") + table)
   }
 
   "DECISIONS\n" + entries.join("\n")
-}
-
-fn price_of_decision(gain: Int, headroom: Int) -> Text {
-  price = if gain == 0 {
-    "lifting it gains nothing."
-  } else {
-    "lifting it raises the score by {points(gain)}."
-  }
-
-  if headroom == 0 { return price }
-  "{price} The search stopped early, and another portfolio may score up to {points(headroom)} more."
 }
 
 // The nearest misses come first, and last those that have no trade.
 fn runners_up(round: Round, plan: Plan) -> Text {
   var near = List<(Int, Text)>(), far = List<Text>()
   for p, proposal in round.proposals {
-    match plan.trades[p] else continue {
-      :possible(alternative) => {
-        loss = round.score(plan.portfolio) - round.score(alternative.portfolio)
-        heading = line("{proposal.name}: {price_of_trade(loss, plan.trade_headroom(round, p))}")
-        near.push((loss, heading + changes(round, plan, p, alternative)))
-      }
-      :unaffordable =>
-        far.push(line("{proposal.name}: no trade helps. {shortfall(round, proposal)}"))
-      :breaks_minimums => far.push(
-        line("{proposal.name}: no trade helps. With it, the regional minimums can't be met.")
-      )
-      :breaks_decisions =>
-        far.push(line("{proposal.name}: no trade helps. The decisions leave no room for it."))
-      :breaks_either => far.push(
-        line(
-          "{proposal.name}: no trade helps. The search stopped early, so the reason is unsettled. Try a higher --effort."
-        )
-      )
-      :out_of_effort => far.push(
-        line("{proposal.name}: the search stopped before it found a trade. Try a higher --effort.")
-      )
+    trade = plan.trades[p] else continue
+    heading = line("{proposal.name}: {prospect(round, plan, p, trade)}")
+    if trade is :possible(alternative) {
+      near.push((loss(round, plan, alternative), heading + changes(round, plan, p, alternative)))
+    } else {
+      far.push(heading)
     }
   }
 
@@ -222,49 +216,58 @@ fn runners_up(round: Round, plan: Plan) -> Text {
   "RUNNERS-UP\n" + if entries.is_empty() { line("None.") } else { entries.join("\n") }
 }
 
-fn price_of_trade(loss: Int, headroom: Int) -> Text {
-  price = if loss == 0 {
-    "including it gives the same score."
-  } else {
-    "including it lowers the score by {points(loss)}."
-  }
-
-  if headroom == 0 { return price }
-  "{price} The search stopped early, and another trade may score up to {points(headroom)} more."
+fn loss(round: Round, plan: Plan, alternative: Alternative) -> Int {
+  round.score(plan.portfolio) - round.score(alternative.portfolio)
 }
+
+// Says what a runner-up's trade does to the score, or why it has none.
+fn prospect(round: Round, plan: Plan, p: Size, trade: Trade) -> Text {
+  match trade {
+    :possible(alternative) =>
+      Departure.including.effect(loss(round, plan, alternative), plan.trade_headroom(round, p))
+    :unaffordable => "no trade helps. {shortfall(round, round.proposals[p])}"
+    :breaks_minimums => "no trade helps. With it, the regional minimums can't be met."
+    :breaks_decisions => "no trade helps. The decisions leave no room for it."
+    :breaks_either => "no trade helps. {stopped_early}, so the reason is unsettled. {try_harder}."
+    :out_of_effort => "the search stopped before it found a trade. {try_harder}."
+  }
+}
+
+// A table of changes lists them in this order, and by these names.
+type Change = drop | resize | add
+
+data ChangeRow { proposal: Int, change: Change, cells: List<Text> }
 
 // Lists the proposal in question, then what it displaces, and then whatever else the freed money
 // brings in.
 fn changes(round: Round, plan: Plan, subject: Int, alternative: Alternative) -> Text {
-  var rows: List<(Int, List<Text>)> = [(0, ["Change", "Proposal", "Version", "Score", "Cost"])]
+  var rows = List<ChangeRow>()
   for p, proposal in round.proposals {
     if plan.portfolio[p] == alternative.portfolio[p] { continue }
     before = plan.portfolio[p].map(version => copy proposal.versions[version])
     after = alternative.portfolio[p].map(version => copy proposal.versions[version])
-    (rank, verb) = if after is none {
-      (1, "drop")
-    } else if before is not none {
-      (2, "resize")
-    } else {
-      (3, "add")
-    }
-
+    change: Change = if after is none { :drop } else if before is none { :add } else { :resize }
     versions =
       [before, after].filter_map(version => version.map(each => copy each.name)).join(" -> ")
     score = (after?.score else 0) - (before?.score else 0)
     cost = (after?.cost() else 0) - (before?.cost() else 0)
-    cells: List<Text> = [verb, proposal.name, versions, signed(points(score)), signed(money(cost))]
-    rows.push((if p == subject { 0 } else { rank }, cells))
+    cells: List<Text> = [
+      change.name,
+      proposal.name,
+      versions,
+      signed(points(score)),
+      signed(money(cost)),
+    ]
+    rows.push(ChangeRow { proposal: p, change, cells })
   }
 
-  score = round.score(alternative.portfolio) - round.score(plan.portfolio)
+  rows.sort_by(row => (row.proposal != subject, Int(row.change)))
+  score = -loss(round, plan, alternative)
   cost = round.cost(alternative.portfolio) - round.cost(plan.portfolio)
-  rows.push((4, ["net", "", "", signed(points(score)), signed(money(cost))]))
-  rows.sort_by(row => row.0)
-  indented(
-    unicode.format_table(rows.map(row => copy row.1), [:left, :left, :left, :right, :right]),
-    "    ",
-  )
+  header: List<Text> = ["Change", "Proposal", "Version", "Score", "Cost"]
+  net: List<Text> = ["net", "", "", signed(points(score)), signed(money(cost))]
+  table = [header] + rows.map(row => copy row.cells) + [net]
+  indented(unicode.format_table(table, [:left, :left, :left, :right, :right]), "    ")
 }
 
 fn signed(number: Str) -> Text {
@@ -303,7 +306,7 @@ pub fn unsettled(round: Round) -> Text {
     "keep the decisions"
   }
 
-  "the search stopped before it found a way to {aim}. Try a higher --effort"
+  "the search stopped before it found a way to {aim}. {try_harder}"
 }
 
 // Explains why there's no portfolio.
@@ -322,7 +325,7 @@ pub fn unmet(round: Round, named: Conflict) -> Text {
   }
 
   if named.is_narrowest { return refusal }
-  "{refusal}. The search stopped early, so some of them may not be at fault. Try a higher --effort"
+  "{refusal}. {stopped_early}, so some of them may not be at fault. {try_harder}"
 }
 
 fn unmet_alone(round: Round, minimum: Minimum) -> Text {
