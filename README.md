@@ -168,6 +168,7 @@ stops with an internal error. These jobs are **only tested**:
 |-|-|
 | round | Proposals, funds, minimums and decisions |
 | sheet, input, report, main | Reading, printing and the command line |
+| names, amounts | Which names match, and how money and scores are written |
 | payments | Which fund pays what, by maximum flow |
 | program, relaxation, matrix, search | The choice of awards, by branch and bound |
 | planner, trades, prices, conflict | The portfolio, its runners-up, each decision's price, and what can't be kept |

@@ -1,7 +1,9 @@
 // Reads a round from its sheets of proposals, funds, regional minimums and decisions.
 import unicode
+import ./amounts
+import ./names { name_key }
 import ./round { Decision, Fund, Installment, Minimum, Proposal, Ruling, Version, Year }
-import ./sheet { Mistake, Row, name_key }
+import ./sheet { Mistake, Row }
 
 // Names with the same key are the same, and each keeps the spelling that it was first given. Use
 // one of these for all of a round's sheets.
@@ -16,7 +18,7 @@ fn Names.spelling(edit self, name: Str) -> Text { @by_key.get_or_insert(name_key
 // Once a whole column is known to add up to an Int, no later sum of a part of it can overflow.
 fn add_to_total(edit total: Int, amount: Int, row: Row, what: Str) {
   if amount >= Int.max_value() - total {
-    fail row.mistake("the {what} must add up to less than {sheet.money(Int.max_value())}")
+    fail row.mistake("the {what} must add up to less than {amounts.money(Int.max_value())}")
   }
 
   total += amount

@@ -1,4 +1,4 @@
-// These tests run the real main on names that are typed in more than one way.
+// Names that are typed in more than one way: first through the real main, and then by their keys.
 import csv
 import random
 import server/scenarios { CommandResult }
@@ -178,4 +178,40 @@ test "in any column of any file, what looks blank acts just as a blank does" (se
 
     expect results[1] == results[0]
   })
+}
+
+fn all_chars() -> List<Char> {
+  List.filled_by(0x20000, code => u32(code)).filter_map(code => Char.of(code))
+}
+
+test "every letter matches itself in another case" {
+  strays = all_chars().filter(char => {
+    others = [unicode.upper_char(char), unicode.lower_char(char), unicode.title_char(char)]
+    others.any(other => other != char and name_key("{other}") != name_key("{char}"))
+  })
+
+  expect strays == []
+}
+
+// Unicode takes İ for an I with a dot above, which other marks may come before or after.
+test "the four kinds of i match under any marks, and so do names that Unicode matches" {
+  var names: List<Text> = [""]
+  for _ in 0..4 {
+    names = names.flat_map(name => {
+      ["i", "İ", "ı", "ﬁ", "z", "\u{301}", "\u{307}", "\u{323}"].map(next => "{name}{next}")
+    })
+
+    for name in names {
+      expect name_key(unicode.name_key(name)) == name_key(name)
+      for other in ["I", "İ", "ı"] { expect name_key(name.replace("i", other)) == name_key(name) }
+    }
+  }
+}
+
+test "whatever a terminal can't show counts as a space, or as nothing" {
+  strays = all_chars().filter(char => {
+    char.is_unsafe_to_print() and name_key("a{char}b") != if char.is_space() { "a b" } else { "ab" }
+  })
+
+  expect strays == []
 }

@@ -1,11 +1,12 @@
 // Writes a plan for people to read.
 import unicode { Align }
+import ./amounts { money, points }
 import ./audit
 import ./conflict { Conflict }
+import ./names { name_key }
 import ./planner { Plan }
 import ./payments
 import ./round { Alternative, Decision, Fund, Minimum, Proposal, Round }
-import ./sheet { money, name_key, points }
 import ./statement { Balance, Statement }
 import ./trades { Trade }
 
