@@ -25,10 +25,19 @@ fn add_to_total(edit total: Int, amount: Int, row: Row, what: Str) {
 }
 
 // The proposals as they stand before the funds are read, which is without their sponsors.
-pub type ProposalSheet { proposals: List<Proposal>, rows: List<Row> }
+pub type ListedProposals { proposals: List<Proposal>, sponsor_cells: List<SponsorCell> }
+
+// The fund that one row names as its proposal's sponsor. Both names are as that row spells them.
+data SponsorCell {
+  row: Int,
+  proposal: Size,
+  is_first: Bool,  // No earlier row has this proposal.
+  proposal_name: Text,
+  fund_name: Text?,
+}
 
 // Each row is one version of a proposal, with a column for each year.
-pub fn read_proposals(bytes: [u8], edit spellings: Spellings) -> ProposalSheet {
+pub fn read_proposals(bytes: [u8], edit spellings: Spellings) -> ListedProposals {
   table = sheet.read(bytes, ["proposal", "region", "purpose", "score"], column => {
     column is "version" | "sponsor" or sheet.parse_year(column) is not none
   })
@@ -38,7 +47,8 @@ pub fn read_proposals(bytes: [u8], edit spellings: Spellings) -> ProposalSheet {
     fail Mistake { row: none, message: "there's no column for a year's costs, such as \"2027\"" }
   }
 
-  var proposals = Map<Text, Proposal>(), total_cost = 0, total_score = 0
+  var proposals = List<Proposal>(), index_of = Map<Text, Size>()
+  var sponsor_cells = List<SponsorCell>(), total_cost = 0, total_score = 0
   for row in table.rows {
     name = row.text("proposal")
     region = spellings.regions.spelling(row.text("region"))
@@ -49,9 +59,13 @@ pub fn read_proposals(bytes: [u8], edit spellings: Spellings) -> ProposalSheet {
     for each in version.installments { add_to_total(edit total_cost, each.cents, row, "costs") }
     add_to_total(edit total_score, version.score, row, "scores")
 
-    edit proposal =
-      proposals.get_or_insert(name_key(name), Proposal { name, region, purpose, versions: [] })
+    p = index_of.get_or_insert(name_key(name), proposals.size)
+    is_first = p == proposals.size
+    if is_first {
+      proposals.push(Proposal { name, region, purpose, versions: [] })
+    }
 
+    edit proposal = proposals[p]
     if proposal.region != region or proposal.purpose != purpose {
       fail row.mistake("an earlier row has \"{name}\" as {proposal.purpose} in {proposal.region}")
     }
@@ -62,30 +76,46 @@ pub fn read_proposals(bytes: [u8], edit spellings: Spellings) -> ProposalSheet {
 
     // allow(slow-guard): the search for a repeated name has just been over the same versions.
     proposal.versions.push(version)
+    sponsor_cells.push(SponsorCell {
+      row: row.number,
+      proposal: p,
+      is_first,
+      proposal_name: name,
+      fund_name: row.optional("sponsor"),
+    })
   }
 
-  ProposalSheet { proposals: proposals.values(), rows: table.rows }
+  ListedProposals { proposals, sponsor_cells }
 }
 
-pub fn ProposalSheet.with_sponsors(self, funds: [Fund]) -> List<Proposal> {
+// A proposal's first row gives it its sponsor, and its other rows have to agree.
+pub fn ListedProposals.with_sponsors(take self, funds: [Fund]) -> List<Proposal> {
   keys = funds.map(fund => name_key(fund.name))
-  var sponsors = Map<Text, Size?>()
-  for row in @rows {
-    name = row.text("proposal")
-    sponsor = read_sponsor(row, keys)
-    first = sponsors.get_or_insert(name_key(name), sponsor)
-    if sponsor != first {
-      earlier = if first is some(f) { "sponsored by {funds[f].name}" } else { "with no sponsor" }
-      fail row.mistake("an earlier row has \"{name}\" {earlier}")
+  for cell in @sponsor_cells {
+    sponsor = cell.sponsor(keys)
+    edit proposal = @proposals[cell.proposal]
+    if cell.is_first { proposal.sponsor = sponsor }
+    if sponsor != proposal.sponsor {
+      earlier = if proposal.sponsor is some(f) {
+        "sponsored by {funds[f].name}"
+      } else {
+        "with no sponsor"
+      }
+
+      fail Mistake {
+        row: cell.row,
+        message: "an earlier row has \"{cell.proposal_name}\" {earlier}",
+      }
     }
   }
 
-  @proposals.map(proposal => Proposal { ..proposal, sponsor: sponsors[name_key(proposal.name)] })
+  @proposals
 }
 
-fn read_sponsor(row: Row, fund_keys: [Text]) -> Size? {
-  name = try row.optional("sponsor")
-  fund_keys.find(name_key(name)) else fail row.mistake("there's no fund called \"{name}\"")
+fn SponsorCell.sponsor(self, fund_keys: [Text]) -> Size? {
+  name = try @fund_name
+  fund_keys.find(name_key(name))
+    else fail Mistake { row: @row, message: "there's no fund called \"{name}\"" }
 }
 
 fn read_version(row: Row, purpose: Str, years: [Year]) -> Version {

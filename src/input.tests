@@ -202,3 +202,10 @@ test "a sponsor that's unknown, or differs between versions, is refused at its f
     == `4: an earlier row has "A" sponsored by General`
   expect sponsor_mistake("", "General") == `4: an earlier row has "A" with no sponsor`
 }
+
+test "a row whose sponsor differs is quoted in its own spelling" {
+  expect sponsors_in("Well,big,General,N,w,1,1\nWELL,small,,N,w,1,1") fails Mistake {
+    row: 3,
+    message: `an earlier row has "WELL" sponsored by General`,
+  }
+}
