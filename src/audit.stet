@@ -1,10 +1,10 @@
 // The rules about a whole portfolio. Whatever the search proposes comes through here before it's
 // shown, and a panic means that the search or the flow has a bug.
+import ./payment_rules
 import ./payments { Payments }
 import ./round {
   Alternative, Decision, Fund, Installment, Portfolio, Proposal, Round, Scope, scored,
 }
-import ./payment_rules
 import ./trades { Trade }
 
 // Each award names a version that exists.

@@ -4,11 +4,11 @@ part proofs/ceilings
 
 import ./audit { is_funded, owed, owed_to }
 import ./certificate { Certificate }
+import ./payment_rules
 import ./payments { Payments }
 import ./program { Choice, ChoiceId, Limit, Selection, Source }
-import ./subproblem { total }
 import ./round { Portfolio, Round, Scope, score_of, scored }
-import ./payment_rules
+import ./subproblem { total }
 
 // Checks the certificates from one round's searches. They share most of their limits, so those are
 // only checked once.

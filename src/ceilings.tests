@@ -2,9 +2,9 @@ import sim
 import tasks
 import ./certificate { first_subproblem }
 import ./program { Program }
-import ./subproblem { ExactMultiplier, ExactMultipliers, Problem }
 import ./round { Decision, Fund, Minimum, Ruling }
 import ./samples { well }
+import ./subproblem { ExactMultiplier, ExactMultipliers, Problem }
 
 // The best portfolio has just the first well. The even choices are rejections.
 fn two_wells() -> Round {

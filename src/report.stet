@@ -4,8 +4,8 @@ import ./amounts { money, points }
 import ./audit
 import ./conflict { Conflict }
 import ./names { name_key }
-import ./planner { Plan }
 import ./payments
+import ./planner { Plan }
 import ./round { Alternative, Decision, Fund, Minimum, Proposal, Round }
 import ./statement { Balance, Statement }
 import ./trades { Trade }

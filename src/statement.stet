@@ -1,8 +1,8 @@
 // The accounts as they're printed: each payment by name, and what every fund has left.
 import ./audit
+import ./payment_rules
 import ./payments { Payments }
 import ./round { Cents, Fund, Installment, Portfolio, Round, Year }
-import ./payment_rules
 
 // What one fund pays toward one installment, which comes to `due` in all.
 pub data Payment { proposal: Size, year: Year, fund: Size, cents: Cents, due: Cents }
